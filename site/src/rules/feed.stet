@@ -1,0 +1,88 @@
+// A feed is everything that one machine hears from one other player.
+
+// The buttons that a player holds for a tick, such as "A+→". It's empty if none are held.
+pub type Buttons = Text
+
+// `arrival` is the first tick that the machine runs with this input in hand. So an input is late if
+// its arrival is after its own tick.
+pub data Input { buttons: Buttons, arrival: Int }
+
+// There's an item for each tick, which is none if that tick's input never arrives.
+pub type Feed = List<Input?>
+
+// One copy of an input reaching a machine. A network may deliver several, in any order.
+pub data Delivery { tick: Size, input: Input }
+
+// Keeps the copy of each input that arrives first.
+pub fn collect(deliveries: [Delivery], tick_count: Size) -> Feed {
+  require deliveries.all(delivery => delivery.tick < tick_count)
+  claim result.size == tick_count
+  claim every delivery in deliveries {
+    result[delivery.tick] is some(kept) and kept.arrival <= delivery.input.arrival
+  }
+
+  claim every tick in 0..tick_count {
+    if result[tick] is some(input) { deliveries.has(Delivery { tick, input }) }
+  }
+
+  var feed = List<Input?>.filled(tick_count, none)
+  for delivery in deliveries {
+    if feed[delivery.tick] is some(kept) and kept.arrival <= delivery.input.arrival { continue }
+    feed[delivery.tick] = delivery.input
+  }
+
+  feed
+}
+
+// Duplicates change nothing, and nor does the order in which deliveries are listed. `noisy` has all
+// of `clean`, and any number of copies that arrive at the same time or later.
+pub proof fn duplicates_change_nothing(clean: [Delivery], noisy: [Delivery], tick_count: Size) {
+  require clean.all(delivery => delivery.tick < tick_count)
+  require every a in clean {
+    every b in clean {
+      if a.tick == b.tick { a.input.buttons == b.input.buttons }
+    }
+  }
+
+  require every original in clean { noisy.has(original) }
+  require every extra in noisy {
+    any original in clean { repeats(extra, original) }
+  }
+
+  claim collect(noisy, tick_count) == collect(clean, tick_count)
+}
+
+spec fn repeats(extra: Delivery, original: Delivery) -> Bool {
+  extra.tick == original.tick
+    and extra.input.buttons == original.input.buttons
+    and extra.input.arrival >= original.input.arrival
+}
+
+// Whether the machine has the input for `tick` by the time that it runs tick `now`.
+pub fn has_arrived(feed: [Input?], tick: Int, now: Int) -> Bool {
+  0 <= tick < feed.size and feed[tick] is some(input) and input.arrival <= now
+}
+
+// What the machine takes the player to have held on `tick`, as it runs tick `now`. That's the real
+// input if it has arrived. Otherwise it guesses that nothing changed since the tick before.
+pub spec fn belief(feed: [Input?], tick: Int, now: Int) -> Buttons {
+  if tick < 0 { return "" }
+  if tick < feed.size and feed[tick] is some(input) and input.arrival <= now {
+    return input.buttons
+  }
+
+  belief(feed, tick - 1, now)
+}
+
+pub fn believed(feed: [Input?], tick: Size, now: Int) -> Buttons {
+  require tick < feed.size
+  claim result == belief(feed, tick, now)
+
+  for earlier in reverse 0..=tick {
+    invariant belief(feed, tick, now) == belief(feed, earlier, now)
+
+    if feed[earlier] is some(input) and input.arrival <= now { return input.buttons }
+  }
+
+  ""
+}
