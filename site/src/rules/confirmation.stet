@@ -1,0 +1,71 @@
+// A tick is confirmed once no input can change it any more.
+import ./feed { Feed, has_arrived }
+import ./rewinds { find_rewinds }
+
+// The machine has its own player's input for each tick that it has run.
+spec fn is_confirmed(feeds: [Feed], tick: Int, now: Int) -> Bool {
+  tick <= now and every feed in feeds {
+    every earlier in 0..=tick { has_arrived(feed, earlier, now) }
+  }
+}
+
+// When each tick is confirmed. The list stops at the first tick with an input that never arrives,
+// since neither it nor any later tick is ever confirmed.
+pub fn confirmation_times(feeds: [Feed], tick_count: Size) -> List<Int> {
+  claim result.size <= tick_count
+  claim every tick in 0..tick_count {
+    every now: Int {
+      (tick < result.size and result[tick] <= now) == is_confirmed(feeds, tick, now)
+    }
+  }
+
+  claim every later in 0..result.size {
+    every earlier in 0..later { result[earlier] <= result[later] }
+  }
+
+  var times = List<Int>()
+  var latest = 0
+  for tick in 0..tick_count {
+    complete = completed_at(feeds, tick) else break
+    latest = max(latest, complete)
+    times.push(latest)
+  }
+
+  times
+}
+
+// When the machine has every player's input for this one tick.
+fn completed_at(feeds: [Feed], tick: Size) -> Int? {
+  claim every now: Int {
+    (result is some(time) and time <= now)
+      == (tick <= now and every feed in feeds { has_arrived(feed, tick, now) })
+  }
+
+  var latest: Int = tick
+  for feed in feeds {
+    if tick >= feed.size { return none }
+    input = try feed[tick]
+    latest = max(latest, input.arrival)
+  }
+
+  latest
+}
+
+// How many ticks, counted from the first, are confirmed as the machine runs tick `now`.
+pub fn confirmed_count(times: [Int], now: Int) -> Size {
+  times.partition_point(time => time <= now)
+}
+
+pub proof fn counts_just_the_confirmed(feeds: [Feed], tick_count: Size, tick: Size, now: Int) {
+  require tick < tick_count
+  claim (tick < confirmed_count(confirmation_times(feeds, tick_count), now))
+    == is_confirmed(feeds, tick, now)
+}
+
+// A game throws away its saved states up to the confirmed tick, so no rewind may ever need one.
+pub proof fn confirmed_is_final(feeds: [Feed], tick: Size, now: Int) {
+  require is_confirmed(feeds, tick, now)
+  claim every rewind in find_rewinds(feeds) {
+    if rewind.at > now { rewind.to > tick }
+  }
+}
