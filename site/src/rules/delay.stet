@@ -1,0 +1,76 @@
+// Input delay makes the game use each input some ticks after it was pressed. The input is sent at
+// the same time as before, so it has that much longer to arrive. Ticks keep their recorded numbers
+// here, which makes adding delay the same as moving every arrival earlier.
+import ./feed { Feed, Input, belief }
+import ./rewinds { Rewind, find_rewinds, proves_wrong, surprises }
+
+pub const max_delay = 8
+
+pub type Delay = Int where 0 <= it <= max_delay
+
+pub fn delayed(feed: [Input?], delay: Delay) -> Feed {
+  claim is_delayed(result, feed, delay)
+
+  feed.map(item => item.map(input => Input { ..input, arrival: input.arrival - delay }))
+}
+
+spec fn is_delayed(moved: [Input?], feed: [Input?], delay: Int) -> Bool {
+  moved.size == feed.size and every tick in 0..feed.size {
+    match (moved[tick], feed[tick]) {
+      (some(a), some(b)) => a.buttons == b.buttons and a.arrival == b.arrival - delay
+      (none, none) => true
+      else => false
+    }
+  }
+}
+
+// What's left of some rewinds once delay is added. Each loses that much of its depth, or goes.
+pub fn shortened(rewinds: [Rewind], delay: Delay) -> List<Rewind> {
+  claim every left: Rewind {
+    result.has(left)
+      == any rewind in rewinds { rewind.to == left.to and rewind.at == left.at + delay }
+  }
+
+  claim result.size == rewinds.count(rewind => rewind.at - rewind.to > delay)
+
+  var left = List<Rewind>()
+  for rewind in rewinds {
+    if rewind.depth() > delay { left.push(Rewind { at: rewind.at - delay, to: rewind.to }) }
+  }
+
+  left
+}
+
+// Shortening the recorded rewinds isn't an estimate. It gives the very rewinds that the machine
+// would make if the whole match were played again with the delay.
+pub proof fn shortening_is_exact(feeds: [Feed], moved: [Feed], delay: Delay, rewind: Rewind) {
+  require moved.size == feeds.size
+  require every player in 0..feeds.size { is_delayed(moved[player], feeds[player], delay) }
+  claim find_rewinds(moved).has(rewind) == shortened(find_rewinds(feeds), delay).has(rewind)
+
+  prove every player in 0..feeds.size {
+    every tick in 0..rewind.at {
+      surprises(moved[player], tick, rewind.at) == surprises(feeds[player], tick, rewind.at + delay)
+    }
+  } by {
+    guesses_are_the_same(feeds[player], moved[player], delay, tick, rewind.at - 1)
+  }
+
+  prove every tick in 0..rewind.at {
+    proves_wrong(moved, tick, rewind.at) == proves_wrong(feeds, tick, rewind.at + delay)
+  }
+}
+
+// Delay doesn't change the order in which inputs arrive, so it doesn't change any guess.
+proof fn guesses_are_the_same(feed: [Input?], moved: [Input?], delay: Int, tick: Int, now: Int) {
+  require is_delayed(moved, feed, delay)
+  claim belief(moved, tick, now) == belief(feed, tick, now + delay)
+
+  if tick >= 0 { guesses_are_the_same(feed, moved, delay, tick - 1, now) }
+}
+
+// Nobody pays for delay and gets more rewinds for it.
+pub proof fn more_delay_never_adds_rewinds(rewinds: [Rewind], less: Delay, more: Delay) {
+  require less <= more
+  claim shortened(rewinds, more).size <= shortened(rewinds, less).size
+}
