@@ -1,0 +1,173 @@
+// Reads a log from text, or says which line is at fault. README.md describes the format.
+import ../rules/feed { Buttons }
+import ./log { MatchLog, Packet, Rate, arrival_tick, max_players, max_ticks }
+
+// These keep the arithmetic in range. Years of play stay below them, but a Unix time doesn't.
+const max_tick_number = 10_000_000_000
+const max_arrival_ms = 1e11
+
+// `line` counts from 1, and is none if the problem is with the whole log.
+pub data Problem { line: Size?, message: Text }
+
+// Where each field is in a line. A header can change that.
+type Columns {
+  tick: Size = 0,
+  from: Size = 1,
+  to: Size = 2,
+  buttons: Size = 3,
+  arrival: Size = 4,
+  count: Size = 5,
+}
+
+pub fn read_log(text: Str) -> MatchLog fails Problem {
+  var packets = List<Packet>(), lines = List<Size>()
+  var rate: Rate? = none
+  var columns = Columns {}
+  for index, content in text.lines() {
+    line = index + 1
+    if content.is_blank() or content.trim().starts_with("#") { continue }
+    fields = split_fields(content)
+    if fields.size == 2 and fields[0].equals_no_case_ascii("rate") {
+      rate = read_rate(fields[1], rate, line)
+    } else if fields.any(field => field.equals_no_case_ascii("buttons")) {
+      columns = read_header(fields, line)
+    } else {
+      packets.push(read_packet(fields, columns, line))
+      lines.push(line)
+    }
+  }
+
+  found = MatchLog { rate: rate else 60, packets }
+  check_players(found, lines)
+  check_length(found, lines)
+  check_copies_agree(found, lines)
+  found
+}
+
+fn split_fields(content: Str) -> List<Str> {
+  if content.has(',') { return content.split(',').list().map(field => field.trim()) }
+  if content.has('\t') { return content.split('\t').list().map(field => field.trim()) }
+  content.words().list()
+}
+
+fn read_rate(field: Str, earlier: Rate?, line: Size) -> Rate {
+  rate = Rate.of(field.to_int() else 0)
+    else fail Problem { line, message: "The rate has to be a whole number from 1 to 1000." }
+  if earlier is some(other) and other != rate {
+    fail Problem { line, message: "The rate was already given as {other}." }
+  }
+
+  rate
+}
+
+fn read_header(fields: [Str], line: Size) -> Columns {
+  Columns {
+    tick: find_column(fields, "tick", line),
+    from: find_column(fields, "from", line),
+    to: find_column(fields, "to", line),
+    buttons: find_column(fields, "buttons", line),
+    arrival: find_column(fields, "arrival_ms", line),
+    count: fields.size,
+  }
+}
+
+fn find_column(fields: [Str], name: Str, line: Size) -> Size {
+  fields.find_where(field => field.equals_no_case_ascii(name))
+    else fail Problem { line, message: "The header has no “{name}” column." }
+}
+
+fn read_packet(fields: [Str], columns: Columns, line: Size) -> Packet {
+  if fields.size != columns.count {
+    fail Problem { line, message: "Expected {columns.count} fields, but found {fields.size}." }
+  }
+
+  (from, to) = (fields[columns.from], fields[columns.to])
+  if from.is_empty() or to.is_empty() {
+    fail Problem { line, message: "A player's name is missing." }
+  }
+
+  Packet {
+    tick: read_tick(fields[columns.tick], line),
+    from,
+    to,
+    buttons: read_buttons(fields[columns.buttons]),
+    arrival_us: read_arrival(fields[columns.arrival], line),
+  }
+}
+
+fn read_tick(field: Str, line: Size) -> Size {
+  if field.to_int() is some(tick) and 0 <= tick <= max_tick_number { return tick }
+  fail Problem { line, message: "“{field}” isn't a tick. Give a whole number, counting from 0." }
+}
+
+// Spells each set of buttons in one way, or "B+A" would seem to differ from a guess of "A+B".
+fn read_buttons(field: Str) -> Buttons {
+  var held = List<Str>()
+  for part in field.split('+') {
+    button = part.trim()
+    if not means_nothing_held(button) and not held.has(button) { held.push(button) }
+  }
+
+  held.sorted().join("+")
+}
+
+// A bit mask of zeros counts, as in "0" or "0x0000".
+fn means_nothing_held(button: Str) -> Bool {
+  digits = button.strip_prefix("0x") else button
+  button == "-" or button.equals_no_case_ascii("none") or digits.bytes.all(digit => digit == '0')
+}
+
+fn read_arrival(field: Str, line: Size) -> Int? {
+  if field.equals_no_case_ascii("lost") { return none }
+  if field.to_float() is some(ms) and ms.abs() <= max_arrival_ms {
+    return (ms * 1000.0).round().to_int() else panic("the time is in range")
+  }
+
+  fail Problem {
+    line,
+    message: "“{field}” isn't an arrival time. Give milliseconds since tick 0, or “lost”.",
+  }
+}
+
+fn check_players(found: MatchLog, lines: [Size]) {
+  var names = Set<Text>()
+  for i, packet in found.packets {
+    names.add(packet.from)
+    names.add(packet.to)
+    if names.size > max_players {
+      fail Problem { line: lines[i], message: "A match can have up to {max_players} players." }
+    }
+  }
+
+  if found.packets.all(packet => packet.from == packet.to) {
+    fail Problem { line: none, message: "The log has no input from one player to another." }
+  }
+}
+
+fn check_length(found: MatchLog, lines: [Size]) {
+  limit = found.first_tick() + max_ticks
+  for i, packet in found.packets {
+    arrival = packet.arrival_us.map(us => arrival_tick(us, found.rate)) else 0
+    if max(packet.tick, arrival) >= limit {
+      fail Problem {
+        line: lines[i],
+        message: "A log can cover up to {max_ticks.with_commas()} ticks, and this is past that.",
+      }
+    }
+  }
+}
+
+// A player holds one set of buttons on a tick. If two lines disagree about that, the second isn't a
+// duplicate, and there's no telling which of them is right.
+fn check_copies_agree(found: MatchLog, lines: [Size]) {
+  var first_copy = Map<(Text, Size), Size>()
+  for i, packet in found.packets {
+    first = first_copy.get_or_insert((packet.from, packet.tick), i)
+    if found.packets[first].buttons != packet.buttons {
+      fail Problem {
+        line: lines[i],
+        message: "Line {lines[first]} gives {packet.from} other buttons for tick {packet.tick}.",
+      }
+    }
+  }
+}

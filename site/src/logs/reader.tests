@@ -1,0 +1,69 @@
+fn problem(text: Str) -> Text {
+  _ = read_log(text) catch found { return "{found.line else 0}: {found.message}" }
+  "none"
+}
+
+const packet = Packet { tick: 3, from: "Ana", to: "Bo", buttons: "A+B", arrival_us: 91_250 }
+
+test "fields may be split by commas, tabs or spaces" {
+  line = each("3, Ana, Bo, A+B, 91.25", "3\tAna\tBo\tB + A\t91.25\r\n", " 3  Ana Bo B+A+B 91.25")
+  expect read_log(line) == MatchLog { rate: 60, packets: [packet] }
+}
+
+test "a header may reorder the columns and add others" {
+  text = "# A note\n\nrate 30\nFrom,To,seq,Arrival_ms,Buttons,Tick\nAna,Bo,77,91.25,A+B,3"
+  expect read_log(text) == MatchLog { rate: 30, packets: [packet] }
+}
+
+test "there are several ways to hold nothing" {
+  expect read_buttons(each("", "-", "0", "0x0000", "None")) == ""
+  expect read_buttons("0x0010") == "0x0010"
+}
+
+test "an input that arrives just as a tick starts is in time for it" {
+  expect [-1, 0, 1, 50_000, 50_001].map(us => arrival_tick(us, 60)) == [0, 0, 1, 3, 4]
+}
+
+test "a mistake is reported with its line" {
+  expect problem("") == "0: The log has no input from one player to another."
+  expect problem("0 Ana Ana A 0") == "0: The log has no input from one player to another."
+  expect problem("\n0 Ana Bo A") == "2: Expected 5 fields, but found 4."
+  expect problem("0, , Bo, A, 1") == "1: A player's name is missing."
+  expect problem("-1 Ana Bo A 1").starts_with("1: “-1” isn't a tick.")
+  expect problem("rate 0") == "1: The rate has to be a whole number from 1 to 1000."
+  expect problem("rate 30\nrate 60") == "2: The rate was already given as 30."
+  expect problem("tick from to buttons when") == "1: The header has no “arrival_ms” column."
+  expect problem("4 Ana Bo A 1\n#\n4 Ana Cy B 2") == "3: Line 1 gives Ana other buttons for tick 4."
+}
+
+test "a time has to be a number of milliseconds since the match began" {
+  time = each("soon", "NaN", "inf", "1799395200000")
+  expect problem("0 Ana Bo A {time}").starts_with("1: “{time}” isn't an arrival time.")
+}
+
+test "a log has up to eight players and 108,000 ticks" {
+  eight = "0 a b - 0\n0 c d - 0\n0 e f - 0\n0 g h - 0"
+  expect problem(eight) == "none"
+  expect problem("{eight}\n0 a i - 0") == "5: A match can have up to 8 players."
+  expect problem("5 a b - 0\n108004 a b - lost") == "none"
+  expect problem("5 a b - 0\n108005 a b - lost").starts_with("2: A log can cover up to 108,000")
+  expect problem("0 a b - 1800000").starts_with("1: A log can cover up to 108,000")
+}
+
+// A hundred seconds are within a log's limit at any rate.
+type Time = Int where -100_000_000 <= it <= 100_000_000
+
+test "a log that's written reads back the same" (rate: Rate, sent: List<(Bool, Time?)>) {
+  var packets: List<Packet> = [packet]
+  for tick, (is_held, arrival) in sent {
+    buttons = if is_held { "A+→" } else { "" }
+    packets.push(Packet { tick, from: "Bo", to: "Ana", buttons, arrival_us: arrival })
+  }
+
+  written = MatchLog { rate, packets }
+  expect read_log(written.to_text()) == written
+}
+
+test "no text makes the reader panic" (tick: Text, name: Text, buttons: Text, time: Text) {
+  _ = problem("0,Ana,Bo,A,1\n{tick},{name},Bo,{buttons},{time}")
+}
