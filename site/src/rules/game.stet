@@ -1,0 +1,66 @@
+// A whole match, rebuilt from its log. Ticks count from 0 here, even if the log starts later.
+import ../logs/log { MatchLog, Rate, arrival_tick }
+import ./feed { Delivery, Input, collect }
+import ./machine { Machine }
+import ./verdicts { Verdict }
+
+pub data Game {
+  rate: Rate,
+  first_tick: Size,
+  players: List<Text>,
+  machines: List<Machine>,  // Only those that the log has packets for.
+  length: Size,             // The ticks go on until the last input has arrived.
+}
+
+pub fn rebuild(log: MatchLog) -> Game {
+  players = log.players()
+  first_tick = log.first_tick()
+  tick_count = log.packets.map(packet => packet.tick - first_tick + 1).max() else 0
+  links = deliveries_by_link(log, first_tick)
+
+  var machines = List<Machine>()
+  for player, name in players {
+    others = List.filled_by(players.size, other => Size(other)).filter(other => other != player)
+    if not others.any(other => links.has((players[other], name))) { continue }
+    heard =
+      others.map(other => (other, collect(links.get((players[other], name)) else [], tick_count)))
+    machines.push(Machine(player, heard))
+  }
+
+  length = max(tick_count, last_arrival(machines) + 1)
+  Game { rate: log.rate, first_tick, players, machines, length }
+}
+
+// A link is a sender and a receiver. One whose packets were all lost has an empty list.
+fn deliveries_by_link(log: MatchLog, first_tick: Size) -> Map<(Text, Text), List<Delivery>> {
+  var links = Map<(Text, Text), List<Delivery>>()
+  for packet in log.packets {
+    edit deliveries = links.get_or_insert((packet.from, packet.to), [])
+    time = packet.arrival_us else continue
+    input = Input { buttons: packet.buttons, arrival: arrival_tick(time, log.rate) - first_tick }
+    deliveries.push(Delivery { tick: packet.tick - first_tick, input })
+  }
+
+  links
+}
+
+fn last_arrival(machines: [Machine]) -> Int {
+  var last = 0
+  for machine in machines {
+    for remote in machine.remotes {
+      for item in remote.feed { last = max(last, item?.arrival else 0) }
+    }
+  }
+
+  last
+}
+
+// How many inputs got such a verdict, over all the machines.
+pub fn Game.count_inputs(self, counts: fn(Verdict) -> Bool) -> Int {
+  @machines.sum(machine => machine.remotes.sum(remote => remote.verdicts.count(counts)))
+}
+
+// A tick's number in the log.
+pub fn Game.number(self, tick: Int) -> Int { @first_tick + tick }
+
+pub fn Game.milliseconds(self, ticks: Int) -> F64 { F64(ticks) * 1000.0 / F64(@rate) }

@@ -1,0 +1,43 @@
+import ../logs/example { example_log }
+import ../logs/log { Packet }
+import ../logs/reader { read_log }
+
+fn arcs(machine: Machine) -> List<Text> { machine.rewinds.map(it => "{it.at} to {it.to}") }
+
+test "the example has the rewinds and confirmations that were worked out by hand" {
+  game = rebuild(read_log(example_log))
+  expect game.players == ["Ana", "Bo"] and game.length == 12
+  (ana, bo) = (game.machines[0], game.machines[1])
+  expect arcs(ana) == ["4 to 2", "10 to 5"]
+  expect arcs(bo) == ["4 to 3", "8 to 7", "9 to 6"]
+  expect List.filled_by(12, now => ana.confirmed(now)) == [0, 0, 1, 2, 3, 4, 4, 4, 4, 4, 8, 10]
+  expect List.filled_by(12, now => bo.confirmed(now)) == [1, 1, 2, 3, 4, 5, 6, 6, 6, 9, 10, 10]
+  expect arcs(ana.with_delay(2)) == ["8 to 5"]
+  expect game.count_inputs(verdict => verdict is :guessed_wrong(_)) == 6
+}
+
+test "an excerpt keeps its tick numbers, and only has the machines that it logged" {
+  game = rebuild(read_log("rate 10\n500 Bo Ana - 50000\n501 Bo Ana A 50400\n500 Bo Bo - 0"))
+  expect game.machines.map(machine => machine.player) == [0]
+  expect game.machines[0].rewinds.map(it => (game.number(it.at), game.number(it.to)))
+    == [(504, 501)]
+}
+
+test "a machine that never hears from one player confirms nothing" {
+  game = rebuild(read_log("0 Bo Ana - 0\n0 Ana Bo - 0\n0 Cy Bo - 0"))
+  expect game.machines.map(machine => machine.confirmed(99)) == [0, 1]
+}
+
+test "duplicates change nothing, however late they come and wherever they're listed" (
+  copies: List<(u8, u16?, u8)>,
+) {
+  clean = read_log(example_log)
+  var packets = copy clean.packets
+  for (pick, later_ms, place) in copies {
+    original = clean.packets[Int(pick) % clean.packets.size]
+    arrival_us = later_ms.map(ms => (original.arrival_us else 0) + Int(ms) * 1000)
+    packets.insert(Int(place) % packets.size, Packet { ..original, arrival_us })
+  }
+
+  expect rebuild(MatchLog { rate: clean.rate, packets }) == rebuild(clean)
+}
