@@ -29,7 +29,7 @@ pub fn generate(scenario: Scenario, seed: Int) -> MatchLog {
   players = names[..scenario.players]
   for from in players {
     pressed = play(edit rng)
-    spells = List.filled_by(3, _ => draw_spell(edit rng, scenario.trouble))
+    spells = List.filled_by(4, _ => draw_spell(edit rng, scenario.trouble))
     for to in players {
       if to == from { continue }
       for tick, buttons in pressed {

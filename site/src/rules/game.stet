@@ -2,6 +2,7 @@
 import ../logs/log { MatchLog, Rate, arrival_tick }
 import ./feed { Delivery, Input, collect }
 import ./machine { Machine }
+import ./rewinds { Rewind }
 import ./verdicts { Verdict }
 
 pub data Game {
@@ -54,6 +55,9 @@ fn last_arrival(machines: [Machine]) -> Int {
 
   last
 }
+
+// Every machine's rewinds.
+pub fn Game.rewinds(self) -> List<Rewind> { @machines.flat_map(machine => machine.rewinds) }
 
 // How many inputs got such a verdict, over all the machines.
 pub fn Game.count_inputs(self, counts: fn(Verdict) -> Bool) -> Int {

@@ -1,0 +1,46 @@
+// How hard a machine had to work in each part of a match.
+import ./rewinds { Rewind }
+
+pub const top_level = 7
+
+// How many times each tick was replayed.
+pub fn replay_counts(rewinds: [Rewind], length: Size) -> List<Int> {
+  require rewinds.all(rewind => rewind.at < length)
+
+  var changes = List.filled(length, 0)
+  for rewind in rewinds {
+    changes[rewind.to] += 1
+    changes[rewind.at] -= 1
+  }
+
+  running_totals(changes)
+}
+
+pub fn running_totals(numbers: [Int]) -> List<Int> {
+  var totals = List<Int>()
+  for number in numbers { totals.push((totals.last() else 0) + number) }
+
+  totals
+}
+
+// One stripe of a heat strip, for the ticks in `from..to`.
+pub data Stripe { key from: Int, to: Int, level: Int }
+
+// Splits a match into at most `most` stripes, and leaves out those in which nothing was replayed.
+pub fn stripes(rewinds: [Rewind], length: Size, most: Size) -> List<Stripe> {
+  counts = replay_counts(rewinds, length)
+  count = min(most, length)
+  var found = List<Stripe>()
+  for i in 0..count {
+    (from, to) = (i * length / count, (i + 1) * length / count)
+    replays = counts[from..to].sum()
+    if replays > 0 {
+      found.push(Stripe { from, to, level: level(replays, to - from) })
+    }
+  }
+
+  found
+}
+
+// Each level is another quarter of a replay for each tick. The scale is the same for every match.
+fn level(replays: Int, ticks: Int) -> Int { min((4 * replays).ceil_div(ticks), top_level) }
