@@ -1,3 +1,4 @@
+import ./views/log_dialog { LogDialog }
 import ./views/masthead { Masthead }
 import ./views/overview { Overview }
 
@@ -5,5 +6,6 @@ view Page() {
   <main class="dark">
     <Masthead/>
     <Overview/>
+    if log_dialog.is_open { <LogDialog/> }
   </main>
 }

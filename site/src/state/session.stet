@@ -1,13 +1,24 @@
 // The match that's open.
 import ../logs/generator { Scenario, generate }
+import ../logs/log { MatchLog }
 import ../rules/game { Game, rebuild }
 
-pub var scenario = Scenario.wifi
-pub var seed = 1
-pub var recorded: Game = rebuild(generate(:wifi, 1))
+pub type Source = generated(scenario: Scenario, seed: Int) | given(title: Text)
 
-pub fn open_generated(chosen: Scenario, number: Int) {
-  @scenario = chosen
-  @seed = number
-  @recorded = rebuild(generate(chosen, number))
+pub var source: Source = :generated(:wifi, 1)
+pub var match_log = generate(:wifi, 1)
+pub live recorded: Game = rebuild(@match_log)
+
+pub live title: Text = match @source {
+  :generated(scenario, seed) => "{scenario.title} #{seed}"
+  :given(name) => name
+}
+
+pub fn open(from: Source, take opened: MatchLog) {
+  @source = from
+  @match_log = opened
+}
+
+pub fn open_generated(scenario: Scenario, seed: Int) {
+  open(:generated(scenario, seed), generate(scenario, seed))
 }

@@ -4,6 +4,11 @@ import widgets/menus
 import ../logs/generator { Scenario }
 import ../rules/cost { cost_of }
 import ../state/session
+import ../logs/example { example_log }
+import ../logs/reader { read_log }
+import ./log_dialog
+
+const example_title = "A tiny example"
 
 pub view Masthead() {
   <header>
@@ -15,36 +20,57 @@ pub view Masthead() {
       <h1>"Rollback Tick Viewer"</h1>
       <p class="hint">"Each machine guesses the others' buttons, and rewinds when it was wrong."</p>
     </div>
-    <div class="row"><MatchMenu/></div>
+    <div class="row">
+      <MatchMenu/>
+      if session.source is :generated(scenario, seed) {
+        <button on.click={session.open_generated(scenario, seed + 1)}>
+          <Icon name={icons.dices}/>"Another match"
+        </button>
+      }
+      <button class="primary" on.click={log_dialog.show()}>
+        <Icon name={icons.clipboard_paste}/>"Paste a log"
+      </button>
+    </div>
   </header>
 }
 
 view MatchMenu() {
   <menus.Menu id="match-menu">
     view label() {
-      "{session.scenario.title} #{session.seed}" <Icon name={icons.chevron_down}/>
+      <span class="match-title">{session.title}</span>
+      <Icon name={icons.chevron_down}/>
     }
     for scenario in Scenario.all {
       <menus.MenuItem on.click={session.open_generated(scenario, 1)}>
         {scenario.title}
       </menus.MenuItem>
     }
+    <menus.MenuItem on.click={session.open(:given(example_title), read_log(example_log))}>
+      {example_title}
+    </menus.MenuItem>
+    <hr/>
+    <menus.MenuItem on.click={download_log()}>"Download this match's log"</menus.MenuItem>
   </menus.Menu>
-  <button on.click={session.open_generated(session.scenario, session.seed + 1)}>
-    <Icon name={icons.dices}/>"Another match"
-  </button>
+}
+
+fn download_log() {
+  Files.download(Files.from_bytes("match.csv", "text/csv", session.match_log.to_text().bytes))
 }
 
 pub view Totals() {
   live cost = cost_of(session.recorded.rewinds())
   live wrong = session.recorded.count_inputs(verdict => verdict is :guessed_wrong(_))
   live late = @wrong + session.recorded.count_inputs(verdict => verdict == :guessed_right)
+  live missing = session.recorded.count_inputs(verdict => verdict == :missing)
 
   <ul class="totals" aria-label="Totals as recorded">
     <Total count={@late} one="late input" many="late inputs"/>
     <Total count={@wrong} one="guessed wrong" many="guessed wrong"/>
     <Total count={@cost.rewinds} one="rewind" many="rewinds"/>
     <Total count={@cost.replayed} one="tick replayed" many="ticks replayed"/>
+    if @missing > 0 {
+      <Total count={@missing} one="input never arrived" many="inputs never arrived"/>
+    }
   </ul>
 }
 

@@ -1,0 +1,126 @@
+// The dialog in which someone pastes a log, or opens a file that holds one.
+import uploads
+import extra/code_view { CodeField, Mark }
+import widgets/dialog
+import ../logs/example { example_log }
+import ../logs/log { MatchLog }
+import ../logs/reader { Problem, read_log }
+import ../state/session
+
+pub var is_open = false
+
+// The draft outlasts the dialog, so that a stray click doesn't lose it.
+var draft = ""
+
+// Why a log was refused. A problem with the draft no longer applies once that has been edited.
+type Refusal = of_draft(text: Text, problem: Problem) | of_file(name: Text, problem: Problem)
+
+var refusal: Refusal? = none
+
+live complaint: Text? = match @refusal {
+  some(:of_draft(text, problem)) if text == @draft => describe(problem)
+  some(:of_file(name, problem)) => "{name} wasn't opened. {describe(problem)}"
+  else => none
+}
+
+live marks: List<Mark> = match @refusal {
+  some(:of_draft(text, problem)) if text == @draft and problem.line is some(line) => [
+    Mark { line, start: 0, end: text.lines()[line - 1].size },
+  ]
+  else => []
+}
+
+fn describe(problem: Problem) -> Text {
+  if problem.line is some(line) { "Line {line}: {problem.message}" } else { problem.message }
+}
+
+pub fn show() {
+  @refusal = none
+  @is_open = true
+}
+
+fn open_draft() {
+  found = read_log(@draft) catch problem {
+    @refusal = :of_draft(@draft, problem)
+    return
+  }
+
+  session.open(:given("Pasted log"), found)
+  @is_open = false
+}
+
+fn read_file(file: File) -> MatchLog {
+  text = (await Files.read_text(file))
+    else fail Problem { line: none, message: "It isn't UTF-8 text." }
+  read_log(text)
+}
+
+pub view LogDialog() {
+  // This belongs to the view, so closing the dialog stops it.
+  action open_file(files: List<File>) {
+    restart if running
+
+    file = files.first() else return
+    name = Files.name(file)
+    found = (await read_file(file)) catch problem {
+      @refusal = :of_file(name, problem)
+      return
+    }
+
+    session.open(:given(name), found)
+    @is_open = false
+  }
+
+  <dialog.Dialog class="log-dialog" aria-label="Your log" on.close={@is_open = false}>
+    <uploads.DropZone class="stack" on.files={open_file(value)}>
+      <h2>"Your log"</h2>
+      <Format/>
+      <CodeField
+        aria-label="Log"
+        autofocus
+        placeholder="12  Ana  Bo  A+Right  253.4"
+        value={edit @draft}
+        marks={@marks}
+      />
+      if @complaint is some(complaint) { <p class="alert danger" role="alert">{complaint}</p> }
+      <div class="row">
+        <uploads.FileButton multiple={false} on.files={open_file(value)}>
+          "Open a file"
+        </uploads.FileButton>
+        <button disabled={not @draft.is_blank()} on.click={@draft = example_log}>
+          "Fill in an example"
+        </button>
+        <button class="ghost end" on.click={@is_open = false}>"Cancel"</button>
+        <button class="primary" disabled={@draft.is_blank()} on.click={open_draft()}>
+          "Rebuild the match"
+        </button>
+      </div>
+    </uploads.DropZone>
+  </dialog.Dialog>
+}
+
+view Format() {
+  <p>
+    "Write a line for each input that reaches a machine: "
+    <code>"tick from to buttons arrival_ms"</code>
+    ". Split it by spaces, commas or tabs."
+  </p>
+  <ul class="hint">
+    <li>
+      "Join buttons with "
+      <code>"+"</code>
+      ", or write "
+      <code>"-"</code>
+      " for none. A bit mask works too."
+    </li>
+    <li>
+      "The arrival is in milliseconds since the receiver ran tick 0, or else "
+      <code>"lost"</code> "."
+    </li>
+    <li>
+      "There are 60 ticks a second, unless a line such as "
+      <code>"rate 30"</code>
+      " says otherwise."
+    </li>
+  </ul>
+}

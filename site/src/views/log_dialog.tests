@@ -1,0 +1,56 @@
+import test_tabs { css, open_tab }
+import ../helpers { open_example, paste_log }
+
+with test_tabs
+
+const example_totals: List<Text> = [
+  "19 late inputs", "6 guessed wrong", "5 rewinds", "12 ticks replayed",
+]
+
+test "the example can be filled in and rebuilt" {
+  tab = open_tab("/")
+  tab.click("Paste a log")
+  expect tab.is_disabled("Rebuild the match")
+  tab.click("Fill in an example")
+  expect tab.is_disabled("Fill in an example")
+  tab.click("Rebuild the match")
+  expect tab.texts(css(".totals li")) == example_totals
+  expect tab.is_visible("Pasted log") and not tab.is_visible("Another match")
+}
+
+test "a mistake names its line, and leaves the match and the draft as they were" {
+  tab = open_example()
+  paste_log(tab, "0 Ana Bo A 40\n1 Ana Bo A")
+  expect tab.texts(css("dialog .alert")) == ["Line 2: Expected 5 fields, but found 4."]
+  tab.click("Cancel")
+  expect tab.texts(css(".totals li")) == example_totals
+
+  tab.click("Paste a log")
+  expect tab.value("Log") == "0 Ana Bo A 40\n1 Ana Bo A"
+  tab.click("Rebuild the match")
+  tab.type("Log", "0 Ana Bo A lost")
+  expect tab.count(css("dialog .alert")) == 0
+  tab.click("Rebuild the match")
+  expect tab.texts(css(".totals li")).last() == "1 input never arrived"
+}
+
+test "a downloaded log opens as the same match" {
+  tab = open_tab("/")
+  totals = tab.texts(css(".totals li"))
+  tab.click(css("#match-menu"))
+  tab.click("Download this match's log")
+  tab.add_file("saved.csv", "text/csv", tab.downloads()[0].body)
+  tab.click("Another match")
+  tab.click("Paste a log")
+  tab.drop_files(css(".drop-zone"), ["saved.csv"])
+  expect tab.is_visible("saved.csv")
+  expect tab.texts(css(".totals li")) == totals
+}
+
+test "a file that isn't text is refused by name" {
+  tab = open_example()
+  tab.add_file("capture.bin", "application/octet-stream", [0xff, 0xfe, 0xfd])
+  tab.click("Paste a log")
+  tab.drop_files(css(".drop-zone"), ["capture.bin"])
+  expect tab.texts(css("dialog .alert")) == ["capture.bin wasn't opened. It isn't UTF-8 text."]
+}
