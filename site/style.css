@@ -13,6 +13,11 @@
   --accent-blue: #7cc4ff;
 }
 
+/* How deep a rewind is. */
+.slight { color: #b58af0 }
+.felt { color: #ff6f7d }
+.harsh { color: #ffcb6b }
+
 html, body { background: var(--page) }
 
 h2 { margin: 0; font-size: 1rem }

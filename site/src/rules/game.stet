@@ -3,6 +3,7 @@ import ../logs/log { MatchLog, Rate, arrival_tick }
 import ./feed { Delivery, Input, collect }
 import ./machine { Machine }
 import ./rewinds { Rewind }
+import ./span { Span }
 import ./verdicts { Verdict }
 
 pub data Game {
@@ -68,3 +69,8 @@ pub fn Game.count_inputs(self, counts: fn(Verdict) -> Bool) -> Int {
 pub fn Game.number(self, tick: Int) -> Int { @first_tick + tick }
 
 pub fn Game.milliseconds(self, ticks: Int) -> F64 { F64(ticks) * 1000.0 / F64(@rate) }
+
+pub fn Game.describe(self, ticks: Span) -> Text {
+  if ticks.size() == 1 { return "tick {@number(ticks.from)}" }
+  "ticks {@number(ticks.from)}–{@number(ticks.to - 1)}"
+}

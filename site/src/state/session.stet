@@ -14,11 +14,7 @@ pub live title: Text = match @source {
   :given(name) => name
 }
 
-pub fn open(from: Source, take opened: MatchLog) {
+pub fn replace_match(from: Source, take opened: MatchLog) {
   @source = from
   @match_log = opened
-}
-
-pub fn open_generated(scenario: Scenario, seed: Int) {
-  open(:generated(scenario, seed), generate(scenario, seed))
 }

@@ -5,7 +5,7 @@ import widgets/dialog
 import ../logs/example { example_log }
 import ../logs/log { MatchLog }
 import ../logs/reader { Problem, read_log }
-import ../state/session
+import ../state/opening
 
 pub var is_open = false
 
@@ -45,7 +45,7 @@ fn open_draft() {
     return
   }
 
-  session.open(:given("Pasted log"), found)
+  opening.open(:given("Pasted log"), found)
   @is_open = false
 }
 
@@ -67,7 +67,7 @@ pub view LogDialog() {
       return
     }
 
-    session.open(:given(name), found)
+    opening.open(:given(name), found)
     @is_open = false
   }
 

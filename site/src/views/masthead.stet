@@ -3,6 +3,7 @@ import icons { Icon }
 import widgets/menus
 import ../logs/generator { Scenario }
 import ../rules/cost { cost_of }
+import ../state/opening
 import ../state/session
 import ../logs/example { example_log }
 import ../logs/reader { read_log }
@@ -23,7 +24,7 @@ pub view Masthead() {
     <div class="row">
       <MatchMenu/>
       if session.source is :generated(scenario, seed) {
-        <button on.click={session.open_generated(scenario, seed + 1)}>
+        <button on.click={opening.open_generated(scenario, seed + 1)}>
           <Icon name={icons.dices}/>"Another match"
         </button>
       }
@@ -41,11 +42,11 @@ view MatchMenu() {
       <Icon name={icons.chevron_down}/>
     }
     for scenario in Scenario.all {
-      <menus.MenuItem on.click={session.open_generated(scenario, 1)}>
+      <menus.MenuItem on.click={opening.open_generated(scenario, 1)}>
         {scenario.title}
       </menus.MenuItem>
     }
-    <menus.MenuItem on.click={session.open(:given(example_title), read_log(example_log))}>
+    <menus.MenuItem on.click={opening.open(:given(example_title), read_log(example_log))}>
       {example_title}
     </menus.MenuItem>
     <hr/>

@@ -1,0 +1,13 @@
+.lane { display: block; width: 100%; border-radius: 6px; background: var(--well) }
+.lane + .lane { margin-top: 6px }
+
+.name { fill: var(--foreground); font-size: 12.5px; font-weight: 600 }
+
+line.depth { stroke: var(--line); stroke-dasharray: 2 4 }
+text.depth { fill: var(--muted-foreground); font-size: 10px; text-anchor: end }
+
+.unconfirmed { fill: #131d30; stroke: #2a3c59 }
+
+.arcs { fill: currentColor; fill-opacity: 0.09; stroke: currentColor; stroke-width: 1.6 }
+.arcs.dense { stroke-width: 0.8 }
+.arrowheads { fill: currentColor }

@@ -1,0 +1,51 @@
+// One machine's part of the timeline.
+import ../drawing/arcs {
+  DepthScale, Severity, arc_path, arrowhead_path, in_frame, severity, unconfirmed_path,
+}
+import ../drawing/frame { Frame }
+import ../rules/machine { Machine }
+import ../state/session
+
+const title_height = 24.0
+
+pub view Lane(machine: Machine, frame: Frame, scale: DepthScale) {
+  live name = session.recorded.players[machine.player]
+  live baseline = title_height + scale.pixels
+
+  <svg
+    id="lane-{machine.player}"
+    class="lane"
+    style.height="{@baseline + 4.0}px"
+    role="img"
+    aria-label="Rewinds on {@name}'s machine"
+  >
+    <g transform="translate(0 {@baseline})">
+      <path class="unconfirmed" d={unconfirmed_path(machine, frame, scale)}/>
+      <DepthLines frame={frame} scale={scale}/>
+      <Arcs machine={machine} frame={frame} scale={scale}/>
+    </g>
+    <text class="name" x="10" y="17">"{@name}'s machine"</text>
+  </svg>
+}
+
+view DepthLines(frame: Frame, scale: DepthScale) {
+  for depth in [scale.deepest / 4, scale.deepest] {
+    y = -scale.height(depth)
+    <line class="depth" x2={frame.pixels} y1={y} y2={y}/>
+    <text class="depth" x={frame.pixels - 6.0} y={y - 4.0}>{depth.with_noun("tick", "ticks")}</text>
+  }
+}
+
+view Arcs(machine: Machine, frame: Frame, scale: DepthScale) {
+  live visible = in_frame(machine.rewinds, frame)
+
+  for level in Severity.all {
+    alike = @visible.filter(rewind => severity(rewind.depth()) == level)
+    <path
+      class="arcs {level.name}"
+      class.dense={frame.tick_width() < 2.0}
+      d={arc_path(alike, frame, scale)}
+    />
+    <path class="arrowheads {level.name}" d={arrowhead_path(alike, frame)}/>
+  }
+}

@@ -1,0 +1,27 @@
+.zoom { display: flex; align-items: center; gap: 2px; margin-left: auto }
+.zoom .hint { margin-right: 8px }
+
+#stage {
+  position: relative;
+  overflow: hidden;
+  cursor: grab;
+  touch-action: pan-y;
+  user-select: none;
+}
+
+#stage:active { cursor: grabbing }
+
+.ruler {
+  display: block;
+  width: 100%;
+  height: 20px;
+  fill: var(--muted-foreground);
+  font: 10.5px var(--mono);
+  text-anchor: middle;
+}
+
+.key { display: flex; flex-wrap: wrap; gap: 4px 12px; padding: 0; list-style: none }
+.key li { display: flex; align-items: center; gap: 5px; margin: 0 }
+.key i { width: 12px; height: 10px; border-radius: 2px }
+.key .arc-key { border: 2px solid; border-bottom: 0; border-radius: 8px 8px 0 0 }
+.unconfirmed-key { border-top: 1px solid #3c5478; background: #17233a }

@@ -1,0 +1,109 @@
+// The timeline, which zooms from the whole match down to single ticks.
+import icons { Icon }
+import page
+import extra/gestures
+import ../drawing/arcs { DepthScale, Severity }
+import ../drawing/frame { Frame }
+import ../rules/cost { cost_of }
+import ../state/camera
+import ../state/session
+import ./icon_button { IconButton }
+import ./lane { Lane }
+
+pub view Timeline() {
+  live ticks = camera.shown.ticks()
+
+  <section class="panel" aria-label="Timeline">
+    <header>
+      <h2>"Rewinds"</h2>
+      <span id="shown" class="muted">"Showing {session.recorded.describe(@ticks)}"</span>
+      <ZoomButtons/>
+    </header>
+    <Stage/>
+    <Key/>
+  </section>
+}
+
+view ZoomButtons() {
+  <div class="zoom">
+    <span class="hint wide-only">"Drag to pan, Ctrl-scroll or pinch to zoom"</span>
+    <IconButton
+      label="Zoom out"
+      disabled={not camera.shown.can_zoom_out()}
+      on.click={camera.zoom(0.5)}
+    >
+      <Icon name={icons.zoom_out}/>
+    </IconButton>
+    <IconButton
+      label="Zoom in"
+      disabled={not camera.shown.can_zoom_in()}
+      on.click={camera.zoom(2.0)}
+    >
+      <Icon name={icons.zoom_in}/>
+    </IconButton>
+    <IconButton
+      label="Show every tick"
+      disabled={not camera.shown.can_zoom_out()}
+      on.click={camera.show_all()}
+    >
+      <Icon name={icons.move_horizontal}/>
+    </IconButton>
+  </div>
+}
+
+view Stage() {
+  var pixels = 800.0
+  var pointers = gestures.Pointers.new()
+  live frame = Frame { shown: camera.shown, pixels: @pixels }
+  live scale = DepthScale {
+    deepest: max(cost_of(session.recorded.rewinds()).deepest, 4),
+    pixels: if session.recorded.machines.size > 2 { 60.0 } else { 80.0 },
+  }
+
+  task measure {
+    await page.watch_rect("#stage", box => if box is some(found) {
+      @pixels = max(found.width, 1.0)
+    })
+  }
+
+  // A wheel that's turned up or down is left to scroll the page.
+  fn turn_wheel(event: PointerEvent) {
+    motion = gestures.wheel(event)
+    if motion.scale == 1.0 and motion.dx.abs() <= motion.dy.abs() { return }
+    event.prevent_default()
+    camera.follow(motion, event.width)
+  }
+
+  <div
+    id="stage"
+    on.pointerdown={@pointers.press(event)}
+    on.pointermove={if @pointers.move(event) is some(motion) { camera.follow(motion, event.width) }}
+    on.pointerup={@pointers.lift(event)}
+    on.pointercancel={@pointers.cancel(event)}
+    on.wheel={turn_wheel(event)}
+  >
+    <Ruler frame={@frame}/>
+    for machine in session.recorded.machines key machine.player {
+      <Lane machine={machine} frame={@frame} scale={@scale}/>
+    }
+  </div>
+}
+
+view Ruler(frame: Frame) {
+  live digits = "{session.recorded.number(session.recorded.length)}".size
+
+  <svg class="ruler" height="20" aria-hidden="true">
+    for tick in frame.marks(session.recorded.first_tick, 20.0 + 7.0 * F64(@digits)) {
+      <text x={frame.middle(tick)} y="11">"{session.recorded.number(tick)}"</text>
+      <rect x={frame.middle(tick)} y="15" width="1" height="5"/>
+    }
+  </svg>
+}
+
+view Key() {
+  <ul class="key hint" aria-label="Key">
+    <li>"Ticks rewound"</li>
+    for level in Severity.all { <li><i class="arc-key {level.name}"></i>{level.label}</li> }
+    <li><i class="unconfirmed-key"></i>"Ticks unconfirmed"</li>
+  </ul>
+}
