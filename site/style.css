@@ -18,6 +18,12 @@
 .felt { color: #ff6f7d }
 .harsh { color: #ffcb6b }
 
+/* What became of an input. */
+.punctual { color: #17654f }
+.right { color: #243a5c }
+.wrong { color: #b92f50 }
+.lost { color: #6b5a22 }
+
 html, body { background: var(--page) }
 
 h2 { margin: 0; font-size: 1rem }

@@ -1,5 +1,5 @@
 // A log is the raw record of a match: who sent which input to whom, and when it got there.
-import ../rules/feed { Buttons }
+import ../rules/feed { Buttons, written }
 
 pub const max_players = 8
 pub const max_ticks = 108_000  // That's half an hour at 60 ticks a second.
@@ -39,7 +39,7 @@ pub fn arrival_tick(arrival_us: Int, rate: Rate) -> Int {
 pub fn MatchLog.to_text(self) -> Text {
   var text = "rate {@rate}\ntick, from, to, buttons, arrival_ms\n"
   for packet in @packets {
-    buttons = if packet.buttons.is_empty() { "-" } else { packet.buttons }
+    buttons = written(packet.buttons)
     arrival = packet.arrival_us.map(us => (F64(us) / 1000.0).to_fixed(3)) else "lost"
     text.add("{packet.tick}, {packet.from}, {packet.to}, {buttons}, {arrival}\n")
   }

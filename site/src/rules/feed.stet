@@ -3,6 +3,10 @@
 // The buttons that a player holds for a tick, such as "A+→". It's empty if none are held.
 pub type Buttons = Text
 
+pub fn written(buttons: Str) -> Text {
+  if buttons.is_empty() { "-" } else { buttons }
+}
+
 // `arrival` is the first tick that the machine runs with this input in hand. So an input is late if
 // its arrival is after its own tick.
 pub data Input { buttons: Buttons, arrival: Int }

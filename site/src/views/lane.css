@@ -1,5 +1,8 @@
 .lane { display: block; width: 100%; border-radius: 6px; background: var(--well) }
-.lane + .lane { margin-top: 6px }
+.lane + .lane, .senders + .senders { margin-top: 6px }
+
+.senders { display: grid; align-content: end; color: var(--muted-foreground); font-size: 0.85rem }
+.senders span { overflow: hidden; text-overflow: ellipsis; white-space: nowrap }
 
 .name { fill: var(--foreground); font-size: 12.5px; font-weight: 600 }
 

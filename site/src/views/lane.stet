@@ -5,8 +5,13 @@ import ../drawing/arcs {
 import ../drawing/frame { Frame }
 import ../rules/machine { Machine }
 import ../state/session
+import ./input_row { InputRow, row_height }
 
 const title_height = 24.0
+
+fn lane_height(machine: Machine, scale: DepthScale) -> F64 {
+  title_height + scale.pixels + 2.0 + F64(machine.remotes.size) * row_height
+}
 
 pub view Lane(machine: Machine, frame: Frame, scale: DepthScale) {
   live name = session.recorded.players[machine.player]
@@ -15,13 +20,16 @@ pub view Lane(machine: Machine, frame: Frame, scale: DepthScale) {
   <svg
     id="lane-{machine.player}"
     class="lane"
-    style.height="{@baseline + 4.0}px"
+    style.height="{lane_height(machine, scale)}px"
     role="img"
     aria-label="Rewinds on {@name}'s machine"
   >
     <g transform="translate(0 {@baseline})">
       <path class="unconfirmed" d={unconfirmed_path(machine, frame, scale)}/>
       <DepthLines frame={frame} scale={scale}/>
+      for row, remote in machine.remotes {
+        <InputRow remote={remote} frame={frame} top={2.0 + F64(row) * row_height}/>
+      }
       <Arcs machine={machine} frame={frame} scale={scale}/>
     </g>
     <text class="name" x="10" y="17">"{@name}'s machine"</text>
@@ -48,4 +56,13 @@ view Arcs(machine: Machine, frame: Frame, scale: DepthScale) {
     />
     <path class="arrowheads {level.name}" d={arrowhead_path(alike, frame)}/>
   }
+}
+
+// The names beside a lane's rows of inputs.
+pub view Senders(machine: Machine, scale: DepthScale) {
+  <div class="senders" style.height="{lane_height(machine, scale)}px">
+    for remote in machine.remotes {
+      <span style.line-height="{row_height}px">"{session.recorded.players[remote.player]} ›"</span>
+    }
+  </div>
 }

@@ -1,6 +1,9 @@
 .zoom { display: flex; align-items: center; gap: 2px; margin-left: auto }
 .zoom .hint { margin-right: 8px }
 
+.lanes { display: grid; grid-template-columns: 52px minmax(0, 1fr) }
+.gutter { padding-top: 20px }
+
 #stage {
   position: relative;
   overflow: hidden;
@@ -25,3 +28,4 @@
 .key i { width: 12px; height: 10px; border-radius: 2px }
 .key .arc-key { border: 2px solid; border-bottom: 0; border-radius: 8px 8px 0 0 }
 .unconfirmed-key { border-top: 1px solid #3c5478; background: #17233a }
+.cell-key { background: currentColor }

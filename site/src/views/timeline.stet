@@ -3,15 +3,20 @@ import icons { Icon }
 import page
 import extra/gestures
 import ../drawing/arcs { DepthScale, Severity }
+import ../drawing/cells { Shade }
 import ../drawing/frame { Frame }
 import ../rules/cost { cost_of }
 import ../state/camera
 import ../state/session
 import ./icon_button { IconButton }
-import ./lane { Lane }
+import ./lane { Lane, Senders }
 
 pub view Timeline() {
   live ticks = camera.shown.ticks()
+  live scale = DepthScale {
+    deepest: max(cost_of(session.recorded.rewinds()).deepest, 4),
+    pixels: if session.recorded.machines.size > 2 { 60.0 } else { 80.0 },
+  }
 
   <section class="panel" aria-label="Timeline">
     <header>
@@ -19,7 +24,14 @@ pub view Timeline() {
       <span id="shown" class="muted">"Showing {session.recorded.describe(@ticks)}"</span>
       <ZoomButtons/>
     </header>
-    <Stage/>
+    <div class="lanes">
+      <div class="gutter">
+        for machine in session.recorded.machines key machine.player {
+          <Senders machine={machine} scale={@scale}/>
+        }
+      </div>
+      <Stage scale={@scale}/>
+    </div>
     <Key/>
   </section>
 }
@@ -51,14 +63,10 @@ view ZoomButtons() {
   </div>
 }
 
-view Stage() {
+view Stage(scale: DepthScale) {
   var pixels = 800.0
   var pointers = gestures.Pointers.new()
   live frame = Frame { shown: camera.shown, pixels: @pixels }
-  live scale = DepthScale {
-    deepest: max(cost_of(session.recorded.rewinds()).deepest, 4),
-    pixels: if session.recorded.machines.size > 2 { 60.0 } else { 80.0 },
-  }
 
   task measure {
     await page.watch_rect("#stage", box => if box is some(found) {
@@ -84,7 +92,7 @@ view Stage() {
   >
     <Ruler frame={@frame}/>
     for machine in session.recorded.machines key machine.player {
-      <Lane machine={machine} frame={@frame} scale={@scale}/>
+      <Lane machine={machine} frame={@frame} scale={scale}/>
     }
   </div>
 }
@@ -104,6 +112,9 @@ view Key() {
   <ul class="key hint" aria-label="Key">
     <li>"Ticks rewound"</li>
     for level in Severity.all { <li><i class="arc-key {level.name}"></i>{level.label}</li> }
-    <li><i class="unconfirmed-key"></i>"Ticks unconfirmed"</li>
+    <li><i class="unconfirmed-key"></i>"Unconfirmed"</li>
+    for shade in Shade.all {
+      <li><i class="cell-key {shade.name}"></i>{shade.label}</li>
+    }
   </ul>
 }

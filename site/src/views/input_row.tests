@@ -1,0 +1,32 @@
+import test_tabs { BrowserTab, css }
+import ../helpers { example_tick_at, open_example, paste_log }
+
+with test_tabs
+
+fn cells_drawn(tab: BrowserTab, selector: Str) -> List<Int> {
+  path = tab.attribute(css(selector), "d") else ""
+  path.split('M').list()[1..].map(stroke => example_tick_at(tab, stroke.cut(' ').0))
+}
+
+test "each input's cell is shaded by what became of it" {
+  tab = open_example()
+  expect tab.texts(css(".senders span")) == ["Bo ›", "Ana ›"]
+  expect cells_drawn(tab, "#lane-0 .wrong") == [2, 5, 6]
+  expect cells_drawn(tab, "#lane-1 .wrong") == [3, 6, 7]
+  expect cells_drawn(tab, "#lane-1 .right") == [1, 2, 4, 5, 8, 9]
+  expect cells_drawn(tab, "#lane-1 .punctual") == [0]
+}
+
+test "up close, the cells show the real buttons and the wrong guesses" {
+  tab = open_example()
+  expect tab.texts(css("#lane-0 .real")).join(" ") == "- - → → → A+→ A+→ → → →"
+  expect tab.texts(css("#lane-0 .guess")) == ["none", "→", "→"]
+}
+
+test "an input that never arrives isn't shown, and long buttons are cut short" {
+  tab = open_example()
+  paste_log(tab, "0 Bo Ana A lost\n11 Bo Ana Block+Crouch+Grab 0")
+  expect cells_drawn(tab, "#lane-0 .lost").size == 11
+  labels = tab.texts(css("#lane-0 .real"))
+  expect labels[0] == "?" and labels[11].starts_with("Block") and labels[11].ends_with("…")
+}
