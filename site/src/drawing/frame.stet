@@ -9,14 +9,15 @@ pub fn Frame.left(self, tick: Int) -> F64 { @shown.fraction_at(F64(tick)) * @pix
 
 pub fn Frame.middle(self, tick: Int) -> F64 { @left(tick) + @tick_width() / 2.0 }
 
-// The ticks to label, at least `gap` pixels apart. Each has a round number in the log.
+// The ticks to label, at least `gap` pixels apart and clear of the edges. Each has a round number
+// in the log.
 pub fn Frame.marks(self, first_tick: Int, gap: F64) -> List<Int> {
   step = round_step(gap / @tick_width())
   ticks = @shown.ticks()
   var marks = List<Int>()
   var tick = (first_tick + ticks.from).ceil_div(step) * step - first_tick
   while tick < ticks.to {
-    marks.push(tick)
+    if gap / 3.0 <= @middle(tick) <= @pixels - gap / 3.0 { marks.push(tick) }
     tick += step
   }
 

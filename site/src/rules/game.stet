@@ -74,3 +74,9 @@ pub fn Game.describe(self, ticks: Span) -> Text {
   if ticks.size() == 1 { return "tick {@number(ticks.from)}" }
   "ticks {@number(ticks.from)}–{@number(ticks.to - 1)}"
 }
+
+// When a tick starts, as in "1:05".
+pub fn Game.clock(self, tick: Int) -> Text {
+  seconds = @number(tick) / @rate
+  "{seconds / 60}:{(seconds % 60).zero_pad(2)}"
+}

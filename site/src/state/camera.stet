@@ -1,11 +1,19 @@
 // Which ticks the timeline shows.
 import extra/gestures { Motion }
 import ../drawing/viewport { Viewport }
+import ../rules/span { Span }
 import ./session
 
 pub var shown = Viewport.whole(session.recorded.length)
 
 pub fn show_all() { @shown = Viewport.whole(session.recorded.length) }
+
+// Shows some ticks, with a margin on each side.
+pub fn show(ticks: Span) {
+  margin = max(F64(ticks.size()) / 12.0, 4.0)
+  @shown =
+    Viewport(F64(ticks.from) - margin, F64(ticks.size()) + 2.0 * margin, session.recorded.length)
+}
 
 pub fn zoom(factor: F64) { @shown = @shown.zoomed(factor, 0.5) }
 

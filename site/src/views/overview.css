@@ -3,6 +3,18 @@
 .names, #heat { display: grid; align-content: start; gap: 3px }
 .names span { overflow: hidden; line-height: var(--strip-height); text-overflow: ellipsis; white-space: nowrap }
 
+#heat { position: relative; cursor: crosshair; touch-action: pan-y; user-select: none }
+
+.patch { inset-block: -3px; border-radius: 3px; outline: 2px solid #fff }
+.in-view { bottom: -9px; height: 3px; border-radius: 2px; background: var(--accent-blue) }
+
+.axis { position: relative; grid-column: 2; height: 22px; font: 10.5px var(--mono) }
+.axis span { position: absolute; top: 11px; translate: -50% }
+
+.patches { display: flex; flex-wrap: wrap; align-items: center; gap: 6px }
+.rough { border: 1px solid var(--line); border-radius: 99px; background: var(--well); font-weight: 400 }
+.rough:hover, .rough[aria-pressed="true"] { border-color: var(--accent-blue); color: var(--accent-blue) }
+
 .strip {
   width: 100%;
   height: var(--strip-height);

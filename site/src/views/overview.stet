@@ -1,10 +1,20 @@
 // The whole match, as a heat strip for each machine.
 import ../rules/heat { stripes, top_level }
 import ../rules/machine { Machine }
+import ../drawing/frame { round_step }
+import ../drawing/viewport { Viewport }
+import ../state/camera
+import ../state/selection
 import ../state/session
+import ./band { Band }
 import ./masthead { Totals }
 
 const stripe_count = 200
+
+// How many pixels a click may wander before it's a drag.
+const click_slack = 4.0
+
+live whole = Viewport.whole(session.recorded.length)
 
 pub view Overview() {
   <section class="panel" aria-label="Whole match">
@@ -19,11 +29,69 @@ pub view Overview() {
           <span>{session.recorded.players[machine.player]}</span>
         }
       </div>
-      <div id="heat">
-        for machine in session.recorded.machines key machine.player { <Strip machine={machine}/> }
-      </div>
+      <Strips/>
+      <TimeAxis/>
     </div>
+    <PatchButtons/>
   </section>
+}
+
+view Strips() {
+  var pressed_x: F64? = none  // It's none once the pointer has left the spot.
+
+  fn move(event: PointerEvent) {
+    if @pressed_x is some(x) and (event.x - x).abs() < click_slack { return }
+    @pressed_x = none
+    selection.drag_to(@whole.tick_at(event.x / event.width))
+  }
+
+  <div
+    id="heat"
+    on.pointerdown={
+      if event.button != 0 { return }
+      @pressed_x = event.x
+      selection.begin_drag(@whole.tick_at(event.x / event.width))
+    }
+    on.pointermove={move(event)}
+    on.pointerup={selection.finish_drag()}
+    on.pointercancel={selection.cancel_drag()}
+  >
+    for machine in session.recorded.machines key machine.player { <Strip machine={machine}/> }
+    <Band class="in-view" ticks={camera.shown.ticks()} within={@whole}/>
+    if selection.patch is some(patch) { <Band class="patch" ticks={patch} within={@whole}/> }
+  </div>
+}
+
+view TimeAxis() {
+  live game = session.recorded
+  live step = @game.rate * round_step(F64(@game.length) / F64(@game.rate) / 7.0)
+
+  <div class="axis hint" aria-hidden="true">
+    for tick in (-@game.first_tick).floor_mod(@step)..@game.length by @step {
+      <span style.left="{100.0 * @whole.fraction_at(F64(tick))}%">{@game.clock(tick)}</span>
+    }
+  </div>
+}
+
+view PatchButtons() {
+  <div class="patches">
+    <span class="hint">
+      if selection.roughest.is_empty() {
+        "No machine ever had to rewind. If you expected some to, check that times count from tick 0."
+      } else {
+        "Drag across the strips to select a patch, or pick one of the roughest:"
+      }
+    </span>
+    for patch in selection.roughest key patch.from {
+      <button
+        class="small rough"
+        aria-pressed={selection.patch == patch}
+        on.click={selection.visit(patch)}
+      >
+        {session.recorded.describe(patch)}
+      </button>
+    }
+  </div>
 }
 
 view Strip(machine: Machine) {

@@ -1,5 +1,5 @@
-import test_tabs { BrowserTab, css }
-import ../helpers { open_example }
+import test_tabs { BrowserTab, css, open_tab }
+import ../helpers { open_example, paste_log, point_at_tick }
 
 with test_tabs
 
@@ -17,4 +17,55 @@ test "each strip is hot on the ticks that its machine replayed" {
   tab = open_example()
   expect heat_levels(tab, 1) == "0 0 4 4 0 4 4 4 4 4 0 0"
   expect heat_levels(tab, 2) == "0 0 0 4 0 0 4 7 4 0 0 0"
+}
+
+// The first and last of the example's ticks that the selection's box covers.
+fn selected(tab: BrowserTab) -> (Int, Int) {
+  (strips, box) = (tab.bounding_box(css("#heat")), tab.bounding_box(css("#heat .patch")))
+  edges = [box.x, box.x + box.width].map(
+    x => ((x - strips.x) / strips.width * 12.0).round().to_int_clamped(-9, 99)
+  )
+  (edges[0], edges[1] - 1)
+}
+
+test "a drag selects in either direction, and stops at the match's end" {
+  tab = open_example()
+  point_at_tick(tab, "#heat", 7)
+  tab.pointer_down()
+  tab.point_at(css("#heat"), tab.bounding_box(css("#heat")).width + 15.0, 10.0)
+  expect selected(tab) == (7, 11)
+  point_at_tick(tab, "#heat", 2)
+  tab.pointer_up()
+  point_at_tick(tab, "#heat", 9)
+  expect selected(tab) == (2, 7)
+}
+
+test "a click selects the ticks around it, and an interrupted drag leaves them selected" {
+  tab = open_example()
+  point_at_tick(tab, "#heat", 9)
+  tab.pointer_down()
+  tab.pointer_up()
+  expect selected(tab) == (8, 10)
+  tab.finger_down(css("#heat"), 5.0, 10.0)
+  tab.finger_move(css("#heat"), 150.0, 10.0)
+  expect selected(tab) == (0, 1)
+  tab.cancel_touch()
+  expect selected(tab) == (8, 10)
+}
+
+test "the roughest patches are offered in order" {
+  tab = open_example()
+  expect tab.count(css(".patch")) == 0
+  expect tab.texts(css(".rough")) == ["ticks 5–7", "ticks 1–3"]
+  tab.click("ticks 1–3")
+  expect selected(tab) == (1, 3)
+  paste_log(tab, "0 Ana Bo A 0")
+  expect tab.has_text(css(".patches"), "No machine ever had to rewind.")
+}
+
+test "a long match opens at its roughest patch" {
+  tab = open_tab("/")
+  expect tab.texts(css(".rough[aria-pressed=true]")) == [tab.texts(css(".rough"))[0]]
+  expect tab.texts(css(".axis span")) == ["0:00", "0:10", "0:20", "0:30", "0:40", "0:50", "1:00"]
+  expect tab.is_enabled("Zoom out")
 }

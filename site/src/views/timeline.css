@@ -14,6 +14,8 @@
 
 #stage:active { cursor: grabbing }
 
+.patch { inset-block: 19px 0; border: 1px solid #fff4; border-top: 2px solid #fff; border-bottom: 0 }
+
 .ruler {
   display: block;
   width: 100%;

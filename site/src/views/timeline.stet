@@ -7,7 +7,9 @@ import ../drawing/cells { Shade }
 import ../drawing/frame { Frame }
 import ../rules/cost { cost_of }
 import ../state/camera
+import ../state/selection
 import ../state/session
+import ./band { Band }
 import ./icon_button { IconButton }
 import ./lane { Lane, Senders }
 
@@ -93,6 +95,9 @@ view Stage(scale: DepthScale) {
     <Ruler frame={@frame}/>
     for machine in session.recorded.machines key machine.player {
       <Lane machine={machine} frame={@frame} scale={scale}/>
+    }
+    if selection.patch is some(patch) {
+      <Band class="patch" ticks={patch} within={camera.shown}/>
     }
   </div>
 }

@@ -1,0 +1,56 @@
+// The patch that's selected, and the drag that may be about to replace it.
+import ../rules/patches { rough_patches }
+import ../rules/span { Span }
+import ./camera
+import ./session
+
+var chosen: Span? = none
+
+// `end` is none until the pointer has moved far enough not to be a click.
+type Drag { start: Size, end: Size? = none }
+
+var drag: Drag? = none
+
+pub live patch: Span? = if @drag is some(drag) and drag.end is some(end) {
+  Span.between(drag.start, end)
+} else {
+  @chosen
+}
+
+// A click selects two seconds, or a quarter of a short match.
+live usual_size: Size = min(2 * session.recorded.rate, session.recorded.length.ceil_div(4))
+
+pub live roughest =
+  rough_patches(session.recorded.rewinds(), session.recorded.length, @usual_size, 5)
+
+pub fn select(ticks: Span) {
+  @drag = none
+  @chosen = ticks
+}
+
+// Selects a patch, and brings it into view.
+pub fn visit(ticks: Span) {
+  select(ticks)
+  camera.show(ticks)
+}
+
+pub fn clear() {
+  @drag = none
+  @chosen = none
+}
+
+pub fn begin_drag(tick: Size) { @drag = Drag { start: tick } }
+
+pub fn drag_to(tick: Size) {
+  if edit @drag is some(drag) { drag.end = tick }
+}
+
+pub fn finish_drag() {
+  ended = @drag else return
+  visit(match ended.end {
+    some(end) => Span.between(ended.start, end)
+    none => Span.around(ended.start, @usual_size, session.recorded.length)
+  })
+}
+
+pub fn cancel_drag() { @drag = none }

@@ -1,0 +1,1 @@
+.band { position: absolute; min-width: 2px; pointer-events: none }
