@@ -7,3 +7,10 @@ main {
   padding: 14px clamp(8px, 1.5vw, 24px) 32px;
   background: none;
 }
+
+.workbench { display: grid; grid-template-columns: minmax(0, 1fr); align-items: start; gap: 12px }
+
+@media (min-width: 1050px) {
+  .workbench { grid-template: auto 1fr / minmax(0, 1fr) 380px }
+  aside { position: sticky; top: 12px; grid-area: 1 / 2 / span 2 }
+}

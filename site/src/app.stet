@@ -3,12 +3,16 @@ import ./views/log_dialog { LogDialog }
 import ./views/masthead { Masthead }
 import ./views/overview { Overview }
 import ./views/timeline { Timeline }
+import ./views/tradeoff { Tradeoff }
 
 view Page() {
   <main class="dark">
     <Masthead/>
     <Overview/>
-    <Timeline/>
+    <div class="workbench">
+      <Timeline/>
+      <aside><Tradeoff/></aside>
+    </div>
     if log_dialog.is_open { <LogDialog/> }
     <tooltips.Tooltips/>
   </main>

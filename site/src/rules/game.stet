@@ -1,5 +1,6 @@
 // A whole match, rebuilt from its log. Ticks count from 0 here, even if the log starts later.
 import ../logs/log { MatchLog, Rate, arrival_tick }
+import ./delay { Delay }
 import ./feed { Delivery, Input, collect }
 import ./machine { Machine }
 import ./rewinds { Rewind }
@@ -55,6 +56,11 @@ fn last_arrival(machines: [Machine]) -> Int {
   }
 
   last
+}
+
+// The same match, played with more input delay.
+pub fn Game.with_delay(self, delay: Delay) -> Game {
+  Game { ..self, machines: @machines.map(machine => machine.with_delay(delay)) }
 }
 
 // Every machine's rewinds.

@@ -1,6 +1,7 @@
 // The match that's open.
 import ../logs/generator { Scenario, generate }
 import ../logs/log { MatchLog }
+import ../rules/delay { Delay }
 import ../rules/game { Game, rebuild }
 
 pub type Source = generated(scenario: Scenario, seed: Int) | given(title: Text)
@@ -8,6 +9,15 @@ pub type Source = generated(scenario: Scenario, seed: Int) | given(title: Text)
 pub var source: Source = :generated(:wifi, 1)
 pub var match_log = generate(:wifi, 1)
 pub live recorded: Game = rebuild(@match_log)
+
+pub var added_delay: Delay = 0
+
+// The match as it's drawn, which is with the delay that's being tried.
+pub live played: Game = if @added_delay == 0 {
+  @recorded
+} else {
+  @recorded.with_delay(@added_delay)
+}
 
 pub live title: Text = match @source {
   :generated(scenario, seed) => "{scenario.title} #{seed}"
@@ -17,4 +27,7 @@ pub live title: Text = match @source {
 pub fn replace_match(from: Source, take opened: MatchLog) {
   @source = from
   @match_log = opened
+  @added_delay = 0
 }
+
+pub fn try_delay(ticks: Delay) { @added_delay = ticks }

@@ -14,3 +14,4 @@ text.depth { fill: var(--muted-foreground); font-size: 10px; text-anchor: end }
 .arcs { fill: currentColor; fill-opacity: 0.09; stroke: currentColor; stroke-width: 1.6 }
 .arcs.dense { stroke-width: 0.8 }
 .arrowheads { fill: currentColor }
+.recorded { fill: none; stroke: #8794ad99; stroke-dasharray: 3 3 }

@@ -4,6 +4,7 @@ import ../drawing/arcs {
 }
 import ../drawing/frame { Frame }
 import ../rules/machine { Machine }
+import ../rules/rewinds { Rewind }
 import ../state/session
 import ./input_row { InputRow, row_height }
 
@@ -13,7 +14,8 @@ fn lane_height(machine: Machine, scale: DepthScale) -> F64 {
   title_height + scale.pixels + 2.0 + F64(machine.remotes.size) * row_height
 }
 
-pub view Lane(machine: Machine, frame: Frame, scale: DepthScale) {
+// `recorded` has the rewinds that the machine made without any added delay.
+pub view Lane(machine: Machine, recorded: [Rewind], frame: Frame, scale: DepthScale) {
   live name = session.recorded.players[machine.player]
   live baseline = title_height + scale.pixels
 
@@ -29,6 +31,9 @@ pub view Lane(machine: Machine, frame: Frame, scale: DepthScale) {
       <DepthLines frame={frame} scale={scale}/>
       for row, remote in machine.remotes {
         <InputRow remote={remote} frame={frame} top={2.0 + F64(row) * row_height}/>
+      }
+      if session.added_delay > 0 {
+        <path class="recorded" d={arc_path(in_frame(recorded, frame), frame, scale)}/>
       }
       <Arcs machine={machine} frame={frame} scale={scale}/>
     </g>

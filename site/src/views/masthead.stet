@@ -59,18 +59,23 @@ fn download_log() {
 }
 
 pub view Totals() {
-  live cost = cost_of(session.recorded.rewinds())
-  live wrong = session.recorded.count_inputs(verdict => verdict is :guessed_wrong(_))
-  live late = @wrong + session.recorded.count_inputs(verdict => verdict == :guessed_right)
-  live missing = session.recorded.count_inputs(verdict => verdict == :missing)
+  live cost = cost_of(session.played.rewinds())
+  live wrong = session.played.count_inputs(verdict => verdict is :guessed_wrong(_))
+  live late = @wrong + session.played.count_inputs(verdict => verdict == :guessed_right)
+  live missing = session.played.count_inputs(verdict => verdict == :missing)
 
-  <ul class="totals" aria-label="Totals as recorded">
+  <ul class="totals" aria-label="Totals">
     <Total count={@late} one="late input" many="late inputs"/>
     <Total count={@wrong} one="guessed wrong" many="guessed wrong"/>
     <Total count={@cost.rewinds} one="rewind" many="rewinds"/>
     <Total count={@cost.replayed} one="tick replayed" many="ticks replayed"/>
     if @missing > 0 {
       <Total count={@missing} one="input never arrived" many="inputs never arrived"/>
+    }
+    if session.added_delay > 0 {
+      <li class="primary">
+        "with {session.added_delay.with_noun("tick", "ticks")} of added delay"
+      </li>
     }
   </ul>
 }

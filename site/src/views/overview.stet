@@ -56,7 +56,7 @@ view Strips() {
     on.pointerup={selection.finish_drag()}
     on.pointercancel={selection.cancel_drag()}
   >
-    for machine in session.recorded.machines key machine.player { <Strip machine={machine}/> }
+    for machine in session.played.machines key machine.player { <Strip machine={machine}/> }
     <Band class="in-view" ticks={camera.shown.ticks()} within={@whole}/>
     if selection.patch is some(patch) { <Band class="patch" ticks={patch} within={@whole}/> }
   </div>

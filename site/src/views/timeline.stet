@@ -93,8 +93,13 @@ view Stage(scale: DepthScale) {
     on.wheel={turn_wheel(event)}
   >
     <Ruler frame={@frame}/>
-    for machine in session.recorded.machines key machine.player {
-      <Lane machine={machine} frame={@frame} scale={scale}/>
+    for i, machine in session.played.machines key machine.player {
+      <Lane
+        machine={machine}
+        recorded={session.recorded.machines[i].rewinds}
+        frame={@frame}
+        scale={scale}
+      />
     }
     if selection.patch is some(patch) {
       <Band class="patch" ticks={patch} within={camera.shown}/>
@@ -114,11 +119,15 @@ view Ruler(frame: Frame) {
 }
 
 view Key() {
+  live has_losses = session.recorded.count_inputs(verdict => verdict == :missing) > 0
+
   <ul class="key hint" aria-label="Key">
     <li>"Ticks rewound"</li>
     for level in Severity.all { <li><i class="arc-key {level.name}"></i>{level.label}</li> }
+    if session.added_delay > 0 { <li><i class="arc-key recorded"></i>"As recorded"</li> }
     <li><i class="unconfirmed-key"></i>"Unconfirmed"</li>
     for shade in Shade.all {
+      if shade == :lost and not @has_losses { continue }
       <li><i class="cell-key {shade.name}"></i>{shade.label}</li>
     }
   </ul>

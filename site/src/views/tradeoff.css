@@ -1,0 +1,20 @@
+.scope { display: flex; flex-wrap: wrap; align-items: center; gap: 6px }
+.scope b { margin-right: auto; font-weight: 500 }
+
+input { width: 100% }
+
+#outcome { min-height: 3lh; margin: 0 }
+
+.choices :global(table) { width: 100%; min-width: 0 }
+.choices :global(th), .choices :global(td) { height: 27px; padding: 0 6px; font-size: 0.85rem; white-space: nowrap }
+.choices :global(tr) { --row-background: var(--panel); position: relative }
+.choices :global(tr:has([aria-pressed="true"])) { --row-background: #22314d; font-weight: 700 }
+.choices :global(th) { background: var(--panel) }
+
+/* A row's button covers the whole row. */
+.try::after { content: ""; position: absolute; inset: 0 }
+
+/* The two bars grow away from each other, as the two sides of the trade. */
+.bar { display: block; min-width: 5.4em; padding: 1px 5px; background-repeat: no-repeat }
+.lag { background-image: linear-gradient(#2b6295 0 0); background-position: right; text-align: right }
+.rewinds { background-image: linear-gradient(#b92f50 0 0); text-align: left }

@@ -1,0 +1,129 @@
+// What each amount of input delay would cost, and what it would save in the selected patch.
+import fields
+import extra/data_table
+import ../rules/cost { Cost, cost_by_delay }
+import ../rules/delay { Delay, max_delay }
+import ../rules/patches { in_patch }
+import ../state/camera
+import ../state/selection
+import ../state/session
+
+data Choice { delay: Delay, lag: Text, rewinds: Int, replayed: Int, deepest: Int }
+
+Choice is fields.Fields
+
+live costs = match selection.patch {
+  some(patch) => cost_by_delay(in_patch(session.recorded.rewinds(), patch))
+  none => cost_by_delay(session.recorded.rewinds())
+}
+
+fn lag(ticks: Int) -> Text { "{session.recorded.milliseconds(ticks).to_fixed(0)} ms" }
+
+fn choice_of(ticks: Delay) -> Choice {
+  Cost { rewinds, replayed, deepest } = @costs[ticks]
+  Choice { delay: ticks, lag: lag(ticks), rewinds, replayed, deepest }
+}
+
+pub view Tradeoff() {
+  <section class="panel" aria-label="Input delay">
+    <h2>"What would input delay buy?"</h2>
+    <Scope/>
+    <label>
+      "Added delay"
+      <input
+        type="range"
+        min="0"
+        max={max_delay}
+        value={session.added_delay}
+        on.input={session.try_delay(value)}
+      />
+    </label>
+    <Choices/>
+    <p id="outcome" role="status"><Outcome/></p>
+    <p class="hint">
+      "This counts every machine's rewinds that go back into these ticks. "
+      "It assumes that players press the same buttons at the same times."
+    </p>
+  </section>
+}
+
+view Scope() {
+  <div class="scope">
+    <b id="scope">
+      if selection.patch is some(patch) {
+        "In {session.recorded.describe(patch)}"
+      } else {
+        "In the whole match"
+      }
+    </b>
+    <button class="small" on.click={selection.select(camera.shown.ticks())}>
+      "Use ticks in view"
+    </button>
+    <button class="small" disabled={selection.patch is none} on.click={selection.clear()}>
+      "Clear"
+    </button>
+  </div>
+}
+
+view Choices() {
+  live columns = [
+    data_table.column("delay", "Delay", sortable: false),
+    data_table.column("lag", "Input lag", sortable: false, numeric: true),
+    data_table.column("rewinds", "Rewinds", sortable: false),
+    data_table.column("replayed", "Replayed", sortable: false, numeric: true),
+    data_table.column("deepest", "Deepest", sortable: false, numeric: true),
+  ]
+  live choices = List.filled_by(max_delay + 1, ticks => choice_of(Delay(ticks)))
+  live table = data_table.table(@choices, choice => "{choice.delay}", @columns)
+
+  <data_table.Table class="choices" table={@table} label="Each delay" cards={false}>
+    view cell(choice, field) {
+      match field {
+        "delay" => <TryButton ticks={choice.delay}/>
+        "lag" => <Bar class="lag" amount={choice.delay} most={max_delay} text={choice.lag}/>
+        "rewinds" => <Bar
+          class="rewinds"
+          amount={choice.rewinds}
+          most={@costs[0].rewinds}
+          text={choice.rewinds.with_commas()}
+        />
+        else => "{@table.cell_text(choice, field)}"
+      }
+    }
+  </data_table.Table>
+}
+
+view TryButton(ticks: Delay) {
+  <button
+    class="plain try"
+    aria-label="Try {ticks.with_noun("tick", "ticks")} of delay"
+    aria-pressed={session.added_delay == ticks}
+    on.click={session.try_delay(ticks)}
+  >
+    "+{ticks}"
+  </button>
+}
+
+view Bar(amount: Int, most: Int, text: Str, ...span) {
+  <span class="bar" style.background-size="{100 * amount / max(most, 1)}%" ...>{text}</span>
+}
+
+view Outcome() {
+  live before = @costs[0]
+  live after = @costs[session.added_delay]
+
+  if session.added_delay > 0 {
+    "Every press would show " <b>"{lag(session.added_delay)} later"</b> ". "
+  }
+  if @before.rewinds == 0 {
+    "There are no rewinds here to remove."
+  } else if session.added_delay == 0 {
+    "Removing every rewind here would take "
+    <b>"{@before.deepest.with_noun("tick", "ticks")} ({lag(@before.deepest)})"</b>
+    " of delay. Pick a row to see the arcs shrink."
+  } else {
+    "In return, "
+    <b>"rewinds go from {@before.rewinds.with_commas()} to {@after.rewinds.with_commas()}"</b>
+    ", and replayed ticks from {@before.replayed.with_commas()} to {@after.replayed.with_commas()}."
+  }
+}

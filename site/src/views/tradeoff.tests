@@ -1,0 +1,60 @@
+import test_tabs { BrowserTab, css }
+import ../helpers { arcs_drawn, open_example, paste_log }
+
+with test_tabs
+
+fn outcome(tab: BrowserTab) -> Text { tab.texts(css("#outcome"))[0] }
+
+// The example's rewinds are 2, 5, 1, 1 and 3 ticks deep.
+test "the table has each delay's lag, rewinds, replayed ticks and deepest rewind" {
+  tab = open_example()
+  expect tab.texts(css("#scope")) == ["In the whole match"]
+  expect tab.texts(css("tbody tr")) == [
+    "+0 0 ms 5 12 5", "+1 20 ms 3 7 4", "+2 40 ms 2 4 3", "+3 60 ms 1 2 2", "+4 80 ms 1 1 1",
+    "+5 100 ms 0 0 0", "+6 120 ms 0 0 0", "+7 140 ms 0 0 0", "+8 160 ms 0 0 0",
+  ]
+  expect (tab.attribute(css(".rewinds", text: "3"), "style") else "").contains(" 60%")
+  expect (tab.attribute(css(".lag", text: "40 ms"), "style") else "").contains(" 25%")
+  expect outcome(tab)
+    .starts_with("Removing every rewind here would take 5 ticks (100 ms) of delay.")
+}
+
+test "a patch counts just the rewinds that go back into it" {
+  tab = open_example()
+  tab.click("ticks 1–3")
+  expect tab.texts(css("tbody tr"))[..3] == ["+0 0 ms 2 3 2", "+1 20 ms 1 1 1", "+2 40 ms 0 0 0"]
+  tab.type("Added delay", "1")
+  expect outcome(tab)
+    == "Every press would show 20 ms later. In return, rewinds go from 2 to 1, and replayed ticks from 3 to 1."
+
+  tab.click("Show every tick")
+  tab.click("Zoom in")
+  tab.scroll_by(css("#stage"), 5000.0, 0.0)
+  tab.click("Use ticks in view")
+  expect tab.texts(css("#scope")) == ["In ticks 6–11"]
+  expect tab.texts(css("tbody tr"))[0] == "+0 0 ms 2 4 3"
+  tab.click("Clear")
+  expect tab.texts(css("tbody tr"))[0] == "+0 0 ms 5 12 5"
+}
+
+test "trying a delay redraws the match, over the arcs that it had" {
+  tab = open_example()
+  tab.click("Try 2 ticks of delay")
+  expect tab.value("Added delay") == "2"
+  expect arcs_drawn(tab, "#lane-0 .arcs.slight") == ["8 to 5"]
+  expect arcs_drawn(tab, "#lane-0 .recorded") == ["4 to 2", "10 to 5"]
+  expect arcs_drawn(tab, "#lane-1 .arcs.slight") == ["7 to 6"]
+  expect arcs_drawn(tab, "#lane-1 .recorded") == ["4 to 3", "8 to 7", "9 to 6"]
+  expect tab.count(css(".strip rect")) == 4
+  expect tab.texts(css(".totals li")).join(", ")
+    == "6 late inputs, 3 guessed wrong, 2 rewinds, 4 ticks replayed, with 2 ticks of added delay"
+}
+
+test "another match starts with no delay and no patch" {
+  tab = open_example()
+  tab.click("ticks 5–7")
+  tab.click("Try 8 ticks of delay")
+  paste_log(tab, "0 Ana Bo A 0")
+  expect tab.value("Added delay") == "0" and tab.texts(css("#scope")) == ["In the whole match"]
+  expect outcome(tab) == "There are no rewinds here to remove."
+}
