@@ -42,3 +42,16 @@ h2 { margin: 0; font-size: 1rem }
 .panel > header { display: flex; flex-wrap: wrap; align-items: center; gap: 6px 12px }
 
 .hint { margin: 0; color: var(--muted-foreground); font-size: 0.8rem }
+
+.legend { display: flex; flex-wrap: wrap; gap: 4px 12px; padding: 0; list-style: none }
+.legend li { display: flex; align-items: center; gap: 5px; margin: 0 }
+.legend i { width: 12px; height: 10px; border-radius: 2px }
+
+.playhead { inset-block: 0; background: #7cc4ff30; box-shadow: 0 0 0 1px #7cc4ffb0 }
+
+/* How sure a machine is of an input. */
+.slot-confirmed { border: 1px solid #1f8568; background: #124a3c }
+.slot-arrived { border: 1px solid #3f6296; background: #243a5c }
+.slot-guessed { border: 1px dashed #8794ad }
+.slot-changed { background: #b92f50 }
+.slot-changed.slot-guessed { background: #b92f5055 }

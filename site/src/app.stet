@@ -1,4 +1,5 @@
 import widgets/tooltips
+import ./views/inspector { Inspector }
 import ./views/log_dialog { LogDialog }
 import ./views/masthead { Masthead }
 import ./views/overview { Overview }
@@ -12,6 +13,7 @@ view Page() {
     <div class="workbench">
       <Timeline/>
       <aside><Tradeoff/></aside>
+      <Inspector/>
     </div>
     if log_dialog.is_open { <LogDialog/> }
     <tooltips.Tooltips/>

@@ -3,6 +3,12 @@
 // The buttons that a player holds for a tick, such as "A+→". It's empty if none are held.
 pub type Buttons = Text
 
+// For where a dash wouldn't be clear, as in a sentence or when it's struck out.
+pub fn spoken(buttons: Str) -> Text {
+  if buttons.is_empty() { "none" } else { buttons }
+}
+
+// As a log has them.
 pub fn written(buttons: Str) -> Text {
   if buttons.is_empty() { "-" } else { buttons }
 }
@@ -79,13 +85,14 @@ pub spec fn belief(feed: [Input?], tick: Int, now: Int) -> Buttons {
 }
 
 pub fn believed(feed: [Input?], tick: Size, now: Int) -> Buttons {
-  require tick < feed.size
   claim result == belief(feed, tick, now)
 
   for earlier in reverse 0..=tick {
     invariant belief(feed, tick, now) == belief(feed, earlier, now)
 
-    if feed[earlier] is some(input) and input.arrival <= now { return input.buttons }
+    if earlier < feed.size and feed[earlier] is some(input) and input.arrival <= now {
+      return input.buttons
+    }
   }
 
   ""

@@ -21,3 +21,8 @@ pub fn zoom(factor: F64) { @shown = @shown.zoomed(factor, 0.5) }
 pub fn follow(motion: Motion, pixels: F64) {
   @shown = @shown.panned(-motion.dx / pixels).zoomed(motion.scale, motion.x / pixels)
 }
+
+pub fn bring_into_view(tick: Size) {
+  if 0.0 <= @shown.fraction_at(F64(tick) + 0.5) <= 1.0 { return }
+  @shown = Viewport(F64(tick) - @shown.width / 2.0, @shown.width, session.recorded.length)
+}

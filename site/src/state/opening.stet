@@ -2,6 +2,7 @@
 import ../logs/generator { Scenario, generate }
 import ../logs/log { MatchLog }
 import ./camera
+import ./playhead
 import ./selection
 import ./session { Source }
 
@@ -18,6 +19,8 @@ fn start_over() {
   camera.show_all()
   is_long = session.recorded.length > 4 * session.recorded.rate
   if is_long and selection.roughest.first() is some(patch) { selection.visit(patch) }
+  deepest = selection.rewinds.max_by(rewind => rewind.depth())
+  playhead.go_to(deepest?.at else 0)
 }
 
 pub fn open_generated(scenario: Scenario, seed: Int) {

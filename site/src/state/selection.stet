@@ -1,5 +1,5 @@
 // The patch that's selected, and the drag that may be about to replace it.
-import ../rules/patches { rough_patches }
+import ../rules/patches { in_patch, rough_patches }
 import ../rules/span { Span }
 import ./camera
 import ./session
@@ -15,6 +15,12 @@ pub live patch: Span? = if @drag is some(drag) and drag.end is some(end) {
   Span.between(drag.start, end)
 } else {
   @chosen
+}
+
+// The recorded rewinds in the patch, or all of them if there's no patch.
+pub live rewinds = match @patch {
+  some(ticks) => in_patch(session.recorded.rewinds(), ticks)
+  none => session.recorded.rewinds()
 }
 
 // A click selects two seconds, or a quarter of a short match.

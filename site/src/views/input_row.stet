@@ -1,7 +1,7 @@
 // One player's inputs on another's machine, with a cell for each tick.
 import ../drawing/cells { Shade, cell_path }
 import ../drawing/frame { Frame }
-import ../rules/feed { written }
+import ../rules/feed { spoken, written }
 import ../rules/machine { Remote }
 
 pub const row_height = 28.0
@@ -33,9 +33,7 @@ view Labels(remote: Remote, frame: Frame, letters: Int) {
     x = frame.middle(tick)
     real = remote.feed[tick].map(input => abridged(input.buttons, letters)) else "?"
     if remote.verdicts[tick] is :guessed_wrong(guess) {
-      <text class="guess" x={x} y="-3">
-        {abridged(if guess.is_empty() { "none" } else { guess }, letters)}
-      </text>
+      <text class="guess" x={x} y="-3">{abridged(spoken(guess), letters)}</text>
       <text class="real" x={x} y="9">{real}</text>
     } else {
       <text class="real" x={x} y="4">{real}</text>

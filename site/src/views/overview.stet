@@ -4,6 +4,7 @@ import ../rules/machine { Machine }
 import ../drawing/frame { round_step }
 import ../drawing/viewport { Viewport }
 import ../state/camera
+import ../state/playhead
 import ../state/selection
 import ../state/session
 import ./band { Band }
@@ -58,6 +59,7 @@ view Strips() {
   >
     for machine in session.played.machines key machine.player { <Strip machine={machine}/> }
     <Band class="in-view" ticks={camera.shown.ticks()} within={@whole}/>
+    <Band class="playhead" ticks={playhead.ticks} within={@whole}/>
     if selection.patch is some(patch) { <Band class="patch" ticks={patch} within={@whole}/> }
   </div>
 }

@@ -25,10 +25,7 @@
   text-anchor: middle;
 }
 
-.key { display: flex; flex-wrap: wrap; gap: 4px 12px; padding: 0; list-style: none }
-.key li { display: flex; align-items: center; gap: 5px; margin: 0 }
-.key i { width: 12px; height: 10px; border-radius: 2px }
-.key .arc-key { border: 2px solid; border-bottom: 0; border-radius: 8px 8px 0 0 }
-.key .recorded { border-width: 1px 1px 0; border-style: dashed }
+.legend .arc-key { border: 2px solid; border-bottom: 0; border-radius: 8px 8px 0 0 }
+.legend .recorded { border-width: 1px 1px 0; border-style: dashed }
 .unconfirmed-key { border-top: 1px solid #3c5478; background: #17233a }
 .cell-key { background: currentColor }

@@ -7,11 +7,15 @@ import ../drawing/cells { Shade }
 import ../drawing/frame { Frame }
 import ../rules/cost { cost_of }
 import ../state/camera
+import ../state/playhead
 import ../state/selection
 import ../state/session
 import ./band { Band }
 import ./icon_button { IconButton }
 import ./lane { Lane, Senders }
+
+// A click this near to a rewind picks it.
+const aim_pixels = 8.0
 
 pub view Timeline() {
   live ticks = camera.shown.ticks()
@@ -40,7 +44,7 @@ pub view Timeline() {
 
 view ZoomButtons() {
   <div class="zoom">
-    <span class="hint wide-only">"Drag to pan, Ctrl-scroll or pinch to zoom"</span>
+    <span class="hint wide-only">"Click a tick, drag to pan, Ctrl-scroll or pinch to zoom"</span>
     <IconButton
       label="Zoom out"
       disabled={not camera.shown.can_zoom_out()}
@@ -76,6 +80,11 @@ view Stage(scale: DepthScale) {
     })
   }
 
+  fn pick(event: PointerEvent) {
+    slack = (aim_pixels / @frame.tick_width()).floor().to_int_clamped(0, session.recorded.length)
+    playhead.go_near(camera.shown.tick_at(event.x / event.width), slack)
+  }
+
   // A wheel that's turned up or down is left to scroll the page.
   fn turn_wheel(event: PointerEvent) {
     motion = gestures.wheel(event)
@@ -88,7 +97,7 @@ view Stage(scale: DepthScale) {
     id="stage"
     on.pointerdown={@pointers.press(event)}
     on.pointermove={if @pointers.move(event) is some(motion) { camera.follow(motion, event.width) }}
-    on.pointerup={@pointers.lift(event)}
+    on.pointerup={if @pointers.lift(event) { pick(event) }}
     on.pointercancel={@pointers.cancel(event)}
     on.wheel={turn_wheel(event)}
   >
@@ -101,6 +110,7 @@ view Stage(scale: DepthScale) {
         scale={scale}
       />
     }
+    <Band class="playhead" ticks={playhead.ticks} within={camera.shown}/>
     if selection.patch is some(patch) {
       <Band class="patch" ticks={patch} within={camera.shown}/>
     }
@@ -121,7 +131,7 @@ view Ruler(frame: Frame) {
 view Key() {
   live has_losses = session.recorded.count_inputs(verdict => verdict == :missing) > 0
 
-  <ul class="key hint" aria-label="Key">
+  <ul class="legend hint" aria-label="Key">
     <li>"Ticks rewound"</li>
     for level in Severity.all { <li><i class="arc-key {level.name}"></i>{level.label}</li> }
     if session.added_delay > 0 { <li><i class="arc-key recorded"></i>"As recorded"</li> }

@@ -3,7 +3,6 @@ import fields
 import extra/data_table
 import ../rules/cost { Cost, cost_by_delay }
 import ../rules/delay { Delay, max_delay }
-import ../rules/patches { in_patch }
 import ../state/camera
 import ../state/selection
 import ../state/session
@@ -12,10 +11,7 @@ data Choice { delay: Delay, lag: Text, rewinds: Int, replayed: Int, deepest: Int
 
 Choice is fields.Fields
 
-live costs = match selection.patch {
-  some(patch) => cost_by_delay(in_patch(session.recorded.rewinds(), patch))
-  none => cost_by_delay(session.recorded.rewinds())
-}
+live costs = cost_by_delay(selection.rewinds)
 
 fn lag(ticks: Int) -> Text { "{session.recorded.milliseconds(ticks).to_fixed(0)} ms" }
 

@@ -1,0 +1,3 @@
+header { font-variant-numeric: tabular-nums }
+
+.transport { display: flex; align-items: center; gap: 4px; margin-left: auto }

@@ -1,0 +1,59 @@
+// The controls that move through the match, and each machine at the tick that they've reached.
+import icons { Icon }
+import ../rules/snapshot { Certainty }
+import ../state/playhead
+import ../state/session
+import ./icon_button { IconButton }
+import ./machine_card { MachineCard }
+
+pub view Inspector() {
+  live number = session.recorded.number(playhead.now)
+
+  <section class="panel" aria-label="Tick by tick">
+    <header>
+      <h2 id="now">"Tick {@number}"</h2>
+      <span id="elapsed" class="muted">
+        "at {(session.recorded.milliseconds(@number) / 1000.0).to_fixed(3)} s"
+      </span>
+      <Transport/>
+    </header>
+    for machine in session.played.machines key machine.player {
+      <MachineCard machine={machine} now={playhead.now}/>
+    }
+    <ul class="legend hint" aria-label="Key">
+      for certainty in Certainty.all {
+        <li><i class="slot-{certainty.name}"></i>{certainty.label}</li>
+      }
+      <li><i class="slot-changed"></i>"Changed by this rewind"</li>
+    </ul>
+  </section>
+}
+
+view Transport() {
+  <div class="transport">
+    <IconButton
+      label="Previous rewind"
+      disabled={playhead.previous_rewind is none}
+      on.click={playhead.go_to_previous_rewind()}
+    >
+      <Icon name={icons.skip_back}/>
+    </IconButton>
+    <IconButton label="Previous tick" disabled={playhead.now == 0} on.click={playhead.step(-1)}>
+      <Icon name={icons.chevron_left}/>
+    </IconButton>
+    <IconButton
+      label="Next tick"
+      disabled={playhead.now == playhead.last_tick}
+      on.click={playhead.step(1)}
+    >
+      <Icon name={icons.chevron_right}/>
+    </IconButton>
+    <IconButton
+      label="Next rewind"
+      disabled={playhead.next_rewind is none}
+      on.click={playhead.go_to_next_rewind()}
+    >
+      <Icon name={icons.skip_forward}/>
+    </IconButton>
+  </div>
+}

@@ -1,0 +1,63 @@
+import test_tabs { BrowserTab, css }
+import ../helpers { open_example, paste_log, point_at_tick }
+
+with test_tabs
+
+fn shown(tab: BrowserTab, selector: Str) -> Text { tab.texts(css(selector)).join(" | ") }
+
+fn click_tick(tab: BrowserTab, tick: Int) {
+  point_at_tick(tab, "#stage", tick)
+  tab.pointer_down()
+  tab.pointer_up()
+}
+
+test "a match opens at its deepest rewind, and explains it" {
+  tab = open_example()
+  expect shown(tab, "#now, #elapsed") == "Tick 10 | at 0.200 s"
+  expect shown(tab, "#machine-0 .event")
+    == "Rewinds 5 ticks, to 5. There Bo held A+→, but it had guessed →. 1 other guess was wrong."
+  expect shown(tab, "#machine-0 .replayed") == "5 | 6 | 7 | 8 | 9"
+  expect shown(tab, "#machine-0 .slot-changed") == "→ A+→ | → A+→"
+  expect shown(tab, "#machine-0 .confirmation")
+    == "Confirmed up to tick 7. Waiting for tick 8 from Bo."
+  expect shown(tab, "#machine-1 .event") == "No rewind: it guessed 1 late input right."
+}
+
+test "an input that overtakes another has arrived, but isn't confirmed" {
+  tab = open_example()
+  click_tick(tab, 8)
+  expect shown(tab, "#machine-1 .slot-confirmed") == "- | - | - | ↓ | ↓ | ↓"
+  expect shown(tab, "#machine-1 .slot-arrived") == "↓ B"
+  expect shown(tab, "#machine-1 .slot-guessed") == "↓ | B"
+  expect shown(tab, "#machine-1 .slot-changed") == "↓ B"
+  expect shown(tab, "#machine-0 .event") == "No late input arrives."
+
+  click_tick(tab, 0)
+  expect shown(tab, ".confirmation")
+    == "No tick is confirmed. Waiting for tick 0 from Bo. | Confirmed up to tick 0."
+  expect tab.is_disabled("Previous tick")
+}
+
+test "the buttons visit every machine's rewinds in turn" {
+  tab = open_example()
+  expect tab.is_disabled("Next rewind")
+  for tick in [9, 8, 4] {
+    tab.click("Previous rewind")
+    expect shown(tab, "#now") == "Tick {tick}"
+  }
+
+  expect tab.is_disabled("Previous rewind")
+  tab.click("Try 2 ticks of delay")
+  tab.click("Next rewind")
+  expect shown(tab, "#now, .event b") == "Tick 7 | Rewinds 1 tick, to 6."
+  tab.click("Next tick")
+  expect shown(tab, "#now, .event b") == "Tick 8 | Rewinds 3 ticks, to 5."
+}
+
+test "among three players, the earliest wrong input is blamed, and the slowest player is named" {
+  tab = open_example()
+  paste_log(tab, "rate 10\n0 Ana Cy - 0\n1 Ana Cy A 300\n0 Bo Cy B 300\n1 Bo Cy B lost")
+  expect shown(tab, "#machine-2 .event")
+    == "Rewinds 3 ticks, to 0. There Bo held B, but it had guessed none. 1 other guess was wrong."
+  expect shown(tab, ".confirmation") == "Confirmed up to tick 0. Waiting for tick 1 from Bo."
+}

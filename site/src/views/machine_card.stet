@@ -1,0 +1,86 @@
+// One machine at one tick: what just happened to it, and the buttons that it's playing with.
+import ../rules/feed { spoken, written }
+import ../rules/machine { Machine }
+import ../rules/snapshot { Slot, Snapshot, recent_slots, snapshot_of }
+import ../state/session
+
+// This is enough to fill a wide screen. A narrower one cuts off the oldest.
+const slot_count = 24
+
+pub view MachineCard(machine: Machine, now: Size) {
+  live seen = snapshot_of(machine, now)
+
+  <article id="machine-{machine.player}">
+    <div class="story">
+      <h3>"{name(machine.player)}'s machine"</h3>
+      <p class="event">
+        if @seen.rewind is some(rewind) {
+          <b class="felt">
+            "Rewinds {rewind.depth().with_noun("tick", "ticks")}, to {number(rewind.to)}. "
+          </b>
+        }
+        {describe_arrivals(@seen)}
+      </p>
+    </div>
+    <div class="buffer">
+      <div class="slots numbers" aria-hidden="true">
+        for tick in max(now + 1 - slot_count, 0)..=now {
+          <span class.replayed={@seen.rewind is some(rewind) and rewind.to <= tick < now}>
+            "{number(tick)}"
+          </span>
+        }
+      </div>
+      for remote in machine.remotes {
+        <span class="sender hint">{name(remote.player)}</span>
+        <div class="slots from-{remote.player}">
+          for slot in recent_slots(remote, now, @seen.confirmed, slot_count) {
+            <SlotBox slot={slot}/>
+          }
+        </div>
+      }
+      <p class="confirmation hint">{describe_confirmation(@seen)}</p>
+    </div>
+  </article>
+}
+
+view SlotBox(slot: Slot) {
+  <span
+    class="slot slot-{slot.certainty.name}"
+    class.slot-changed={slot.was is not none}
+    title={spoken(slot.buttons)}
+  >
+    if slot.was is some(was) { <s>{spoken(was)}</s> " " }
+    <span>{written(slot.buttons)}</span>
+  </span>
+}
+
+fn name(player: Size) -> Text { session.recorded.players[player] }
+
+fn number(tick: Int) -> Int { session.recorded.number(tick) }
+
+fn describe_arrivals(seen: Snapshot) -> Text {
+  first = seen.surprises.first() else {
+    if seen.late_and_right == 0 { return "No late input arrives." }
+    return "No rewind: it guessed {seen.late_and_right.with_noun("late input", "late inputs")} right."
+  }
+
+  others = seen.surprises.size - 1
+  more = if others > 0 {
+    " {others.with_noun("other guess was", "other guesses were")} wrong."
+  } else {
+    ""
+  }
+
+  "There {name(first.player)} held {spoken(first.real)}, but it had guessed {spoken(first.guess)}.{more}"
+}
+
+fn describe_confirmation(seen: Snapshot) -> Text {
+  done = if seen.confirmed == 0 {
+    "No tick is confirmed."
+  } else {
+    "Confirmed up to tick {number(seen.confirmed - 1)}."
+  }
+
+  if seen.waiting_for.is_empty() { return done }
+  "{done} Waiting for tick {number(seen.confirmed)} from {seen.waiting_for.map(player => name(player)).join(", ")}."
+}
