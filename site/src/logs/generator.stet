@@ -52,7 +52,7 @@ pub fn generate(scenario: Scenario, seed: Int) -> MatchLog {
 
 // One player's buttons for each tick. They're held for longer in a lull than in a flurry.
 fn play(edit rng: Rng) -> List<Buttons> {
-  moves = ["", "", "←", "→", "→", "↓", "↑", "A", "B", "A+→", "B+↓", "A+←"]
+  moves = ["", "", "Left", "Left", "Right", "Right", "Duck", "Jump", "Jab", "Kick", "Block", "Grab"]
   phase = rng.float() * 2.0 * pi
   var pressed = List<Buttons>.filled(20, "")
   while pressed.size < tick_count {

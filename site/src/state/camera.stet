@@ -15,7 +15,11 @@ pub fn show(ticks: Span) {
     Viewport(F64(ticks.from) - margin, F64(ticks.size()) + 2.0 * margin, session.recorded.length)
 }
 
-pub fn zoom(factor: F64) { @shown = @shown.zoomed(factor, 0.5) }
+// Zooms about `tick` if that's in view, and otherwise about the middle.
+pub fn zoom(factor: F64, tick: Size) {
+  anchor = @shown.fraction_at(F64(tick) + 0.5)
+  @shown = @shown.zoomed(factor, if 0.0 <= anchor <= 1.0 { anchor } else { 0.5 })
+}
 
 // Follows a drag, a pinch or the wheel, over a timeline that's `pixels` wide.
 pub fn follow(motion: Motion, pixels: F64) {

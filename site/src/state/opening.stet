@@ -18,9 +18,11 @@ fn start_over() {
   selection.clear()
   camera.show_all()
   is_long = session.recorded.length > 4 * session.recorded.rate
-  if is_long and selection.roughest.first() is some(patch) { selection.visit(patch) }
-  deepest = selection.rewinds.max_by(rewind => rewind.depth())
-  playhead.go_to(deepest?.at else 0)
+  if is_long and selection.roughest.first() is some(patch) {
+    selection.visit(patch)
+  } else {
+    playhead.go_to_deepest(camera.shown.ticks())
+  }
 }
 
 pub fn open_generated(scenario: Scenario, seed: Int) {

@@ -1,4 +1,5 @@
 // The tick that's being looked at.
+import ../rules/patches { in_patch }
 import ../rules/span { Span }
 import ./camera
 import ./session
@@ -22,6 +23,11 @@ pub fn step(distance: Int) { go_to(@now + distance) }
 pub fn go_to_previous_rewind() { go_to(@previous_rewind else @now) }
 
 pub fn go_to_next_rewind() { go_to(@next_rewind else @now) }
+
+pub fn go_to_deepest(patch: Span) {
+  deepest = in_patch(session.played.rewinds(), patch).max_by(rewind => rewind.depth())
+  go_to(deepest?.at else patch.from)
+}
 
 // Prefers a rewind that's within `slack` ticks, for when ticks are too narrow to aim at.
 pub fn go_near(tick: Size, slack: Int) {

@@ -2,6 +2,7 @@
 import ../rules/patches { in_patch, rough_patches }
 import ../rules/span { Span }
 import ./camera
+import ./playhead
 import ./session
 
 var chosen: Span? = none
@@ -34,9 +35,10 @@ pub fn select(ticks: Span) {
   @chosen = ticks
 }
 
-// Selects a patch, and brings it into view.
+// Selects a patch, brings it into view, and inspects its deepest rewind.
 pub fn visit(ticks: Span) {
   select(ticks)
+  playhead.go_to_deepest(ticks)
   camera.show(ticks)
 }
 

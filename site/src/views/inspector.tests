@@ -1,5 +1,5 @@
 import test_tabs { BrowserTab, css }
-import ../helpers { open_example, paste_log, point_at_tick }
+import ../helpers { arcs_drawn, open_example, paste_log, point_at_tick }
 
 with test_tabs
 
@@ -60,4 +60,21 @@ test "among three players, the earliest wrong input is blamed, and the slowest p
   expect shown(tab, "#machine-2 .event")
     == "Rewinds 3 ticks, to 0. There Bo held B, but it had guessed none. 1 other guess was wrong."
   expect shown(tab, ".confirmation") == "Confirmed up to tick 0. Waiting for tick 1 from Bo."
+}
+
+test "picking a patch inspects its deepest rewind, and picks out that arc" {
+  tab = open_example()
+  tab.click("ticks 1–3")
+  expect shown(tab, "#now") == "Tick 4"
+  tab.click("Show every tick")
+  expect arcs_drawn(tab, "#lane-0 .current") == ["4 to 2"]
+}
+
+test "zooming in keeps the inspected tick in view, and the view follows it" {
+  tab = open_example()
+  tab.click("Zoom in")
+  expect shown(tab, "#shown") == "Showing ticks 5–11"
+  for _ in 0..3 { tab.click("Previous rewind") }
+
+  expect shown(tab, "#shown") == "Showing ticks 1–6"
 }

@@ -15,3 +15,4 @@ text.depth { fill: var(--muted-foreground); font-size: 10px; text-anchor: end }
 .arcs.dense { stroke-width: 0.8 }
 .arrowheads { fill: currentColor }
 .recorded { fill: none; stroke: #8794ad99; stroke-dasharray: 3 3 }
+.current { fill: #fff2; stroke: #fff; stroke-width: 2.5 }

@@ -5,6 +5,7 @@ import ../drawing/arcs {
 import ../drawing/frame { Frame }
 import ../rules/machine { Machine }
 import ../rules/rewinds { Rewind }
+import ../state/playhead
 import ../state/session
 import ./input_row { InputRow, row_height }
 
@@ -51,6 +52,7 @@ view DepthLines(frame: Frame, scale: DepthScale) {
 
 view Arcs(machine: Machine, frame: Frame, scale: DepthScale) {
   live visible = in_frame(machine.rewinds, frame)
+  live current = machine.rewinds.filter(rewind => rewind.at == playhead.now)
 
   for level in Severity.all {
     alike = @visible.filter(rewind => severity(rewind.depth()) == level)
@@ -61,6 +63,7 @@ view Arcs(machine: Machine, frame: Frame, scale: DepthScale) {
     />
     <path class="arrowheads {level.name}" d={arrowhead_path(alike, frame)}/>
   }
+  <path class="current" d={arc_path(@current, frame, scale)}/>
 }
 
 // The names beside a lane's rows of inputs.

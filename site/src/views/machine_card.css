@@ -1,21 +1,20 @@
 article {
-  display: flex;
-  flex-wrap: wrap;
-  gap: 4px 16px;
   padding: 10px 12px;
   border-radius: 8px;
   background: var(--well);
 }
 
-h3 { margin: 0 0 2px; font-size: 0.9rem }
+h3 { display: inline; margin: 0 12px 0 0; font-size: 0.9rem }
 
 /* The story keeps its height, so that the cards hold still from tick to tick. */
-.story { flex: 1 1 16.5rem; min-width: 0; overflow-wrap: anywhere }
-.event { min-height: 3lh; margin: 0; font-size: 0.87rem }
+.story { margin-bottom: 6px; overflow-wrap: anywhere }
+.event { display: inline; font-size: 0.9rem }
+
+@media (max-width: 1250px) { .story { min-height: 2lh } }
+@media (max-width: 520px) { .story { min-height: 3lh } }
 
 .buffer {
   display: grid;
-  flex: 99 1 18rem;
   grid-template-columns: 40px minmax(0, 1fr);
   align-items: center;
   align-content: start;

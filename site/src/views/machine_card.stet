@@ -1,11 +1,12 @@
 // One machine at one tick: what just happened to it, and the buttons that it's playing with.
+import ../drawing/arcs { severity }
 import ../rules/feed { spoken, written }
 import ../rules/machine { Machine }
 import ../rules/snapshot { Slot, Snapshot, recent_slots, snapshot_of }
 import ../state/session
 
 // This is enough to fill a wide screen. A narrower one cuts off the oldest.
-const slot_count = 24
+const slot_count = 30
 
 pub view MachineCard(machine: Machine, now: Size) {
   live seen = snapshot_of(machine, now)
@@ -15,7 +16,7 @@ pub view MachineCard(machine: Machine, now: Size) {
       <h3>"{name(machine.player)}'s machine"</h3>
       <p class="event">
         if @seen.rewind is some(rewind) {
-          <b class="felt">
+          <b class={severity(rewind.depth()).name}>
             "Rewinds {rewind.depth().with_noun("tick", "ticks")}, to {number(rewind.to)}. "
           </b>
         }

@@ -48,14 +48,14 @@ view ZoomButtons() {
     <IconButton
       label="Zoom out"
       disabled={not camera.shown.can_zoom_out()}
-      on.click={camera.zoom(0.5)}
+      on.click={camera.zoom(0.5, playhead.now)}
     >
       <Icon name={icons.zoom_out}/>
     </IconButton>
     <IconButton
       label="Zoom in"
       disabled={not camera.shown.can_zoom_in()}
-      on.click={camera.zoom(2.0)}
+      on.click={camera.zoom(2.0, playhead.now)}
     >
       <Icon name={icons.zoom_in}/>
     </IconButton>
