@@ -2,6 +2,7 @@
 import ../logs/generator { Scenario, generate }
 import ../logs/log { MatchLog }
 import ./camera
+import ./playback
 import ./playhead
 import ./selection
 import ./session { Source }
@@ -15,6 +16,7 @@ task first_look { start_over() }
 
 // A match of a few seconds is shown whole, and a longer one at its roughest patch.
 fn start_over() {
+  playback.pause()
   selection.clear()
   camera.show_all()
   is_long = session.recorded.length > 4 * session.recorded.rate

@@ -1,6 +1,7 @@
 // The controls that move through the match, and each machine at the tick that they've reached.
 import icons { Icon }
 import ../rules/snapshot { Certainty }
+import ../state/playback { Speed }
 import ../state/playhead
 import ../state/session
 import ./icon_button { IconButton }
@@ -16,6 +17,7 @@ pub view Inspector() {
         "at {(session.recorded.milliseconds(@number) / 1000.0).to_fixed(3)} s"
       </span>
       <Transport/>
+      <Speeds/>
     </header>
     for machine in session.played.machines key machine.player {
       <MachineCard machine={machine} now={playhead.now}/>
@@ -41,6 +43,13 @@ view Transport() {
     <IconButton label="Previous tick" disabled={playhead.now == 0} on.click={playhead.step(-1)}>
       <Icon name={icons.chevron_left}/>
     </IconButton>
+    <button class="small play" on.click={playback.toggle()}>
+      if playback.is_playing {
+        <Icon name={icons.pause}/> "Pause"
+      } else {
+        <Icon name={icons.play}/> "Play"
+      }
+    </button>
     <IconButton
       label="Next tick"
       disabled={playhead.now == playhead.last_tick}
@@ -55,5 +64,19 @@ view Transport() {
     >
       <Icon name={icons.skip_forward}/>
     </IconButton>
+  </div>
+}
+
+view Speeds() {
+  <div class="segmented" role="group" aria-label="Speed">
+    for speed in Speed.all {
+      <button
+        class="small"
+        aria-pressed={playback.speed == speed}
+        on.click={playback.set_speed(speed)}
+      >
+        {speed.label}
+      </button>
+    }
   </div>
 }
