@@ -1,4 +1,7 @@
+import widgets/shortcuts
 import widgets/tooltips
+import ./state/commands
+import ./views/help { Help }
 import ./views/inspector { Inspector }
 import ./views/log_dialog { LogDialog }
 import ./views/masthead { Masthead }
@@ -7,7 +10,12 @@ import ./views/timeline { Timeline }
 import ./views/tradeoff { Tradeoff }
 
 view Page() {
-  <main class="dark">
+  var listener = shortcuts.Listener()
+
+  <main
+    class="dark"
+    on.keydown={if @listener.press(event, commands.all) is some(command) { commands.run(command) }}
+  >
     <Masthead/>
     <Overview/>
     <div class="workbench">
@@ -16,6 +24,7 @@ view Page() {
       <Inspector/>
     </div>
     if log_dialog.is_open { <LogDialog/> }
+    if commands.shows_help { <Help/> }
     <tooltips.Tooltips/>
   </main>
 }

@@ -3,10 +3,12 @@ import icons { Icon }
 import widgets/menus
 import ../logs/generator { Scenario }
 import ../rules/cost { cost_of }
+import ../state/commands
 import ../state/opening
 import ../state/session
 import ../logs/example { example_log }
 import ../logs/reader { read_log }
+import ./icon_button { IconButton }
 import ./log_dialog
 
 const example_title = "A tiny example"
@@ -31,6 +33,9 @@ pub view Masthead() {
       <button class="primary" on.click={log_dialog.show()}>
         <Icon name={icons.clipboard_paste}/>"Paste a log"
       </button>
+      <IconButton label="Help" on.click={commands.run(:help)}>
+        <Icon name={icons.circle_question_mark}/>
+      </IconButton>
     </div>
   </header>
 }

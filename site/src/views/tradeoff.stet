@@ -32,6 +32,7 @@ pub view Tradeoff() {
         max={max_delay}
         value={session.added_delay}
         on.input={session.try_delay(value)}
+        on.keydown={if event.key.starts_with("Arrow") { event.stop_propagation() }}
       />
     </label>
     <Choices/>
