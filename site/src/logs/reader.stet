@@ -146,9 +146,18 @@ fn check_players(found: MatchLog, lines: [Size]) {
 
 fn check_length(found: MatchLog, lines: [Size]) {
   limit = found.first_tick() + max_ticks
+  var in_time = Set<(Size, Text, Text)>()
+  for packet in found.packets {
+    if packet.arrival_us is some(time) and arrival_tick(time, found.rate) < limit {
+      in_time.add((packet.tick, packet.from, packet.to))
+    }
+  }
+
   for i, packet in found.packets {
-    arrival = packet.arrival_us.map(us => arrival_tick(us, found.rate)) else 0
-    if max(packet.tick, arrival) >= limit {
+    // A duplicate changes nothing, so it may arrive past the limit if another copy didn't.
+    is_overdue =
+      packet.arrival_us is not none and not in_time.has((packet.tick, packet.from, packet.to))
+    if packet.tick >= limit or is_overdue {
       fail Problem {
         line: lines[i],
         message: "A log can cover up to {max_ticks.with_commas()} ticks, and this is past that.",

@@ -50,6 +50,10 @@ test "a log has up to eight players and 108,000 ticks" {
   expect problem("0 a b - 1800000").starts_with("1: A log can cover up to 108,000")
 }
 
+test "a duplicate can't make a log too long" {
+  expect problem("0 a b - 1800000\n0 a b - 40") == "none"
+}
+
 // A hundred seconds are within a log's limit at any rate.
 type Time = Int where -100_000_000 <= it <= 100_000_000
 

@@ -54,3 +54,20 @@ test "a file that isn't text is refused by name" {
   tab.drop_files(css(".drop-zone"), ["capture.bin"])
   expect tab.texts(css("dialog .alert")) == ["capture.bin wasn't opened. It isn't UTF-8 text."]
 }
+
+// Ana changes buttons every ten ticks, and is three ticks late. All of Bo's inputs come at the end.
+test "half an hour of play opens, even if one side of it arrives in a single burst" {
+  set_time_limit(120s)
+  var text = "rate 50\n"
+  for tick in 0..107_990 {
+    buttons = if tick / 10 % 2 == 0 { "A" } else { "B" }
+    text.add("{tick} Ana Bo {buttons} {tick * 20 + 50}\n{tick} Bo Ana X {107_999 * 20}\n")
+  }
+
+  tab = open_example()
+  tab.add_file("long.txt", "text/plain", text.bytes)
+  tab.click("Paste a log")
+  tab.drop_files(css(".drop-zone"), ["long.txt"])
+  expect tab.texts(css(".totals li")).join(", ")
+    == "215,980 late inputs, 118,789 guessed wrong, 10,800 rewinds, 140,396 ticks replayed"
+}
