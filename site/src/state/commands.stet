@@ -34,7 +34,7 @@ pub fn run(command: Action) {
     :zoom_in => camera.zoom(2.0, playhead.now)
     :zoom_out => camera.zoom(0.5, playhead.now)
     :show_all => camera.show_all()
-    :deselect => selection.clear()
+    :deselect => selection.back_out()
     :help => @shows_help = true
   }
 }

@@ -62,3 +62,8 @@ pub fn finish_drag() {
 }
 
 pub fn cancel_drag() { @drag = none }
+
+// Gives up the drag if there is one, and otherwise the selection.
+pub fn back_out() {
+  if @drag is none { clear() } else { cancel_drag() }
+}

@@ -53,6 +53,18 @@ test "a click selects the ticks around it, and an interrupted drag leaves them s
   expect selected(tab) == (8, 10)
 }
 
+test "Escape gives up a drag, and keeps the selection from before it" {
+  tab = open_example()
+  tab.click("ticks 5–7")
+  point_at_tick(tab, "#heat", 0)
+  tab.pointer_down()
+  point_at_tick(tab, "#heat", 2)
+  tab.press("escape")
+  point_at_tick(tab, "#heat", 3)
+  tab.pointer_up()
+  expect selected(tab) == (5, 7)
+}
+
 test "the roughest patches are offered in order" {
   tab = open_example()
   expect tab.count(css(".patch")) == 0
