@@ -26,6 +26,8 @@
 
 html, body { background: var(--page) }
 
+dialog { background: #161c2b }
+
 h2 { margin: 0; font-size: 1rem }
 
 .panel {
@@ -47,7 +49,12 @@ h2 { margin: 0; font-size: 1rem }
 .legend li { display: flex; align-items: center; gap: 5px; margin: 0 }
 .legend i { width: 12px; height: 10px; border-radius: 2px }
 
-.playhead { inset-block: 0; background: #7cc4ff30; box-shadow: 0 0 0 1px #7cc4ffb0 }
+.playhead {
+  inset-block: 0;
+  background: #7cc4ff30;
+  box-shadow: 0 0 0 1px #7cc4ffb0;
+  will-change: transform; /* It can then move without the arcs under it being repainted. */
+}
 
 /* How sure a machine is of an input. */
 .slot-confirmed { border: 1px solid #1f8568; background: #124a3c }

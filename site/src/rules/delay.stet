@@ -32,6 +32,8 @@ pub fn shortened(rewinds: [Rewind], delay: Delay) -> List<Rewind> {
   }
 
   claim result.size == rewinds.count(rewind => rewind.at - rewind.to > delay)
+  claim result.sum(left => left.at - left.to)
+    == rewinds.sum(rewind => max(rewind.at - rewind.to - delay, 0))
 
   var left = List<Rewind>()
   for rewind in rewinds {

@@ -6,9 +6,17 @@ pub const top_level = 7
 // How many times each tick was replayed.
 pub fn replay_counts(rewinds: [Rewind], length: Size) -> List<Int> {
   require rewinds.all(rewind => rewind.at < length)
+  claim result.size == length
+  claim every tick in 0..length {
+    result[tick] == rewinds.count(rewind => rewind.to <= tick < rewind.at)
+  }
 
   var changes = List.filled(length, 0)
-  for rewind in rewinds {
+  for done, rewind in rewinds {
+    invariant every tick in 0..length {
+      changes[..tick + 1].sum() == rewinds[..done].count(other => other.to <= tick < other.at)
+    }
+
     changes[rewind.to] += 1
     changes[rewind.at] -= 1
   }
@@ -17,6 +25,9 @@ pub fn replay_counts(rewinds: [Rewind], length: Size) -> List<Int> {
 }
 
 pub fn running_totals(numbers: [Int]) -> List<Int> {
+  claim result.size == numbers.size
+  claim every i in 0..numbers.size { result[i] == numbers[..i + 1].sum() }
+
   var totals = List<Int>()
   for number in numbers { totals.push((totals.last() else 0) + number) }
 

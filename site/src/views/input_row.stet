@@ -11,7 +11,7 @@ const letter_width = 6.6
 pub view InputRow(remote: Remote, frame: Frame, top: F64) {
   live letters = ((frame.tick_width() - 2.0) / letter_width).floor().to_int_clamped(0, 99)
 
-  <g class="from-{remote.player}" transform="translate(0 {top + row_height / 2.0})">
+  <g transform="translate(0 {top + row_height / 2.0})">
     for shade in Shade.all {
       <path
         class="cells {shade.name}"
@@ -19,7 +19,7 @@ pub view InputRow(remote: Remote, frame: Frame, top: F64) {
         d={cell_path(remote.verdicts, shade, frame)}
       />
     }
-    if @letters >= 3 {
+    if @letters >= 4 {
       <Labels remote={remote} frame={frame} letters={@letters}/>
     }
   </g>

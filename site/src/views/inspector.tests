@@ -78,3 +78,19 @@ test "zooming in keeps the inspected tick in view, and the view follows it" {
 
   expect shown(tab, "#shown") == "Showing ticks 1–6"
 }
+
+test "the history reaches the start of a deep rewind" {
+  tab = open_example()
+  paste_log(tab, "0 Ana Bo A 1000")
+  expect tab.count(css(".replayed")) == 60 and tab.texts(css(".replayed"))[0] == "0"
+}
+
+test "a click that's a few pixels from a rewind picks it" {
+  tab = open_example()
+  paste_log(tab, "rate 1000\n0 Ana Bo A 100\n499 Ana Bo B 500\n999 Ana Bo B 999")
+  expect shown(tab, "#now") == "Tick 100"
+  tab.point_at(css("#stage"), tab.bounding_box(css("#stage")).width / 2.0 + 5.0, 50.0)
+  tab.pointer_down()
+  tab.pointer_up()
+  expect shown(tab, "#now") == "Tick 500"
+}

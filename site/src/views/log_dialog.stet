@@ -122,5 +122,6 @@ view Format() {
       <code>"rate 30"</code>
       " says otherwise."
     </li>
+    <li>"A long log opens faster as a file, which you can drop here."</li>
   </ul>
 }

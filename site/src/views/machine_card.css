@@ -13,29 +13,31 @@ h3 { display: inline; margin: 0 12px 0 0; font-size: 0.9rem }
 @media (max-width: 1250px) { .story { min-height: 2lh } }
 @media (max-width: 520px) { .story { min-height: 3lh } }
 
-.buffer {
-  display: grid;
-  grid-template-columns: 40px minmax(0, 1fr);
-  align-items: center;
-  align-content: start;
-  gap: 3px;
-}
+.history { display: grid; grid-template-columns: 40px minmax(0, 1fr) }
+.row-names, .rows { display: grid; align-content: start; gap: 3px }
+.row-names { padding-top: 20px; line-height: 30px }
 
-.sender { grid-column: 1 }
-.sender, .slot > * { max-width: 100%; overflow: hidden; text-overflow: ellipsis; white-space: nowrap }
-.confirmation { grid-column: 1 / -1; text-align: right }
-
-.slots {
-  display: flex;
-  grid-column: 2;
-  justify-content: flex-end;
-  gap: 3px;
+.row-names span, .slot > * {
+  max-width: 100%;
   overflow: hidden;
-  font: 11.5px var(--mono);
-  text-align: center;
-  mask-image: linear-gradient(to right, transparent, #000 28px);
+  text-overflow: ellipsis;
+  white-space: nowrap;
 }
 
+.confirmation { margin-top: 4px; text-align: right }
+
+/* Reversing the row makes it start out scrolled to the latest tick. */
+.scroller {
+  display: flex;
+  flex-direction: row-reverse;
+  overflow-x: auto;
+  scrollbar-color: var(--line) transparent;
+  scrollbar-width: thin;
+  mask-image: linear-gradient(to right, transparent, #000 20px);
+}
+
+.slots { display: flex; gap: 3px; font: 11.5px var(--mono); text-align: center }
+.numbers { height: 17px }
 .slots > span { flex: none; width: 42px; overflow: hidden }
 
 .numbers span { border-bottom: 2px solid transparent; color: var(--muted-foreground); font-size: 10px }

@@ -5,8 +5,8 @@ import ../rules/machine { Machine }
 import ../rules/snapshot { Slot, Snapshot, recent_slots, snapshot_of }
 import ../state/session
 
-// This is enough to fill a wide screen. A narrower one cuts off the oldest.
-const slot_count = 30
+const fewest_slots = 30  // That fills a wide screen.
+const most_slots = 200
 
 pub view MachineCard(machine: Machine, now: Size) {
   live seen = snapshot_of(machine, now)
@@ -23,25 +23,36 @@ pub view MachineCard(machine: Machine, now: Size) {
         {describe_arrivals(@seen)}
       </p>
     </div>
-    <div class="buffer">
-      <div class="slots numbers" aria-hidden="true">
-        for tick in max(now + 1 - slot_count, 0)..=now {
-          <span class.replayed={@seen.rewind is some(rewind) and rewind.to <= tick < now}>
-            "{number(tick)}"
-          </span>
-        }
-      </div>
-      for remote in machine.remotes {
-        <span class="sender hint">{name(remote.player)}</span>
-        <div class="slots from-{remote.player}">
-          for slot in recent_slots(remote, now, @seen.confirmed, slot_count) {
-            <SlotBox slot={slot}/>
+    <History machine={machine} now={now} seen={@seen}/>
+    <p class="confirmation hint">{describe_confirmation(@seen)}</p>
+  </article>
+}
+
+// The latest ticks, with a row for each other player. It scrolls back to the start of a deep
+// rewind.
+view History(machine: Machine, now: Size, seen: Snapshot) {
+  live depth = seen.rewind?.depth() else 0
+  live count = (@depth + 2).clamp(fewest_slots, most_slots)
+
+  <div class="history">
+    <div class="row-names hint">
+      for remote in machine.remotes { <span>{name(remote.player)}</span> }
+    </div>
+    <div class="scroller">
+      <div class="rows">
+        <div class="slots numbers">
+          for tick in max(now + 1 - @count, 0)..=now {
+            <span class.replayed={now - @depth <= tick < now}>"{number(tick)}"</span>
           }
         </div>
-      }
-      <p class="confirmation hint">{describe_confirmation(@seen)}</p>
+        for remote in machine.remotes {
+          <div class="slots">
+            for slot in recent_slots(remote, now, seen.confirmed, @count) { <SlotBox slot={slot}/> }
+          </div>
+        }
+      </div>
     </div>
-  </article>
+  </div>
 }
 
 view SlotBox(slot: Slot) {

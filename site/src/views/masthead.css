@@ -16,3 +16,5 @@ h1 { margin: 0; font-size: 1.2rem; line-height: 1.2 }
 
 .totals li { margin: 0 }
 .totals b { color: var(--foreground) }
+
+.match-title { max-width: 14rem; overflow: hidden; text-overflow: ellipsis }

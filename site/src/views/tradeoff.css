@@ -4,6 +4,7 @@
 input { width: 100% }
 
 #outcome { min-height: 3lh; margin: 0 }
+#outcome b { white-space: nowrap }
 
 .choices :global(table) { width: 100%; min-width: 0 }
 .choices :global(th), .choices :global(td) { height: 27px; padding: 0 6px; font-size: 0.85rem; white-space: nowrap }
