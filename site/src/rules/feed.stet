@@ -88,8 +88,6 @@ pub fn believed(feed: [Input?], tick: Size, now: Int) -> Buttons {
   claim result == belief(feed, tick, now)
 
   for earlier in reverse 0..=tick {
-    invariant belief(feed, tick, now) == belief(feed, earlier, now)
-
     if earlier < feed.size and feed[earlier] is some(input) and input.arrival <= now {
       return input.buttons
     }

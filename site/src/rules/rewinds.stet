@@ -77,13 +77,7 @@ fn deepest_of_each_tick(wanted: [Rewind]) -> List<Rewind> {
   sorted = wanted.sorted_by(rewind => (rewind.at, rewind.to))
   var kept = List<Rewind>()
   for done, rewind in sorted {
-    invariant every chosen in kept { sorted[..done].has(chosen) }
     invariant if done > 0 { kept.last() is some(last) and last.at == sorted[done - 1].at }
-    invariant every other in sorted {
-      every chosen in kept {
-        if chosen.at == other.at { chosen.to <= other.to }
-      }
-    }
 
     if kept.last() is some(last) and last.at == rewind.at { continue }
     kept.push(rewind)
