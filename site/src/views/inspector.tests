@@ -94,3 +94,12 @@ test "a click that's a few pixels from a rewind picks it" {
   tab.pointer_up()
   expect shown(tab, "#now") == "Tick 500"
 }
+
+test "an excerpt is explained with the log's own tick numbers" {
+  tab = open_example()
+  paste_log(tab, "rate 10\n500 Bo Ana A 50200\n501 Bo Ana A 50300")
+  expect shown(tab, "#now, #elapsed, .event b")
+    == "Tick 502 | at 50.200 s | Rewinds 2 ticks, to 500."
+  expect shown(tab, ".numbers span") == "500 | 501 | 502"
+  expect shown(tab, ".confirmation") == "Confirmed up to tick 500. Waiting for tick 501 from Bo."
+}

@@ -1,5 +1,5 @@
 import test_tabs { BrowserTab, css }
-import ../helpers { arcs_drawn, open_example, paste_log, point_at_tick }
+import ../helpers { arcs_drawn, example_tick_at, open_example, paste_log, point_at_tick }
 
 with test_tabs
 
@@ -46,4 +46,29 @@ test "an excerpt's ticks have their numbers from the log" {
   paste_log(tab, "rate 10\n500 Bo Ana A 50200")
   expect showing(tab) == "Showing ticks 500–502"
   expect tab.texts(css(".ruler text")) == ["500", "501", "502"]
+}
+
+test "an arc rises to the line for its depth, and its arrow points at the wrong tick" {
+  tab = open_example()
+  arc = tab.bounding_box(css("#lane-0 .arcs.felt"))
+  lane = tab.bounding_box(css("#lane-0"))
+
+  // The line for five ticks is just below the lane's title, which is 24 pixels high.
+  expect (arc.y - lane.y - 24.0).abs() < 1.0
+  arrow = tab.attribute(css("#lane-0 .arrowheads.felt"), "d") else ""
+  expect example_tick_at(tab, arrow.cut(' ').0.replace("M", "")) == 5
+}
+
+test "an arc's color changes at the depths that the key gives" {
+  (depth, color) = each((3, "slight"), (4, "felt"), (7, "felt"), (8, "harsh"))
+  expect arcs.severity(depth).name == color
+}
+
+test "the playhead covers the inspected tick, on the timeline and on the strips" {
+  tab = open_example()
+  for parent in ["#stage", "#heat"] {
+    (whole, band) = (tab.bounding_box(css(parent)), tab.bounding_box(css("{parent} .playhead")))
+    expect (band.x - whole.x - whole.width * 10.0 / 12.0).abs() < 1.0
+    expect (band.width - whole.width / 12.0).abs() < 1.0
+  }
 }
