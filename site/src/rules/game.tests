@@ -1,6 +1,8 @@
+import random
 import ../logs/example { example_log }
 import ../logs/log { Packet }
 import ../logs/reader { read_log }
+import ./model { messy_log, play }
 
 fn arcs(machine: Machine) -> List<Text> { machine.rewinds.map(it => "{it.at} to {it.to}") }
 
@@ -40,4 +42,50 @@ test "duplicates change nothing, however late they come and wherever they're lis
   }
 
   expect rebuild(MatchLog { rate: clean.rate, packets }) == rebuild(clean)
+}
+
+test "a match has the rewinds and totals of all the machines that its log has lines for" (
+  seed: Int,
+  delay: Delay,
+) {
+  messy = messy_log(seed)
+  game = rebuild(messy).with_delay(delay)
+  receivers = ["Ana", "Bo", "Cy", "Dev", "Eve"].filter(
+    name => messy.packets.any(packet => packet.to == name and packet.from != name)
+  )
+  expect game.machines.map(machine => game.players[machine.player]).join(" ") == receivers.join(" ")
+
+  var rewinds = List<Rewind>(), right = 0, wrong = 0
+  for name in receivers {
+    for now, turn in play(messy, name, delay, 20) {
+      if turn.wrong.first() is some(first) { rewinds.push(Rewind { at: now, to: first.tick }) }
+      right += turn.right
+      wrong += turn.wrong.size
+    }
+  }
+
+  expect game.rewinds() == rewinds
+  expect game.count_inputs(verdict => verdict == :guessed_right) == right
+  expect game.count_inputs(verdict => verdict is :guessed_wrong(_)) == wrong
+}
+
+test "no log is changed by duplicates, or by the order of its lines" (
+  seed: Int,
+  copies: List<(u16, u32?)>,
+) {
+  clean = messy_log(seed)
+  var noisy = copy clean
+  for (pick, later_us) in copies {
+    original = clean.packets[Int(pick) % clean.packets.size]
+    arrival_us = match (original.arrival_us, later_us) {
+      (some(time), some(wait)) => some(time + Int(wait))
+      else => none
+    }
+
+    noisy.packets.push(Packet { ..original, arrival_us })
+  }
+
+  var rng = random.new(seed)
+  rng.shuffle(edit noisy.packets)
+  expect rebuild(read_log(noisy.to_text())) == rebuild(clean)
 }

@@ -1,0 +1,114 @@
+// Small, messy logs, and a slow machine that plays one from its lines. It calls none of the rules,
+// so that it can't share their mistakes.
+import random
+import ../logs/log { MatchLog, Packet }
+
+// Two to five players, whose inputs come early, late, twice or never, and are listed in any order.
+// It may be an excerpt, leave out a machine, or have lines from a player to themselves.
+pub fn messy_log(seed: Int) -> MatchLog {
+  var rng = random.new(seed)
+  names = ["Eve", "Bo", "Dev", "Ana", "Cy"]
+  players = names[..2 + rng.below(4)]
+  rate = [1, 50, 60, 1000][rng.below(4)]
+  first = [0, 500][rng.below(2)]
+  end = first + 1 + rng.below(10)
+  loss = [0.0, 0.0, 0.1][rng.below(3)]
+  var receivers: List<Text> = [players[0]]
+  for name in players[1..] {
+    if rng.chance(0.8) { receivers.push(name) }
+  }
+
+  var packets = List<Packet>()
+  for from in players {
+    for tick in first..end {
+      buttons = ["", "", "A", "B"][rng.below(4)]
+      for to in receivers {
+        if tick > first and rng.chance(loss) { continue }
+        if from == to and rng.chance(0.9) { continue }
+        for _ in 0..1 + rng.below(2) {
+          time = (tick + rng.below(9) - 2) * 1_000_000 / rate + rng.below(3) - 1
+          arrival_us = if rng.chance(loss) { none } else { some(time) }
+          packets.push(Packet { tick, from, to, buttons, arrival_us })
+        }
+      }
+    }
+  }
+
+  rng.shuffle(edit packets)
+  MatchLog { rate, packets }
+}
+
+// What happened on a machine in one tick. Ticks count from the log's first.
+pub data Turn {
+  wrong: List<WrongGuess> = [],  // These are in order of tick, and then of name.
+  right: Int = 0,
+  confirmed: Int = 0,
+  waiting_for: List<Text> = [],
+  known: Map<(Text, Int), Text> = Map(),  // The inputs that have arrived, by player and tick.
+  used: Map<(Text, Int), Text> = Map(),   // The buttons that each tick was last run with.
+}
+
+pub data WrongGuess { from: Text, tick: Int, guess: Text, real: Text }
+
+// Runs the machine of the player called `name` for `length` ticks.
+pub fn play(match_log: MatchLog, name: Str, delay: Int, length: Int) -> List<Turn> {
+  first = match_log.packets.map(packet => packet.tick).min() else 0
+  var named = Set<Text>()
+  for packet in match_log.packets {
+    named.add(packet.from)
+    named.add(packet.to)
+  }
+
+  var others = List<Text>()
+  for other in named {
+    if other != name { others.push(other) }
+  }
+
+  others.sort()
+  var turns = List<Turn>(), turn = Turn {}
+  for now in 0..length {
+    before = turn
+    turn = Turn { known: before.known, used: before.used }
+    for packet in match_log.packets {
+      time = packet.arrival_us else continue
+      if packet.to == name and time * match_log.rate <= (first + now + delay) * 1_000_000 {
+        turn.known[(packet.from, packet.tick - first)] = packet.buttons
+      }
+    }
+
+    turn.check_guesses(before, others, now)
+    turn.run_ticks(others, turn.wrong.first()?.tick else now, now)
+    turn.confirm(others, now)
+    turns.push(turn)
+  }
+
+  turns
+}
+
+fn Turn.check_guesses(edit self, before: Turn, others: [Text], now: Int) {
+  for tick in 0..now {
+    for from in others {
+      if before.known.has((from, tick)) { continue }
+      real = @known.get((from, tick)) else continue
+      guess = @used[(from, tick)]
+      if guess == real { @right += 1 } else { @wrong.push(WrongGuess { from, tick, guess, real }) }
+    }
+  }
+}
+
+fn Turn.run_ticks(edit self, others: [Text], start: Int, now: Int) {
+  for tick in start..=now {
+    for from in others {
+      guess: Text = @used.get((from, tick - 1)) else ""
+      @used[(from, tick)] = @known.get((from, tick)) else guess
+    }
+  }
+}
+
+fn Turn.confirm(edit self, others: [Text], now: Int) {
+  for tick in 0..=now {
+    @waiting_for = others.filter(from => not @known.has((from, tick)))
+    if not @waiting_for.is_empty() { return }
+    @confirmed += 1
+  }
+}

@@ -1,0 +1,49 @@
+import ../logs/reader { read_log }
+import ./delay { Delay }
+import ./game { rebuild }
+import ./model { WrongGuess, messy_log, play }
+
+test "each snapshot is that of a machine that plays the log's lines" (seed: Int, delay: Delay) {
+  messy = messy_log(seed)
+  recorded = rebuild(read_log(messy.to_text()))
+  for (game, added) in [(recorded, 0), (recorded.with_delay(delay), Int(delay))] {
+    for machine in game.machines {
+      for now, turn in play(messy, game.players[machine.player], added, game.length + 2) {
+        seen = snapshot_of(machine, now)
+        expect seen.rewind == turn.wrong.first().map(wrong => Rewind { at: now, to: wrong.tick })
+        expect turn.wrong == seen.surprises.map(it => WrongGuess {
+          from: game.players[it.player],
+          tick: it.tick,
+          guess: it.guess,
+          real: it.real,
+        })
+
+        expect seen.late_and_right == turn.right
+        expect seen.confirmed == turn.confirmed
+        expect seen.waiting_for.map(player => game.players[player]) == turn.waiting_for
+      }
+    }
+  }
+}
+
+test "the slots have the buttons that such a machine last ran each tick with" (seed: Int) {
+  messy = messy_log(seed)
+  game = rebuild(messy)
+  machine = game.machines[seed.floor_mod(game.machines.size)]
+  turns = play(messy, game.players[machine.player], 0, game.length)
+  for now, turn in turns {
+    for remote in machine.remotes {
+      slots = recent_slots(remote, now, machine.confirmed(now), 6)
+      expect slots.map(slot => Int(slot.tick))
+        == List.filled_by(now + 1, tick => tick).filter(tick => now - tick < 6)
+      for slot in slots {
+        place = (game.players[remote.player], Int(slot.tick))
+        before = if slot.tick < now { turns[now - 1].used[place] } else { slot.buttons }
+        expect slot.buttons == turn.used[place]
+        expect slot.was == if before == slot.buttons { none } else { some(before) }
+        expect (slot.certainty == :confirmed) == (slot.tick < turn.confirmed)
+        expect (slot.certainty == :guessed) == not turn.known.has(place)
+      }
+    }
+  }
+}
