@@ -40,6 +40,10 @@ pub fn find_rewinds(feeds: [Feed]) -> List<Rewind> {
   // A machine rewinds at most once in a tick.
   claim every i in 1..result.size { result[i - 1].at < result[i].at }
 
+  // The lemmas that call this would say nothing about feeds for which it gave no answer.
+  claim never panics
+  claim terminates
+
   var wanted = List<Rewind>()
   for feed in feeds { wanted.append(rewinds_wanted(feed)) }
 
