@@ -14,7 +14,7 @@ pub fn delayed(feed: [Input?], delay: Delay) -> Feed {
   feed.map(item => item.map(input => Input { ..input, arrival: input.arrival - delay }))
 }
 
-spec fn is_delayed(moved: [Input?], feed: [Input?], delay: Int) -> Bool {
+pub spec fn is_delayed(moved: [Input?], feed: [Input?], delay: Int) -> Bool {
   moved.size == feed.size and every tick in 0..feed.size {
     match (moved[tick], feed[tick]) {
       (some(a), some(b)) => a.buttons == b.buttons and a.arrival == b.arrival - delay
@@ -64,7 +64,13 @@ pub proof fn shortening_is_exact(feeds: [Feed], moved: [Feed], delay: Delay, rew
 }
 
 // Delay doesn't change the order in which inputs arrive, so it doesn't change any guess.
-proof fn guesses_are_the_same(feed: [Input?], moved: [Input?], delay: Int, tick: Int, now: Int) {
+pub proof fn guesses_are_the_same(
+  feed: [Input?],
+  moved: [Input?],
+  delay: Int,
+  tick: Int,
+  now: Int,
+) {
   require is_delayed(moved, feed, delay)
   claim belief(moved, tick, now) == belief(feed, tick, now + delay)
 

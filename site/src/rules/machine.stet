@@ -1,12 +1,20 @@
-// One player's machine, rebuilt from what it heard.
+// One player's machine, rebuilt from what it heard. The rules are claims of its type, so they hold
+// for every machine that the page can draw, however it was made.
 import ./confirmation { confirmation_times, confirmed_count }
-import ./delay { Delay, delayed }
-import ./feed { Feed }
-import ./rewinds { Rewind, find_rewinds }
-import ./verdicts { Verdict, judge }
+import ./delay { Delay, delayed, is_delayed, shortened, guesses_are_the_same }
+import ./feed { Feed, has_arrived }
+import ./rewinds { Rewind, find_rewinds, surprises }
+import ./verdicts { Verdict, judge, verdict }
 
 // Another player, as this machine hears them.
-pub data Remote { key player: Size, feed: Feed, verdicts: List<Verdict> }
+pub type Remote {
+  pub readonly key player: Size,
+  pub readonly feed: Feed,
+  pub readonly verdicts: List<Verdict>,
+}
+  // Each input is judged against what was guessed for it.
+  claim @verdicts.size == @feed.size
+  claim every tick in 0..@feed.size { @verdicts[tick] == verdict(@feed, tick) }
 
 pub type Machine {
   pub readonly player: Size,
@@ -14,21 +22,110 @@ pub type Machine {
   pub readonly rewinds: List<Rewind>,
   confirmations: List<Int>,
 }
+  claim @remotes.size > 0
+
+  // It makes every rewind that's due, and no other. They're in order, and none is listed twice.
+  claim every rewind: Rewind { @rewinds.has(rewind) == is_due(@remotes, rewind) }
+  claim every i in 1..@rewinds.size { @rewinds[i - 1].at < @rewinds[i].at }
+
+  // It confirms each tick as soon as it may, and no sooner.
+  claim every tick: Size, now: Int {
+    (tick < @confirmations.size and @confirmations[tick] <= now) == is_complete(@remotes, tick, now)
+  }
+
+// Whether anyone's input for `tick` arrives late, exactly at `now`, and differs from its guess.
+pub spec fn has_surprise(remotes: [Remote], tick: Int, now: Int) -> Bool {
+  any remote in remotes { surprises(remote.feed, tick, now) }
+}
+
+// A rewind is due when a late input differs from its guess, and goes to the earliest such tick.
+pub spec fn is_due(remotes: [Remote], rewind: Rewind) -> Bool {
+  has_surprise(remotes, rewind.to, rewind.at)
+    and every earlier in 0..rewind.to { not has_surprise(remotes, earlier, rewind.at) }
+}
+
+// Whether `tick` has run, and every player's inputs up to it have arrived.
+pub spec fn is_complete(remotes: [Remote], tick: Int, now: Int) -> Bool {
+  tick <= now and every remote in remotes {
+    every earlier in 0..=tick { has_arrived(remote.feed, earlier, now) }
+  }
+}
 
 // `heard` has each of the other players, with their feed.
 pub fn Machine.new(player: Size, heard: [(Size, Feed)]) -> Machine {
+  require heard.size > 0
+  claim result.player == player and result.remotes.size == heard.size
+  claim every i, remote in result.remotes { (remote.player, remote.feed) == heard[i] }
+
   feeds = heard.map(((_, feed)) => feed)
+  remotes = heard.map(((sender, feed)) => Remote { player: sender, feed, verdicts: judge(feed) })
+  prove every i in 0..heard.size { remotes[i].feed == feeds[i] }
   Machine {
     player,
-    remotes: heard.map(((sender, feed)) => Remote { player: sender, feed, verdicts: judge(feed) }),
+    remotes,
     rewinds: find_rewinds(feeds),
     confirmations: confirmation_times(feeds, feeds.map(feed => feed.size).max() else 0),
   }
 }
 
 pub fn Machine.with_delay(self, delay: Delay) -> Machine {
+  claim result.is_delayed_from(self, delay)
+
   Machine(@player, @remotes.map(remote => (remote.player, delayed(remote.feed, delay))))
 }
 
+// Whether this is the same machine as `recorded`, with every input arriving `delay` ticks sooner.
+pub spec fn Machine.is_delayed_from(self, recorded: Machine, delay: Int) -> Bool {
+  @player == recorded.player
+    and @remotes.size == recorded.remotes.size
+    and every i, remote in @remotes {
+      remote.player == recorded.remotes[i].player
+        and is_delayed(remote.feed, recorded.remotes[i].feed, delay)
+    }
+}
+
 // How many ticks are confirmed as the machine runs tick `now`.
-pub fn Machine.confirmed(self, now: Int) -> Size { confirmed_count(@confirmations, now) }
+pub fn Machine.confirmed(self, now: Int) -> Size {
+  claim every tick: Size { (tick < result) == is_complete(@remotes, tick, now) }
+
+  prove every later in 0..@confirmations.size {
+    every earlier in 0..later { @confirmations[earlier] <= @confirmations[later] }
+  } by {
+    prove is_complete(@remotes, later, @confirmations[later])
+    prove is_complete(@remotes, earlier, @confirmations[later])
+  }
+
+  confirmed_count(@confirmations, now)
+}
+
+// A machine never goes back to a tick that it has shown as confirmed.
+pub proof fn never_rewinds_into_the_confirmed(machine: Machine, now: Int) {
+  claim every rewind in machine.rewinds {
+    if rewind.at > now { rewind.to >= machine.confirmed(now) }
+  }
+}
+
+// The delay table shortens the recorded rewinds, and the timeline rebuilds the machine. They agree.
+pub proof fn delay_shortens_its_rewinds(
+  recorded: Machine,
+  played: Machine,
+  delay: Delay,
+  rewind: Rewind,
+) {
+  require played.is_delayed_from(recorded, delay)
+  claim played.rewinds.has(rewind) == shortened(recorded.rewinds, delay).has(rewind)
+
+  prove every i, remote in played.remotes {
+    every tick in 0..rewind.at {
+      surprises(remote.feed, tick, rewind.at)
+        == surprises(recorded.remotes[i].feed, tick, rewind.at + delay)
+    }
+  } by {
+    guesses_are_the_same(recorded.remotes[i].feed, remote.feed, delay, tick, rewind.at - 1)
+  }
+
+  prove every tick in 0..rewind.at {
+    has_surprise(played.remotes, tick, rewind.at)
+      == has_surprise(recorded.remotes, tick, rewind.at + delay)
+  }
+}
