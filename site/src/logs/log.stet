@@ -16,8 +16,20 @@ pub data MatchLog { rate: Rate = 60, packets: List<Packet> = [] }
 // Everyone that the log names, in alphabetical order, so that the order of its lines doesn't
 // matter.
 pub fn MatchLog.players(self) -> List<Text> {
+  claim every name: Text {
+    result.has(name) == any packet in @packets { packet.from == name or packet.to == name }
+  }
+
+  claim every later in 0..result.size {
+    every earlier in 0..later { result[earlier] < result[later] }
+  }
+
   var names = List<Text>()
   for packet in @packets {
+    invariant every later in 0..names.size {
+      every earlier in 0..later { names[earlier] != names[later] }
+    }
+
     if not names.has(packet.from) { names.push(packet.from) }
     if not names.has(packet.to) { names.push(packet.to) }
   }
@@ -26,7 +38,28 @@ pub fn MatchLog.players(self) -> List<Text> {
 }
 
 // A log may be an excerpt from the middle of a match.
-pub fn MatchLog.first_tick(self) -> Size { @packets.map(packet => packet.tick).min() else 0 }
+pub fn MatchLog.first_tick(self) -> Size {
+  claim every packet in @packets { result <= packet.tick }
+  claim if @packets.is_empty() {
+    result == 0
+  } else {
+    any packet in @packets { packet.tick == result }
+  }
+
+  @packets.map(packet => packet.tick).min() else 0
+}
+
+// The tick after the last one that has a line.
+pub fn MatchLog.end_tick(self) -> Int {
+  claim every packet in @packets { packet.tick < result }
+  claim if @packets.is_empty() {
+    result == 0
+  } else {
+    any packet in @packets { packet.tick + 1 == result }
+  }
+
+  @packets.map(packet => packet.tick + 1).max() else 0
+}
 
 // A machine reads the network just before each tick. So this is the first tick that starts at or
 // after the arrival.

@@ -1,7 +1,8 @@
 // A whole match, rebuilt from its log. Ticks count from 0 here, even if the log starts later.
-import ../logs/log { MatchLog, Rate, arrival_tick }
+import ../logs/log { MatchLog, Rate }
 import ./delay { Delay }
-import ./feed { Delivery, Input, collect }
+import ./feed { collect }
+import ./links { deliveries_by_link }
 import ./machine { Machine }
 import ./rewinds { Rewind }
 import ./span { Span }
@@ -18,7 +19,7 @@ pub data Game {
 pub fn rebuild(log: MatchLog) -> Game {
   players = log.players()
   first_tick = log.first_tick()
-  tick_count = log.packets.map(packet => packet.tick - first_tick + 1).max() else 0
+  tick_count = log.end_tick() - first_tick
   links = deliveries_by_link(log, first_tick)
 
   var machines = List<Machine>()
@@ -32,19 +33,6 @@ pub fn rebuild(log: MatchLog) -> Game {
 
   length = max(tick_count, last_arrival(machines) + 1)
   Game { rate: log.rate, first_tick, players, machines, length }
-}
-
-// A link is a sender and a receiver. One whose packets were all lost has an empty list.
-fn deliveries_by_link(log: MatchLog, first_tick: Size) -> Map<(Text, Text), List<Delivery>> {
-  var links = Map<(Text, Text), List<Delivery>>()
-  for packet in log.packets {
-    edit deliveries = links.get_or_insert((packet.from, packet.to), [])
-    time = packet.arrival_us else continue
-    input = Input { buttons: packet.buttons, arrival: arrival_tick(time, log.rate) - first_tick }
-    deliveries.push(Delivery { tick: packet.tick - first_tick, input })
-  }
-
-  links
 }
 
 fn last_arrival(machines: [Machine]) -> Int {

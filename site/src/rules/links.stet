@@ -1,0 +1,67 @@
+// Sorts a log's lines by link, which is a sender and a receiver.
+import ../logs/log { MatchLog, Packet, arrival_tick }
+import ./feed { Delivery, Input, has_arrived }
+
+pub type Link = (Text, Text)
+
+// Whether a line of the log makes this delivery, whose ticks count from `first_tick`.
+pub spec fn is_logged(log: MatchLog, first_tick: Int, link: Link, delivery: Delivery) -> Bool {
+  any packet in log.packets {
+    (packet.from, packet.to) == link and delivers(packet, delivery, log.rate, first_tick)
+  }
+}
+
+// An input is in hand from the first tick that starts at or after its arrival.
+pub spec fn delivers(packet: Packet, delivery: Delivery, rate: Int, first_tick: Int) -> Bool {
+  in_hand = first_tick + delivery.input.arrival
+  packet.tick == first_tick + delivery.tick
+    and packet.buttons == delivery.input.buttons
+    and packet.arrival_us is some(time)
+    and (in_hand - 1) * 1_000_000 < time * rate <= in_hand * 1_000_000
+}
+
+// Whether a feed has nothing but what the link's lines deliver, and has each input from the time
+// that its first copy arrives.
+pub spec fn is_feed_of(feed: [Input?], log: MatchLog, first_tick: Int, link: Link) -> Bool {
+  (every tick, item in feed {
+    if item is some(input) { is_logged(log, first_tick, link, Delivery { tick, input }) }
+  })
+    and every delivery: Delivery {
+      if is_logged(log, first_tick, link, delivery) {
+        has_arrived(feed, delivery.tick, delivery.input.arrival)
+      }
+    }
+}
+
+// A link whose packets were all lost has an empty list.
+pub fn deliveries_by_link(log: MatchLog, first_tick: Size) -> Map<Link, List<Delivery>> {
+  claim every link: Link {
+    result.has(link) == any packet in log.packets { (packet.from, packet.to) == link }
+  }
+
+  claim every link: Link, delivery: Delivery {
+    (result.get(link) is some(found) and found.has(delivery))
+      == is_logged(log, first_tick, link, delivery)
+  }
+
+  var links = Map<Link, List<Delivery>>()
+  for done, packet in log.packets {
+    invariant every link: Link, delivery: Delivery {
+      (links.get(link) is some(found) and found.has(delivery)) == any line in log.packets[..done] {
+        (line.from, line.to) == link and delivers(line, delivery, log.rate, first_tick)
+      }
+    }
+
+    edit deliveries = links.get_or_insert((packet.from, packet.to), [])
+    time = packet.arrival_us else continue
+    input = Input { buttons: packet.buttons, arrival: arrival_tick(time, log.rate) - first_tick }
+    made = Delivery { tick: packet.tick - first_tick, input }
+    prove every other: Delivery {
+      delivers(packet, other, log.rate, first_tick) == (other == made)
+    }
+
+    deliveries.push(made)
+  }
+
+  links
+}
