@@ -1,41 +1,126 @@
 // A whole match, rebuilt from its log. Ticks count from 0 here, even if the log starts later.
 import ../logs/log { MatchLog, Rate }
 import ./delay { Delay }
-import ./feed { collect }
-import ./links { deliveries_by_link }
-import ./machine { Machine }
+import ./links { Links, is_feed_of }
+import ./machine { Machine, delay_shortens_its_rewinds }
 import ./rewinds { Rewind }
 import ./span { Span }
 import ./verdicts { Verdict }
 
-pub data Game {
-  rate: Rate,
-  first_tick: Size,
-  players: List<Text>,
-  machines: List<Machine>,  // Only those that the log has packets for.
-  length: Size,             // The ticks go on until the last input has arrived.
+pub type Game {
+  pub readonly rate: Rate,
+  pub readonly first_tick: Size,
+  pub readonly players: List<Text>,
+  pub readonly machines: List<Machine>,  // Only those that the log has packets for.
+  pub readonly length: Size,             // The ticks go on until the last input has arrived.
+}
+  // A machine's rules are about its remotes, so those have to be all of the other players.
+  claim every machine in @machines { hears_everyone(machine, @players.size) }
+  claim every later in 0..@machines.size {
+    every earlier in 0..later { @machines[earlier].player < @machines[later].player }
+  }
+
+  // No rewind is off the end of the timeline.
+  claim every machine in @machines {
+    every rewind in machine.rewinds { rewind.at < @length }
+  }
+
+pub spec fn hears_everyone(machine: Machine, player_count: Int) -> Bool {
+  machine.player < player_count
+    and machine.remotes.size == player_count - 1
+    and every i, remote in machine.remotes {
+      remote.player == if i < machine.player { i } else { i + 1 }
+    }
 }
 
 pub fn rebuild(log: MatchLog) -> Game {
-  players = log.players()
-  first_tick = log.first_tick()
-  tick_count = log.end_tick() - first_tick
-  links = deliveries_by_link(log, first_tick)
+  claim result.rate == log.rate
+    and result.first_tick == log.first_tick()
+    and result.players == log.players()
 
-  var machines = List<Machine>()
-  for player, name in players {
-    others = List.filled_by(players.size, other => Size(other)).filter(other => other != player)
-    if not others.any(other => links.has((players[other], name))) { continue }
-    heard =
-      others.map(other => (other, collect(links.get((players[other], name)) else [], tick_count)))
-    machines.push(Machine(player, heard))
+  // There's a machine for just those players whom another has sent something.
+  claim every player, name in result.players {
+    (any machine in result.machines { machine.player == player }) == is_sent_to(log, name)
   }
 
-  length = max(tick_count, last_arrival(machines) + 1)
-  Game { rate: log.rate, first_tick, players, machines, length }
+  claim every machine in result.machines { is_fed_by(machine, log, result.players) }
+  claim result.length == max(log.end_tick() - log.first_tick(), last_arrival(result.machines) + 1)
+
+  players = log.players()
+  links = Links(log)
+  var machines = List<Machine>()
+  for player in 0..players.size {
+    invariant every machine in machines {
+      machine.player < player and hears_everyone(machine, players.size)
+    }
+
+    invariant every machine in machines { is_fed_by(machine, log, players) }
+    invariant every earlier in 0..player {
+      (any machine in machines { machine.player == earlier }) == is_sent_to(log, players[earlier])
+    }
+
+    if machine_of(player, players, links) is some(machine) { machines.push(machine) }
+  }
+
+  length = max(links.tick_count, last_arrival(machines) + 1)
+  Game { rate: log.rate, first_tick: links.first_tick, players, machines, length }
+}
+
+fn machine_of(player: Size, players: [Text], links: Links) -> Machine? {
+  spec log = links.source
+  require player < players.size
+  proved require every packet in log.packets { players.has(packet.from) }
+  claim (result is not none) == is_sent_to(log, players[player])
+  claim if result is some(machine) {
+    machine.player == player
+      and hears_everyone(machine, players.size)
+      and is_fed_by(machine, log, players)
+  }
+
+  name = players[player]
+  prove every packet in log.packets {
+    if packet.to == name { links.has((packet.from, name)) }
+  }
+
+  if not players.any(sender => sender != name and links.has((sender, name))) { return none }
+  others = List.filled_by(players.size - 1, i => Size(if i < player { i } else { i + 1 }))
+  Machine(player, others.map(other => (other, links.feed((players[other], name)))))
+}
+
+pub spec fn is_sent_to(log: MatchLog, name: Str) -> Bool {
+  any packet in log.packets { packet.to == name and packet.from != name }
+}
+
+// Whether each of a machine's feeds is made of the log's lines from that player to this one.
+pub spec fn is_fed_by(machine: Machine, log: MatchLog, players: [Text]) -> Bool {
+  machine.player < players.size and every remote in machine.remotes {
+    remote.player < players.size
+      and remote.feed.size == log.end_tick() - log.first_tick()
+      and is_feed_of(
+        remote.feed,
+        log,
+        log.first_tick(),
+        (players[remote.player], players[machine.player]),
+      )
+  }
 }
 
 fn last_arrival(machines: [Machine]) -> Int {
+  claim every machine in machines {
+    every remote in machine.remotes {
+      every item in remote.feed {
+        if item is some(input) { input.arrival <= result }
+      }
+    }
+  }
+
+  claim result == 0
+    or result > 0 and any machine in machines {
+      any remote in machine.remotes {
+        any item in remote.feed { item?.arrival == result }
+      }
+    }
+
   var last = 0
   for machine in machines {
     for remote in machine.remotes {
@@ -48,11 +133,30 @@ fn last_arrival(machines: [Machine]) -> Int {
 
 // The same match, played with more input delay.
 pub fn Game.with_delay(self, delay: Delay) -> Game {
-  Game { ..self, machines: @machines.map(machine => machine.with_delay(delay)) }
+  claim result.rate == @rate and result.first_tick == @first_tick and result.length == @length
+  claim result.players == @players and result.machines.size == @machines.size
+  claim every i, machine in result.machines { machine.is_delayed_from(@machines[i], delay) }
+
+  machines = @machines.map(machine => machine.with_delay(delay))
+  prove every i, machine in machines {
+    every rewind in machine.rewinds { rewind.at < @length }
+  } by {
+    delay_shortens_its_rewinds(@machines[i], machine, delay, rewind)
+  }
+
+  Game { ..self, machines }
 }
 
 // Every machine's rewinds.
-pub fn Game.rewinds(self) -> List<Rewind> { @machines.flat_map(machine => machine.rewinds) }
+pub fn Game.rewinds(self) -> List<Rewind> {
+  // A rewind that several machines make is listed once for each of them.
+  claim every rewind: Rewind {
+    result.count(other => other == rewind)
+      == @machines.count(machine => machine.rewinds.has(rewind))
+  }
+
+  @machines.flat_map(machine => machine.rewinds)
+}
 
 // How many inputs got such a verdict, over all the machines.
 pub fn Game.count_inputs(self, counts: fn(Verdict) -> Bool) -> Int {

@@ -1,6 +1,6 @@
 // Sorts a log's lines by link, which is a sender and a receiver.
 import ../logs/log { MatchLog, Packet, arrival_tick }
-import ./feed { Delivery, Input, has_arrived }
+import ./feed { Delivery, Feed, Input, collect, has_arrived }
 
 pub type Link = (Text, Text)
 
@@ -33,17 +33,28 @@ pub spec fn is_feed_of(feed: [Input?], log: MatchLog, first_tick: Int, link: Lin
     }
 }
 
-// A link whose packets were all lost has an empty list.
-pub fn deliveries_by_link(log: MatchLog, first_tick: Size) -> Map<Link, List<Delivery>> {
+// `source` is only there for the claims, and takes no room.
+pub type Links {
+  pub readonly source: ProofOnly<MatchLog>,
+  pub readonly first_tick: Size,
+  pub readonly tick_count: Size,
+  deliveries: Map<Link, List<Delivery>>,  // A link whose packets were all lost has an empty list.
+}
+  claim @first_tick == @source.first_tick()
+  claim @first_tick + @tick_count == @source.end_tick()
+  claim every packet in @source.packets { packet.tick < @first_tick + @tick_count }
   claim every link: Link {
-    result.has(link) == any packet in log.packets { (packet.from, packet.to) == link }
+    @deliveries.has(link) == any packet in @source.packets { (packet.from, packet.to) == link }
   }
-
   claim every link: Link, delivery: Delivery {
-    (result.get(link) is some(found) and found.has(delivery))
-      == is_logged(log, first_tick, link, delivery)
+    (@deliveries.get(link) is some(found) and found.has(delivery))
+      == is_logged(@source, @first_tick, link, delivery)
   }
 
+pub fn Links.new(log: MatchLog) -> Links {
+  claim identical(result.source, log)
+
+  first_tick = log.first_tick()
   var links = Map<Link, List<Delivery>>()
   for done, packet in log.packets {
     invariant every link: Link, delivery: Delivery {
@@ -63,5 +74,23 @@ pub fn deliveries_by_link(log: MatchLog, first_tick: Size) -> Map<Link, List<Del
     deliveries.push(made)
   }
 
-  links
+  Links {
+    source: proof_only(log),
+    first_tick,
+    tick_count: log.end_tick() - first_tick,
+    deliveries: links,
+  }
+}
+
+// Whether the log has a line for this link, even a lost one.
+pub fn Links.has(self, link: Link) -> Bool {
+  claim result == any packet in @source.packets { (packet.from, packet.to) == link }
+
+  @deliveries.has(link)
+}
+
+pub fn Links.feed(self, link: Link) -> Feed {
+  claim result.size == @tick_count and is_feed_of(result, @source, @first_tick, link)
+
+  collect(@deliveries.get(link) else [], @tick_count)
 }
