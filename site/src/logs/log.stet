@@ -16,13 +16,7 @@ pub data MatchLog { rate: Rate = 60, packets: List<Packet> = [] }
 // Everyone that the log names, in alphabetical order, so that the order of its lines doesn't
 // matter.
 pub fn MatchLog.players(self) -> List<Text> {
-  claim every name: Text {
-    result.has(name) == any packet in @packets { packet.from == name or packet.to == name }
-  }
-
-  claim every later in 0..result.size {
-    every earlier in 0..later { result[earlier] < result[later] }
-  }
+  claim @has_players(result)
 
   var names = List<Text>()
   for packet in @packets {
@@ -35,6 +29,15 @@ pub fn MatchLog.players(self) -> List<Text> {
   }
 
   names.sorted()
+}
+
+pub spec fn MatchLog.has_players(self, names: [Text]) -> Bool {
+  (every name: Text {
+    names.has(name) == any packet in @packets { packet.from == name or packet.to == name }
+  })
+    and every later in 0..names.size {
+      every earlier in 0..later { names[earlier] < names[later] }
+    }
 }
 
 // A log may be an excerpt from the middle of a match.
@@ -59,6 +62,15 @@ pub fn MatchLog.end_tick(self) -> Int {
   }
 
   @packets.map(packet => packet.tick + 1).max() else 0
+}
+
+// Whether all the lines about a player's tick give the same buttons.
+pub spec fn MatchLog.copies_agree(self) -> Bool {
+  every a in @packets {
+    every b in @packets {
+      if (a.from, a.tick) == (b.from, b.tick) { a.buttons == b.buttons }
+    }
+  }
 }
 
 // A machine reads the network just before each tick. So this is the first tick that starts at or

@@ -20,6 +20,9 @@ type Columns {
 }
 
 pub fn read_log(text: Str) -> MatchLog fails Problem {
+  // The proof that duplicates change nothing relies on this.
+  claim if succeeds { result.copies_agree() }
+
   var packets = List<Packet>(), lines = List<Size>()
   var rate: Rate? = none
   var columns = Columns {}
@@ -169,8 +172,19 @@ fn check_length(found: MatchLog, lines: [Size]) {
 // A player holds one set of buttons on a tick. If two lines disagree about that, the second isn't a
 // duplicate, and there's no telling which of them is right.
 fn check_copies_agree(found: MatchLog, lines: [Size]) {
+  claim succeeds == found.copies_agree()
+
   var first_copy = Map<(Text, Size), Size>()
   for i, packet in found.packets {
+    invariant every input, index in first_copy {
+      index < i and (found.packets[index].from, found.packets[index].tick) == input
+    }
+
+    invariant every earlier in found.packets[..i] {
+      first_copy.get((earlier.from, earlier.tick)) is some(index)
+        and found.packets[index].buttons == earlier.buttons
+    }
+
     first = first_copy.get_or_insert((packet.from, packet.tick), i)
     if found.packets[first].buttons != packet.buttons {
       fail Problem {

@@ -33,18 +33,20 @@ pub spec fn hears_everyone(machine: Machine, player_count: Int) -> Bool {
     }
 }
 
+// There's a machine for just those players whom another has sent something, fed by its own lines.
+pub spec fn Game.is_rebuilt_from(self, log: MatchLog) -> Bool {
+  @rate == log.rate
+    and @first_tick == log.first_tick()
+    and log.has_players(@players)
+    and @length == max(log.end_tick() - @first_tick, last_arrival(@machines) + 1)
+    and (every machine in @machines { is_fed_by(machine, log, @players) })
+    and every player, name in @players {
+      (any machine in @machines { machine.player == player }) == is_sent_to(log, name)
+    }
+}
+
 pub fn rebuild(log: MatchLog) -> Game {
-  claim result.rate == log.rate
-    and result.first_tick == log.first_tick()
-    and result.players == log.players()
-
-  // There's a machine for just those players whom another has sent something.
-  claim every player, name in result.players {
-    (any machine in result.machines { machine.player == player }) == is_sent_to(log, name)
-  }
-
-  claim every machine in result.machines { is_fed_by(machine, log, result.players) }
-  claim result.length == max(log.end_tick() - log.first_tick(), last_arrival(result.machines) + 1)
+  claim result.is_rebuilt_from(log)
 
   players = log.players()
   links = Links(log)

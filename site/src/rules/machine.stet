@@ -129,3 +129,22 @@ pub proof fn delay_shortens_its_rewinds(
       == has_surprise(recorded.remotes, tick, rewind.at + delay)
   }
 }
+
+// The claims of Machine leave nothing open: what a machine hears decides all the rest of it.
+pub proof fn feeds_settle_the_machine(a: Machine, b: Machine) {
+  require a.player == b.player and a.remotes.size == b.remotes.size
+  require every i, remote in a.remotes {
+    remote.player == b.remotes[i].player and remote.feed == b.remotes[i].feed
+  }
+
+  claim identical(a, b)
+
+  prove every i, remote in a.remotes { remote.verdicts == b.remotes[i].verdicts }
+  prove identical(a.remotes, b.remotes)
+
+  same_members_sorted(a.rewinds, b.rewinds, (x, y) => x.at < y.at)
+  prove every tick, time in a.confirmations { is_complete(b.remotes, tick, time) }
+  prove every tick, time in b.confirmations { is_complete(a.remotes, tick, time) }
+  prove a.confirmations.size == b.confirmations.size
+  prove a.confirmations == b.confirmations
+}
