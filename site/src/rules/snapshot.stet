@@ -1,7 +1,7 @@
 // What one machine knows, and what it's guessing, as it runs one tick.
-import ./feed { Buttons, believed, has_arrived }
-import ./machine { Machine, Remote }
-import ./rewinds { Rewind }
+import ./feed { Buttons, Input, belief, believed, has_arrived }
+import ./machine { Machine, Remote, has_surprise, is_complete, is_due }
+import ./rewinds { Rewind, surprises }
 
 pub data Snapshot {
   rewind: Rewind?,
@@ -15,26 +15,134 @@ pub data Snapshot {
 pub data Surprise { player: Size, tick: Size, guess: Buttons, real: Buttons }
 
 pub fn snapshot_of(machine: Machine, now: Size) -> Snapshot {
-  var surprises = List<Surprise>(), late_and_right = 0
-  for remote in machine.remotes {
-    for tick, item in remote.feed {
-      input = item else continue
-      if input.arrival != now { continue }
-      if remote.verdicts[tick] == :guessed_right { late_and_right += 1 }
-      if remote.verdicts[tick] is :guessed_wrong(guess) {
-        surprises.push(Surprise { player: remote.player, tick, guess, real: input.buttons })
-      }
-    }
+  claim every rewind: Rewind {
+    (result.rewind == rewind) == (rewind.at == now and machine.rewinds.has(rewind))
   }
+
+  // It has just the guesses that have now proved wrong.
+  claim every surprise: Surprise {
+    result.surprises.has(surprise)
+      == any remote in machine.remotes { is_from(surprise, remote, now) }
+  }
+
+  claim result.surprises.size == machine.remotes.sum(remote => late_count(remote, now, false))
+  claim result.late_and_right == machine.remotes.sum(remote => late_count(remote, now, true))
+
+  // The input that's blamed for a rewind is the one that it goes back to.
+  claim result.rewind?.to == result.surprises.first()?.tick
+
+  claim every tick: Size {
+    (tick < result.confirmed) == is_complete(machine.remotes, tick, now)
+  }
+
+  // It names every player who holds up a tick that has run, and nobody else.
+  claim every player: Size {
+    result.waiting_for.has(player)
+      == (result.confirmed <= now and any remote in machine.remotes {
+        remote.player == player and not has_arrived(remote.feed, result.confirmed, now)
+      })
+  }
+
+  // No tick is left unconfirmed without someone to blame.
+  claim result.waiting_for.is_empty() == (result.confirmed == now + 1)
+
+  var wrong = List<Surprise>(), late_and_right = 0
+  for remote in machine.remotes {
+    (found, right) = late_arrivals(remote, now)
+    wrong.append(found)
+    late_and_right += right
+  }
+
+  wrong.sort_by(surprise => surprise.tick)
+  current = machine.rewinds.first_where(rewind => rewind.at == now)
+  proof blames_the_earliest(machine, now, wrong, current)
 
   confirmed = machine.confirmed(now)
   Snapshot {
-    rewind: machine.rewinds.first_where(rewind => rewind.at == now),
-    surprises: surprises.sorted_by(surprise => surprise.tick),
+    rewind: current,
+    surprises: wrong,
     late_and_right,
     confirmed,
     waiting_for: if confirmed > now { [] } else { not_heard_from(machine, confirmed, now) },
   }
+}
+
+spec fn is_from(surprise: Surprise, remote: Remote, now: Int) -> Bool {
+  surprise.player == remote.player
+    and surprises(remote.feed, surprise.tick, now)
+    and surprise.guess == belief(remote.feed, surprise.tick, now - 1)
+    and surprise.real == remote.feed[surprise.tick]?.buttons
+}
+
+proof fn blames_the_earliest(machine: Machine, now: Size, wrong: [Surprise], current: Rewind?) {
+  require every surprise: Surprise {
+    wrong.has(surprise) == any remote in machine.remotes { is_from(surprise, remote, now) }
+  }
+
+  require every surprise in wrong { wrong[0].tick <= surprise.tick }
+  require every rewind: Rewind {
+    (current == rewind) == (rewind.at == now and machine.rewinds.has(rewind))
+  }
+
+  claim current?.to == wrong.first()?.tick
+
+  prove every remote in machine.remotes {
+    every tick in 0..now {
+      if surprises(remote.feed, tick, now)
+          and remote.feed[tick] is some(input)
+          and remote.verdicts[tick] is :guessed_wrong(guess) {
+        wrong.has(Surprise { player: remote.player, tick, guess, real: input.buttons })
+      }
+    }
+  }
+
+  prove every tick in 0..now {
+    has_surprise(machine.remotes, tick, now) == any surprise in wrong { surprise.tick == tick }
+  }
+
+  if wrong.first() is some(first) {
+    prove is_due(machine.remotes, Rewind { at: now, to: first.tick })
+  }
+}
+
+// How many of a player's inputs arrive late at `now`, having been guessed right, or else wrong.
+spec fn late_count(remote: Remote, now: Int, is_right: Bool) -> Int {
+  range_list(0, remote.feed.size).count(tick => is_late(remote.feed, tick, now, is_right))
+}
+
+spec fn is_late(feed: [Input?], tick: Int, now: Int, is_right: Bool) -> Bool {
+  0 <= tick < min(now, feed.size)
+    and feed[tick] is some(input)
+    and input.arrival == now
+    and (input.buttons == belief(feed, tick, now - 1)) == is_right
+}
+
+// Of one player's inputs that arrive late at `now`: those that were guessed wrong, and how many
+// were guessed right.
+fn late_arrivals(remote: Remote, now: Size) -> (List<Surprise>, Int) {
+  claim every surprise: Surprise { result.0.has(surprise) == is_from(surprise, remote, now) }
+  claim result.0.size == late_count(remote, now, false)
+  claim result.1 == late_count(remote, now, true)
+
+  var wrong = List<Surprise>(), right = 0
+  for tick, item in remote.feed {
+    invariant every surprise: Surprise {
+      wrong.has(surprise) == (surprise.tick < tick and is_from(surprise, remote, now))
+    }
+
+    invariant wrong.size
+      == range_list(0, tick).count(done => is_late(remote.feed, done, now, false))
+    invariant right == range_list(0, tick).count(done => is_late(remote.feed, done, now, true))
+
+    input = item else continue
+    if input.arrival != now { continue }
+    if remote.verdicts[tick] == :guessed_right { right += 1 }
+    if remote.verdicts[tick] is :guessed_wrong(guess) {
+      wrong.push(Surprise { player: remote.player, tick, guess, real: input.buttons })
+    }
+  }
+
+  (wrong, right)
 }
 
 fn not_heard_from(machine: Machine, tick: Size, now: Size) -> List<Size> {
@@ -56,8 +164,31 @@ pub data Slot { key tick: Size, buttons: Buttons, was: Buttons?, certainty: Cert
 
 // The latest `count` ticks of one player's buttons, as the machine holds them.
 pub fn recent_slots(remote: Remote, now: Size, confirmed: Size, count: Size) -> List<Slot> {
+  claim result.size == min(count, now + 1)
+  claim every i, slot in result { slot.tick == now + 1 - result.size + i }
+  claim every slot in result { slot.buttons == belief(remote.feed, slot.tick, now) }
+
+  // Old buttons are struck out just where the machine has changed its mind about a past tick.
+  claim every slot in result {
+    before = belief(remote.feed, slot.tick, now - 1)
+    if slot.was is some(was) {
+      slot.tick < now and was == before and was != slot.buttons
+    } else {
+      slot.tick == now or before == slot.buttons
+    }
+  }
+
+  claim every slot in result {
+    (slot.certainty == :confirmed) == (slot.tick < confirmed)
+      and (slot.certainty == :guessed)
+        == (slot.tick >= confirmed and not has_arrived(remote.feed, slot.tick, now))
+  }
+
   var slots = List<Slot>()
-  for tick in max(now + 1 - count, 0)..=now {
+  start = max(now + 1 - count, 0)
+  for tick in start..now + 1 {
+    invariant slots.size == tick - start and every i, slot in slots { slot.tick == start + i }
+
     (buttons, before) = (believed(remote.feed, tick, now), believed(remote.feed, tick, now - 1))
     was = if tick < now and before != buttons { some(before) } else { none }
     certainty: Certainty = if tick < confirmed {
