@@ -25,6 +25,15 @@ pub fn DepthScale.height(self, depth: Int) -> F64 {
 // The rewinds that reach into the frame. Of those that start in one pixel, only the deepest is
 // kept.
 pub fn in_frame(rewinds: [Rewind], frame: Frame) -> List<Rewind> {
+  claim every drawn in result { rewinds.has(drawn) }
+
+  // A rewind that's in view is only left out for one that's as deep, and starts in the same pixel.
+  claim every rewind in rewinds {
+    if rewind.at >= frame.shown.ticks().from and rewind.to < frame.shown.ticks().to {
+      any drawn in result { stands_for(drawn, rewind, frame) }
+    }
+  }
+
   ticks = frame.shown.ticks()
   var kept = List<Rewind>()
   for rewind in rewinds {
@@ -38,6 +47,12 @@ pub fn in_frame(rewinds: [Rewind], frame: Frame) -> List<Rewind> {
   }
 
   kept
+}
+
+spec fn stands_for(drawn: Rewind, rewind: Rewind, frame: Frame) -> Bool {
+  drawn == rewind
+    or (frame.left(drawn.at).floor() == frame.left(rewind.at).floor()
+      and drawn.at - drawn.to >= rewind.at - rewind.to)
 }
 
 // Each arc leaves the tick on which the machine rewound, and lands on the one that it went back to.

@@ -39,18 +39,47 @@ pub data Stripe { key from: Int, to: Int, level: Int }
 
 // Splits a match into at most `most` stripes, and leaves out those in which nothing was replayed.
 pub fn stripes(rewinds: [Rewind], length: Size, most: Size) -> List<Stripe> {
+  require most > 0
+
+  // No replayed tick is drawn as calm, and no stripe is drawn where there's none.
+  claim every tick in 0..length {
+    if is_replayed(rewinds, tick) {
+      any stripe in result { stripe.from <= tick < stripe.to }
+    }
+  }
+
+  claim every stripe in result {
+    1 <= stripe.level <= top_level
+      and any tick in stripe.from..stripe.to { is_replayed(rewinds, tick) }
+  }
+
   counts = replay_counts(rewinds, length)
+  prove every tick in 0..length {
+    counts[tick] >= 0 and (counts[tick] > 0) == is_replayed(rewinds, tick)
+  }
+
   count = min(most, length)
   var found = List<Stripe>()
   for i in 0..count {
+    invariant every tick in 0..length {
+      if i > 0 and tick < i * length / count and is_replayed(rewinds, tick) {
+        any stripe in found { stripe.from <= tick < stripe.to }
+      }
+    }
+
     (from, to) = (i * length / count, (i + 1) * length / count)
     replays = counts[from..to].sum()
+    prove (replays > 0) == any tick in from..to { counts[tick] > 0 }
     if replays > 0 {
       found.push(Stripe { from, to, level: level(replays, to - from) })
     }
   }
 
   found
+}
+
+spec fn is_replayed(rewinds: [Rewind], tick: Int) -> Bool {
+  any rewind in rewinds { rewind.to <= tick < rewind.at }
 }
 
 // Each level is another quarter of a replay for each tick. The scale is the same for every match.
