@@ -55,9 +55,11 @@ test "a match has the rewinds and totals of all the machines that its log has li
   )
   expect game.machines.map(machine => game.players[machine.player]).join(" ") == receivers.join(" ")
 
-  var rewinds = List<Rewind>(), right = 0, wrong = 0
+  var rewinds = List<Rewind>(), right = 0, wrong = 0, arrived = 0
   for name in receivers {
-    for now, turn in play(messy, name, delay, 20) {
+    turns = play(messy, name, delay, 20)
+    arrived += turns[19].known.keys().count(((from, _)) => from != name)
+    for now, turn in turns {
       if turn.wrong.first() is some(first) { rewinds.push(Rewind { at: now, to: first.tick }) }
       right += turn.right
       wrong += turn.wrong.size
@@ -67,6 +69,7 @@ test "a match has the rewinds and totals of all the machines that its log has li
   expect game.rewinds() == rewinds
   expect game.count_inputs(verdict => verdict == :guessed_right) == right
   expect game.count_inputs(verdict => verdict is :guessed_wrong(_)) == wrong
+  expect game.count_inputs(verdict => verdict != :missing) == arrived
 }
 
 test "no log is changed by duplicates, or by the order of its lines" (

@@ -18,6 +18,16 @@ test "the example can be filled in and rebuilt" {
   expect tab.is_visible("Pasted log") and not tab.is_visible("Another match")
 }
 
+test "duplicates change nothing on the page, however they're spelled and however late they come" {
+  tab = open_example()
+  clean = "rate 1000\n0 Ana Bo A+B 3\n1 Ana Bo - 5\n"
+  paste_log(tab, clean)
+  expect tab.texts(css("#now, .event b")) == ["Tick 5", "Rewinds 4 ticks, to 1."]
+  before = tab.screen()
+  paste_log(tab, "1, Ana, Bo, none, 99999999999.999\n0 Ana Bo B+A lost\n{clean}0 Ana Bo B+A+B 4")
+  expect tab.screen() == before
+}
+
 test "a mistake names its line, and leaves the match and the draft as they were" {
   tab = open_example()
   paste_log(tab, "0 Ana Bo A 40\n1 Ana Bo A")
