@@ -52,15 +52,6 @@ pub fn rebuild(log: MatchLog) -> Game {
   links = Links(log)
   var machines = List<Machine>()
   for player in 0..players.size {
-    invariant every machine in machines {
-      machine.player < player and hears_everyone(machine, players.size)
-    }
-
-    invariant every machine in machines { is_fed_by(machine, log, players) }
-    invariant every earlier in 0..player {
-      (any machine in machines { machine.player == earlier }) == is_sent_to(log, players[earlier])
-    }
-
     if machine_of(player, players, links) is some(machine) { machines.push(machine) }
   }
 

@@ -61,15 +61,8 @@ pub fn stripes(rewinds: [Rewind], length: Size, most: Size) -> List<Stripe> {
   count = min(most, length)
   var found = List<Stripe>()
   for i in 0..count {
-    invariant every tick in 0..length {
-      if i > 0 and tick < i * length / count and is_replayed(rewinds, tick) {
-        any stripe in found { stripe.from <= tick < stripe.to }
-      }
-    }
-
     (from, to) = (i * length / count, (i + 1) * length / count)
     replays = counts[from..to].sum()
-    prove (replays > 0) == any tick in from..to { counts[tick] > 0 }
     if replays > 0 {
       found.push(Stripe { from, to, level: level(replays, to - from) })
     }

@@ -88,13 +88,6 @@ pub spec fn Machine.is_delayed_from(self, recorded: Machine, delay: Int) -> Bool
 pub fn Machine.confirmed(self, now: Int) -> Size {
   claim every tick: Size { (tick < result) == is_complete(@remotes, tick, now) }
 
-  prove every later in 0..@confirmations.size {
-    every earlier in 0..later { @confirmations[earlier] <= @confirmations[later] }
-  } by {
-    prove is_complete(@remotes, later, @confirmations[later])
-    prove is_complete(@remotes, earlier, @confirmations[later])
-  }
-
   confirmed_count(@confirmations, now)
 }
 
@@ -139,12 +132,7 @@ pub proof fn feeds_settle_the_machine(a: Machine, b: Machine) {
 
   claim identical(a, b)
 
-  prove every i, remote in a.remotes { remote.verdicts == b.remotes[i].verdicts }
-  prove identical(a.remotes, b.remotes)
-
   same_members_sorted(a.rewinds, b.rewinds, (x, y) => x.at < y.at)
   prove every tick, time in a.confirmations { is_complete(b.remotes, tick, time) }
   prove every tick, time in b.confirmations { is_complete(a.remotes, tick, time) }
-  prove a.confirmations.size == b.confirmations.size
-  prove a.confirmations == b.confirmations
 }

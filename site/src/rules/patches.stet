@@ -68,7 +68,6 @@ pub fn rough_patches(rewinds: [Rewind], length: Size, size: Size, most: Size) ->
   var scores = replayed_by_start(rewinds, length, size)
   var found = List<Span>()
   while found.size < most and scores.max() is some(top) and top > 0 {
-    invariant scores.size == length - size + 1
     invariant every start, score in scores {
       score == if is_clear_of(found, start, size) { roughness(rewinds, start, size) } else { 0 }
     }
@@ -100,15 +99,7 @@ fn replayed_by_start(rewinds: [Rewind], length: Size, size: Size) -> List<Int> {
   claim every start, score in result { score == roughness(rewinds, start, size) }
 
   var depths = List.filled(length + 1, 0)
-  for done, rewind in rewinds {
-    invariant depths.size == length + 1
-    invariant every start in 0..=length - size {
-      depths[..start + size + 1].sum() - depths[..start + 1].sum()
-        == roughness(rewinds[..done], start, size)
-    }
-
-    depths[rewind.to + 1] += rewind.depth()
-  }
+  for rewind in rewinds { depths[rewind.to + 1] += rewind.depth() }
 
   before = running_totals(depths)
   List.filled_by(length - size + 1, start => before[start + size] - before[start])

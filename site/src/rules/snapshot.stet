@@ -100,8 +100,9 @@ proof fn blames_the_earliest(machine: Machine, now: Size, wrong: [Surprise], cur
     has_surprise(machine.remotes, tick, now) == any surprise in wrong { surprise.tick == tick }
   }
 
-  if wrong.first() is some(first) {
-    prove is_due(machine.remotes, Rewind { at: now, to: first.tick })
+  // Nothing before the first surprise is wrong, so that's where the machine has to go back to.
+  prove if wrong.first() is some(first) {
+    is_due(machine.remotes, Rewind { at: now, to: first.tick })
   }
 }
 

@@ -47,7 +47,11 @@ pub proof fn rewinds_for_a_line_that_differs(
 
   if machine.remotes.first_where(it => surprises(it.feed, rewind.to, rewind.at)) is some(remote) {
     link = (game.players[remote.player], game.players[machine.player])
+
+    // The input is there on the tick of the rewind.
     arrives_with_its_first_line(remote.feed, log, game.first_tick, link, rewind.to, rewind.at)
+
+    // It wasn't on the tick before.
     arrives_with_its_first_line(remote.feed, log, game.first_tick, link, rewind.to, rewind.at - 1)
   }
 }
@@ -146,12 +150,15 @@ pub proof fn duplicate_lines_change_nothing(clean: MatchLog, noisy: MatchLog, a:
   require a.is_rebuilt_from(clean) and b.is_rebuilt_from(noisy)
   claim a == b
 
+  // Both logs cover the same ticks, and name the same players.
   prove a.first_tick == b.first_tick
   prove clean.end_tick() == noisy.end_tick()
   prove every name: Text { a.players.has(name) == b.players.has(name) }
 
   same_members_sorted(a.players, b.players, (x, y) => x < y)
   prove every name in a.players { is_sent_to(clean, name) == is_sent_to(noisy, name) }
+
+  // A player's machine has the same feeds in both, and so it's the same machine.
   prove every x in a.machines {
     every y in b.machines {
       if x.player == y.player { identical(x, y) }
@@ -171,10 +178,12 @@ pub proof fn duplicate_lines_change_nothing(clean: MatchLog, noisy: MatchLog, a:
     feeds_settle_the_machine(x, y)
   }
 
+  // Duplicates take no machine away.
   prove every x in a.machines { b.machines.has(x) } by {
     prove is_sent_to(noisy, b.players[x.player])
   }
 
+  // Nor do they add one.
   prove every y in b.machines { a.machines.has(y) } by {
     prove is_sent_to(clean, a.players[y.player])
   }
@@ -198,11 +207,9 @@ proof fn feed_is_unchanged(
   prove every tick in 0..a.size { a[tick] == b[tick] } by {
     prove every now: Int { has_arrived(a, tick, now) == has_arrived(b, tick, now) } by {
       arrives_with_its_first_line(a, clean, first_tick, link, tick, now)
+
+      // No copy comes before its original, so the same lines are first here.
       arrives_with_its_first_line(b, noisy, first_tick, link, tick, now)
     }
-
-    prove if a[tick] is some(input) { has_arrived(b, tick, input.arrival) }
-    prove if b[tick] is some(input) { has_arrived(a, tick, input.arrival) }
-    prove if a[tick] is some(x) and b[tick] is some(y) { x.buttons == y.buttons }
   }
 }
