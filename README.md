@@ -29,24 +29,50 @@ Press `?` for the keys.
     0     Bo    Ana  -        30
     1     Bo    Ana  B        lost
 
-- Fields are split by commas, tabs or spaces. The rate is optional, and is 60 without it. So is the header, which can reorder the columns and add others.
+- A line that starts with `#` is a comment. Fields are split by commas, tabs or spaces. The rate is optional, and is 60 without it. So is the header, which can reorder the columns and add others.
 - Times are milliseconds since the receiver ran tick 0. Inputs may be listed in any order, and a log may start at any tick.
 - `A+B` is the same as `B+A`. `-`, `none` and a mask of zeros mean that nothing is held. Other buttons, masks and names are compared as they're written.
 - A log can have 8 players and cover 108,000 ticks.
 
 ## The rules, and what's proved
 
-These are proved for any inputs and arrival ticks that a machine is given. The code is in site/src/rules.
+The proofs start from a log that has been read, and end at the values that the views are given. They hold for any number of players. The files named here are in site/src/rules, unless they have a folder.
+
+**Every machine keeps these, with or without added delay** (machine.stet):
 
 - **A late input causes a rewind only if it differs from what was guessed,** and every one that differs is corrected on the tick that it arrives.
-- **A rewind goes back to exactly the earliest wrong tick.** It never leaves out a past tick that the machine has changed its mind about, and never starts from one that hasn't changed.
+- **A rewind goes back to exactly the earliest wrong tick,** whichever player's that is. It never leaves out a past tick that the machine has changed its mind about, and never starts from one that hasn't changed (rewinds.stet).
 - **A tick is confirmed just when it has run and every player's inputs up to it have arrived.** No later rewind reaches it.
-- **Duplicates change nothing.** The copy that arrives first counts, wherever it's listed.
-- For a given set of rewinds, the delay table's counts of rewinds and replayed ticks come from taking the delay off each one's depth. Doing that to a machine's rewinds gives just those that it would make if every input arrived that much earlier.
-- The count behind the heat strips is the number of rewinds that replayed each tick.
-- A time in microseconds becomes the first tick that starts at or after it.
+- Each input is rightly marked as on time, guessed right, guessed wrong or missing.
 
-The rest is only tested: reading a log, handing its packets to the right machines, finding patches and the rewinds in them, the deepest rewind, the strips' colors, the inspector, the generator, and everything that's drawn or clicked. Page tests read the figures and drawings back, and compare them with a small match that was worked out by hand. The rewinds are also compared with those of a plain machine that plays random inputs tick by tick.
+**The match is the one in the log** (links.stet, game.stet and whole_log.stet):
+
+- There's one machine for each player whom another has sent a line. It hears from all the other players, and has just the inputs that their lines bring it, each from the first tick that starts at or after its earliest copy arrives.
+- **Duplicates change nothing.** Add any copies of a log's lines that are lost or come no sooner, and put the lines in any order, and the whole match is the same. That relies on the lines agreeing about each input's buttons, and the reader accepts no log in which they don't.
+- Added delay moves every arrival on every machine that much earlier, and changes no buttons.
+- The match's list of rewinds has every machine's, each once. None is past the end of the timeline.
+
+**The figures follow from those:**
+
+- **The inspector** (snapshot.stet) gets the tick's rewind, the guesses that have just proved wrong, how many proved right, how many ticks are confirmed, and all the players who hold up the next. The input that it blames is on the tick that the rewind goes back to. Each slot has the buttons that the machine believes, and its old ones just where those have changed.
+- **A patch** (patches.stet) has just the rewinds that go back into it. Each of the roughest replays as many ticks as any of its size that doesn't overlap those before it. The list stops short only if all that's left is calm, and it's empty only if there are no rewinds.
+- **The delay table's** Rewinds, Replayed and Deepest (cost.stet) come from taking the delay off each rewind's depth. That gives the very rewinds of a machine that's rebuilt with the delay.
+- **A heat strip** (heat.stet) has a stripe over every tick that was replayed, and none where no tick was. The count behind it is the number of rewinds that replayed each tick.
+- **The timeline's list of arcs** (drawing/arcs.stet) has only real rewinds. It leaves out one that's in view only for another that starts in the same pixel and is at least as deep. Working out the pixels, and which ticks are in view, is only tested.
+
+**Where the proofs stop:**
+
+- They're about calls that return. `find_rewinds` is proved to end and never to panic, so `stet prove` lists nothing as assumed. That the rest doesn't overflow or panic within a log's limits is only tested, and nothing is proved about time or memory.
+- What a machine guesses is a definition, `belief` in feed.stet, which the claims share. Tests compare it with machines that really keep and replay their guesses.
+- Indexes, arithmetic and the `require` lines of functions that run are checked at run time, wherever they aren't proved. A view has to pass `stripes` and `rough_patches` a length that fits its rewinds, for instance.
+
+**These are only tested:**
+
+- Turning text into a log, which includes the spellings of buttons, the limits, and that a duplicate never gets a log refused.
+- That each view asks about the right match, machine, patch and tick, and everything that's worded, drawn or clicked.
+- Adding up the totals of late, wrong and missing inputs, the strips' colors, the order of names and of patches that tie, and the generator.
+
+Page tests read the figures and drawings back, and compare them with two matches that were worked out by hand, one of two players and one of four. Generated logs of two to five players, with losses, duplicates and delay, are compared tick by tick with a plain machine that plays their lines (model.tests).
 
 ## Where the brief was silent
 

@@ -33,7 +33,7 @@ pub spec fn is_feed_of(feed: [Input?], log: MatchLog, first_tick: Int, link: Lin
     }
 }
 
-// `source` is only there for the claims, and takes no room.
+// A log, sorted by link. Only the claims read `source`, and the page keeps no copy of it.
 pub type Links {
   pub readonly source: ProofOnly<MatchLog>,
   pub readonly first_tick: Size,
