@@ -71,3 +71,12 @@ test "a log that's written reads back the same" (rate: Rate, sent: List<(Bool, T
 test "no text makes the reader panic" (tick: Text, name: Text, buttons: Text, time: Text) {
   _ = problem("0,Ana,Bo,A,1\n{tick},{name},Bo,{buttons},{time}")
 }
+
+test "a line from a player called #1 isn't skipped as a comment" {
+  expect problem("from to tick buttons arrival_ms\n#1 Bo 0 A 100\nBo #1 0 - 0")
+    .starts_with("2: This could be a comment or an input.")
+}
+
+test "a line from a player called Buttons isn't taken for a header" {
+  expect read_log("3 Buttons Bo A+B 91.25").packets == [Packet { ..packet, from: "Buttons" }]
+}
