@@ -29,7 +29,8 @@ Press `?` for the keys.
     0     Bo    Ana  -        30
     1     Bo    Ana  B        lost
 
-- A line that starts with `#` is a comment. Fields are split by commas, tabs or spaces. The rate is optional, and is 60 without it. So is the header, which can reorder the columns and add others.
+- A line that starts with `#` is a comment. If it could also be an input, as from a player called `#1`, the log is refused unless a space follows the `#`.
+- Fields are split by commas, tabs or spaces. The rate is optional, and is 60 without it. So is the header, which can reorder the columns and add others.
 - Times are milliseconds since the receiver ran tick 0. Inputs may be listed in any order, and a log may start at any tick.
 - `A+B` is the same as `B+A`. `-`, `none` and a mask of zeros mean that nothing is held. Other buttons, masks and names are compared as they're written.
 - A log can have 8 players and cover 108,000 ticks.

@@ -28,11 +28,11 @@ pub fn read_log(text: Str) -> MatchLog fails Problem {
   var columns = Columns {}
   for index, content in text.lines() {
     line = index + 1
-    if content.is_blank() or content.trim().starts_with("#") { continue }
+    if content.is_blank() or is_comment(content, columns, line) { continue }
     fields = split_fields(content)
     if fields.size == 2 and fields[0].equals_no_case_ascii("rate") {
       rate = read_rate(fields[1], rate, line)
-    } else if fields.any(field => field.equals_no_case_ascii("buttons")) {
+    } else if is_header(fields, columns) {
       columns = read_header(fields, line)
     } else {
       packets.push(read_packet(fields, columns, line))
@@ -45,6 +45,30 @@ pub fn read_log(text: Str) -> MatchLog fails Problem {
   check_length(found, lines)
   check_copies_agree(found, lines)
   found
+}
+
+// If names come first, a line that starts "#1" may be that player's, or be commented out. A wrong
+// guess would lose an input or invent a player, so this fails instead.
+fn is_comment(content: Str, columns: Columns, line: Size) -> Bool {
+  rest = content.trim().strip_prefix("#") else return false
+  if not rest.starts_with(" ") and looks_like_input(split_fields(content), columns) {
+    fail Problem {
+      line,
+      message: "This could be a comment or an input. Put a space after a comment's “#”, "
+        + "or make the tick the first column.",
+    }
+  }
+
+  true
+}
+
+fn is_header(fields: [Str], columns: Columns) -> Bool {
+  fields.any(field => field.equals_no_case_ascii("buttons"))
+    and not looks_like_input(fields, columns)
+}
+
+fn looks_like_input(fields: [Str], columns: Columns) -> Bool {
+  fields.size == columns.count and fields[columns.tick].to_int() is not none
 }
 
 fn split_fields(content: Str) -> List<Str> {
