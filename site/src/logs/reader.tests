@@ -80,3 +80,20 @@ test "a line from a player called #1 isn't skipped as a comment" {
 test "a line from a player called Buttons isn't taken for a header" {
   expect read_log("3 Buttons Bo A+B 91.25").packets == [Packet { ..packet, from: "Buttons" }]
 }
+
+test "the quotes that an export puts around text aren't part of it" {
+  line =
+    each(`3,"Ana","Bo","B+A",91.25`, `3, "Ana", Bo, "A+B", "91.25"`, `3 "Ana" "Bo" "B+A" 91.25`)
+  expect read_log(line).packets == [packet]
+  expect read_log(`3,Ana,Bo,"",91.25`).packets == [Packet { ..packet, buttons: "" }]
+}
+
+test "a no-break space, as in text that's copied from a web page, is a space" {
+  line = each("3,Ana\u{a0},Bo,A\u{a0}+\u{a0}B,91.25", "\u{a0}\n3\u{a0} Ana\u{a0}Bo A+B 91.25")
+  expect read_log(line).packets == [packet]
+}
+
+test "a mask of zeros is nothing held, even in capitals" {
+  expect read_buttons("0X00") == ""
+  expect read_buttons("0B00") == "0B00"  // That's hex with no prefix, as likely as it's binary.
+}
