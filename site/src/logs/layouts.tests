@@ -1,6 +1,6 @@
 // Writes logs as other programs might, and checks that the reader finds the same inputs.
 import random { Rng }
-import ./log { Packet }
+import ./log { MatchLog, Packet }
 import ./reader { Problem, read_log }
 
 // Most of these mean something else in another part of a log.
@@ -40,6 +40,34 @@ test "every input is read, unless one looks like a comment and the log is refuse
   } else {
     expect read_log(text).packets == packets
   }
+}
+
+test "quotes and padding around any fields change nothing" (seed: Int) {
+  var rng = random.new(seed)
+  packets = draw_packets(edit rng)
+  separator = each(",", "\t", " ")
+  rows = draw_rows(edit rng, packets)
+  lines = rows.map(row => row.map(field => dressed(edit rng, field)).join(separator))
+  expect read_log(lines.join("\r\n")).packets == packets
+}
+
+fn dressed(edit rng: Rng, field: Str) -> Text {
+  quote = if field.starts_with("#") or rng.chance(0.5) { `"` } else { "" }
+  pads = ["", " ", "\u{a0}"]
+  "{pads[rng.below(3)]}{quote}{field}{quote}{pads[rng.below(3)]}"
+}
+
+test "a mask is nothing held just if all its bits are clear" (bits: List<Bool>) {
+  mask = each("", "0x", "0X") + "0" + bits.map(bit => if bit { "1" } else { "0" }).join("")
+  expect read_log("0 Ana Bo {mask} 0").packets[0].buttons == if bits.has(true) { mask } else { "" }
+}
+
+test "a downloaded log keeps any commas, tabs and quotes in its text" (picks: List<u8>) {
+  marks = [",", "\t", `"`, " ", "#"]
+  text = each("a", `"`) + picks.map(pick => marks[pick % 5]).join("") + each("z", `"`)
+  packet = Packet { tick: 0, from: text, to: "Bo", buttons: text, arrival_us: none }
+  written = MatchLog { packets: [packet] }
+  expect read_log(written.to_text()) == written
 }
 
 fn line_refused(text: Str) -> Size? {
