@@ -1,4 +1,5 @@
 // A log is the raw record of a match: who sent which input to whom, and when it got there.
+import csv
 import ../rules/feed { Buttons, written }
 
 pub const max_players = 8
@@ -82,11 +83,12 @@ pub fn arrival_tick(arrival_us: Int, rate: Rate) -> Int {
 }
 
 pub fn MatchLog.to_text(self) -> Text {
-  var text = "rate {@rate}\ntick, from, to, buttons, arrival_ms\n"
+  var text = "rate {@rate}\ntick,from,to,buttons,arrival_ms\n"
   for packet in @packets {
     buttons = written(packet.buttons)
     arrival = packet.arrival_us.map(us => (F64(us) / 1000.0).to_fixed(3)) else "lost"
-    text.add("{packet.tick}, {packet.from}, {packet.to}, {buttons}, {arrival}\n")
+    row = ["{packet.tick}", packet.from, packet.to, buttons, arrival]
+    csv.add_exact_row(edit text, row, ',', line_ending: :lf)
   }
 
   text

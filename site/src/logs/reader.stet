@@ -1,4 +1,6 @@
 // Reads a log from text, or says which line is at fault. README.md describes the format.
+import csv
+import unicode
 import ../rules/feed { Buttons }
 import ./log { MatchLog, Packet, Rate, arrival_tick, max_players, max_ticks }
 
@@ -28,8 +30,9 @@ pub fn read_log(text: Str) -> MatchLog fails Problem {
   var columns = Columns {}
   for index, content in text.lines() {
     line = index + 1
-    if content.is_blank() or is_comment(content, columns, line) { continue }
+    if unicode.trim(content).is_empty() or is_comment(content, columns, line) { continue }
     fields = split_fields(content)
+      else fail Problem { line, message: "A field that starts with a quote has to end with one." }
     if fields.size == 2 and fields[0].equals_no_case_ascii("rate") {
       rate = read_rate(fields[1], rate, line)
     } else if is_header(fields, columns) {
@@ -50,8 +53,9 @@ pub fn read_log(text: Str) -> MatchLog fails Problem {
 // If names come first, a line that starts "#1" may be that player's, or be commented out. A wrong
 // guess would lose an input or invent a player, so this fails instead.
 fn is_comment(content: Str, columns: Columns, line: Size) -> Bool {
-  rest = content.trim().strip_prefix("#") else return false
-  if not rest.starts_with(" ") and looks_like_input(split_fields(content), columns) {
+  rest = unicode.trim(content).strip_prefix("#") else return false
+  if rest.starts_with(" ") { return true }
+  if split_fields(content) is some(fields) and looks_like_input(fields, columns) {
     fail Problem {
       line,
       message: "This could be a comment or an input. Put a space after a comment's “#”, "
@@ -62,19 +66,34 @@ fn is_comment(content: Str, columns: Columns, line: Size) -> Bool {
   true
 }
 
-fn is_header(fields: [Str], columns: Columns) -> Bool {
+fn is_header(fields: [Text], columns: Columns) -> Bool {
   fields.any(field => field.equals_no_case_ascii("buttons"))
     and not looks_like_input(fields, columns)
 }
 
-fn looks_like_input(fields: [Str], columns: Columns) -> Bool {
+fn looks_like_input(fields: [Text], columns: Columns) -> Bool {
   fields.size == columns.count and fields[columns.tick].to_int() is not none
 }
 
-fn split_fields(content: Str) -> List<Str> {
-  if content.has(',') { return content.split(',').list().map(field => field.trim()) }
-  if content.has('\t') { return content.split('\t').list().map(field => field.trim()) }
-  content.words().list()
+// Returns none if the line's quotes don't pair up.
+fn split_fields(content: Str) -> List<Text>? {
+  if content.has(',') { return split_at(content, ',') }
+  if content.has('\t') { return split_at(content, '\t') }
+  words = unicode.words(content)
+  if content.has('"') { split_at(words.join(" "), ' ') } else { words.map(word => Text(word)) }
+}
+
+fn split_at(content: Str, separator: csv.Separator) -> List<Text>? {
+  // Going through the CSV reader would double the time that a long log takes to open.
+  if not content.has('"') {
+    return content.split(separator).list().map(field => Text(unicode.trim(field)))
+  }
+
+  // The repair allows only plain spaces around quotes.
+  plain = content.replace("\u{a0}", " ")
+  leniency = csv.Leniency { quotes: :allow_bare, trim_around_quotes: true }
+  rows = csv.rows(csv.repair(plain, separator, leniency), separator) catch _ { return none }
+  rows[0].map(field => Text(unicode.trim(field)))
 }
 
 fn read_rate(field: Str, earlier: Rate?, line: Size) -> Rate {
@@ -87,7 +106,7 @@ fn read_rate(field: Str, earlier: Rate?, line: Size) -> Rate {
   rate
 }
 
-fn read_header(fields: [Str], line: Size) -> Columns {
+fn read_header(fields: [Text], line: Size) -> Columns {
   Columns {
     tick: find_column(fields, "tick", line),
     from: find_column(fields, "from", line),
@@ -98,12 +117,12 @@ fn read_header(fields: [Str], line: Size) -> Columns {
   }
 }
 
-fn find_column(fields: [Str], name: Str, line: Size) -> Size {
+fn find_column(fields: [Text], name: Str, line: Size) -> Size {
   fields.find_where(field => field.equals_no_case_ascii(name))
     else fail Problem { line, message: "The header has no “{name}” column." }
 }
 
-fn read_packet(fields: [Str], columns: Columns, line: Size) -> Packet {
+fn read_packet(fields: [Text], columns: Columns, line: Size) -> Packet {
   if fields.size != columns.count {
     fail Problem { line, message: "Expected {columns.count} fields, but found {fields.size}." }
   }
@@ -131,7 +150,7 @@ fn read_tick(field: Str, line: Size) -> Size {
 fn read_buttons(field: Str) -> Buttons {
   var held = List<Str>()
   for part in field.split('+') {
-    button = part.trim()
+    button = unicode.trim(part)
     if not means_nothing_held(button) and not held.has(button) { held.push(button) }
   }
 
@@ -140,7 +159,7 @@ fn read_buttons(field: Str) -> Buttons {
 
 // A bit mask of zeros counts, as in "0" or "0x0000".
 fn means_nothing_held(button: Str) -> Bool {
-  digits = button.strip_prefix("0x") else button
+  digits = button.strip_prefix("0x") else button.strip_prefix("0X") else button
   button == "-" or button.equals_no_case_ascii("none") or digits.bytes.all(digit => digit == '0')
 }
 

@@ -30,6 +30,8 @@ test "a mistake is reported with its line" {
   expect problem("\n0 Ana Bo A") == "2: Expected 5 fields, but found 4."
   expect problem("0, , Bo, A, 1") == "1: A player's name is missing."
   expect problem("-1 Ana Bo A 1").starts_with("1: “-1” isn't a tick.")
+  expect problem(`0,"Ana,Bo,A,1`) == "1: A field that starts with a quote has to end with one."
+  expect problem(`""`) == "1: Expected 5 fields, but found 1."
   expect problem("rate 0") == "1: The rate has to be a whole number from 1 to 1000."
   expect problem("rate 30\nrate 60") == "2: The rate was already given as 30."
   expect problem("tick from to buttons when") == "1: The header has no “arrival_ms” column."
