@@ -99,3 +99,7 @@ test "a mask of zeros is nothing held, even in capitals" {
   expect read_buttons("0X00") == ""
   expect read_buttons("0B00") == "0B00"  // That's hex with no prefix, as likely as it's binary.
 }
+
+test "an input that arrives a hair before its tick starts isn't rounded into being late" {
+  expect read_arrival("16.6666", 1).map(us => arrival_tick(us, 60)) == 1
+}
