@@ -103,3 +103,15 @@ test "a mask of zeros is nothing held, even in capitals" {
 test "an input that arrives a hair before its tick starts isn't rounded into being late" {
   expect read_arrival("16.6666", 1).map(us => arrival_tick(us, 60)) == 1
 }
+
+test "a time is read as the microsecond that it's in" (us: Time, digits: u16) {
+  ns = 1000 * us + Int(digits) % 1000
+  sign = if ns < 0 { "-" } else { "" }
+  field = "{sign}{ns.abs() / 1_000_000}.{(ns.abs() % 1_000_000).zero_pad(6)}"
+  expect read_arrival(field, 1) == us
+}
+
+test "a tick's start, as a program prints it, is in time for that tick" (rate: Rate, tick: u16) {
+  start = "{F64(tick) * 1000.0 / F64(rate)}"
+  expect read_arrival(start, 1).map(us => arrival_tick(us, rate)) == Int(tick)
+}
