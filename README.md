@@ -32,7 +32,7 @@ Press `?` for the keys.
 - A line that starts with `#` is a comment. If it could also be an input, as from a player called `#1`, the log is refused unless a space follows the `#`.
 - A line is split at its commas, or if it has none at its tabs, or else at its spaces. Any field may be in double quotes, as in CSV.
 - The rate is optional, and is 60 without it. So is the header, which can reorder the columns and add others.
-- Times are milliseconds since the receiver ran tick 0. Inputs may be listed in any order, and a log may start at any tick.
+- Times are milliseconds since the receiver ran tick 0, and are rounded down to three decimals. Inputs may be listed in any order, and a log may start at any tick.
 - `A+B` is the same as `B+A`. `-`, `none` and a mask of zeros, such as `0` or `0x00`, mean that nothing is held. Other buttons, masks and names are compared as they're written.
 - A log can have 8 players and cover 108,000 ticks.
 

@@ -165,14 +165,19 @@ fn means_nothing_held(button: Str) -> Bool {
 
 fn read_arrival(field: Str, line: Size) -> Int? {
   if field.equals_no_case_ascii("lost") { return none }
-  if field.to_float() is some(ms) and ms.abs() <= max_arrival_ms {
-    return (ms * 1000.0).round().to_int() else panic("the time is in range")
-  }
+  if field.to_float() is some(ms) and ms.abs() <= max_arrival_ms { return whole_microseconds(ms) }
 
   fail Problem {
     line,
     message: "“{field}” isn't an arrival time. Give milliseconds since tick 0, or “lost”.",
   }
+}
+
+// Rounds down, since rounding up could take an input past the start of its tick. `floor` won't do,
+// as 1.001 * 1000.0 is just under 1001.
+fn whole_microseconds(ms: F64) -> Int {
+  nearest = (ms * 1000.0).round().to_int() else panic("the time is in range")
+  if F64(nearest) / 1000.0 > ms { nearest - 1 } else { nearest }
 }
 
 fn check_players(found: MatchLog, lines: [Size]) {
