@@ -103,3 +103,9 @@ test "an excerpt is explained with the log's own tick numbers" {
   expect shown(tab, ".numbers span") == "500 | 501 | 502"
   expect shown(tab, ".confirmation") == "Confirmed up to tick 500. Waiting for tick 501 from Bo."
 }
+
+test "the inspector tells Player1 from Player2, and 0x0010 from 0x0020" {
+  tab = open_example()
+  paste_log(tab, "0 Player1 Cy 0x0010 0\n1 Player1 Cy 0x0020 50\n0 Player2 Cy - 0")
+  expect not tab.overflows_horizontally(css(each(".slot > *", ".row-names span")))
+}
