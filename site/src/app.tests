@@ -1,5 +1,5 @@
 import test_tabs { css, open_tab }
-import ./helpers { open_example }
+import ./helpers { open_example, paste_log }
 
 with test_tabs
 
@@ -54,4 +54,28 @@ test "the page fits a phone" {
 test "random use never makes the page panic" {
   set_time_limit(120s)
   open_example().run_random_steps(60)
+}
+
+test "names, buttons and tick numbers of any usual length show whole, even on a phone" {
+  set_time_limit(120s)
+  (size, first_tick) = each((1, 0), (6, 100_000), (11, 9_999_999_000))
+  (name, buttons) = ("n".repeat(size), "b".repeat(3 * size))
+  tab = open_example()
+  paste_log(tab, """
+    rate 1000
+    {first_tick} {name}1 {name}2 {buttons}1 {first_tick}
+    {first_tick + 1} {name}1 {name}2 {buttons}2 {first_tick + 40}
+    """)
+  for width in [1400, 360] {
+    tab.resize(width, 800)
+    for part in [
+      ".names span", ".senders span", ".row-names span", ".slots span", ".slot s", "html",
+    ] {
+      expect not tab.overflows_horizontally(css(part))
+    }
+
+    // Each slot is still under its tick's number.
+    expect tab.bounding_boxes(css(".slot")).map(box => box.x)
+      == tab.bounding_boxes(css(".numbers span")).map(box => box.x)
+  }
 }
