@@ -13,18 +13,14 @@ h3 { display: inline; margin: 0 12px 0 0; font-size: 0.9rem }
 @media (max-width: 1250px) { .story { min-height: 2lh } }
 @media (max-width: 520px) { .story { min-height: 3lh } }
 
-.history { display: grid; grid-template-columns: 40px minmax(0, 1fr) }
+.history { display: grid; grid-template-columns: fit-content(40%) minmax(0, 1fr) }
 .row-names, .rows { display: grid; align-content: start; gap: 3px }
-.row-names { padding-top: 20px; line-height: 30px }
+.rows { flex: none }
+.row-names { min-width: 40px; padding: 20px 6px 0 0; line-height: 30px }
 
-.row-names span, .slot > * {
-  max-width: 100%;
-  overflow: hidden;
-  text-overflow: ellipsis;
-  white-space: nowrap;
-}
+.row-names span { overflow: hidden; text-overflow: ellipsis; white-space: nowrap }
 
-.confirmation { margin-top: 4px; text-align: right }
+.confirmation { margin-top: 4px; text-align: right; overflow-wrap: anywhere }
 
 /* Reversing the row makes it start out scrolled to the latest tick. */
 .scroller {
@@ -36,9 +32,19 @@ h3 { display: inline; margin: 0 12px 0 0; font-size: 0.9rem }
   mask-image: linear-gradient(to right, transparent, #000 20px);
 }
 
-.slots { display: flex; gap: 3px; font: 11.5px var(--mono); text-align: center }
+/* Every slot is as wide as the card's widest, so that its rows line up. */
+.slots {
+  display: grid;
+  grid-auto-flow: column;
+  grid-auto-columns: minmax(42px, 1fr);
+  gap: 3px;
+  font: 11.5px var(--mono);
+  text-align: center;
+  white-space: nowrap;
+}
+
 .numbers { height: 17px }
-.slots > span { flex: none; width: 42px; overflow: hidden }
+.slots > span { padding-inline: 2px }
 
 .numbers span { border-bottom: 2px solid transparent; color: var(--muted-foreground); font-size: 10px }
 .numbers .replayed { border-color: currentColor; color: #ff6f7d }

@@ -1,6 +1,7 @@
-.strips { --strip-height: 24px; display: grid; grid-template-columns: 52px minmax(0, 1fr) }
+.strips { --strip-height: 24px; display: grid; grid-template-columns: fit-content(40%) minmax(0, 1fr) }
 
 .names, #heat { display: grid; align-content: start; gap: 3px }
+.names { min-width: 52px; padding-right: 6px }
 .names span { overflow: hidden; line-height: var(--strip-height); text-overflow: ellipsis; white-space: nowrap }
 
 #heat { position: relative; cursor: crosshair; touch-action: pan-y; user-select: none }

@@ -1,8 +1,8 @@
 .zoom { display: flex; align-items: center; gap: 2px; margin-left: auto }
 .zoom .hint { margin-right: 8px }
 
-.lanes { display: grid; grid-template-columns: 52px minmax(0, 1fr) }
-.gutter { padding-top: 20px }
+.lanes { display: grid; grid-template-columns: fit-content(40%) minmax(0, 1fr) }
+.gutter { min-width: 52px; padding: 20px 6px 0 0 }
 
 #stage {
   position: relative;
