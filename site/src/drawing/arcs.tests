@@ -1,5 +1,6 @@
 import ../logs/reader { read_log }
 import ../rules/game { rebuild }
+import ../rules/model { messy_log, play }
 import ./viewport { Viewport }
 
 fn drawn(arcs: [(Int, Size)], frame: Frame) -> Text {
@@ -32,4 +33,19 @@ test "a stall with no rewind is drawn at its full height, however narrow it is" 
     pixels => unconfirmed_drawn(machine, Frame { shown: Viewport.whole(20), pixels }).max() else 0
   )
   expect peaks == [7, 7]
+}
+
+test "each pixel of the area is as high as the most ticks that were unconfirmed in it" (seed: Int) {
+  messy = messy_log(seed)
+  game = rebuild(messy)
+  machine = game.machines[0]
+  turns = play(messy, game.players[machine.player], 0, 16)
+  behind = List.filled_by(16, now => now + 1 - turns[now].confirmed)
+
+  ticks_per_pixel = each(1, 2, 8)
+  frame = Frame { shown: Viewport.whole(16), pixels: F64(16 / ticks_per_pixel) }
+  var peaks = List<Int>()
+  for pixel in behind.chunks(ticks_per_pixel) { peaks.push(pixel.max() else 0) }
+
+  expect unconfirmed_drawn(machine, frame) == peaks
 }
