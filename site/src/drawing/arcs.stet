@@ -18,9 +18,7 @@ pub table severity(depth: Int) -> Severity {
 // Heights go by the square root of the depth, so that shallow rewinds show beside the deepest.
 pub data DepthScale { deepest: Int, pixels: F64 }
 
-pub fn DepthScale.height(self, depth: Int) -> F64 {
-  @pixels * (F64(min(depth, @deepest)) / F64(@deepest)).sqrt()
-}
+pub fn DepthScale.height(self, depth: Int) -> F64 { @pixels * (F64(depth) / F64(@deepest)).sqrt() }
 
 // The rewinds that reach into the frame. Of those that start in one pixel, only the deepest is
 // kept.
@@ -75,13 +73,18 @@ pub fn arrowhead_path(rewinds: [Rewind], frame: Frame) -> Text {
 }
 
 // An area that's as high as the number of ticks that the machine has run and not yet confirmed.
+// Where ticks share a pixel, it shows the worst. A long stall runs off the top of the lane.
 pub fn unconfirmed_path(machine: Machine, frame: Frame, scale: DepthScale) -> Text {
   ticks = frame.shown.ticks()
   step = (1.0 / frame.tick_width()).ceil().to_int_clamped(1, ticks.size())
   var path = "M{px(frame.left(ticks.from))} 0"
   for tick in ticks.from..ticks.to by step {
-    height = scale.height(tick + 1 - machine.confirmed(tick))
-    path.add("V-{px(height)}H{px(frame.left(tick + step))}")
+    var most = 0
+    for now in tick..min(tick + step, ticks.to) {
+      most = max(most, now + 1 - machine.confirmed(now))
+    }
+
+    path.add("V-{px(scale.height(most))}H{px(frame.left(tick + step))}")
   }
 
   path + "V0z"
