@@ -109,3 +109,17 @@ test "the inspector tells Player1 from Player2, and 0x0010 from 0x0020" {
   paste_log(tab, "0 Player1 Cy 0x0010 0\n1 Player1 Cy 0x0020 50\n0 Player2 Cy - 0")
   expect not tab.overflows_horizontally(css(each(".slot > *", ".row-names span")))
 }
+
+test "a patch's deepest rewind is in view, even if it happens well after the patch" {
+  tab = open_example()
+  paste_log(tab, "rate 50\n0 Ana Bo - 0\n200 Ana Bo A 4400\n999 Ana Bo A 0")
+  expect shown(tab, "#scope, #now") == "In ticks 101–200 | Tick 220"
+  expect shows_playhead(tab)
+}
+
+fn shows_playhead(tab: BrowserTab) -> Bool {
+  numbers =
+    shown(tab, "#shown, #now").replace("–", " ").words().list().filter_map(it => it.to_int())
+  [first, last, now] = numbers else panic("expected a range and a tick")
+  first <= now <= last
+}
