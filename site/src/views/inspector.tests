@@ -123,3 +123,19 @@ fn shows_playhead(tab: BrowserTab) -> Bool {
   [first, last, now] = numbers else panic("expected a range and a tick")
   first <= now <= last
 }
+
+test "whatever moves the playhead leaves it in view" {
+  set_time_limit(120s)
+  tab = open_example()
+  tab.click(css("#match-menu"))
+  tab.click("Tethered on a train")
+  expect shows_playhead(tab)
+  for patch in tab.texts(css(".rough")) {
+    for control in [patch, "Next rewind", "Next tick", "Previous rewind", "Previous tick"] {
+      tab.click(control)
+      expect shows_playhead(tab)
+      tab.click("Zoom in")
+      expect shows_playhead(tab)
+    }
+  }
+}
