@@ -26,7 +26,9 @@ pub fn follow(motion: Motion, pixels: F64) {
   @shown = @shown.panned(-motion.dx / pixels).zoomed(motion.scale, motion.x / pixels)
 }
 
+pub fn is_in_view(tick: Size) -> Bool { 0.0 <= @shown.fraction_at(F64(tick) + 0.5) <= 1.0 }
+
 pub fn bring_into_view(tick: Size) {
-  if 0.0 <= @shown.fraction_at(F64(tick) + 0.5) <= 1.0 { return }
+  if is_in_view(tick) { return }
   @shown = Viewport(F64(tick) - @shown.width / 2.0, @shown.width, session.recorded.length)
 }

@@ -40,6 +40,9 @@ pub fn visit(ticks: Span) {
   select(ticks)
   playhead.go_to_deepest(ticks)
   camera.show(ticks)
+
+  // A deep rewind may come well after the patch that it goes back into.
+  if not camera.is_in_view(playhead.now) { camera.show(Span.between(ticks.from, playhead.now)) }
 }
 
 pub fn clear() {
