@@ -1,4 +1,4 @@
-import test_tabs { css, open_tab }
+import test_tabs { becomes_true, css, open_tab }
 import ./helpers { open_example, paste_log }
 
 with test_tabs
@@ -43,6 +43,24 @@ test "the slider and the log's field keep their own keys" {
   expect tab.value("Log") == "0 p - ?"
   tab.click("Cancel")
   expect tab.texts(css("#now")) == ["Tick 10"]
+}
+
+test "the arrow keys scroll a machine's history while it has the focus" {
+  tab = open_example()
+  paste_log(tab, "0 Ana Bo A 1000")
+  before = tab.bounding_box(css(".rows")).x
+  tab.press_in("1×", "tab")
+  tab.press("left")
+  expect tab.texts(css("#now")) == ["Tick 60"]
+  expect becomes_true(5s, () => tab.bounding_box(css(".rows")).x > before)
+}
+
+test "the keys reach the middle of a long, calm match, and select three ticks there" {
+  tab = open_example()
+  paste_log(tab, "0 Ana Bo - 0\n9999 Ana Bo - 0")
+  for key in [".", ".", "i", "right", "right", "o", ","] { tab.press(key) }
+
+  expect tab.texts(css("#scope, #now")) == ["In ticks 5000–5002", "Tick 2502"]
 }
 
 test "the page fits a phone" {
