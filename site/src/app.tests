@@ -63,6 +63,31 @@ test "the keys reach the middle of a long, calm match, and select three ticks th
   expect tab.texts(css("#scope, #now")) == ["In ticks 5000–5002", "Tick 2502"]
 }
 
+test "the keys can select any patch, from either end, whatever was selected before" {
+  set_time_limit(120s)
+  tab = open_example()
+  paste_log(tab, "0 Ana Bo - 0\n3 Ana Bo - 0")
+  var now = 0
+  for ends in [["i", "o"], ["o", "i"]] {
+    for first in 0..4 {
+      for last in first..4 {
+        for key in ends {
+          tick = if key == "i" { first } else { last }
+          for _ in 0..(tick - now).abs() {
+            tab.press(if tick < now { "left" } else { "right" })
+          }
+
+          now = tick
+          tab.press(key)
+        }
+
+        scope = if first == last { "In tick {first}" } else { "In ticks {first}–{last}" }
+        expect tab.texts(css("#scope")) == [scope]
+      }
+    }
+  }
+}
+
 test "the page fits a phone" {
   tab = open_tab("/")
   tab.resize(360, 740)
