@@ -91,6 +91,6 @@ Page tests read the figures and drawings back, and compare them with two matches
 The page uses the look, data_table, code_view, gestures, uploads, icons, dialog, menus, tooltips and shortcuts. It leaves these:
 
 - **zoomable** scales a picture both ways. The timeline zooms along time alone, and changes its detail as it does, so it's built on gestures.
-- **range_slider** moves one end at a time, where a patch is swept out in one drag over the strips. From the keyboard, there are the roughest patches and "Use ticks in view".
+- **range_slider** moves one end at a time, where a patch is swept out in one drag over the strips. From the keyboard, `i` and `o` put its ends at the inspected tick.
 - **panes** fill a parent of fixed size, and this page grows with the number of players.
 - **tabs** would hide panels that are read together, and **toasts** would take away an error that should stay beside its log.

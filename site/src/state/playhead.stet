@@ -20,6 +20,8 @@ pub fn go_to(tick: Int) {
 
 pub fn step(distance: Int) { go_to(@now + distance) }
 
+pub fn leap(quarter_views: Int) { step(quarter_views * camera.shown.ticks().size().ceil_div(4)) }
+
 pub fn go_to_previous_rewind() { go_to(@previous_rewind else @now) }
 
 pub fn go_to_next_rewind() { go_to(@next_rewind else @now) }

@@ -5,7 +5,7 @@ import ../state/commands
 pub view Help() {
   <dialog.Dialog aria-label="How rollback works" on.close={commands.close_help()}>
     <div class="stack">
-      <h2>"How rollback works"</h2>
+      <h2 tabindex="-1" autofocus>"How rollback works"</h2>
       <p>
         "A machine doesn't wait for the other players. It " <b>"guesses"</b>
         " that they're still holding the same buttons, and runs the tick."

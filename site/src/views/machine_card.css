@@ -32,6 +32,9 @@ h3 { display: inline; margin: 0 12px 0 0; font-size: 0.9rem }
   mask-image: linear-gradient(to right, transparent, #000 20px);
 }
 
+/* The mask would hide an outline that's outside the scroller. */
+.scroller:focus-visible { outline-offset: -2px }
+
 /* Every slot is as wide as the card's widest, so that its rows line up. */
 .slots {
   display: grid;

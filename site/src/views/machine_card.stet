@@ -38,7 +38,14 @@ view History(machine: Machine, now: Size, seen: Snapshot) {
     <div class="row-names hint">
       for remote in machine.remotes { <span>{name(remote.player)}</span> }
     </div>
-    <div class="scroller">
+    <div
+      class="scroller"
+      role="group"
+      aria-label="Latest ticks on {name(machine.player)}'s machine"
+      tabindex="0"
+      on.keydown.left={event.stop_propagation()}
+      on.keydown.right={event.stop_propagation()}
+    >
       <div class="rows">
         <div class="slots numbers">
           for tick in max(now + 1 - @count, 0)..=now {
