@@ -47,3 +47,10 @@ test "the slots have the buttons that such a machine last ran each tick with" (s
     }
   }
 }
+
+// A search back through the silence for each slot would run out of time here.
+test "slots are quick to fill, however long a player has been silent" {
+  game = rebuild(read_log("0 Ana Bo A 0\n107999 Ana Bo B lost"))
+  slots = recent_slots(game.machines[0].remotes[0], 107_999, 1, 108_000)
+  expect slots.count(slot => slot.buttons == "A") == 108_000
+}
