@@ -54,3 +54,19 @@ test "slots are quick to fill, however long a player has been silent" {
   slots = recent_slots(game.machines[0].remotes[0], 107_999, 1, 108_000)
   expect slots.count(slot => slot.buttons == "A") == 108_000
 }
+
+type Outage = all_lost | one_burst | last_first
+
+test "no kind of outage makes the work of inspecting a tick grow as the square of a match" {
+  outage = Outage.all[each(0..3)]
+  feed = List<Input?>.filled_by(108_000, tick => match outage {
+    :all_lost => none
+    :one_burst => some(Input { buttons: "{tick}", arrival: 107_999 })
+    :last_first => some(Input { buttons: "{tick}", arrival: 2 * 107_999 - tick })
+  })
+
+  machine = Machine(0, [(1, feed)])
+  seen = snapshot_of(machine, 107_999)
+  expect seen.confirmed == if outage == :one_burst { 108_000 } else { 0 }
+  expect recent_slots(machine.remotes[0], 107_999, seen.confirmed, 108_000).size == 108_000
+}
