@@ -187,10 +187,19 @@ pub fn recent_slots(remote: Remote, now: Size, confirmed: Size, count: Size) -> 
 
   var slots = List<Slot>()
   start = max(now + 1 - count, 0)
+
+  // These are carried from tick to tick, since `believed` may search the whole feed.
+  var buttons = believed(remote.feed, start, now), before = believed(remote.feed, start, now - 1)
   for tick in start..now + 1 {
+    invariant buttons == belief(remote.feed, max(tick - 1, start), now)
+    invariant before == belief(remote.feed, max(tick - 1, start), now - 1)
     invariant slots.size == tick - start and every i, slot in slots { slot.tick == start + i }
 
-    (buttons, before) = (believed(remote.feed, tick, now), believed(remote.feed, tick, now - 1))
+    if tick < remote.feed.size and remote.feed[tick] is some(input) {
+      if input.arrival <= now { buttons = input.buttons }
+      if input.arrival < now { before = input.buttons }
+    }
+
     was = if tick < now and before != buttons { some(before) } else { none }
     certainty: Certainty = if tick < confirmed {
       :confirmed
