@@ -53,6 +53,15 @@ pub fn stripes(rewinds: [Rewind], length: Size, most: Size) -> List<Stripe> {
       and any tick in stripe.from..stripe.to { is_replayed(rewinds, tick) }
   }
 
+  // No stripe spreads past its share of the match, or covers another.
+  claim every stripe in result { (stripe.to - stripe.from - 1) * most < length }
+  claim every i in 1..result.size { result[i - 1].to <= result[i].from }
+
+  // It's as hot as the replays of its own ticks make it.
+  claim every stripe in result {
+    is_level(stripe.level, replays_in(rewinds, stripe.from, stripe.to), stripe.to - stripe.from)
+  }
+
   counts = replay_counts(rewinds, length)
   prove every tick in 0..length {
     counts[tick] >= 0 and (counts[tick] > 0) == is_replayed(rewinds, tick)
@@ -63,7 +72,9 @@ pub fn stripes(rewinds: [Rewind], length: Size, most: Size) -> List<Stripe> {
   for i in 0..count {
     (from, to) = (i * length / count, (i + 1) * length / count)
     replays = counts[from..to].sum()
+    prove replays == replays_in(rewinds, from, to)
     if replays > 0 {
+      prove is_level(level(replays, to - from), replays, to - from)
       found.push(Stripe { from, to, level: level(replays, to - from) })
     }
   }
@@ -73,6 +84,16 @@ pub fn stripes(rewinds: [Rewind], length: Size, most: Size) -> List<Stripe> {
 
 spec fn is_replayed(rewinds: [Rewind], tick: Int) -> Bool {
   any rewind in rewinds { rewind.to <= tick < rewind.at }
+}
+
+spec fn replays_in(rewinds: [Rewind], from: Int, to: Int) -> Int {
+  range_list(from, to).sum(tick => rewinds.count(rewind => rewind.to <= tick < rewind.at))
+}
+
+// Whether `heat` is the ticks' average number of replays, in quarters and rounded up, or is the top
+// level where that would be higher.
+spec fn is_level(heat: Int, replays: Int, ticks: Int) -> Bool {
+  (heat - 1) * ticks < 4 * replays and (heat == top_level or 4 * replays <= heat * ticks)
 }
 
 // Each level is another quarter of a replay for each tick. The scale is the same for every match.
