@@ -9,12 +9,23 @@ It's written in Stet, whose pages are experimental. It has only been tried in Ch
     stet test           # runs the tests, many of them in Chromium
     stet release        # writes the site to site/dist
 
+## Open questions for the owner
+
+The brief doesn't settle these, and each can mislead someone.
+
+1. **What came before an excerpt?** The page treats a log's first tick as the start of the match. So a button that was already held causes a rewind there if it's late, and a machine whose lines start a tick after another's confirms nothing at all. It could instead take each link's first line as its start, which would hide a real loss there.
+2. **Does the match end with the log?** Ticks run on until the last input arrives. They count as replayed, and machines are said to be waiting for them. They could stop at the last logged tick, which would make the last rewinds shallower.
+3. **Which rewinds belong to a patch?** Those that go back into it. So the middle of a deep rewind is hot on the strip, yet has "no rewinds here to remove". Counting all that replay any of it would put some rewinds in two patches.
+4. **Are eight ticks of delay enough?** That's where the table stops, though the first screen says that its patch needs nine. The rows could go up to the deepest rewind.
+5. **Should masks be read as numbers?** They're compared as text, so `0x10` differs from `0x0010`, and `0b0000` is a held button, since `0b00` may be hex. A button that's named `0` is never held. A log could say which notation it uses.
+6. **Should a pasted log outlast a reload?** It's lost now, with any edits, unless it was downloaded. Keeping it would mean storing logs in the browser.
+
 ## Using it
 
 1. Open a generated match from the menu, or choose **Paste a log**.
 2. Drag across the **heat strips** to select a rough patch, or pick one from the list below them.
 3. Pan and zoom the **timeline**. Each arc goes from the tick on which a machine rewound to the tick that it went back to. Up close, the cells show the real buttons and the wrong guesses.
-4. Click a tick, step or play, to see what each machine has **confirmed, guessed and just corrected**.
+4. Click a tick, step or play, to see what each machine has **confirmed, guessed and just corrected**, up to 200 ticks back.
 5. Pick a row of the **delay table**. The match is redrawn with that delay, over its recorded arcs.
 
 Press `?` for the keys.
@@ -34,7 +45,7 @@ Press `?` for the keys.
 - The rate is optional, and is 60 without it. So is the header, which can reorder the columns and add others.
 - Times are milliseconds since the receiver ran tick 0, and are rounded down to three decimals. Inputs may be listed in any order, and a log may start at any tick.
 - `A+B` is the same as `B+A`. `-`, `none` and a mask of zeros, such as `0` or `0x00`, mean that nothing is held. Other buttons, masks and names are compared as they're written.
-- A log can have 8 players and cover 108,000 ticks.
+- A log can have 8 players and cover 108,000 ticks, up to its last arrival. Opening one holds up the page for about ten seconds for each million lines.
 
 ## The rules, and what's proved
 
@@ -59,7 +70,7 @@ The proofs start from a log that has been read, and end at the values that the v
 - **The inspector** (snapshot.stet) gets the tick's rewind, the guesses that have just proved wrong, how many proved right, how many ticks are confirmed, and all the players who hold up the next. The input that it blames is on the tick that the rewind goes back to. Each slot has the buttons that the machine believes, and its old ones just where those have changed.
 - **A patch** (patches.stet) has just the rewinds that go back into it. Each of the roughest replays as many ticks as any of its size that doesn't overlap those before it. The list stops short only if all that's left is calm, and it's empty only if there are no rewinds.
 - **The delay table's** Rewinds, Replayed and Deepest (cost.stet) come from taking the delay off each rewind's depth. That gives the very rewinds of a machine that's rebuilt with the delay.
-- **A heat strip** (heat.stet) has a stripe over every tick that was replayed, and none where no tick was. The count behind it is the number of rewinds that replayed each tick.
+- **A heat strip** (heat.stet) has a stripe over every tick that was replayed, and none where no tick was. No stripe overlaps another or is wider than its share of the match, and its level is the average number of times that its ticks were replayed, in quarters, up to the top of the scale.
 - **The timeline's list of arcs** (drawing/arcs.stet) has only real rewinds. It leaves out one that's in view only for another that starts in the same pixel and is at least as deep. Working out the pixels, and which ticks are in view, is only tested.
 
 **Where the proofs stop:**
@@ -70,9 +81,9 @@ The proofs start from a log that has been read, and end at the values that the v
 
 **These are only tested:**
 
-- Turning text into a log, which includes the spellings of buttons, the limits, and that a duplicate never gets a log refused.
+- Turning text into a log, which includes the spellings of buttons, the rounding of times, the limits, and that a duplicate never gets a log refused.
 - That each view asks about the right match, machine, patch and tick, and everything that's worded, drawn or clicked.
-- Adding up the totals of late, wrong and missing inputs, the strips' colors, the order of names and of patches that tie, and the generator.
+- Adding up the totals of late, wrong and missing inputs, turning ticks into milliseconds, each level's color, the height of the unconfirmed area, the order of names and of patches that tie, and the generator.
 
 Page tests read the figures and drawings back, and compare them with two matches that were worked out by hand, one of two players and one of four. Generated logs of two to five players, with losses, duplicates and delay, are compared tick by tick with a plain machine that plays their lines (model.tests).
 
