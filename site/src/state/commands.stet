@@ -8,16 +8,16 @@ import ./selection
 pub table Action  | keys: Keys    | label: Str {
   earlier         | "left"        | "Go back a tick"
   later           | "right"       | "Go on a tick"
-  leap_back | "," | "Go back a quarter of the view"
-  leap_on | "." | "Go on a quarter of the view"
+  leap_back       | ","           | "Go back a quarter of the view"
+  leap_on         | "."           | "Go on a quarter of the view"
   previous_rewind | "shift+left"  | "Go to the previous rewind"
   next_rewind     | "shift+right" | "Go to the next rewind"
   play            | "p"           | "Play or pause"
   zoom_in         | "="           | "Zoom in"
   zoom_out        | "-"           | "Zoom out"
   show_all        | "0"           | "Show every tick"
-  start_patch | "i" | "Start the selection at this tick"
-  end_patch | "o" | "End the selection at this tick"
+  start_patch     | "i"           | "Start the selection at this tick"
+  end_patch       | "o"           | "End the selection at this tick"
   deselect        | "escape"      | "Clear the selection"
   help            | "?"           | "Show this help"
 }

@@ -20,7 +20,9 @@ pub fn go_to(tick: Int) {
 
 pub fn step(distance: Int) { go_to(@now + distance) }
 
-pub fn leap(quarter_views: Int) { step(quarter_views * camera.shown.ticks().size().ceil_div(4)) }
+pub fn leap(quarter_views: Int) {
+  step(quarter_views * camera.shown.ticks().size().ceil_div(4))
+}
 
 pub fn go_to_previous_rewind() { go_to(@previous_rewind else @now) }
 

@@ -36,9 +36,13 @@ pub fn select(ticks: Span) {
 }
 
 // These each move one end of the patch. If that passes the other end, just `tick` is selected.
-pub fn start_at(tick: Size) { select(Span { from: tick, to: max(@chosen?.to else 0, tick + 1) }) }
+pub fn start_at(tick: Size) {
+  select(Span { from: tick, to: max(@chosen?.to else 0, tick + 1) })
+}
 
-pub fn end_at(tick: Size) { select(Span { from: min(@chosen?.from else tick, tick), to: tick + 1 }) }
+pub fn end_at(tick: Size) {
+  select(Span { from: min(@chosen?.from else tick, tick), to: tick + 1 })
+}
 
 // Selects a patch, brings it into view, and inspects its deepest rewind.
 pub fn visit(ticks: Span) {
