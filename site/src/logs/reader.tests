@@ -115,3 +115,7 @@ test "a tick's start, as a program prints it, is in time for that tick" (rate: R
   start = "{F64(tick) * 1000.0 / F64(rate)}"
   expect read_arrival(start, 1).map(us => arrival_tick(us, rate)) == Int(tick)
 }
+
+test "a quoted log whose lines end in a lone CR is read past its first line" {
+  expect read_log("0,\"Ana\",Bo,A,1\r1,\"Ana\",Bo,A,1\r").packets.size == 2
+}
