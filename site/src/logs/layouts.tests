@@ -51,6 +51,20 @@ test "quotes and padding around any fields change nothing" (seed: Int) {
   expect read_log(lines.join("\r\n")).packets == packets
 }
 
+test "every line is read and counted, however each one ends" (seed: Int) {
+  var rng = random.new(seed)
+  packets = draw_packets(edit rng)
+  endings = ["\n", "\r\n", "\r"]
+  var text = ""
+  for row in draw_rows(edit rng, packets) {
+    line = row.map(field => dressed(edit rng, field)).join(",")
+    text.add("# A note{endings[rng.below(3)]}{line}{endings[rng.below(3)]}")
+  }
+
+  expect read_log(text).packets == packets
+  expect line_refused(text + "oops") == 9
+}
+
 fn dressed(edit rng: Rng, field: Str) -> Text {
   quote = if field.starts_with("#") or rng.chance(0.5) { `"` } else { "" }
   pads = ["", " ", "\u{a0}"]
