@@ -28,7 +28,7 @@ pub fn read_log(text: Str) -> MatchLog fails Problem {
   var packets = List<Packet>(), lines = List<Size>()
   var rate: Rate? = none
   var columns = Columns {}
-  for index, content in text.lines() {
+  for index, content in lines_of(text) {
     line = index + 1
     if unicode.trim(content).is_empty() or is_comment(content, columns, line) { continue }
     fields = split_fields(content)
@@ -48,6 +48,12 @@ pub fn read_log(text: Str) -> MatchLog fails Problem {
   check_length(found, lines)
   check_copies_agree(found, lines)
   found
+}
+
+// A lone CR ends a line too, as in some exports from a Mac.
+pub fn lines_of(text: Str) -> List<Str> {
+  if not text.has('\r') { return text.lines() }
+  text.lines().flat_map(line => line.split('\r').list())
 }
 
 // If names come first, a line that starts "#1" may be that player's, or be commented out. A wrong

@@ -4,7 +4,7 @@ import extra/code_view { CodeField, Mark }
 import widgets/dialog
 import ../logs/example { example_log }
 import ../logs/log { MatchLog }
-import ../logs/reader { Problem, read_log }
+import ../logs/reader { Problem, lines_of, read_log }
 import ../state/opening
 
 pub var is_open = false
@@ -25,7 +25,7 @@ live complaint: Text? = match @refusal {
 
 live marks: List<Mark> = match @refusal {
   some(:of_draft(text, problem)) if text == @draft and problem.line is some(line) => [
-    Mark { line, start: 0, end: text.lines()[line - 1].size },
+    Mark { line, start: 0, end: lines_of(text)[line - 1].size },
   ]
   else => []
 }
