@@ -9,17 +9,6 @@ It's written in Stet, whose pages are experimental. It has only been tried in Ch
     stet test           # runs the tests, many of them in Chromium
     stet release        # writes the site to site/dist
 
-## Open questions for the owner
-
-The brief doesn't settle these, and each can mislead someone.
-
-1. **What came before an excerpt?** The page treats a log's first tick as the start of the match. So a button that was already held causes a rewind there if it's late, and a machine whose lines start a tick after another's confirms nothing at all. It could instead take each link's first line as its start, which would hide a real loss there.
-2. **Does the match end with the log?** Ticks run on until the last input arrives. They count as replayed, and machines are said to be waiting for them. They could stop at the last logged tick, which would make the last rewinds shallower.
-3. **Which rewinds belong to a patch?** Those that go back into it. So the middle of a deep rewind is hot on the strip, yet has "no rewinds here to remove". Counting all that replay any of it would put some rewinds in two patches.
-4. **Are eight ticks of delay enough?** That's where the table stops, though the first screen says that its patch needs nine. The rows could go up to the deepest rewind.
-5. **Should masks be read as numbers?** They're compared as text, so `0x10` differs from `0x0010`, and `0b0000` is a held button, since `0b00` may be hex. A button that's named `0` is never held. A log could say which notation it uses.
-6. **Should a pasted log outlast a reload?** It's lost now, with any edits, unless it was downloaded. Keeping it would mean storing logs in the browser.
-
 ## Using it
 
 1. Open a generated match from the menu, or choose **Paste a log**.
@@ -96,6 +85,9 @@ Page tests read the figures and drawings back, and compare them with two matches
 - Two lines that give a player different buttons for one tick aren't duplicates. The log is refused, and the message names both lines.
 - A rewind belongs to the patch that has the tick it goes back to.
 - Added delay applies to every player, who is assumed to press the same buttons at the same times. Ticks keep their recorded numbers.
+- The delay table stops at eight ticks, even where a patch would need more.
+- Masks are compared as text. So `0x10` differs from `0x0010`, and `0b0000` is a held button, since `0b00` may be hex. A button that's named `0` is never held.
+- A reload keeps nothing. A pasted log is lost, with any edits, unless it was downloaded.
 
 ## Stet's parts
 
