@@ -15,6 +15,31 @@ pub fn paste_log(tab: BrowserTab, text: Str) {
   tab.click("Rebuild the match")
 }
 
+pub fn open_log(text: Str) -> BrowserTab {
+  tab = open_example()
+  paste_log(tab, text)
+  tab
+}
+
+// A tick lasts 20 ms. Bo's inputs are in hand at ticks 103, 104 and 105, and Ana's at 103.
+pub const excerpt_log = """
+  rate 50
+  100 Bo  Ana A 2050
+  101 Bo  Ana A 2070
+  102 Bo  Ana B 2090
+  102 Ana Bo  X 2050
+  """
+
+pub fn shown(tab: BrowserTab, selector: Str) -> Text { tab.texts(css(selector)).join(" | ") }
+
+// Steps to a tick, by its number in the log.
+pub fn go_to_tick(tab: BrowserTab, number: Int) {
+  now = shown(tab, "#now").replace("Tick ", "").to_int() else panic("not a tick")
+  for _ in number..now { tab.click("Previous tick") }
+
+  for _ in now..number { tab.click("Next tick") }
+}
+
 // The tick that's drawn at `x`, while the timeline shows all twelve of the example's.
 pub fn example_tick_at(tab: BrowserTab, x: Str) -> Int {
   fraction = (x.to_float() else panic("not a number")) / tab.bounding_box(css("#stage")).width

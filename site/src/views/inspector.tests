@@ -1,9 +1,7 @@
 import test_tabs { BrowserTab, css }
-import ../helpers { arcs_drawn, open_example, paste_log, point_at_tick }
+import ../helpers { arcs_drawn, open_example, paste_log, point_at_tick, shown }
 
 with test_tabs
-
-fn shown(tab: BrowserTab, selector: Str) -> Text { tab.texts(css(selector)).join(" | ") }
 
 fn click_tick(tab: BrowserTab, tick: Int) {
   point_at_tick(tab, "#stage", tick)
