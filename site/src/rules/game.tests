@@ -55,10 +55,18 @@ test "a match has the rewinds and totals of all the machines that its log has li
   )
   expect game.machines.map(machine => game.players[machine.player]).join(" ") == receivers.join(" ")
 
-  var rewinds = List<Rewind>(), right = 0, wrong = 0, arrived = 0
+  var rewinds = List<Rewind>(), right = 0, wrong = 0, arrived = 0, missing = 0
   for name in receivers {
     turns = play(messy, name, delay, 20)
     arrived += turns[19].known.keys().count(((from, _)) => from != name)
+    for from in game.players.filter(player => player != name) {
+      for tick in 0..messy.end_tick() - messy.first_tick() {
+        if not turns[19].known.has((from, tick)) and not turns[19].is_before_log(from, tick) {
+          missing += 1
+        }
+      }
+    }
+
     for now, turn in turns {
       if turn.wrong.first() is some(first) { rewinds.push(Rewind { at: now, to: first.tick }) }
       right += turn.right
@@ -69,7 +77,8 @@ test "a match has the rewinds and totals of all the machines that its log has li
   expect game.rewinds() == rewinds
   expect game.count_inputs(verdict => verdict == :guessed_right) == right
   expect game.count_inputs(verdict => verdict is :guessed_wrong(_)) == wrong
-  expect game.count_inputs(verdict => verdict != :missing) == arrived
+  expect game.count_inputs(verdict => verdict == :on_time) == arrived - right - wrong
+  expect game.count_inputs(verdict => verdict == :missing) == missing
 }
 
 test "no log is changed by duplicates, or by the order of its lines" (

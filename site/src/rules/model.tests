@@ -4,13 +4,14 @@ import random
 import ../logs/log { MatchLog, Packet }
 
 // Two to five players, whose inputs come early, late, twice or never, and are listed in any order.
-// It may be an excerpt, leave out a machine, or have lines from a player to themselves.
+// It may be an excerpt, leave out a machine or a link, have links that begin later than others, or
+// have lines from a player to themselves.
 pub fn messy_log(seed: Int) -> MatchLog {
   var rng = random.new(seed)
   names = ["Eve", "Bo", "Dev", "Ana", "Cy"]
   players = names[..2 + rng.below(4)]
   rate = [1, 50, 60, 1000][rng.below(4)]
-  first = [0, 500][rng.below(2)]
+  first = [0, 0, 1, 500][rng.below(4)]
   end = first + 1 + rng.below(10)
   loss = [0.0, 0.0, 0.1][rng.below(3)]
   var receivers: List<Text> = [players[0]]
@@ -20,10 +21,16 @@ pub fn messy_log(seed: Int) -> MatchLog {
 
   var packets = List<Packet>()
   for from in players {
+    // The second player's link to the first begins at once, so that the log is never empty.
+    starts = receivers.map(to => {
+      is_prompt = (from == players[1] and to == players[0]) or rng.chance(0.7)
+      if is_prompt { first } else { first + rng.below(5) }
+    })
+
     for tick in first..end {
       buttons = ["", "", "A", "B"][rng.below(4)]
-      for to in receivers {
-        if tick > first and rng.chance(loss) { continue }
+      for i, to in receivers {
+        if tick < starts[i] or (tick > starts[i] and rng.chance(loss)) { continue }
         if from == to and rng.chance(0.9) { continue }
         for _ in 0..1 + rng.below(2) {
           time = (tick + rng.below(9) - 2) * 1_000_000 / rate + rng.below(3) - 1
@@ -46,6 +53,13 @@ pub data Turn {
   waiting_for: List<Text> = [],
   known: Map<(Text, Int), Text> = Map(),  // The inputs that have arrived, by player and tick.
   used: Map<(Text, Int), Text> = Map(),   // The buttons that each tick was last run with.
+  first_lines: Map<Text, FirstLine>,      // Each sender's, if the log is an excerpt.
+}
+
+pub data FirstLine { tick: Int, buttons: Text }
+
+pub fn Turn.is_before_log(self, from: Str, tick: Int) -> Bool {
+  @first_lines.get(from) is some(line) and tick < line.tick
 }
 
 pub data WrongGuess { from: Text, tick: Int, guess: Text, real: Text }
@@ -65,10 +79,17 @@ pub fn play(match_log: MatchLog, name: Str, delay: Int, length: Int) -> List<Tur
   }
 
   others.sort()
-  var turns = List<Turn>(), turn = Turn {}
+  var first_lines = Map<Text, FirstLine>()
+  for packet in match_log.packets.sorted_by(line => line.tick) {
+    if first > 0 and packet.to == name and not first_lines.has(packet.from) {
+      first_lines[packet.from] = FirstLine { tick: packet.tick - first, buttons: packet.buttons }
+    }
+  }
+
+  var turns = List<Turn>(), turn = Turn { first_lines }
   for now in 0..length {
     before = turn
-    turn = Turn { known: before.known, used: before.used }
+    turn = Turn { known: before.known, used: before.used, first_lines }
     for packet in match_log.packets {
       time = packet.arrival_us else continue
       if packet.to == name and time * match_log.rate <= (first + now + delay) * 1_000_000 {
@@ -99,7 +120,8 @@ fn Turn.check_guesses(edit self, before: Turn, others: [Text], now: Int) {
 fn Turn.run_ticks(edit self, others: [Text], start: Int, now: Int) {
   for tick in start..=now {
     for from in others {
-      guess: Text = @used.get((from, tick - 1)) else ""
+      if @is_before_log(from, tick) { continue }
+      guess: Text = @used.get((from, tick - 1)) else @first_lines.get(from)?.buttons else ""
       @used[(from, tick)] = @known.get((from, tick)) else guess
     }
   }
@@ -107,7 +129,8 @@ fn Turn.run_ticks(edit self, others: [Text], start: Int, now: Int) {
 
 fn Turn.confirm(edit self, others: [Text], now: Int) {
   for tick in 0..=now {
-    @waiting_for = others.filter(from => not @known.has((from, tick)))
+    @waiting_for =
+      others.filter(from => not @known.has((from, tick)) and not @is_before_log(from, tick))
     if not @waiting_for.is_empty() { return }
     @confirmed += 1
   }

@@ -38,9 +38,15 @@ test "the slots have the buttons that such a machine last ran each tick with" (s
         == List.filled_by(now + 1, tick => tick).filter(tick => now - tick < 6)
       for slot in slots {
         place = (game.players[remote.player], Int(slot.tick))
-        before = if slot.tick < now { turns[now - 1].used[place] } else { slot.buttons }
-        expect slot.buttons == turn.used[place]
-        expect slot.was == if before == slot.buttons { none } else { some(before) }
+        if turn.is_before_log(place.0, place.1) {
+          expect slot.certainty.label == "Before the log" and slot.was is none
+          continue
+        }
+
+        buttons = turn.used[place]
+        before = if slot.tick < now { turns[now - 1].used[place] } else { buttons }
+        expect slot.buttons == buttons
+        expect slot.was == if before == buttons { none } else { some(before) }
         expect (slot.certainty == :confirmed) == (slot.tick < turn.confirmed)
         expect (slot.certainty == :guessed) == not turn.known.has(place)
       }

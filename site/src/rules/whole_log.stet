@@ -56,6 +56,30 @@ pub proof fn rewinds_for_a_line_that_differs(
   }
 }
 
+// An excerpt can't say what was held before it, so no machine is ever surprised by the first line
+// that it has from a player.
+pub proof fn first_line_never_rewinds(
+  log: MatchLog,
+  game: Game,
+  index: Size,
+  row: Size,
+  first: Packet,
+  now: Int,
+) {
+  require game.is_rebuilt_from(log) and log.copies_agree() and log.first_tick() > 0
+  require index < game.machines.size and row < game.machines[index].remotes.size
+
+  spec remote = game.machines[index].remotes[row]
+  spec link = (game.players[remote.player], game.players[game.machines[index].player])
+
+  require log.packets.has(first) and (first.from, first.to) == link
+  require every packet in log.packets {
+    if (packet.from, packet.to) == link { first.tick <= packet.tick }
+  }
+
+  claim not surprises(remote.feed, first.tick - game.first_tick, now)
+}
+
 // A tick is confirmed just when it has run, and the log has brought every other player's inputs up
 // to it.
 pub proof fn confirms_what_the_lines_brought(
