@@ -36,6 +36,17 @@ Press `?` for the keys.
 - `A+B` is the same as `B+A`. `-`, `none` and a mask of zeros, such as `0` or `0x00`, mean that nothing is held. Other buttons, masks and names are compared as they're written.
 - A log can have 8 players and cover 108,000 ticks, up to its last arrival. Opening one holds up the page for about ten seconds for each million lines.
 
+## Excerpts
+
+A log whose first tick is above 0 is an excerpt. A link is one sender's lines to one machine.
+
+- In an excerpt, each link begins at the lowest tick that it has a line for, even a `lost` one.
+- A link's earlier ticks are taken to have arrived in time. They hold up no confirmation, count in no total, show no buttons, and are drawn as "Before the log".
+- Where no earlier input of the link has arrived, the guess is its first line's buttons. So that line may be late, but is never guessed wrong.
+- A link with no lines never arrives, and nor does an input that's missing after its link begins.
+
+**The limit of this rule:** a log can't say what came before it, so an excerpt can hide real trouble at the start of a link. If the buttons changed on a late first line, its rewind isn't shown. If earlier inputs were late, or were lost and left no line, the real machine may have guessed otherwise, rewound further and confirmed later. So start a capture a little before the ticks that matter.
+
 ## The rules, and what's proved
 
 The proofs start from a log that has been read, and end at the values that the views are given. They hold for any number of players. The files named here are in site/src/rules, unless they have a folder.
@@ -44,19 +55,20 @@ The proofs start from a log that has been read, and end at the values that the v
 
 - **A late input causes a rewind only if it differs from what was guessed,** and every one that differs is corrected on the tick that it arrives.
 - **A rewind goes back to exactly the earliest wrong tick,** whichever player's that is. It never leaves out a past tick that the machine has changed its mind about, and never starts from one that hasn't changed (rewinds.stet).
-- **A tick is confirmed just when it has run and every player's inputs up to it have arrived.** No later rewind reaches it.
-- Each input is rightly marked as on time, guessed right, guessed wrong or missing.
+- **A tick is confirmed just when it has run and every player's inputs up to it have arrived,** counting from where each link begins. No later rewind reaches it.
+- Each input is rightly marked as on time, guessed right, guessed wrong, missing or before the log.
 
 **The match is the one in the log** (links.stet, game.stet and whole_log.stet):
 
 - There's one machine for each player whom another has sent a line. It hears from all the other players, and has just the inputs that their lines bring it, each from the first tick that starts at or after its earliest copy arrives.
-- **Duplicates change nothing.** Add any copies of a log's lines that are lost or come no sooner, and put the lines in any order, and the whole match is the same. That relies on the lines agreeing about each input's buttons, and the reader accepts no log in which they don't.
-- Added delay moves every arrival on every machine that much earlier, and changes no buttons.
+- In an excerpt, each link begins at its first line, and **that line never causes a rewind.** In a log from tick 0, every link begins there, with a guess that nothing is held.
+- **Duplicates change nothing,** in an excerpt too. Add any copies of a log's lines that are lost or come no sooner, and put the lines in any order, and the whole match is the same. That relies on the lines agreeing about each input's buttons, and the reader accepts no log in which they don't.
+- Added delay moves every arrival on every machine that much earlier, and changes neither the buttons nor where a link begins.
 - The match's list of rewinds has every machine's, each once. None is past the end of the timeline.
 
 **The figures follow from those:**
 
-- **The inspector** (snapshot.stet) gets the tick's rewind, the guesses that have just proved wrong, how many proved right, how many ticks are confirmed, and all the players who hold up the next. The input that it blames is on the tick that the rewind goes back to. Each slot has the buttons that the machine believes, and its old ones just where those have changed.
+- **The inspector** (snapshot.stet) gets the tick's rewind, the guesses that have just proved wrong, how many proved right, how many ticks are confirmed, and all the players who hold up the next. The input that it blames is on the tick that the rewind goes back to. Each slot has the buttons that the machine believes, and its old ones just where those have changed. One that's before the log has neither.
 - **A patch** (patches.stet) has just the rewinds that go back into it. Each of the roughest replays as many ticks as any of its size that doesn't overlap those before it. The list stops short only if all that's left is calm, and it's empty only if there are no rewinds.
 - **The delay table's** Rewinds, Replayed and Deepest (cost.stet) come from taking the delay off each rewind's depth. That gives the very rewinds of a machine that's rebuilt with the delay.
 - **A heat strip** (heat.stet) has a stripe over every tick that was replayed, and none where no tick was. No stripe overlaps another or is wider than its share of the match, and its level is the average number of times that its ticks were replayed, in quarters, up to the top of the scale.
@@ -74,14 +86,14 @@ The proofs start from a log that has been read, and end at the values that the v
 - That each view asks about the right match, machine, patch and tick, and everything that's worded, drawn or clicked.
 - Adding up the totals of late, wrong and missing inputs, turning ticks into milliseconds, each level's color, the height of the unconfirmed area, the order of names and of patches that tie, and the generator.
 
-Page tests read the figures and drawings back, and compare them with two matches that were worked out by hand, one of two players and one of four. Generated logs of two to five players, with losses, duplicates and delay, are compared tick by tick with a plain machine that plays their lines (model.tests).
+Page tests read the figures and drawings back, and compare them with two matches that were worked out by hand, one of two players and one of four. Generated logs of two to five players, with losses, duplicates, delay and links that begin late, are compared tick by tick with a plain machine that plays their lines (model.tests).
 
 ## Where the brief was silent
 
-- A guess repeats the nearest earlier input that has arrived. Before any has, it's that nothing is held.
+- A guess repeats the nearest earlier input that has arrived. Before any has, it's that nothing is held, unless the log is an excerpt.
 - A machine reads the network just before each tick, so it rewinds at most once in a tick. It never pauses for a slow player, though many real games do after about eight ticks.
 - Everyone whom the log names is a player. A machine is drawn only if the log has packets sent to it by another.
-- An input with no line, or only `lost` ones, never arrives. That machine confirms nothing from there on.
+- An input with no line, or only `lost` ones, never arrives, unless it's before its link begins. That machine confirms nothing from there on.
 - Two lines that give a player different buttons for one tick aren't duplicates. The log is refused, and the message names both lines.
 - A rewind belongs to the patch that has the tick it goes back to.
 - Added delay applies to every player, who is assumed to press the same buttons at the same times. Ticks keep their recorded numbers.

@@ -19,6 +19,7 @@
 .harsh { color: #ffcb6b }
 
 /* What became of an input. */
+.before_log { color: #4a4d55 }
 .punctual { color: #17654f }
 .right { color: #243a5c }
 .wrong { color: #b92f50 }
@@ -60,5 +61,6 @@ h2 { margin: 0; font-size: 1rem }
 .slot-confirmed { border: 1px solid #1f8568; background: #124a3c }
 .slot-arrived { border: 1px solid #3f6296; background: #243a5c }
 .slot-guessed { border: 1px dashed #8794ad }
+.slot-before_log { background: #4a4d55 }
 .slot-changed { background: #b92f50 }
 .slot-changed.slot-guessed { background: #b92f5055 }

@@ -1,6 +1,6 @@
 // Logs that are cut from the middle of a match, with figures that were worked out by hand.
 import test_tabs { BrowserTab, css }
-import ./helpers { excerpt_log, go_to_tick, open_log, shown }
+import ./helpers { cells_drawn, excerpt_log, go_to_tick, open_log, paste_log, shown }
 
 with test_tabs
 
@@ -53,4 +53,24 @@ test "an input that overtakes a link's first line is guessed from that line" {
     == "Tick 103 | Rewinds 2 ticks, to 101. There Bo held B, but it had guessed A."
   go_to_tick(tab, 105)
   expect shown(tab, ".event") == "No rewind: it guessed 1 late input right."
+}
+
+test "a link's earlier ticks are drawn as before the log, with a key and no buttons" {
+  tab = open_log(excerpt_log)
+  expect cells_drawn(tab, "#lane-1 .before_log", length: 6) == [0, 1]
+  expect cells_drawn(tab, "#lane-0 .before_log", length: 6).is_empty()
+  expect shown(tab, "#lane-1 .real") == "X"
+  expect tab.count(css("#machine-1 .slot-before_log")) == 2
+  expect shown(tab, "#machine-1 .slot > *") == "X | X | X | X"
+  expect tab.count(css(".legend li", text: "Before the log")) == 2
+
+  paste_log(tab, "0 Bo Ana A 0\n2 Ana Bo X 0")
+  expect tab.count(css(".legend li", text: "Before the log")) == 0
+}
+
+test "a link with no lines never arrives, in an excerpt too" {
+  tab = open_log("rate 50\n100 Bo Ana A 2000\n101 Cy Bo X 2020")
+  expect totals(tab).ends_with("5 inputs never arrived")
+  expect shown(tab, ".confirmation")
+    == "No tick is confirmed. Waiting for tick 100 from Cy. | No tick is confirmed. Waiting for tick 100 from Ana."
 }

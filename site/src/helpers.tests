@@ -40,10 +40,15 @@ pub fn go_to_tick(tab: BrowserTab, number: Int) {
   for _ in now..number { tab.click("Next tick") }
 }
 
-// The tick that's drawn at `x`, while the timeline shows all twelve of the example's.
-pub fn example_tick_at(tab: BrowserTab, x: Str) -> Int {
+// The tick that's drawn at `x`, while the timeline shows a whole match of `length` ticks.
+pub fn example_tick_at(tab: BrowserTab, x: Str, length: Int = 12) -> Int {
   fraction = (x.to_float() else panic("not a number")) / tab.bounding_box(css("#stage")).width
-  (fraction * 12.0).floor().to_int_clamped(-99, 99)
+  (fraction * F64(length)).floor().to_int_clamped(-99, 99)
+}
+
+pub fn cells_drawn(tab: BrowserTab, selector: Str, length: Int = 12) -> List<Int> {
+  path = tab.attribute(css(selector), "d") else ""
+  path.split('M').list()[1..].map(stroke => example_tick_at(tab, stroke.cut(' ').0, length: length))
 }
 
 // Reads arcs back from a path in the example's timeline, each as in "10 to 5".

@@ -43,8 +43,9 @@ fn completed_at(feeds: [Feed], tick: Size) -> Int? {
 
   var latest: Int = tick
   for feed in feeds {
-    if tick >= feed.size { return none }
-    input = try feed[tick]
+    if tick >= feed.inputs.size { return none }
+    if tick < feed.start.tick { continue }
+    input = try feed.inputs[tick]
     latest = max(latest, input.arrival)
   }
 

@@ -1,7 +1,7 @@
 import ./feed { Input }
 
 fn arriving(arrivals: [Int?]) -> Feed {
-  arrivals.map(time => time.map(arrival => Input { buttons: "", arrival }))
+  Feed(arrivals.map(time => time.map(arrival => Input { buttons: "", arrival })))
 }
 
 test "a tick waits for every player, and for every earlier tick" {

@@ -8,20 +8,24 @@ pub const max_delay = 8
 
 pub type Delay = Int where 0 <= it <= max_delay
 
-pub fn delayed(feed: [Input?], delay: Delay) -> Feed {
+pub fn delayed(feed: Feed, delay: Delay) -> Feed {
   claim is_delayed(result, feed, delay)
 
-  feed.map(item => item.map(input => Input { ..input, arrival: input.arrival - delay }))
+  inputs =
+    feed.inputs.map(item => item.map(input => Input { ..input, arrival: input.arrival - delay }))
+  Feed(inputs, start: feed.start)
 }
 
-pub spec fn is_delayed(moved: [Input?], feed: [Input?], delay: Int) -> Bool {
-  moved.size == feed.size and every tick in 0..feed.size {
-    match (moved[tick], feed[tick]) {
-      (some(a), some(b)) => a.buttons == b.buttons and a.arrival == b.arrival - delay
-      (none, none) => true
-      else => false
+pub spec fn is_delayed(moved: Feed, feed: Feed, delay: Int) -> Bool {
+  moved.start == feed.start
+    and moved.inputs.size == feed.inputs.size
+    and every tick in 0..feed.inputs.size {
+      match (moved.inputs[tick], feed.inputs[tick]) {
+        (some(a), some(b)) => a.buttons == b.buttons and a.arrival == b.arrival - delay
+        (none, none) => true
+        else => false
+      }
     }
-  }
 }
 
 // What's left of some rewinds once delay is added. Each loses that much of its depth, or goes.
@@ -64,13 +68,7 @@ pub proof fn shortening_is_exact(feeds: [Feed], moved: [Feed], delay: Delay, rew
 }
 
 // Delay doesn't change the order in which inputs arrive, so it doesn't change any guess.
-pub proof fn guesses_are_the_same(
-  feed: [Input?],
-  moved: [Input?],
-  delay: Int,
-  tick: Int,
-  now: Int,
-) {
+pub proof fn guesses_are_the_same(feed: Feed, moved: Feed, delay: Int, tick: Int, now: Int) {
   require is_delayed(moved, feed, delay)
   claim belief(moved, tick, now) == belief(feed, tick, now + delay)
 

@@ -1,7 +1,7 @@
 fn input(buttons: Str, arrival: Int) -> Input? { Input { buttons, arrival } }
 
 test "delay shortens the deep rewinds, and removes those no deeper than itself" {
-  feed: Feed = [input("A", 2), input("A", 3), input("B", 7), none]
+  feed = Feed([input("A", 2), input("A", 3), input("B", 7), none])
   recorded = find_rewinds([feed])
   expect recorded == [Rewind { at: 2, to: 0 }, Rewind { at: 7, to: 2 }]
   expect shortened(recorded, 0) == recorded

@@ -17,14 +17,29 @@ pub fn written(buttons: Str) -> Text {
 // its arrival is after its own tick.
 pub data Input { buttons: Buttons, arrival: Int }
 
-// There's an item for each tick, which is none if that tick's input never arrives.
-pub type Feed = List<Input?>
+// Where a feed begins. Earlier ticks are before the log, and are taken to have arrived in time.
+// `guess` stands in for their buttons. The defaults are those of a match's own start.
+pub data Start { tick: Size = 0, guess: Buttons = "" }
+
+// `inputs` has an item for each of the log's ticks, which is none if no line brings that input.
+pub type Feed { pub readonly start: Start, pub readonly inputs: List<Input?> }
+  claim every tick, item in @inputs {
+    if tick < @start.tick { item is none }
+  }
+
+pub fn Feed.new(take inputs: List<Input?>, take start: Start = Start {}) -> Feed {
+  proved require every tick, item in inputs {
+    if tick < start.tick { item is none }
+  }
+
+  Feed { start, inputs }
+}
 
 // One copy of an input reaching a machine. A network may deliver several, in any order.
 pub data Delivery { tick: Size, input: Input }
 
 // Keeps the copy of each input that arrives first.
-pub fn collect(deliveries: [Delivery], tick_count: Size) -> Feed {
+pub fn collect(deliveries: [Delivery], tick_count: Size) -> List<Input?> {
   require deliveries.all(delivery => delivery.tick < tick_count)
   claim result.size == tick_count
   claim every delivery in deliveries {
@@ -35,13 +50,13 @@ pub fn collect(deliveries: [Delivery], tick_count: Size) -> Feed {
     if result[tick] is some(input) { deliveries.has(Delivery { tick, input }) }
   }
 
-  var feed = List<Input?>.filled(tick_count, none)
+  var inputs = List<Input?>.filled(tick_count, none)
   for delivery in deliveries {
-    if feed[delivery.tick] is some(kept) and kept.arrival <= delivery.input.arrival { continue }
-    feed[delivery.tick] = delivery.input
+    if inputs[delivery.tick] is some(kept) and kept.arrival <= delivery.input.arrival { continue }
+    inputs[delivery.tick] = delivery.input
   }
 
-  feed
+  inputs
 }
 
 // Duplicates change nothing, and nor does the order in which deliveries are listed. `noisy` has all
@@ -69,29 +84,33 @@ spec fn repeats(extra: Delivery, original: Delivery) -> Bool {
 }
 
 // Whether the machine has the input for `tick` by the time that it runs tick `now`.
-pub fn has_arrived(feed: [Input?], tick: Int, now: Int) -> Bool {
-  0 <= tick < feed.size and feed[tick] is some(input) and input.arrival <= now
+pub fn has_arrived(feed: Feed, tick: Int, now: Int) -> Bool {
+  0 <= tick < feed.inputs.size
+    and (tick < feed.start.tick or (feed.inputs[tick] is some(input) and input.arrival <= now))
 }
 
 // What the machine takes the player to have held on `tick`, as it runs tick `now`. That's the real
-// input if it has arrived. Otherwise it guesses that nothing changed since the tick before.
-pub spec fn belief(feed: [Input?], tick: Int, now: Int) -> Buttons {
-  if tick < 0 { return "" }
-  if tick < feed.size and feed[tick] is some(input) and input.arrival <= now {
+// input if it has arrived. Otherwise it guesses that nothing changed since the tick before, or
+// falls back on the feed's first guess.
+pub spec fn belief(feed: Feed, tick: Int, now: Int) -> Buttons {
+  claim if tick < feed.start.tick { result == feed.start.guess }
+
+  if tick < 0 { return feed.start.guess }
+  if tick < feed.inputs.size and feed.inputs[tick] is some(input) and input.arrival <= now {
     return input.buttons
   }
 
   belief(feed, tick - 1, now)
 }
 
-pub fn believed(feed: [Input?], tick: Size, now: Int) -> Buttons {
+pub fn believed(feed: Feed, tick: Size, now: Int) -> Buttons {
   claim result == belief(feed, tick, now)
 
   for earlier in reverse 0..=tick {
-    if earlier < feed.size and feed[earlier] is some(input) and input.arrival <= now {
+    if earlier < feed.inputs.size and feed.inputs[earlier] is some(input) and input.arrival <= now {
       return input.buttons
     }
   }
 
-  ""
+  feed.start.guess
 }

@@ -3,12 +3,13 @@ fn delivery(tick: Size, buttons: Str, arrival: Int) -> Delivery {
 }
 
 test "the copy that arrives first counts, wherever it's listed" {
-  feed = collect([delivery(1, "A", 9), delivery(1, "A", 4), delivery(1, "A", 6)], 3)
-  expect feed == [none, Input { buttons: "A", arrival: 4 }, none]
+  inputs = collect([delivery(1, "A", 9), delivery(1, "A", 4), delivery(1, "A", 6)], 3)
+  expect inputs == [none, Input { buttons: "A", arrival: 4 }, none]
 }
 
 test "a guess repeats the nearest earlier input that has arrived" {
-  feed = collect([delivery(0, "A", 2), delivery(1, "B", 9), delivery(3, "X", 5)], 5)
+  feed = Feed(collect([delivery(0, "A", 2), delivery(1, "B", 9), delivery(3, "X", 5)], 5))
+
   expect believed(feed, 1, 1) == ""
   expect believed(feed, 2, 2) == "A"
 

@@ -88,7 +88,7 @@ pub spec fn is_sent_to(log: MatchLog, name: Str) -> Bool {
 pub spec fn is_fed_by(machine: Machine, log: MatchLog, players: [Text]) -> Bool {
   machine.player < players.size and every remote in machine.remotes {
     remote.player < players.size
-      and remote.feed.size == log.end_tick() - log.first_tick()
+      and remote.feed.inputs.size == log.end_tick() - log.first_tick()
       and is_feed_of(
         remote.feed,
         log,
@@ -101,7 +101,7 @@ pub spec fn is_fed_by(machine: Machine, log: MatchLog, players: [Text]) -> Bool 
 fn last_arrival(machines: [Machine]) -> Int {
   claim every machine in machines {
     every remote in machine.remotes {
-      every item in remote.feed {
+      every item in remote.feed.inputs {
         if item is some(input) { input.arrival <= result }
       }
     }
@@ -110,14 +110,14 @@ fn last_arrival(machines: [Machine]) -> Int {
   claim result == 0
     or result > 0 and any machine in machines {
       any remote in machine.remotes {
-        any item in remote.feed { item?.arrival == result }
+        any item in remote.feed.inputs { item?.arrival == result }
       }
     }
 
   var last = 0
   for machine in machines {
     for remote in machine.remotes {
-      for item in remote.feed { last = max(last, item?.arrival else 0) }
+      for item in remote.feed.inputs { last = max(last, item?.arrival else 0) }
     }
   }
 

@@ -1,6 +1,6 @@
 // Sorts a log's lines by link, which is a sender and a receiver.
 import ../logs/log { MatchLog, Packet, arrival_tick }
-import ./feed { Delivery, Feed, Input, collect, has_arrived }
+import ./feed { Delivery, Feed, Input, Start, collect, has_arrived }
 
 pub type Link = (Text, Text)
 
@@ -20,12 +20,35 @@ pub spec fn delivers(packet: Packet, delivery: Delivery, rate: Int, first_tick: 
     and (in_hand - 1) * 1_000_000 < time * rate <= in_hand * 1_000_000
 }
 
-// Whether a feed has nothing but what the link's lines deliver, and has each input from the time
-// that its first copy arrives.
-pub spec fn is_feed_of(feed: [Input?], log: MatchLog, first_tick: Int, link: Link) -> Bool {
-  (every tick, item in feed {
-    if item is some(input) { is_logged(log, first_tick, link, Delivery { tick, input }) }
+// Whether a link has a line for this tick, with these buttons, and none for an earlier one.
+spec fn is_first_line(start: Start, packets: [Packet], first_tick: Int, link: Link) -> Bool {
+  (any packet in packets {
+    (packet.from, packet.to) == link
+      and packet.tick == first_tick + start.tick
+      and packet.buttons == start.guess
   })
+    and every packet in packets {
+      if (packet.from, packet.to) == link { packet.tick >= first_tick + start.tick }
+    }
+}
+
+// In an excerpt, a link begins at its first line, even a lost one. Otherwise, or if it has no
+// lines, it begins with the log, and nothing is held before that.
+pub spec fn is_start_of(start: Start, log: MatchLog, first_tick: Int, link: Link) -> Bool {
+  if first_tick > 0 and any packet in log.packets { (packet.from, packet.to) == link } {
+    is_first_line(start, log.packets, first_tick, link)
+  } else {
+    start.tick == 0 and start.guess == ""
+  }
+}
+
+// Whether a feed begins where its link does, has nothing but what the link's lines deliver, and has
+// each input from the time that its first copy arrives.
+pub spec fn is_feed_of(feed: Feed, log: MatchLog, first_tick: Int, link: Link) -> Bool {
+  is_start_of(feed.start, log, first_tick, link)
+    and (every tick, item in feed.inputs {
+      if item is some(input) { is_logged(log, first_tick, link, Delivery { tick, input }) }
+    })
     and every delivery: Delivery {
       if is_logged(log, first_tick, link, delivery) {
         has_arrived(feed, delivery.tick, delivery.input.arrival)
@@ -39,6 +62,7 @@ pub type Links {
   pub readonly first_tick: Size,
   pub readonly tick_count: Size,
   deliveries: Map<Link, List<Delivery>>,  // A link whose packets were all lost has an empty list.
+  starts: Map<Link, Start>,               // It's empty unless the log is an excerpt.
 }
   claim @first_tick == @source.first_tick()
   claim @first_tick + @tick_count == @source.end_tick()
@@ -49,6 +73,9 @@ pub type Links {
   claim every link: Link, delivery: Delivery {
     (@deliveries.get(link) is some(found) and found.has(delivery))
       == is_logged(@source, @first_tick, link, delivery)
+  }
+  claim every link: Link {
+    is_start_of(@starts.get(link) else Start {}, @source, @first_tick, link)
   }
 
 pub fn Links.new(log: MatchLog) -> Links {
@@ -79,7 +106,26 @@ pub fn Links.new(log: MatchLog) -> Links {
     first_tick,
     tick_count: log.end_tick() - first_tick,
     deliveries: links,
+    starts: if first_tick > 0 { first_lines(log.packets, first_tick) } else { Map() },
   }
+}
+
+fn first_lines(packets: [Packet], first_tick: Size) -> Map<Link, Start> {
+  proved require every packet in packets { packet.tick >= first_tick }
+  claim every link: Link {
+    result.has(link) == any packet in packets { (packet.from, packet.to) == link }
+  }
+
+  claim every link, start in result { is_first_line(start, packets, first_tick, link) }
+
+  var starts = Map<Link, Start>()
+  for packet in packets {
+    line = Start { tick: packet.tick - first_tick, guess: packet.buttons }
+    edit start = starts.get_or_insert((packet.from, packet.to), line)
+    if line.tick < start.tick { start = line }
+  }
+
+  starts
 }
 
 // Whether the log has a line for this link, even a lost one.
@@ -90,7 +136,8 @@ pub fn Links.has(self, link: Link) -> Bool {
 }
 
 pub fn Links.feed(self, link: Link) -> Feed {
-  claim result.size == @tick_count and is_feed_of(result, @source, @first_tick, link)
+  claim result.inputs.size == @tick_count and is_feed_of(result, @source, @first_tick, link)
 
-  collect(@deliveries.get(link) else [], @tick_count)
+  inputs = collect(@deliveries.get(link) else [], @tick_count)
+  Feed(inputs, start: @starts.get(link) else Start {})
 }

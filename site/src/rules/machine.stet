@@ -13,8 +13,8 @@ pub type Remote {
   pub readonly verdicts: List<Verdict>,
 }
   // Each input is judged against what was guessed for it.
-  claim @verdicts.size == @feed.size
-  claim every tick in 0..@feed.size { @verdicts[tick] == verdict(@feed, tick) }
+  claim @verdicts.size == @feed.inputs.size
+  claim every tick in 0..@feed.inputs.size { @verdicts[tick] == verdict(@feed, tick) }
 
 pub type Machine {
   pub readonly player: Size,
@@ -64,7 +64,7 @@ pub fn Machine.new(player: Size, heard: [(Size, Feed)]) -> Machine {
     player,
     remotes,
     rewinds: find_rewinds(feeds),
-    confirmations: confirmation_times(feeds, feeds.map(feed => feed.size).max() else 0),
+    confirmations: confirmation_times(feeds, feeds.map(feed => feed.inputs.size).max() else 0),
   }
 }
 

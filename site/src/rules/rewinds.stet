@@ -1,5 +1,5 @@
 // Finds a machine's rewinds, from its feeds of the other players' inputs.
-import ./feed { Feed, Input, belief }
+import ./feed { Feed, belief }
 import ./verdicts { judge }
 
 // Just before it runs tick `at`, the machine goes back to tick `to` and replays from there.
@@ -9,10 +9,10 @@ pub data Rewind { at: Int, to: Size } where to < at
 pub fn Rewind.depth(self) -> Int { @at - @to }
 
 // Whether the input for `tick` arrives late, exactly at `now`, and differs from what was guessed.
-pub spec fn surprises(feed: [Input?], tick: Int, now: Int) -> Bool {
-  0 <= tick < feed.size
+pub spec fn surprises(feed: Feed, tick: Int, now: Int) -> Bool {
+  0 <= tick < feed.inputs.size
     and tick < now
-    and feed[tick] is some(input)
+    and feed.inputs[tick] is some(input)
     and input.arrival == now
     and input.buttons != belief(feed, tick, now - 1)
 }
@@ -51,12 +51,12 @@ pub fn find_rewinds(feeds: [Feed]) -> List<Rewind> {
 }
 
 // The rewind that each wrong guess would need if it were the only one.
-fn rewinds_wanted(feed: [Input?]) -> List<Rewind> {
+fn rewinds_wanted(feed: Feed) -> List<Rewind> {
   claim every rewind: Rewind { result.has(rewind) == surprises(feed, rewind.to, rewind.at) }
 
   var wanted = List<Rewind>()
   for tick, verdict in judge(feed) {
-    if verdict is :guessed_wrong(_) and feed[tick] is some(input) {
+    if verdict is :guessed_wrong(_) and feed.inputs[tick] is some(input) {
       wanted.push(Rewind { at: input.arrival, to: tick })
     }
   }

@@ -1,27 +1,29 @@
+import ./feed { Input }
+
 fn input(buttons: Str, arrival: Int) -> Input? { Input { buttons, arrival } }
 
 test "a late input that was guessed right causes no rewind" {
-  expect find_rewinds([[input("A", 0), input("A", 50)]]).is_empty()
+  expect find_rewinds([Feed([input("A", 0), input("A", 50)])]).is_empty()
 }
 
 test "a change that arrives on time causes no rewind" {
-  expect find_rewinds([[input("A", 0), input("B", 1), input("X", -3)]]).is_empty()
+  expect find_rewinds([Feed([input("A", 0), input("B", 1), input("X", -3)])]).is_empty()
 }
 
 test "a rewind goes to the earliest wrong tick, and not to the earliest late one" {
-  burst: Feed = [input("A", 0), input("A", 6), input("B", 6), input("X", 6)]
+  burst = Feed([input("A", 0), input("A", 6), input("B", 6), input("X", 6)])
   expect find_rewinds([burst]) == [Rewind { at: 6, to: 2 }]
 }
 
 test "two players' surprises in one tick make one rewind" {
-  first: Feed = [input("", 0), input("", 1), input("A", 4)]
-  second: Feed = [input("", 0), input("B", 4), input("B", 5)]
+  first = Feed([input("", 0), input("", 1), input("A", 4)])
+  second = Feed([input("", 0), input("B", 4), input("B", 5)])
   expect find_rewinds([first, second]) == [Rewind { at: 4, to: 1 }]
 }
 
 test "a guess can be right at first, and be spoiled by a rewind" {
   // Tick 1 is guessed as nothing, then as A once tick 0 has come, and turns out to be nothing.
-  expect find_rewinds([[input("A", 3), input("", 5)]])
+  expect find_rewinds([Feed([input("A", 3), input("", 5)])])
     == [Rewind { at: 3, to: 0 }, Rewind { at: 5, to: 1 }]
 }
 
@@ -32,8 +34,8 @@ fn play_out(feeds: [Feed], last_tick: Int) -> List<Rewind> {
   for now in 0..=last_tick {
     var start = now
     for player, feed in feeds {
-      for tick in 0..min(now, feed.size) {
-        came = feed[tick] else continue
+      for tick in 0..min(now, feed.inputs.size) {
+        came = feed.inputs[tick] else continue
         if came.arrival == now and came.buttons != used[player][tick] { start = min(start, tick) }
       }
     }
@@ -43,7 +45,7 @@ fn play_out(feeds: [Feed], last_tick: Int) -> List<Rewind> {
       used[player].truncate(start)
       for tick in start..=now {
         var buttons: Text = used[player].last() else ""
-        if tick < feed.size and feed[tick] is some(came) and came.arrival <= now {
+        if tick < feed.inputs.size and feed.inputs[tick] is some(came) and came.arrival <= now {
           buttons = came.buttons
         }
 
@@ -61,10 +63,10 @@ type Arrival = Int where -2 <= it <= 14
 test "the rewinds are those of a machine that really plays the match" (
   drawn: List<List<(Press, Arrival)?>>,
 ) {
-  feeds = drawn.map(items => items.map(item => {
+  feeds = drawn.map(items => Feed(items.map(item => {
     (press, arrival) = try item
     input(["", "A", "B"][press], arrival)
-  }))
+  })))
 
   expect find_rewinds(feeds) == play_out(feeds, 14)
 }

@@ -1,5 +1,5 @@
 // What one machine knows, and what it's guessing, as it runs one tick.
-import ./feed { Buttons, Input, belief, believed, has_arrived }
+import ./feed { Buttons, Feed, belief, believed, has_arrived }
 import ./machine { Machine, Remote, has_surprise, is_complete, is_due }
 import ./rewinds { Rewind, surprises }
 
@@ -71,7 +71,7 @@ spec fn is_from(surprise: Surprise, remote: Remote, now: Int) -> Bool {
   surprise.player == remote.player
     and surprises(remote.feed, surprise.tick, now)
     and surprise.guess == belief(remote.feed, surprise.tick, now - 1)
-    and surprise.real == remote.feed[surprise.tick]?.buttons
+    and surprise.real == remote.feed.inputs[surprise.tick]?.buttons
 }
 
 proof fn blames_the_earliest(machine: Machine, now: Size, wrong: [Surprise], current: Rewind?) {
@@ -89,7 +89,7 @@ proof fn blames_the_earliest(machine: Machine, now: Size, wrong: [Surprise], cur
   prove every remote in machine.remotes {
     every tick in 0..now {
       if surprises(remote.feed, tick, now)
-          and remote.feed[tick] is some(input)
+          and remote.feed.inputs[tick] is some(input)
           and remote.verdicts[tick] is :guessed_wrong(guess) {
         wrong.has(Surprise { player: remote.player, tick, guess, real: input.buttons })
       }
@@ -108,12 +108,12 @@ proof fn blames_the_earliest(machine: Machine, now: Size, wrong: [Surprise], cur
 
 // How many of a player's inputs arrive late at `now`, having been guessed right, or else wrong.
 spec fn late_count(remote: Remote, now: Int, is_right: Bool) -> Int {
-  range_list(0, remote.feed.size).count(tick => is_late(remote.feed, tick, now, is_right))
+  range_list(0, remote.feed.inputs.size).count(tick => is_late(remote.feed, tick, now, is_right))
 }
 
-spec fn is_late(feed: [Input?], tick: Int, now: Int, is_right: Bool) -> Bool {
-  0 <= tick < min(now, feed.size)
-    and feed[tick] is some(input)
+spec fn is_late(feed: Feed, tick: Int, now: Int, is_right: Bool) -> Bool {
+  0 <= tick < min(now, feed.inputs.size)
+    and feed.inputs[tick] is some(input)
     and input.arrival == now
     and (input.buttons == belief(feed, tick, now - 1)) == is_right
 }
@@ -126,7 +126,7 @@ fn late_arrivals(remote: Remote, now: Size) -> (List<Surprise>, Int) {
   claim result.1 == late_count(remote, now, true)
 
   var wrong = List<Surprise>(), right = 0
-  for tick, item in remote.feed {
+  for tick, item in remote.feed.inputs {
     invariant every surprise: Surprise {
       wrong.has(surprise) == (surprise.tick < tick and is_from(surprise, remote, now))
     }
@@ -158,31 +158,41 @@ pub table Certainty | label: Str {
   confirmed         | "Confirmed"
   arrived           | "Arrived, not yet confirmed"
   guessed           | "Guessed"
+  before_log        | "Before the log"
 }
 
-// One player's buttons for one tick. `was` has what they replaced, if they've just been changed.
-pub data Slot { key tick: Size, buttons: Buttons, was: Buttons?, certainty: Certainty }
+// One player's buttons for one tick, which are none if it's before the log. `was` has what they
+// replaced, if they've just been changed.
+pub data Slot { key tick: Size, buttons: Buttons?, was: Buttons?, certainty: Certainty }
 
 // The latest `count` ticks of one player's buttons, as the machine holds them.
 pub fn recent_slots(remote: Remote, now: Size, confirmed: Size, count: Size) -> List<Slot> {
   claim result.size == min(count, now + 1)
   claim every i, slot in result { slot.tick == now + 1 - result.size + i }
-  claim every slot in result { slot.buttons == belief(remote.feed, slot.tick, now) }
+  claim every slot in result {
+    if slot.tick < remote.feed.start.tick {
+      slot.certainty == :before_log and slot.buttons is none and slot.was is none
+    } else {
+      slot.certainty != :before_log and slot.buttons == belief(remote.feed, slot.tick, now)
+    }
+  }
 
   // Old buttons are struck out just where the machine has changed its mind about a past tick.
   claim every slot in result {
     before = belief(remote.feed, slot.tick, now - 1)
     if slot.was is some(was) {
-      slot.tick < now and was == before and was != slot.buttons
+      slot.tick < now and was == before and slot.buttons != was
     } else {
-      slot.tick == now or before == slot.buttons
+      slot.tick == now or slot.buttons is none or slot.buttons == before
     }
   }
 
   claim every slot in result {
-    (slot.certainty == :confirmed) == (slot.tick < confirmed)
-      and (slot.certainty == :guessed)
-        == (slot.tick >= confirmed and not has_arrived(remote.feed, slot.tick, now))
+    if slot.certainty != :before_log {
+      (slot.certainty == :confirmed) == (slot.tick < confirmed)
+        and (slot.certainty == :guessed)
+          == (slot.tick >= confirmed and not has_arrived(remote.feed, slot.tick, now))
+    }
   }
 
   var slots = List<Slot>()
@@ -195,9 +205,14 @@ pub fn recent_slots(remote: Remote, now: Size, confirmed: Size, count: Size) -> 
     invariant before == belief(remote.feed, max(tick - 1, start), now - 1)
     invariant slots.size == tick - start and every i, slot in slots { slot.tick == start + i }
 
-    if tick < remote.feed.size and remote.feed[tick] is some(input) {
+    if tick < remote.feed.inputs.size and remote.feed.inputs[tick] is some(input) {
       if input.arrival <= now { buttons = input.buttons }
       if input.arrival < now { before = input.buttons }
+    }
+
+    if tick < remote.feed.start.tick {
+      slots.push(Slot { tick, buttons: none, was: none, certainty: :before_log })
+      continue
     }
 
     was = if tick < now and before != buttons { some(before) } else { none }

@@ -1,5 +1,6 @@
 import ../logs/reader { read_log }
 import ./delay { Delay }
+import ./feed { Input }
 import ./game { rebuild }
 import ./model { WrongGuess, messy_log, play }
 
@@ -39,7 +40,7 @@ test "the slots have the buttons that such a machine last ran each tick with" (s
       for slot in slots {
         place = (game.players[remote.player], Int(slot.tick))
         if turn.is_before_log(place.0, place.1) {
-          expect slot.certainty.label == "Before the log" and slot.was is none
+          expect slot.certainty == :before_log and slot.buttons is none and slot.was is none
           continue
         }
 
@@ -65,13 +66,13 @@ type Outage = all_lost | one_burst | last_first
 
 test "no kind of outage makes the work of inspecting a tick grow as the square of a match" {
   outage = Outage.all[each(0..3)]
-  feed = List<Input?>.filled_by(108_000, tick => match outage {
+  inputs = List<Input?>.filled_by(108_000, tick => match outage {
     :all_lost => none
     :one_burst => some(Input { buttons: "{tick}", arrival: 107_999 })
     :last_first => some(Input { buttons: "{tick}", arrival: 2 * 107_999 - tick })
   })
 
-  machine = Machine(0, [(1, feed)])
+  machine = Machine(0, [(1, Feed(inputs))])
   seen = snapshot_of(machine, 107_999)
   expect seen.confirmed == if outage == :one_burst { 108_000 } else { 0 }
   expect recent_slots(machine.remotes[0], 107_999, seen.confirmed, 108_000).size == 108_000

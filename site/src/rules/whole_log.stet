@@ -1,7 +1,7 @@
 // The brief's rules, from a log's lines to the machines that are drawn. Nothing here is run.
 // `rebuild` claims `is_rebuilt_from`, so these lemmas are about every match that it returns.
 import ../logs/log { MatchLog, Packet }
-import ./feed { Delivery, Input, belief, has_arrived }
+import ./feed { Delivery, Feed, Input, belief, has_arrived }
 import ./game { Game, is_sent_to }
 import ./links { Link, is_feed_of, is_logged }
 import ./machine { Machine, feeds_settle_the_machine }
@@ -16,6 +16,19 @@ spec fn has_reached(log: MatchLog, link: Link, tick: Int, now: Int) -> Bool {
       and packet.arrival_us is some(time)
       and time * log.rate <= now * 1_000_000
   }
+}
+
+// Whether the log is an excerpt, and this link has lines, which are all for later ticks.
+spec fn is_before_log(log: MatchLog, link: Link, tick: Int) -> Bool {
+  log.first_tick() > 0
+    and (any packet in log.packets { (packet.from, packet.to) == link })
+    and every packet in log.packets {
+      if (packet.from, packet.to) == link { tick < packet.tick }
+    }
+}
+
+spec fn is_in_hand(log: MatchLog, link: Link, tick: Int, now: Int) -> Bool {
+  is_before_log(log, link, tick) or has_reached(log, link, tick, now)
 }
 
 // Every rewind can be traced to another player's line, which has only just got through, and whose
@@ -81,7 +94,7 @@ pub proof fn first_line_never_rewinds(
 }
 
 // A tick is confirmed just when it has run, and the log has brought every other player's inputs up
-// to it.
+// to it, counting from where each link begins.
 pub proof fn confirms_what_the_lines_brought(
   log: MatchLog,
   game: Game,
@@ -96,13 +109,13 @@ pub proof fn confirms_what_the_lines_brought(
   claim (tick < machine.confirmed(now))
     == (tick <= now and every sender in game.players {
       sender == name or every earlier in 0..=tick {
-        has_reached(log, (sender, name), game.first_tick + earlier, game.first_tick + now)
+        is_in_hand(log, (sender, name), game.first_tick + earlier, game.first_tick + now)
       }
     })
 
   prove every remote in machine.remotes {
     every earlier in 0..=tick {
-      has_arrived(remote.feed, earlier, now) == has_reached(
+      has_arrived(remote.feed, earlier, now) == is_in_hand(
         log,
         (game.players[remote.player], name),
         game.first_tick + earlier,
@@ -129,15 +142,16 @@ pub proof fn confirms_what_the_lines_brought(
 }
 
 proof fn arrives_with_its_first_line(
-  feed: [Input?],
+  feed: Feed,
   log: MatchLog,
   first_tick: Size,
   link: Link,
   tick: Size,
   now: Int,
 ) {
+  require first_tick == log.first_tick() and first_tick + feed.inputs.size == log.end_tick()
   require is_feed_of(feed, log, first_tick, link)
-  claim has_arrived(feed, tick, now) == has_reached(log, link, first_tick + tick, first_tick + now)
+  claim has_arrived(feed, tick, now) == is_in_hand(log, link, first_tick + tick, first_tick + now)
 
   prove every packet in log.packets {
     if (packet.from, packet.to) == link
@@ -220,15 +234,16 @@ proof fn feed_is_unchanged(
   noisy: MatchLog,
   first_tick: Size,
   link: Link,
-  a: [Input?],
-  b: [Input?],
+  a: Feed,
+  b: Feed,
 ) {
   require clean.copies_agree() and adds_only_duplicates(noisy, clean)
   require is_feed_of(a, clean, first_tick, link) and is_feed_of(b, noisy, first_tick, link)
-  require a.size == b.size
+  require first_tick == clean.first_tick() and first_tick + a.inputs.size == clean.end_tick()
+  require first_tick == noisy.first_tick() and first_tick + b.inputs.size == noisy.end_tick()
   claim a == b
 
-  prove every tick in 0..a.size { a[tick] == b[tick] } by {
+  prove every tick in 0..a.inputs.size { a.inputs[tick] == b.inputs[tick] } by {
     prove every now: Int { has_arrived(a, tick, now) == has_arrived(b, tick, now) } by {
       arrives_with_its_first_line(a, clean, first_tick, link, tick, now)
 

@@ -10,6 +10,9 @@ pub var source: Source = :generated(:wifi, 1)
 pub var match_log = generate(:wifi, 1)
 pub live recorded: Game = rebuild(@match_log)
 
+// Whether some link of an excerpt begins after the log does.
+pub live has_ticks_before_log = @recorded.count_inputs(verdict => verdict == :before_log) > 0
+
 pub var added_delay: Delay = 0
 
 // The match as it's drawn, which is with the delay that's being tried.

@@ -29,9 +29,9 @@ pub view InputRow(remote: Remote, frame: Frame, top: F64) {
 view Labels(remote: Remote, frame: Frame, letters: Int) {
   live ticks = frame.shown.ticks()
 
-  for tick in @ticks.from..min(@ticks.to, remote.feed.size) {
+  for tick in max(@ticks.from, remote.feed.start.tick)..min(@ticks.to, remote.feed.inputs.size) {
     x = frame.middle(tick)
-    real = remote.feed[tick].map(input => abridged(input.buttons, letters)) else "?"
+    real = remote.feed.inputs[tick].map(input => abridged(input.buttons, letters)) else "?"
     if remote.verdicts[tick] is :guessed_wrong(guess) {
       <text class="guess" x={x} y="-3">{abridged(spoken(guess), letters)}</text>
       <text class="real" x={x} y="9">{real}</text>

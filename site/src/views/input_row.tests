@@ -1,12 +1,7 @@
-import test_tabs { BrowserTab, css }
-import ../helpers { example_tick_at, open_example, paste_log }
+import test_tabs { css }
+import ../helpers { cells_drawn, open_example, paste_log }
 
 with test_tabs
-
-fn cells_drawn(tab: BrowserTab, selector: Str) -> List<Int> {
-  path = tab.attribute(css(selector), "d") else ""
-  path.split('M').list()[1..].map(stroke => example_tick_at(tab, stroke.cut(' ').0))
-}
 
 test "each input's cell is shaded by what became of it" {
   tab = open_example()

@@ -24,6 +24,7 @@ pub view Inspector() {
     }
     <ul class="legend hint" aria-label="Key">
       for certainty in Certainty.all {
+        if certainty == :before_log and not session.has_ticks_before_log { continue }
         <li><i class="slot-{certainty.name}"></i>{certainty.label}</li>
       }
       <li><i class="slot-changed"></i>"Changed by this rewind"</li>

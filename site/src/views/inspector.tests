@@ -95,11 +95,11 @@ test "a click that's a few pixels from a rewind picks it" {
 
 test "an excerpt is explained with the log's own tick numbers" {
   tab = open_example()
-  paste_log(tab, "rate 10\n500 Bo Ana A 50200\n501 Bo Ana A 50300")
+  paste_log(tab, "rate 10\n500 Bo Ana A 50000\n501 Bo Ana B 50300\n502 Bo Ana B 50400")
   expect shown(tab, "#now, #elapsed, .event b")
-    == "Tick 502 | at 50.200 s | Rewinds 2 ticks, to 500."
-  expect shown(tab, ".numbers span") == "500 | 501 | 502"
-  expect shown(tab, ".confirmation") == "Confirmed up to tick 500. Waiting for tick 501 from Bo."
+    == "Tick 503 | at 50.300 s | Rewinds 2 ticks, to 501."
+  expect shown(tab, ".numbers span") == "500 | 501 | 502 | 503"
+  expect shown(tab, ".confirmation") == "Confirmed up to tick 501. Waiting for tick 502 from Bo."
 }
 
 test "the inspector tells Player1 from Player2, and 0x0010 from 0x0020" {

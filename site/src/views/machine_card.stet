@@ -65,7 +65,7 @@ view History(machine: Machine, now: Size, seen: Snapshot) {
 view SlotBox(slot: Slot) {
   <span class="slot slot-{slot.certainty.name}" class.slot-changed={slot.was is not none}>
     if slot.was is some(was) { <s>{spoken(was)}</s> " " }
-    <span>{written(slot.buttons)}</span>
+    if slot.buttons is some(buttons) { <span>{written(buttons)}</span> }
   </span>
 }
 

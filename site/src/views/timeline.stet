@@ -138,6 +138,7 @@ view Key() {
     <li><i class="unconfirmed-key"></i>"Unconfirmed"</li>
     for shade in Shade.all {
       if shade == :lost and not @has_losses { continue }
+      if shade == :before_log and not session.has_ticks_before_log { continue }
       <li><i class="cell-key {shade.name}"></i>{shade.label}</li>
     }
   </ul>
