@@ -38,7 +38,7 @@ Press `?` for the keys.
 
 ## Excerpts
 
-A log whose first tick is above 0 is an excerpt. A link is one sender's lines to one machine.
+A log whose first tick is above 0 is an excerpt, and the page then says what it assumed. A link is one sender's lines to one machine.
 
 - In an excerpt, each link begins at the lowest tick that it has a line for, even a `lost` one.
 - A link's earlier ticks are taken to have arrived in time. They hold up no confirmation, count in no total, show no buttons, and are drawn as "Before the log".

@@ -74,3 +74,10 @@ test "a link with no lines never arrives, in an excerpt too" {
   expect shown(tab, ".confirmation")
     == "No tick is confirmed. Waiting for tick 100 from Cy. | No tick is confirmed. Waiting for tick 100 from Ana."
 }
+
+test "the page says what it assumed, just if the log starts after tick 0" {
+  tab = open_log("1 Bo Ana A 0")
+  expect shown(tab, "#assumed").starts_with("This log is an excerpt, so the page assumes that")
+  paste_log(tab, "1 Bo Ana A 0\n0 Ana Bo X lost")
+  expect tab.count(css("#assumed")) == 0
+}

@@ -24,6 +24,12 @@ pub view Overview() {
       <Totals/>
       <HeatKey/>
     </header>
+    if session.recorded.first_tick > 0 {
+      <p id="assumed" class="hint">
+        "This log is an excerpt, so the page assumes that before a player's first line to each "
+        "machine, their inputs arrived in time and they already held that line's buttons."
+      </p>
+    }
     <div class="strips">
       <div class="names">
         for machine in session.recorded.machines key machine.player {
