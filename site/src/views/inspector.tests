@@ -1,5 +1,7 @@
 import test_tabs { BrowserTab, css }
-import ../helpers { arcs_drawn, open_example, paste_log, point_at_tick, shown }
+import ../helpers {
+  arcs_drawn, excerpt_log, go_to_tick, open_example, open_log, paste_log, point_at_tick, shown,
+}
 
 with test_tabs
 
@@ -136,4 +138,22 @@ test "whatever moves the playhead leaves it in view" {
       expect shows_playhead(tab)
     }
   }
+}
+
+test "a machine that has confirmed the log's last tick says so, and waits for no more" {
+  tab = open_log(excerpt_log)
+  for tick in 103..=105 {
+    go_to_tick(tab, tick)
+    expect shown(tab, "#machine-1 .confirmation") == "Confirmed up to tick 102, the log's last."
+  }
+
+  paste_log(tab, "rate 50\n100 Bo Ana A 2090\n101 Bo Ana B 2050")
+  go_to_tick(tab, 105)
+  expect shown(tab, ".confirmation") == "Confirmed up to tick 101, the log's last."
+
+  // Here the last tick is confirmed as it runs.
+  paste_log(tab, "0 Bo Ana - 0\n1 Bo Ana - 0")
+  expect shown(tab, ".confirmation") == "Confirmed up to tick 0."
+  go_to_tick(tab, 1)
+  expect shown(tab, ".confirmation") == "Confirmed up to tick 1, the log's last."
 }
