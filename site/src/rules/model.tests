@@ -67,6 +67,7 @@ pub data WrongGuess { from: Text, tick: Int, guess: Text, real: Text }
 // Runs the machine of the player called `name` for `length` ticks.
 pub fn play(match_log: MatchLog, name: Str, delay: Int, length: Int) -> List<Turn> {
   first = match_log.packets.map(packet => packet.tick).min() else 0
+  last = match_log.packets.map(packet => packet.tick).max() else 0
   var named = Set<Text>()
   for packet in match_log.packets {
     named.add(packet.from)
@@ -99,7 +100,7 @@ pub fn play(match_log: MatchLog, name: Str, delay: Int, length: Int) -> List<Tur
 
     turn.check_guesses(before, others, now)
     turn.run_ticks(others, turn.wrong.first()?.tick else now, now)
-    turn.confirm(others, now)
+    turn.confirm(others, min(now, last - first))
     turns.push(turn)
   }
 
@@ -127,8 +128,8 @@ fn Turn.run_ticks(edit self, others: [Text], start: Int, now: Int) {
   }
 }
 
-fn Turn.confirm(edit self, others: [Text], now: Int) {
-  for tick in 0..=now {
+fn Turn.confirm(edit self, others: [Text], last: Int) {
+  for tick in 0..=last {
     @waiting_for =
       others.filter(from => not @known.has((from, tick)) and not @is_before_log(from, tick))
     if not @waiting_for.is_empty() { return }

@@ -6,6 +6,7 @@ import ./game { Game, is_sent_to }
 import ./links { Link, is_feed_of, is_logged }
 import ./machine { Machine, feeds_settle_the_machine }
 import ./rewinds { Rewind, surprises }
+import ./snapshot { snapshot_of }
 
 // Whether some line of the log has brought the input for `tick` by the start of tick `now`. These
 // are the log's own tick numbers.
@@ -139,6 +140,14 @@ pub proof fn confirms_what_the_lines_brought(
       machine.remotes[if other < machine.player { other } else { other - 1 }].player == other
     }
   }
+}
+
+// The inspector never blames a player for a tick that's past the end of the log.
+pub proof fn waits_only_within_the_log(log: MatchLog, game: Game, index: Size, now: Size) {
+  require game.is_rebuilt_from(log) and index < game.machines.size
+
+  spec seen = snapshot_of(game.machines[index], now)
+  claim seen.waiting_for.is_empty() or game.first_tick + seen.confirmed < log.end_tick()
 }
 
 proof fn arrives_with_its_first_line(
