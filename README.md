@@ -68,7 +68,7 @@ The proofs start from a log that has been read, and end at the values that the v
 
 **The figures follow from those:**
 
-- **The inspector** (snapshot.stet) gets the tick's rewind, the guesses that have just proved wrong, how many proved right, how many ticks are confirmed, and all the players who hold up the next. The input that it blames is on the tick that the rewind goes back to. Each slot has the buttons that the machine believes, and its old ones just where those have changed. One that's before the log has neither.
+- **The inspector** (snapshot.stet) gets the tick's rewind, the guesses that have just proved wrong, how many proved right, how many ticks are confirmed, whether the log's last tick is among them, and if not, all the players who hold up the next. The input that it blames is on the tick that the rewind goes back to. Each slot has the buttons that the machine believes, and its old ones just where those have changed. One that's before the log has neither.
 - **A patch** (patches.stet) has just the rewinds that go back into it. Each of the roughest replays as many ticks as any of its size that doesn't overlap those before it. The list stops short only if all that's left is calm, and it's empty only if there are no rewinds.
 - **The delay table's** Rewinds, Replayed and Deepest (cost.stet) come from taking the delay off each rewind's depth. That gives the very rewinds of a machine that's rebuilt with the delay.
 - **A heat strip** (heat.stet) has a stripe over every tick that was replayed, and none where no tick was. No stripe overlaps another or is wider than its share of the match, and its level is the average number of times that its ticks were replayed, in quarters, up to the top of the scale.
@@ -76,7 +76,7 @@ The proofs start from a log that has been read, and end at the values that the v
 
 **Where the proofs stop:**
 
-- They're about calls that return. `find_rewinds` is proved to end and never to panic, so `stet prove` lists nothing as assumed. That the rest doesn't overflow or panic within a log's limits is only tested, and nothing is proved about time or memory.
+- They're about calls that return. `find_rewinds` is proved to end and never to panic. `stet prove` lists as assumed that `snapshot_of` returns. That it and the rest don't overflow or panic within a log's limits is only tested, and nothing is proved about time or memory.
 - What a machine guesses is a definition, `belief` in feed.stet, which the claims share. Tests compare it with machines that really keep and replay their guesses.
 - Indexes, arithmetic and the `require` lines of functions that run are checked at run time, wherever they aren't proved. A view has to pass `stripes` and `rough_patches` a length that fits its rewinds, for instance.
 
@@ -94,6 +94,7 @@ Page tests read the figures and drawings back, and compare them with two matches
 - A machine reads the network just before each tick, so it rewinds at most once in a tick. It never pauses for a slow player, though many real games do after about eight ticks.
 - Everyone whom the log names is a player. A machine is drawn only if the log has packets sent to it by another.
 - An input with no line, or only `lost` ones, never arrives, unless it's before its link begins. That machine confirms nothing from there on.
+- Ticks run on until the last input arrives. Those past the log's last tick count as replayed, but no machine waits for them.
 - Two lines that give a player different buttons for one tick aren't duplicates. The log is refused, and the message names both lines.
 - A rewind belongs to the patch that has the tick it goes back to.
 - Added delay applies to every player, who is assumed to press the same buttons at the same times. Ticks keep their recorded numbers.

@@ -8,6 +8,7 @@ pub data Snapshot {
   surprises: List<Surprise>,  // The earliest comes first.
   late_and_right: Int,        // How many late inputs have just arrived, and match their guesses.
   confirmed: Size,
+  is_finished: Bool,        // Whether it has confirmed the log's last tick.
   waiting_for: List<Size>,  // The players who hold up the first tick that's not confirmed.
 }
 
@@ -35,16 +36,19 @@ pub fn snapshot_of(machine: Machine, now: Size) -> Snapshot {
     (tick < result.confirmed) == is_complete(machine.remotes, tick, now)
   }
 
-  // It names every player who holds up a tick that has run, and nobody else.
+  claim result.is_finished
+    == every remote in machine.remotes { result.confirmed >= remote.feed.inputs.size }
+
+  // It names every player who holds up a tick of the log that has run, and nobody else.
   claim every player: Size {
     result.waiting_for.has(player)
-      == (result.confirmed <= now and any remote in machine.remotes {
+      == (result.confirmed <= now and not result.is_finished and any remote in machine.remotes {
         remote.player == player and not has_arrived(remote.feed, result.confirmed, now)
       })
   }
 
-  // No tick is left unconfirmed without someone to blame.
-  claim result.waiting_for.is_empty() == (result.confirmed == now + 1)
+  // No tick of the log is left unconfirmed without someone to blame.
+  claim result.waiting_for.is_empty() == (result.confirmed == now + 1 or result.is_finished)
 
   var wrong = List<Surprise>(), late_and_right = 0
   for remote in machine.remotes {
@@ -58,12 +62,18 @@ pub fn snapshot_of(machine: Machine, now: Size) -> Snapshot {
   proof blames_the_earliest(machine, now, wrong, current)
 
   confirmed = machine.confirmed(now)
+  is_finished = machine.remotes.all(remote => confirmed >= remote.feed.inputs.size)
   Snapshot {
     rewind: current,
     surprises: wrong,
     late_and_right,
     confirmed,
-    waiting_for: if confirmed > now { [] } else { not_heard_from(machine, confirmed, now) },
+    is_finished,
+    waiting_for: if confirmed > now or is_finished {
+      []
+    } else {
+      not_heard_from(machine, confirmed, now)
+    },
   }
 }
 

@@ -142,12 +142,14 @@ pub proof fn confirms_what_the_lines_brought(
   }
 }
 
-// The inspector never blames a player for a tick that's past the end of the log.
+// The inspector never blames a player for a tick that's past the end of the log, and says that a
+// machine has finished just when it has confirmed the log's last tick.
 pub proof fn waits_only_within_the_log(log: MatchLog, game: Game, index: Size, now: Size) {
   require game.is_rebuilt_from(log) and index < game.machines.size
 
   spec seen = snapshot_of(game.machines[index], now)
   claim seen.waiting_for.is_empty() or game.first_tick + seen.confirmed < log.end_tick()
+  claim seen.is_finished == (game.first_tick + seen.confirmed == log.end_tick())
 }
 
 proof fn arrives_with_its_first_line(
