@@ -1,3 +1,6 @@
+import ../rules/game { rebuild }
+import ../rules/rewinds { Rewind }
+
 fn problem(text: Str) -> Text {
   _ = read_log(text) catch found { return "{found.line else 0}: {found.message}" }
   "none"
@@ -118,4 +121,20 @@ test "a tick's start, as a program prints it, is in time for that tick" (rate: R
 
 test "a quoted log whose lines end in a lone CR is read past its first line" {
   expect read_log("0,\"Ana\",Bo,A,1\r1,\"Ana\",Bo,A,1\r").packets.size == 2
+}
+
+test "a spreadsheet's export opens, with a padded rate or a comma in a note between tabs" {
+  text = each(
+    "rate\t30\t\t\t\t\ntick\tfrom\tto\tbuttons\tarrival_ms\tnote\n0\tBo\tAna\tA\t40\twifi, weak",
+    "rate,30,,,\n0,Bo,Ana,A,40",
+  )
+  expect rebuild(read_log(text)).rewinds() == [Rewind { at: 2, to: 0 }]
+}
+
+test "a mistake in a spreadsheet's export is reported for what it is" {
+  header = "tick\tfrom\tto\tbuttons\tarrival_ms\tnote\n"
+  expect problem("{header}x\tBo\tAna\tA\t40\twifi, weak").starts_with("2: “x” isn't a tick.")
+  expect problem("{header}0\tBo\tAna\tA\twifi, weak") == "2: Expected 6 fields, but found 2."
+  expect problem("rate,0,,,") == "1: The rate has to be a whole number from 1 to 1000."
+  expect problem("rate,30,,,60") == "1: A player's name is missing."
 }
