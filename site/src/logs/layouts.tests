@@ -1,6 +1,6 @@
 // Writes logs as other programs might, and checks that the reader finds the same inputs.
 import random { Rng }
-import ./log { MatchLog, Packet }
+import ./log { MatchLog, Packet, Rate }
 import ./reader { Problem, read_log }
 
 // Most of these mean something else in another part of a log.
@@ -15,12 +15,14 @@ fn draw_packets(edit rng: Rng) -> List<Packet> {
   })
 }
 
-// A header, and then a row for each packet. The columns are in any order, and one is extra.
-fn draw_rows(edit rng: Rng, packets: [Packet]) -> List<List<Text>> {
+// A header, and then a row for each packet. The columns are in any order, and one is extra. Each
+// note in that one has up to `most_commas` commas.
+fn draw_rows(edit rng: Rng, packets: [Packet], most_commas: Int = 0) -> List<List<Text>> {
   var rows: List<List<Text>> = [["tick", "from", "to", "buttons", "arrival_ms", "note"]]
   for packet in packets {
     arrival = packet.arrival_us.map(us => "{us / 1000}") else "lost"
-    note = words[rng.below(words.size)]
+    note =
+      List.filled_by(1 + rng.below(most_commas + 1), _ => words[rng.below(words.size)]).join(", ")
     rows.push(["{packet.tick}", packet.from, packet.to, packet.buttons, arrival, note])
   }
 
@@ -32,8 +34,8 @@ fn draw_rows(edit rng: Rng, packets: [Packet]) -> List<List<Text>> {
 test "every input is read, unless one looks like a comment and the log is refused" (seed: Int) {
   var rng = random.new(seed)
   packets = draw_packets(edit rng)
-  separator = each(",", "\t", " ")
-  lines = draw_rows(edit rng, packets).map(row => row.join(separator))
+  (separator, most_commas) = each((",", 0), ("\t", 0), ("\t", 4), (" ", 0))
+  lines = draw_rows(edit rng, packets, most_commas: most_commas).map(row => row.join(separator))
   text = lines.join("\n") + "\n# {lines[1]}\n#A note\n#"
   if lines.find_where(line => line.starts_with("#")) is some(index) {
     expect line_refused(text) == index + 1
@@ -45,10 +47,33 @@ test "every input is read, unless one looks like a comment and the log is refuse
 test "quotes and padding around any fields change nothing" (seed: Int) {
   var rng = random.new(seed)
   packets = draw_packets(edit rng)
-  separator = each(",", "\t", " ")
-  rows = draw_rows(edit rng, packets)
+  (separator, most_commas) = each((",", 0), ("\t", 0), ("\t", 4), (" ", 0))
+  rows = draw_rows(edit rng, packets, most_commas: most_commas)
   lines = rows.map(row => row.map(field => dressed(edit rng, field)).join(separator))
   expect read_log(lines.join("\r\n")).packets == packets
+}
+
+test "a rate is read from one cell or two, however many empty ones follow it" (
+  rate: Rate,
+  seed: Int,
+) {
+  var rng = random.new(seed)
+  separator = each(",", "\t")
+  var cells: List<Text> = if each(true, false) { ["rate", "{rate}"] } else { ["rate {rate}", ""] }
+  cells.grow_by(rng.below(8), "")
+  line = cells.map(cell => dressed(edit rng, cell)).join(separator)
+  expect read_log("{line}\n0 Bo Ana A 40").rate == rate
+}
+
+test "tabs that only line up a log's commas change nothing" (seed: Int) {
+  var rng = random.new(seed)
+  packets = draw_packets(edit rng)
+  var text = "rate,30" + "\t".repeat(rng.below(7))
+  for row in draw_rows(edit rng, packets) {
+    text.add("\n" + row.map(field => `"` + field + `"` + "\t".repeat(rng.below(2))).join(","))
+  }
+
+  expect read_log(text) == MatchLog { rate: 30, packets }
 }
 
 test "every line is read and counted, however each one ends" (seed: Int) {
