@@ -31,10 +31,10 @@ pub fn read_log(text: Str) -> MatchLog fails Problem {
   for index, content in lines_of(text) {
     line = index + 1
     if unicode.trim(content).is_empty() or is_comment(content, columns, line) { continue }
-    fields = split_fields(content)
+    fields = split_line(content, columns)
       else fail Problem { line, message: "A field that starts with a quote has to end with one." }
-    if fields.size == 2 and fields[0].equals_no_case_ascii("rate") {
-      rate = read_rate(fields[1], rate, line)
+    if rate_field(fields) is some(field) {
+      rate = read_rate(field, rate, line)
     } else if is_header(fields, columns) {
       columns = read_header(fields, line)
     } else {
@@ -61,7 +61,7 @@ pub fn lines_of(text: Str) -> List<Str> {
 fn is_comment(content: Str, columns: Columns, line: Size) -> Bool {
   rest = unicode.trim(content).strip_prefix("#") else return false
   if rest.starts_with(" ") { return true }
-  if split_fields(content) is some(fields) and looks_like_input(fields, columns) {
+  if split_line(content, columns) is some(fields) and looks_like_input(fields, columns) {
     fail Problem {
       line,
       message: "This could be a comment or an input. Put a space after a comment's “#”, "
@@ -72,6 +72,15 @@ fn is_comment(content: Str, columns: Columns, line: Size) -> Bool {
   true
 }
 
+// The number, if this line gives the rate. A spreadsheet pads the line with empty fields, and may
+// have both of its words in the first.
+fn rate_field(fields: [Text]) -> Text? {
+  if fields.size < 2 or fields[2..].any(field => not field.is_empty()) { return none }
+  if fields[0].equals_no_case_ascii("rate") { return fields[1] }
+  [name, number] = unicode.words(fields[0]) else return none
+  if name.equals_no_case_ascii("rate") and fields[1].is_empty() { Text(number) } else { none }
+}
+
 fn is_header(fields: [Text], columns: Columns) -> Bool {
   fields.any(field => field.equals_no_case_ascii("buttons"))
     and not looks_like_input(fields, columns)
@@ -79,6 +88,23 @@ fn is_header(fields: [Text], columns: Columns) -> Bool {
 
 fn looks_like_input(fields: [Text], columns: Columns) -> Bool {
   fields.size == columns.count and fields[columns.tick].to_int() is not none
+}
+
+// An input is read at its tabs if only they give it the right number of fields, as when a note
+// between tabs has a comma.
+fn split_line(content: Str, columns: Columns) -> List<Text>? {
+  usual = split_fields(content)
+  if usual?.size == columns.count { return usual }
+  at_tabs = split_at(content, '\t') else return usual
+  if at_tabs.size != columns.count { return usual }
+  if looks_like_input(at_tabs, columns) { return at_tabs }
+
+  // Either its tick is mistaken, or the tabs only line up the commas of a rate or a header.
+  if usual is some(fields) and (rate_field(fields) is not none or is_header(fields, columns)) {
+    return usual
+  }
+
+  at_tabs
 }
 
 // Returns none if the line's quotes don't pair up.
