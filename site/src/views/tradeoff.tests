@@ -1,5 +1,5 @@
 import test_tabs { BrowserTab, css }
-import ../helpers { arcs_drawn, open_example, paste_log }
+import ../helpers { arcs_drawn, excerpt_log, go_to_tick, open_example, open_log, paste_log }
 
 with test_tabs
 
@@ -57,4 +57,25 @@ test "another match starts with no delay and no patch" {
   paste_log(tab, "0 Ana Bo A 0")
   expect tab.value("Added delay") == "0" and tab.texts(css("#scope")) == ["In the whole match"]
   expect outcome(tab) == "There are no rewinds here to remove."
+}
+
+const calm = "There are no rewinds here to remove."
+const only_replayed = "These ticks are replayed only by rewinds that go back before them."
+
+fn select(tab: BrowserTab, first: Int, last: Int) {
+  go_to_tick(tab, first)
+  tab.press("i")
+  go_to_tick(tab, last)
+  tab.press("o")
+}
+
+test "the middle of a deep rewind has no rewinds of its own, but isn't called calm" {
+  tab = open_log(excerpt_log)
+  select(tab, 103, 104)
+  expect tab.texts(css(".bar.rewinds")) == List.filled(9, Text("0"))
+  expect outcome(tab) == only_replayed
+  for (first, last) in [(100, 101), (105, 105)] {
+    select(tab, first, last)
+    expect outcome(tab) == calm
+  }
 }
