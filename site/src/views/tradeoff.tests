@@ -79,3 +79,24 @@ test "the middle of a deep rewind has no rewinds of its own, but isn't called ca
     expect outcome(tab) == calm
   }
 }
+
+// The second machine rewinds from 3 to 1, and from 4 to 3. The delay removes both from the drawing.
+test "a patch is called calm just if none of it was replayed as recorded" {
+  set_time_limit(120s)
+  tab = open_log("rate 10\n0 Bo Ana - 0\n0 Ana Bo - 0\n1 Ana Bo A 300\n3 Ana Bo B 400")
+  tab.click("Try 2 ticks of delay")
+  for first in 0..5 {
+    for last in first..5 {
+      select(tab, first, last)
+      expected = if first <= 1 <= last or first <= 3 <= last {
+        "In return,"
+      } else if first <= 2 <= last {
+        only_replayed
+      } else {
+        calm
+      }
+
+      expect outcome(tab).starts_with("Every press would show 200 ms later. {expected}")
+    }
+  }
+}
