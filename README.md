@@ -70,7 +70,7 @@ The proofs start from a log that has been read, and end at the values that the v
 **The figures follow from those:**
 
 - **The inspector** (snapshot.stet) gets the tick's rewind, the guesses that have just proved wrong, how many proved right, how many ticks are confirmed, whether the log's last tick is among them, and if not, all the players who hold up the next. The input that it blames is on the tick that the rewind goes back to. Each slot has the buttons that the machine believes, and its old ones just where those have changed. One that's before the log has neither.
-- **A patch** (patches.stet) has just the rewinds that go back into it. Each of the roughest replays as many ticks as any of its size that doesn't overlap those before it. The list stops short only if all that's left is calm, and it's empty only if there are no rewinds.
+- **A patch** (patches.stet) has just the rewinds that go back into it, and counts as replayed just if some rewind replays one of its ticks. Each of the roughest replays as many ticks as any of its size that doesn't overlap those before it. The list stops short only if all that's left is calm, and it's empty only if there are no rewinds.
 - **The delay table's** Rewinds, Replayed and Deepest (cost.stet) come from taking the delay off each rewind's depth. That gives the very rewinds of a machine that's rebuilt with the delay.
 - **A heat strip** (heat.stet) has a stripe over every tick that was replayed, and none where no tick was. No stripe overlaps another or is wider than its share of the match, and its level is the average number of times that its ticks were replayed, in quarters, up to the top of the scale.
 - **The timeline's list of arcs** (drawing/arcs.stet) has only real rewinds. It leaves out one that's in view only for another that starts in the same pixel and is at least as deep. Working out the pixels, and which ticks are in view, is only tested.
@@ -97,7 +97,7 @@ Page tests read the figures and drawings back, and compare them with two matches
 - An input with no line, or only `lost` ones, never arrives, unless it's before its link begins. That machine confirms nothing from there on.
 - Ticks run on until the last input arrives. Those past the log's last tick count as replayed, but no machine waits for them.
 - Two lines that give a player different buttons for one tick aren't duplicates. The log is refused, and the message names both lines.
-- A rewind belongs to the patch that has the tick it goes back to.
+- A rewind belongs to the patch that has the tick it goes back to. If a patch has none of its own, but a recorded rewind replays some of it, the page says so.
 - Added delay applies to every player, who is assumed to press the same buttons at the same times. Ticks keep their recorded numbers.
 - The delay table stops at eight ticks, even where a patch would need more.
 - Masks are compared as text. So `0x10` differs from `0x0010`, and `0b0000` is a held button, since `0b00` may be hex. A button that's named `0` is never held.

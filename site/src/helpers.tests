@@ -35,9 +35,9 @@ pub fn shown(tab: BrowserTab, selector: Str) -> Text { tab.texts(css(selector)).
 // Steps to a tick, by its number in the log.
 pub fn go_to_tick(tab: BrowserTab, number: Int) {
   now = shown(tab, "#now").replace("Tick ", "").to_int() else panic("not a tick")
-  for _ in number..now { tab.click("Previous tick") }
-
-  for _ in now..number { tab.click("Next tick") }
+  for _ in 0..(number - now).abs() {
+    tab.press(if number < now { "left" } else { "right" })
+  }
 }
 
 // The tick that's drawn at `x`, while the timeline shows a whole match of `length` ticks.

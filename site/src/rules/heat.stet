@@ -82,7 +82,7 @@ pub fn stripes(rewinds: [Rewind], length: Size, most: Size) -> List<Stripe> {
   found
 }
 
-spec fn is_replayed(rewinds: [Rewind], tick: Int) -> Bool {
+pub spec fn is_replayed(rewinds: [Rewind], tick: Int) -> Bool {
   any rewind in rewinds { rewind.to <= tick < rewind.at }
 }
 

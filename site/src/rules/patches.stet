@@ -1,6 +1,6 @@
 // A patch is a stretch of a match. A rewind belongs to the patch that has the tick it goes back to,
 // since that's the one end of it that input delay doesn't move.
-import ./heat { running_totals }
+import ./heat { is_replayed, running_totals }
 import ./rewinds { Rewind }
 import ./span { Span }
 
@@ -16,6 +16,17 @@ pub fn in_patch(rewinds: [Rewind], patch: Span) -> List<Rewind> {
   }
 
   rewinds.filter(rewind => patch.has(rewind.to))
+}
+
+// A rewind may replay some of a patch without belonging to it.
+pub fn replays_some_of(rewinds: [Rewind], patch: Span) -> Bool {
+  claim result == any tick in patch.from..patch.to { is_replayed(rewinds, tick) }
+
+  prove every rewind in rewinds {
+    if rewind.at > max(rewind.to, patch.from) { is_replayed(rewinds, max(rewind.to, patch.from)) }
+  }
+
+  rewinds.any(rewind => rewind.to < patch.to and rewind.at > patch.from)
 }
 
 // How many ticks are replayed by the rewinds that go back into the `size` ticks from `start`.

@@ -1,5 +1,5 @@
 // The patch that's selected, and the drag that may be about to replace it.
-import ../rules/patches { in_patch, rough_patches }
+import ../rules/patches { in_patch, replays_some_of, rough_patches }
 import ../rules/span { Span }
 import ./camera
 import ./playhead
@@ -23,6 +23,9 @@ pub live rewinds = match @patch {
   some(ticks) => in_patch(session.recorded.rewinds(), ticks)
   none => session.recorded.rewinds()
 }
+
+// Whether there's a patch, and any recorded rewind replays some of it.
+pub live is_replayed = @patch is some(ticks) and replays_some_of(session.recorded.rewinds(), ticks)
 
 // A click selects two seconds, or a quarter of a short match.
 live usual_size: Size = min(2 * session.recorded.rate, session.recorded.length.ceil_div(4))

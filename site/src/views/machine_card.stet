@@ -90,7 +90,10 @@ fn describe_arrivals(seen: Snapshot) -> Text {
 }
 
 fn describe_confirmation(seen: Snapshot) -> Text {
-  if seen.is_finished { return "Confirmed up to tick {number(seen.confirmed - 1)}, the log's last." }
+  if seen.is_finished {
+    return "Confirmed up to tick {number(seen.confirmed - 1)}, the log's last."
+  }
+
   done = if seen.confirmed == 0 {
     "No tick is confirmed."
   } else {

@@ -112,7 +112,9 @@ view Outcome() {
   if session.added_delay > 0 {
     "Every press would show " <b>"{lag(session.added_delay)} later"</b> ". "
   }
-  if @before.rewinds == 0 {
+  if @before.rewinds == 0 and selection.is_replayed {
+    "These ticks are replayed only by rewinds that go back before them."
+  } else if @before.rewinds == 0 {
     "There are no rewinds here to remove."
   } else if session.added_delay == 0 {
     "Removing every rewind here would take "
