@@ -8,6 +8,13 @@ pub fn open_example() -> BrowserTab {
   tab
 }
 
+pub fn open_train() -> BrowserTab {
+  tab = open_tab("/")
+  tab.click(css("#match-menu"))
+  tab.click("Tethered on a train")
+  tab
+}
+
 pub fn paste_log(tab: BrowserTab, text: Str) {
   tab.click("Paste a log")
   tab.type("Log", "")
