@@ -9,3 +9,36 @@ test "the train's table has commas in its Replayed column, as well as in its Rew
   tab.click("Clear")
   expect tab.texts(css("tbody tr"))[0] == "+0 0 ms 2,059 7,185 23"
 }
+
+// Each count here runs into the thousands. The only tick that's named in these parts is 0.
+test "every count has its commas" {
+  var text = "rate 1\n"
+  for tick in 0..4400 {
+    buttons = if tick % 2 == 0 { "A" } else { "-" }
+    text.add("{tick} Bo Ana {buttons} 5000000\n{tick} Cy Bo - 5000000\n")
+    text.add("{tick} Ana Cy {buttons} {1000 * (tick + 9)}\n")
+  }
+
+  tab = open_log(text)
+  tab.click("Clear")
+  tab.press("0")
+  for delay in ["0", "8"] {
+    tab.type("Added delay", delay)
+    for part in [".totals", "tbody", "#outcome", ".depth"] {
+      expect longest_number(shown(tab, part)) == 3
+    }
+
+    if delay == "0" { expect longest_number(shown(tab, ".event")) == 3 }
+  }
+}
+
+// The most digits that come in a row.
+fn longest_number(text: Str) -> Int {
+  var longest = 0, digits = 0
+  for byte in text.bytes {
+    digits = if byte.is_digit() { digits + 1 } else { 0 }
+    longest = max(longest, digits)
+  }
+
+  longest
+}
