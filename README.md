@@ -99,6 +99,7 @@ Page tests read the figures and drawings back, and compare them with two matches
 - Two lines that give a player different buttons for one tick aren't duplicates. The log is refused, and the message names both lines.
 - A rewind belongs to the patch that has the tick it goes back to. If a patch has none of its own, but a recorded rewind replays some of it, the page says so.
 - Added delay applies to every player, who is assumed to press the same buttons at the same times. Ticks keep their recorded numbers.
+- Counts have commas, as in 7,185. The numbers of ticks and lines don't, so that they can be found in the log.
 - The delay table stops at eight ticks, even where a patch would need more.
 - Masks are compared as text. So `0x10` differs from `0x0010`, and `0b0000` is a held button, since `0b00` may be hex. A button that's named `0` is never held.
 - A reload keeps nothing. A pasted log is lost, with any edits, unless it was downloaded.

@@ -156,7 +156,10 @@ fn find_column(fields: [Text], name: Str, line: Size) -> Size {
 
 fn read_packet(fields: [Text], columns: Columns, line: Size) -> Packet {
   if fields.size != columns.count {
-    fail Problem { line, message: "Expected {columns.count} fields, but found {fields.size}." }
+    fail Problem {
+      line,
+      message: "Expected {columns.count.with_commas()} fields, but found {fields.size.with_commas()}.",
+    }
   }
 
   (from, to) = (fields[columns.from], fields[columns.to])

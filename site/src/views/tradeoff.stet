@@ -13,7 +13,10 @@ Choice is fields.Fields
 
 live costs = cost_by_delay(selection.rewinds)
 
-fn lag(ticks: Int) -> Text { "{session.recorded.milliseconds(ticks).to_fixed(0)} ms" }
+fn lag(ticks: Int) -> Text {
+  ms = session.recorded.milliseconds(ticks).round().to_int() else panic("a log's length is limited")
+  "{ms.with_commas()} ms"
+}
 
 fn choice_of(ticks: Delay) -> Choice {
   Cost { rewinds, replayed, deepest } = @costs[ticks]
@@ -84,6 +87,8 @@ view Choices() {
           most={@costs[0].rewinds}
           text={choice.rewinds.with_commas()}
         />
+        "replayed" => "{choice.replayed.with_commas()}"
+        "deepest" => "{choice.deepest.with_commas()}"
         else => "{@table.cell_text(choice, field)}"
       }
     }
