@@ -1,5 +1,5 @@
 // The page's figures are easy to read, however large they are and whatever is drawn near them.
-import test_tabs { BrowserTab, css }
+import test_tabs { css }
 import ./helpers { open_log, open_train, shown }
 
 with test_tabs
@@ -41,4 +41,18 @@ fn longest_number(text: Str) -> Int {
   }
 
   longest
+}
+
+test "the train's bar for 481 rewinds doesn't cut through its number" {
+  tab = open_train()
+  tab.click("Clear")
+  number = tab.bounding_box(css("td span:not(:has(*))", text: "481"))
+  expect not tab.bounding_box(css("tbody tr:nth-child(4) td:nth-child(3) .bar")).overlaps(number)
+}
+
+test "the train's deepest arcs don't run over the depth labels" {
+  tab = open_train()
+  for arcs in tab.bounding_boxes(css(".arcs.harsh")) {
+    expect not tab.bounding_boxes(css(".depth:not(line)")).any(label => label.overlaps(arcs))
+  }
 }
