@@ -1,5 +1,5 @@
 // The page's figures are easy to read, however large they are and whatever is drawn near them.
-import test_tabs { css }
+import test_tabs { BrowserTab, css }
 import ./helpers { open_log, open_train, shown }
 
 with test_tabs
@@ -10,8 +10,8 @@ test "the train's table has commas in its Replayed column, as well as in its Rew
   expect tab.texts(css("tbody tr"))[0] == "+0 0 ms 2,059 7,185 23"
 }
 
-// Each count here runs into the thousands. The only tick that's named in these parts is 0.
-test "every count has its commas" {
+// Each count here runs into the thousands, and the deepest rewind goes back to tick 0.
+fn open_large_counts() -> BrowserTab {
   var text = "rate 1\n"
   for tick in 0..4400 {
     buttons = if tick % 2 == 0 { "A" } else { "-" }
@@ -22,6 +22,11 @@ test "every count has its commas" {
   tab = open_log(text)
   tab.click("Clear")
   tab.press("0")
+  tab
+}
+
+test "every count has its commas" {
+  tab = open_large_counts()
   for delay in ["0", "8"] {
     tab.type("Added delay", delay)
     for part in [".totals", "tbody", "#outcome", ".depth"] {
@@ -54,5 +59,23 @@ test "the train's deepest arcs don't run over the depth labels" {
   tab = open_train()
   for arcs in tab.bounding_boxes(css(".arcs.harsh")) {
     expect not tab.bounding_boxes(css(".depth:not(line)")).any(label => label.overlaps(arcs))
+  }
+}
+
+// Arcs may be anywhere on the stage as it's panned, so the labels have to keep clear of all of it.
+test "nothing can be drawn over a figure or a depth label, and none is cut off, even on a phone" {
+  set_time_limit(120s)
+  tab = if each(true, false) { open_train() } else { open_large_counts() }
+  for width in [1400, 360] {
+    tab.resize(width, 800)
+    figures = tab.bounding_boxes(css("td:has(.bar) span:not(:has(*), :empty), .depth:not(line)"))
+    expect figures.size == 2 * 9 + 2 * 3
+    for drawing in tab.bounding_boxes(css(".bar, #stage")) {
+      expect not figures.any(figure => figure.overlaps(drawing))
+    }
+
+    for part in [".depth:not(line)", ".gutter", "td", "html"] {
+      expect not tab.overflows_horizontally(css(part))
+    }
   }
 }
