@@ -1,13 +1,16 @@
 .lane { display: block; width: 100%; border-radius: 6px; background: var(--well) }
 .lane + .lane, .senders + .senders { margin-top: 6px }
 
-.senders { display: grid; align-content: end; color: var(--muted-foreground); font-size: 0.85rem }
+.senders { display: grid; grid-template-rows: 1fr; color: var(--muted-foreground); font-size: 0.85rem }
 .senders span { overflow: hidden; text-overflow: ellipsis; white-space: nowrap }
 
 .name { fill: var(--foreground); font-size: 12.5px; font-weight: 600 }
 
 line.depth { stroke: var(--line); stroke-dasharray: 2 4 }
-text.depth { fill: var(--muted-foreground); font-size: 10px; text-anchor: end }
+
+/* The labels share a cell, so that the gutter is as wide as the widest. */
+.depths { display: grid; place-items: start end }
+small.depth { position: relative; grid-area: 1 / 1; translate: 0 -50%; font-size: 10px; white-space: nowrap }
 
 .unconfirmed { fill: #131d30; stroke: #2a3c59 }
 

@@ -15,6 +15,8 @@ fn lane_height(machine: Machine, scale: DepthScale) -> F64 {
   title_height + scale.pixels + 2.0 + F64(machine.remotes.size) * row_height
 }
 
+fn marked_depths(scale: DepthScale) -> List<Int> { [scale.deepest / 4, scale.deepest] }
+
 // `recorded` has the rewinds that the machine made without any added delay.
 pub view Lane(machine: Machine, recorded: [Rewind], frame: Frame, scale: DepthScale) {
   live name = session.recorded.players[machine.player]
@@ -43,10 +45,9 @@ pub view Lane(machine: Machine, recorded: [Rewind], frame: Frame, scale: DepthSc
 }
 
 view DepthLines(frame: Frame, scale: DepthScale) {
-  for depth in [scale.deepest / 4, scale.deepest] {
+  for depth in marked_depths(scale) {
     y = -scale.height(depth)
     <line class="depth" x2={frame.pixels} y1={y} y2={y}/>
-    <text class="depth" x={frame.pixels - 6.0} y={y - 4.0}>{depth.with_noun("tick", "ticks")}</text>
   }
 }
 
@@ -66,9 +67,16 @@ view Arcs(machine: Machine, frame: Frame, scale: DepthScale) {
   <path class="current" d={arc_path(@current, frame, scale)}/>
 }
 
-// The names beside a lane's rows of inputs.
-pub view Senders(machine: Machine, scale: DepthScale) {
+// The labels of a lane's depth lines and rows of inputs. They're beside it, where no arc can reach.
+pub view LaneLabels(machine: Machine, scale: DepthScale) {
   <div class="senders" style.height="{lane_height(machine, scale)}px">
+    <div class="depths">
+      for depth in marked_depths(scale) {
+        <small class="depth" style.top="{title_height + scale.pixels - scale.height(depth)}px">
+          {depth.with_noun("tick", "ticks")}
+        </small>
+      }
+    </div>
     for remote in machine.remotes {
       <span style.line-height="{row_height}px">"{session.recorded.players[remote.player]} ›"</span>
     }

@@ -12,7 +12,7 @@ import ../state/selection
 import ../state/session
 import ./band { Band }
 import ./icon_button { IconButton }
-import ./lane { Lane, Senders }
+import ./lane { Lane, LaneLabels }
 
 // A click this near to a rewind picks it.
 const aim_pixels = 8.0
@@ -33,7 +33,7 @@ pub view Timeline() {
     <div class="lanes">
       <div class="gutter">
         for machine in session.recorded.machines key machine.player {
-          <Senders machine={machine} scale={@scale}/>
+          <LaneLabels machine={machine} scale={@scale}/>
         }
       </div>
       <Stage scale={@scale}/>

@@ -11,7 +11,7 @@ test "each rewind is an arc back to its tick, colored by its depth" {
   expect arcs_drawn(tab, "#lane-0 .arcs.felt") == ["10 to 5"]
   expect arcs_drawn(tab, "#lane-0 .arcs.harsh").is_empty()
   expect arcs_drawn(tab, "#lane-1 .arcs.slight") == ["4 to 3", "8 to 7", "9 to 6"]
-  expect tab.texts(css("#lane-1 text.depth")) == ["1 tick", "5 ticks"]
+  expect tab.texts(css(".senders:last-child .depth")) == ["1 tick", "5 ticks"]
 }
 
 test "the area behind the arcs is as high as the ticks that are unconfirmed" {
@@ -57,6 +57,15 @@ test "an arc rises to the line for its depth, and its arrow points at the wrong 
   expect (arc.y - lane.y - 24.0).abs() < 1.0
   arrow = tab.attribute(css("#lane-0 .arrowheads.felt"), "d") else ""
   expect example_tick_at(tab, arrow.cut(' ').0.replace("M", "")) == 5
+}
+
+test "each depth label is level with its line" {
+  tab = open_example()
+  (labels, lines) = (tab.bounding_boxes(css("small.depth")), tab.bounding_boxes(css("line.depth")))
+  expect labels.size == 4 and lines.size == 4
+  for i, label in labels {
+    expect (label.y + label.height / 2.0 - lines[i].y).abs() < 1.0
+  }
 }
 
 test "an arc's color changes at the depths that the key gives" {

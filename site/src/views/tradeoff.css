@@ -7,7 +7,7 @@ input { width: 100% }
 #outcome b { white-space: nowrap }
 
 .choices :global(table) { width: 100%; min-width: 0 }
-.choices :global(th), .choices :global(td) { height: 27px; padding: 0 6px; font-size: 0.85rem; white-space: nowrap }
+.choices :global(th), .choices :global(td) { height: 29px; padding: 0 6px; font-size: 0.85rem; white-space: nowrap }
 .choices :global(tr) { --row-background: var(--panel); position: relative }
 .choices :global(tr:has([aria-pressed="true"])) { --row-background: #22314d; font-weight: 700 }
 .choices :global(th) { background: var(--panel) }
@@ -16,6 +16,9 @@ input { width: 100% }
 .try::after { content: ""; position: absolute; inset: 0 }
 
 /* The two bars grow away from each other, as the two sides of the trade. */
-.bar { display: block; min-width: 5.4em; padding: 1px 5px; background-repeat: no-repeat }
-.lag { background-image: linear-gradient(#2b6295 0 0); background-position: right; text-align: right }
-.rewinds { background-image: linear-gradient(#b92f50 0 0); text-align: left }
+.gauge { display: grid; gap: 1px; padding-top: 5px; line-height: 1.3 }
+.bar { width: var(--share); height: 4px }
+.lag { justify-items: right }
+.lag .bar { background: #3f86c6 }
+.rewinds { justify-items: left }
+.rewinds .bar { background: #d1435e }

@@ -106,8 +106,12 @@ view TryButton(ticks: Delay) {
   </button>
 }
 
+// The bar goes under its number, so that its end never falls among the digits.
 view Bar(amount: Int, most: Int, text: Str, ...span) {
-  <span class="bar" style.background-size="{100 * amount / max(most, 1)}%" ...>{text}</span>
+  <span class="gauge" style.--share="{100 * amount / max(most, 1)}%" ...>
+    <span>{text}</span>
+    <span class="bar"></span>
+  </span>
 }
 
 view Outcome() {

@@ -72,7 +72,7 @@ fn select(tab: BrowserTab, first: Int, last: Int) {
 test "the middle of a deep rewind has no rewinds of its own, but isn't called calm" {
   tab = open_log(excerpt_log)
   select(tab, 103, 104)
-  expect tab.texts(css(".bar.rewinds")) == List.filled(9, Text("0"))
+  expect tab.texts(css(".rewinds")) == List.filled(9, Text("0"))
   expect outcome(tab) == only_replayed
   for (first, last) in [(100, 101), (105, 105)] {
     select(tab, first, last)
