@@ -32,7 +32,7 @@ Press `?` for the keys.
 - A line that starts with `#` is a comment. If it could also be an input, as from a player called `#1`, the log is refused unless a space follows the `#`.
 - A line is split at its commas, or if it has none at its tabs, or else at its spaces. But an input is read at its tabs when its commas give the wrong number of fields and its tabs give the right one. Any field may be in double quotes, as in CSV.
 - The rate is optional, and is 60 without it. Empty fields after it are ignored, as in `rate,30,,,` or `rate 30,,,,`.
-- The header is optional too, and can reorder the columns and add others.
+- The header is optional too, and can reorder the columns and add others. It applies until the next one, so two machines' logs can be joined.
 - Times are milliseconds since the receiver ran tick 0, and are rounded down to three decimals. Inputs may be listed in any order, and a log may start at any tick.
 - `A+B` is the same as `B+A`. `-`, `none` and a mask of zeros, such as `0` or `0x00`, mean that nothing is held. Other buttons, masks and names are compared as they're written.
 - A log can have 8 players and cover 108,000 ticks, up to its last arrival. Opening one holds up the page for about ten seconds for each million lines.

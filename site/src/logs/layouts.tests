@@ -90,6 +90,20 @@ test "every line is read and counted, however each one ends" (seed: Int) {
   expect line_refused(text + "oops") == 9
 }
 
+test "logs that are joined keep their inputs, whatever the layout of each" (seed: Int) {
+  var rng = random.new(seed)
+  packets = draw_packets(edit rng)
+  var lines = List<Text>()
+  for packet in packets {
+    separator = [",", "\t", " "][rng.below(3)]
+    for row in draw_rows(edit rng, [packet]) {
+      lines.push(row.map(field => dressed(edit rng, field)).join(separator))
+    }
+  }
+
+  expect read_log(lines.join("\n")).packets == packets
+}
+
 fn dressed(edit rng: Rng, field: Str) -> Text {
   quote = if field.starts_with("#") or rng.chance(0.5) { `"` } else { "" }
   pads = ["", " ", "\u{a0}"]

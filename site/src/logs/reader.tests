@@ -18,6 +18,17 @@ test "a header may reorder the columns and add others" {
   expect read_log(text) == MatchLog { rate: 30, packets: [packet] }
 }
 
+test "a header applies until the next one, so two machines' logs can be joined" {
+  game = rebuild(read_log("""
+    tick from to buttons arrival_ms
+    0 Bo Ana A 40
+    tick to from buttons arrival_ms
+    0 Bo Ana A 10
+    """))
+  expect game.machines.map(machine => game.players[machine.player]) == ["Ana", "Bo"]
+  expect game.rewinds() == [Rewind { at: 3, to: 0 }, Rewind { at: 1, to: 0 }]
+}
+
 test "there are several ways to hold nothing" {
   expect read_buttons(each("", "-", "0", "0x0000", "None")) == ""
   expect read_buttons("0x0010") == "0x0010"
