@@ -85,7 +85,7 @@ The proofs start from a log that has been read, and end at the values that the v
 
 - Turning text into a log, which includes the spellings of buttons, the rounding of times, the limits, and that a duplicate never gets a log refused.
 - That each view asks about the right match, machine, patch and tick, and everything that's worded, drawn or clicked.
-- Adding up the totals of late, wrong and missing inputs, turning ticks into milliseconds, each level's color, the height of the unconfirmed area, the order of names and of patches that tie, and the generator.
+- Adding up the totals of late, wrong and missing inputs, turning ticks into milliseconds or the axis's times, each level's color, the height of the unconfirmed area, the order of names and of patches that tie, and the generator.
 
 Page tests read the figures and drawings back, and compare them with two matches that were worked out by hand, one of two players and one of four. Generated logs of two to five players, with losses, duplicates, delay and links that begin late, are compared tick by tick with a plain machine that plays their lines (model.tests).
 
@@ -99,6 +99,7 @@ Page tests read the figures and drawings back, and compare them with two matches
 - Two lines that give a player different buttons for one tick aren't duplicates. The log is refused, and the message names both lines.
 - A rewind belongs to the patch that has the tick it goes back to. If a patch has none of its own, but a recorded rewind replays some of it, the page says so.
 - Added delay applies to every player, who is assumed to press the same buttons at the same times. Ticks keep their recorded numbers.
+- The heat strips' time axis is in minutes and seconds since tick 0, at the log's rate.
 - Counts have commas, as in 7,185. The numbers of ticks and lines don't, so that they can be found in the log.
 - The delay table stops at eight ticks, even where a patch would need more.
 - Masks are compared as text. So `0x10` differs from `0x0010`, and `0b0000` is a held button, since `0b00` may be hex. A button that's named `0` is never held.

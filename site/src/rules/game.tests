@@ -101,3 +101,16 @@ test "no log is changed by duplicates, or by the order of its lines" (
   rng.shuffle(edit noisy.packets)
   expect rebuild(read_log(noisy.to_text())) == rebuild(clean)
 }
+
+type Second = Int where 0 <= it < 60
+
+test "the clock shows the second that a tick starts in, at any rate" (
+  rate: Rate,
+  minute: u8,
+  second: Second,
+  pick: u16,
+) {
+  first = (60 * Int(minute) + second) * rate
+  game = rebuild(read_log("rate {rate}\n{first} Bo Ana - 0"))
+  expect game.clock(Int(pick) % rate) == "{minute}:{second.zero_pad(2)}"
+}

@@ -1,5 +1,5 @@
 import test_tabs { BrowserTab, css, open_tab }
-import ../helpers { open_example, paste_log, point_at_tick }
+import ../helpers { open_example, open_log, paste_log, point_at_tick }
 
 with test_tabs
 
@@ -80,4 +80,18 @@ test "a long match opens at its roughest patch" {
   expect tab.texts(css(".rough[aria-pressed=true]")) == [tab.texts(css(".rough"))[0]]
   expect tab.texts(css(".axis span")) == ["0:00", "0:10", "0:20", "0:30", "0:40", "0:50", "1:00"]
   expect tab.is_enabled("Zoom out")
+}
+
+test "the time axis follows the log's rate" {
+  tab = open_log("rate 30\n0 Bo Ana - 0\n209 Bo Ana - 0")
+  expect tab.texts(css(".axis span")) == ["0:00", "0:01", "0:02", "0:03", "0:04", "0:05", "0:06"]
+
+  // These 400 ticks start half a second before a minute is up.
+  paste_log(tab, "rate 100\n5950 Bo Ana - 0\n6349 Bo Ana - 0")
+  expect tab.texts(css(".axis span")) == ["1:00", "1:01", "1:02", "1:03"]
+  strips = tab.bounding_box(css("#heat"))
+  for i, mark in tab.bounding_boxes(css(".axis span")) {
+    expected = strips.x + strips.width * F64(50 + 100 * i) / 400.0
+    expect (mark.x + mark.width / 2.0 - expected).abs() < 1.0
+  }
 }
