@@ -1,6 +1,6 @@
 # Rollback Tick Viewer
 
-In a game with rollback, each machine guesses the other players' buttons, and rewinds when a guess proves wrong. This page rebuilds those guesses from a log of inputs and arrival times, draws the rewinds as arcs, and shows what input delay would change. It runs in the browser, sends nothing anywhere, and keeps nothing after a reload.
+In a game with rollback, each machine guesses the other players' buttons, and rewinds when a guess proves wrong. This page rebuilds those guesses from a log of inputs and arrival times, draws the rewinds as arcs, marks where a game would run out of rollback window, and shows what input delay would change. It runs in the browser, sends nothing anywhere, and keeps nothing after a reload.
 
 It's written in Stet, whose pages are experimental. It has only been tried in Chromium.
 
@@ -16,6 +16,7 @@ It's written in Stet, whose pages are experimental. It has only been tried in Ch
 3. Pan and zoom the **timeline**. Each arc goes from the tick on which a machine rewound to the tick that it went back to. Up close, the cells show the real buttons and the wrong guesses.
 4. Click a tick, step or play, to see what each machine has **confirmed, guessed and just corrected**, up to 200 ticks back.
 5. Pick a row of the **delay table**. The match is redrawn with that delay, over its recorded arcs.
+6. Set the game's **rollback window**, and pick one of the longest overruns. The **table of links** shows whose inputs held the machine up.
 
 Press `?` for the keys.
 
@@ -31,6 +32,7 @@ Press `?` for the keys.
 
 - A line that starts with `#` is a comment. If it could also be an input, as from a player called `#1`, the log is refused unless a space follows the `#`.
 - A line is split at its commas, or if it has none at its tabs, or else at its spaces. But an input is read at its tabs when its commas give the wrong number of fields and its tabs give the right one. Any field may be in double quotes, as in CSV.
+- A blank line is skipped, and so is a spreadsheet's blank row, whose fields are all empty.
 - The rate is optional, and is 60 without it. Empty fields after it are ignored, as in `rate,30,,,` or `rate 30,,,,`.
 - The header is optional too, and can reorder the columns and add others. It applies until the next one, so two machines' logs can be joined.
 - Times are milliseconds since the receiver ran tick 0, and are rounded down to three decimals. Inputs may be listed in any order, and a log may start at any tick.
@@ -47,6 +49,21 @@ A log whose first tick is above 0 is an excerpt, and the page then says what it 
 - A link with no lines never arrives, and nor does an input that's missing after its link begins.
 
 **The limit of this rule:** a log can't say what came before it, so an excerpt can hide real trouble at the start of a link. If the buttons changed on a late first line, its rewind isn't shown. If earlier inputs were late, or were lost and left no line, the real machine may have guessed otherwise, rewound further and confirmed later. So start a capture a little before the ticks that matter.
+
+## The rollback window
+
+A real game can only rewind so far, and freezes beyond that. The window is from 1 to 60 ticks. It starts at 8, and stays when another match opens. It changes no guess, rewind or confirmation.
+
+- A machine is **over** on tick N if it's still waiting for tick N − window or an earlier one, whatever the buttons. Every player with such an input missing is to **blame**. No machine waits for a tick that's before its link begins, or past the log's last.
+- An **overrun** is an unbroken run of such ticks on one machine. An input that never arrives keeps it going to the timeline's end.
+- The totals, the marks on the strips and the timeline, the five longest overruns and the inspector all follow the added delay. Overruns that are as long as each other are listed by their first tick, and then by the machine's name.
+- Picking an overrun selects from a window before its first tick through its last, and inspects its first tick.
+- The delay table's **Over** is the selected ticks on which a machine would be over with that delay, summed across machines. Below it is the least delay that leaves none, counted from the match as recorded, which may be more than eight ticks. If no delay would do, the page names the earliest input that never arrives, with ties by sender and then machine. That input may be from before the selection.
+- The **table of links** has a row for each machine and each other player, with the added delay. The most blamed comes first, with ties by sender and then machine. A tick that several players hold up counts for each of them.
+- An input's **lateness** is the ticks from its own until it's in hand, or 0 if it's on time. Inputs that never arrive or are before the log are left out, and a dash means that none are left. A percentile is the least lateness that at least that share of the inputs don't exceed.
+- With no selection, both tables are for the whole match.
+
+**The limit of this rule:** a log can't say what would follow a freeze, so none is simulated. The machine runs on, and may rewind further than its window. A real game would stop, and send its own inputs later, so all that follows an overrun's first tick could have gone otherwise, on every machine.
 
 ## The rules, and what's proved
 
@@ -92,14 +109,14 @@ Page tests read the figures and drawings back, and compare them with two matches
 ## Where the brief was silent
 
 - A guess repeats the nearest earlier input that has arrived. Before any has, it's that nothing is held, unless the log is an excerpt.
-- A machine reads the network just before each tick, so it rewinds at most once in a tick. It never pauses for a slow player, though many real games do after about eight ticks.
+- A machine reads the network just before each tick, so it rewinds at most once in a tick. It never pauses for a slow player, even when it's over the window.
 - Everyone whom the log names is a player. A machine is drawn only if the log has packets sent to it by another.
 - An input with no line, or only `lost` ones, never arrives, unless it's before its link begins. That machine confirms nothing from there on.
-- Ticks run on until the last input arrives. Those past the log's last tick count as replayed, but no machine waits for them.
+- Ticks run on until the last input arrives. Those past the log's last tick count as replayed, but no machine waits for them. Its "Unconfirmed" area counts them until it has confirmed the log's last tick, and then drops to nothing.
 - Two lines that give a player different buttons for one tick aren't duplicates. The log is refused, and the message names both lines.
 - A rewind belongs to the patch that has the tick it goes back to. If a patch has none of its own, but a recorded rewind replays some of it, the page says so.
 - Added delay applies to every player, who is assumed to press the same buttons at the same times. Ticks keep their recorded numbers.
-- The heat strips' time axis is in minutes and seconds since tick 0, at the log's rate.
+- The heat strips' time axis is in minutes and seconds since tick 0, at the log's rate. Its steps are 1, 2, 5, 10, 15 or 30 seconds, or whole minutes.
 - Counts have commas, as in 7,185. The numbers of ticks and lines don't, so that they can be found in the log.
 - The delay table stops at eight ticks, even where a patch would need more.
 - Masks are compared as text. So `0x10` differs from `0x0010`, and `0b0000` is a held button, since `0b00` may be hex. A button that's named `0` is never held.
