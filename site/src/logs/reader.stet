@@ -33,6 +33,7 @@ pub fn read_log(text: Str) -> MatchLog fails Problem {
     if unicode.trim(content).is_empty() or is_comment(content, columns, line) { continue }
     fields = split_line(content, columns)
       else fail Problem { line, message: "A field that starts with a quote has to end with one." }
+    if is_blank_row(fields) { continue }
     if rate_field(fields) is some(field) {
       rate = read_rate(field, rate, line)
     } else if is_header(fields, columns) {
@@ -72,6 +73,9 @@ fn is_comment(content: Str, columns: Columns, line: Size) -> Bool {
   true
 }
 
+// A spreadsheet writes one as its separators alone.
+fn is_blank_row(fields: [Text]) -> Bool { fields.all(field => field.is_empty()) }
+
 // The number, if this line gives the rate. A spreadsheet pads the line with empty fields, and may
 // have both of its words in the first.
 fn rate_field(fields: [Text]) -> Text? {
@@ -99,8 +103,9 @@ fn split_line(content: Str, columns: Columns) -> List<Text>? {
   if at_tabs.size != columns.count { return usual }
   if looks_like_input(at_tabs, columns) { return at_tabs }
 
-  // Either its tick is mistaken, or the tabs only line up the commas of a rate or a header.
-  if usual is some(fields) and (rate_field(fields) is not none or is_header(fields, columns)) {
+  // Either its tick is mistaken, or the tabs only line up the commas of a line that's no input.
+  if usual is some(fields)
+      and (is_blank_row(fields) or rate_field(fields) is not none or is_header(fields, columns)) {
     return usual
   }
 

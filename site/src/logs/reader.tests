@@ -45,7 +45,8 @@ test "a mistake is reported with its line" {
   expect problem("0, , Bo, A, 1") == "1: A player's name is missing."
   expect problem("-1 Ana Bo A 1").starts_with("1: “-1” isn't a tick.")
   expect problem(`0,"Ana,Bo,A,1`) == "1: A field that starts with a quote has to end with one."
-  expect problem(`""`) == "1: Expected 5 fields, but found 1."
+  expect problem(`"x"`) == "1: Expected 5 fields, but found 1."
+  expect problem(`""`) == "0: The log has no input from one player to another."
   expect problem("rate 0") == "1: The rate has to be a whole number from 1 to 1000."
   expect problem("rate 30\nrate 60") == "2: The rate was already given as 30."
   expect problem("tick from to buttons when") == "1: The header has no “arrival_ms” column."
@@ -148,4 +149,15 @@ test "a mistake in a spreadsheet's export is reported for what it is" {
   expect problem("{header}0\tBo\tAna\tA\twifi, weak") == "2: Expected 6 fields, but found 2."
   expect problem("rate,0,,,") == "1: The rate has to be a whole number from 1 to 1000."
   expect problem("rate,30,,,60") == "1: A player's name is missing."
+}
+
+test "a spreadsheet's blank row is skipped, and still counts as a line" {
+  blank = each(",,,,", ",", " , ,,,,,, ", `"","","","",""`, "\"\"\t\t\"\"", ",\t,\t,\t,\t,")
+  expect read_log("{blank}\n3,Ana,Bo,A+B,91.25\n{blank}").packets == [packet]
+  expect problem("{blank}\n,,,A,") == "2: A player's name is missing."
+}
+
+test "a line whose commas give the right count is read at them, even if its tabs do too" {
+  expect read_log("3,\tAna,\tBo,\tA+B,\t91.25").packets == [packet]
+  expect problem("3\tAna\tBo\ta,b,c,d,e\t91.25").starts_with("1: “3\tAna\tBo\ta” isn't a tick.")
 }
