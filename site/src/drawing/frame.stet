@@ -25,7 +25,7 @@ pub fn Frame.marks(self, first_tick: Int, gap: F64) -> List<Int> {
 }
 
 // The first of 1, 2, 5, 10, 20 and so on that's large enough.
-pub fn round_step(at_least: F64) -> Int {
+fn round_step(at_least: F64) -> Int {
   var power = 1
   loop {
     for digit in [1, 2, 5] {
@@ -34,6 +34,15 @@ pub fn round_step(at_least: F64) -> Int {
 
     power *= 10
   }
+}
+
+// The first number of seconds that's large enough, and is round on a clock.
+pub fn clock_step(at_least: F64) -> Int {
+  for seconds in [1, 2, 5, 10, 15, 30] {
+    if F64(seconds) >= at_least { return seconds }
+  }
+
+  60 * round_step(at_least / 60.0)
 }
 
 // A coordinate in a path's data.

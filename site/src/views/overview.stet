@@ -1,7 +1,7 @@
 // The whole match, as a heat strip for each machine.
 import ../rules/heat { stripes, top_level }
 import ../rules/machine { Machine }
-import ../drawing/frame { round_step }
+import ../drawing/frame { clock_step }
 import ../drawing/viewport { Viewport }
 import ../state/camera
 import ../state/playhead
@@ -72,7 +72,7 @@ view Strips() {
 
 view TimeAxis() {
   live game = session.recorded
-  live step = @game.rate * round_step(F64(@game.length) / F64(@game.rate) / 7.0)
+  live step = @game.rate * clock_step(F64(@game.length) / F64(@game.rate) / 7.0)
 
   <div class="axis hint" aria-hidden="true">
     for tick in (-@game.first_tick).floor_mod(@step)..@game.length by @step {

@@ -95,3 +95,19 @@ test "the time axis follows the log's rate" {
     expect (mark.x + mark.width / 2.0 - expected).abs() < 1.0
   }
 }
+
+test "the time axis goes by steps that are round on a clock" {
+  tab = open_example()
+  for (seconds, marks) in [
+    (14, "0:00 0:02 0:04 0:06 0:08 0:10 0:12"),
+    (15, "0:00 0:05 0:10"),
+    (100, "0:00 0:15 0:30 0:45 1:00 1:15 1:30"),
+    (130, "0:00 0:30 1:00 1:30 2:00"),
+    (300, "0:00 1:00 2:00 3:00 4:00"),
+    (600, "0:00 2:00 4:00 6:00 8:00"),
+    (1800, "0:00 5:00 10:00 15:00 20:00 25:00"),
+  ] {
+    paste_log(tab, "rate 1\n0 Bo Ana - 0\n{seconds - 1} Bo Ana - 0")
+    expect tab.texts(css(".axis span")).join(" ") == marks
+  }
+}
