@@ -80,9 +80,7 @@ pub fn unconfirmed_path(machine: Machine, frame: Frame, scale: DepthScale) -> Te
   var path = "M{px(frame.left(ticks.from))} 0"
   for tick in ticks.from..ticks.to by step {
     var most = 0
-    for now in tick..min(tick + step, ticks.to) {
-      most = max(most, now + 1 - machine.confirmed(now))
-    }
+    for now in tick..min(tick + step, ticks.to) { most = max(most, machine.unconfirmed(now)) }
 
     path.add("V-{px(scale.height(most))}H{px(frame.left(tick + step))}")
   }

@@ -40,7 +40,10 @@ test "each pixel of the area is as high as the most ticks that were unconfirmed 
   game = rebuild(messy)
   machine = game.machines[0]
   turns = play(messy, game.players[machine.player], 0, 16)
-  behind = List.filled_by(16, now => now + 1 - turns[now].confirmed)
+  behind = List.filled_by(16, now => {
+    is_finished = messy.first_tick() + turns[now].confirmed == messy.end_tick()
+    if is_finished { 0 } else { now + 1 - turns[now].confirmed }
+  })
 
   ticks_per_pixel = each(1, 2, 8)
   frame = Frame { shown: Viewport.whole(16), pixels: F64(16 / ticks_per_pixel) }

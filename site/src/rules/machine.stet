@@ -23,6 +23,7 @@ pub type Machine {
   confirmations: List<Int>,
 }
   claim @remotes.size > 0
+  claim every remote in @remotes { remote.feed.inputs.size == @remotes[0].feed.inputs.size }
 
   // It makes every rewind that's due, and no other. They're in order, and none is listed twice.
   claim every rewind: Rewind { @rewinds.has(rewind) == is_due(@remotes, rewind) }
@@ -54,6 +55,7 @@ pub spec fn is_complete(remotes: [Remote], tick: Int, now: Int) -> Bool {
 // `heard` has each of the other players, with their feed.
 pub fn Machine.new(player: Size, heard: [(Size, Feed)]) -> Machine {
   require heard.size > 0
+  proved require every (_, feed) in heard { feed.inputs.size == heard[0].1.inputs.size }
   claim result.player == player and result.remotes.size == heard.size
   claim every i, remote in result.remotes { (remote.player, remote.feed) == heard[i] }
 
@@ -89,6 +91,15 @@ pub fn Machine.confirmed(self, now: Int) -> Size {
   claim every tick: Size { (tick < result) == is_complete(@remotes, tick, now) }
 
   confirmed_count(@confirmations, now)
+}
+
+// How many ticks the log has. The timeline may run on past them.
+pub fn Machine.tick_count(self) -> Size { @remotes[0].feed.inputs.size }
+
+// How many of the ticks that it has run aren't confirmed, or 0 once it has confirmed the log's last.
+pub fn Machine.unconfirmed(self, now: Size) -> Int {
+  confirmed = @confirmed(now)
+  if confirmed == @tick_count() { 0 } else { now + 1 - confirmed }
 }
 
 // A machine never goes back to a tick that it has shown as confirmed.

@@ -1,5 +1,7 @@
 import test_tabs { BrowserTab, css }
-import ../helpers { arcs_drawn, example_tick_at, open_example, paste_log, point_at_tick }
+import ../helpers {
+  arcs_drawn, example_tick_at, excerpt_log, open_example, open_log, paste_log, point_at_tick,
+}
 
 with test_tabs
 
@@ -14,12 +16,21 @@ test "each rewind is an arc back to its tick, colored by its depth" {
   expect tab.texts(css(".senders:last-child .depth")) == ["1 tick", "5 ticks"]
 }
 
-test "the area behind the arcs is as high as the ticks that are unconfirmed" {
-  tab = open_example()
-  path = tab.attribute(css("#lane-1 .unconfirmed"), "d") else ""
+// `deepest` is the depth of the lane's top line.
+fn unconfirmed_drawn(tab: BrowserTab, lane: Int, deepest: F64) -> List<Int> {
+  path = tab.attribute(css("#lane-{lane} .unconfirmed"), "d") else ""
   heights = path.split('V').list().filter_map(step => step.cut('H').0.to_float())
-  ticks = heights.map(height => (5.0 * (height / 80.0).pow(2.0)).round().to_int_clamped(0, 9))
-  expect ticks == [0, 1, 1, 1, 1, 1, 1, 2, 3, 1, 1, 2]
+  heights.map(height => (deepest * (height / 80.0).pow(2.0)).round().to_int_clamped(0, 9))
+}
+
+test "the area behind the arcs is as high as the ticks that are unconfirmed" {
+  expect unconfirmed_drawn(open_example(), 1, 5.0) == [0, 1, 1, 1, 1, 1, 1, 2, 3, 1, 0, 0]
+}
+
+test "the area drops to nothing once a machine has confirmed the log's last tick" {
+  tab = open_log(excerpt_log)
+  expect unconfirmed_drawn(tab, 0, 4.0) == [1, 2, 3, 3, 3, 0]
+  expect unconfirmed_drawn(tab, 1, 4.0) == [0, 0, 1, 0, 0, 0]
 }
 
 test "the buttons zoom, and a drag or a sideways wheel pans as far as the ends" {
