@@ -11,6 +11,7 @@
   --well: #0b0f18;
   --line: #232b3d;
   --accent-blue: #7cc4ff;
+  --over: #3df2c9; /* Ticks over the rollback window. */
 }
 
 /* How deep a rewind is. */

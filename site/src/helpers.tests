@@ -37,6 +37,36 @@ pub const excerpt_log = """
   102 Ana Bo  X 2050
   """
 
+// A tick lasts 20 ms, and the timeline runs to tick 10. Bo's ticks 1 to 5 are all in hand at tick 6.
+// Cy's 0 and 1 are a tick late, 2 to 4 are in hand at tick 5, and 5 is at tick 10.
+pub const two_stalls_log = """
+  rate 50
+  0 Bo Ana - 0
+  1 Bo Ana - 120
+  2 Bo Ana - 120
+  3 Bo Ana - 120
+  4 Bo Ana - 120
+  5 Bo Ana - 120
+  0 Cy Ana - 20
+  1 Cy Ana - 40
+  2 Cy Ana A 100
+  3 Cy Ana A 100
+  4 Cy Ana A 100
+  5 Cy Ana B 200
+  """
+
+pub fn open_with_window(text: Str, window: Int) -> BrowserTab {
+  tab = open_log(text)
+  set_window(tab, window)
+  tab
+}
+
+// The field keeps its own keys, so this leaves it.
+pub fn set_window(tab: BrowserTab, window: Int) {
+  tab.type("Rollback window", "{window}")
+  tab.press("tab")
+}
+
 pub fn shown(tab: BrowserTab, selector: Str) -> Text { tab.texts(css(selector)).join(" | ") }
 
 // Steps to a tick, by its number in the log.

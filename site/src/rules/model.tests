@@ -45,12 +45,16 @@ pub fn messy_log(seed: Int) -> MatchLog {
   MatchLog { rate, packets }
 }
 
+// A messy log is over too soon to fill a longer one.
+pub type ShortWindow = Int where 1 <= it <= 9
+
 // What happened on a machine in one tick. Ticks count from the log's first.
 pub data Turn {
   wrong: List<WrongGuess> = [],  // These are in order of tick, and then of name.
   right: Int = 0,
   confirmed: Int = 0,
   waiting_for: List<Text> = [],
+  longest_waits: List<(Text, Int)> = [],  // How old each sender's oldest missing input is, by name.
   known: Map<(Text, Int), Text> = Map(),  // The inputs that have arrived, by player and tick.
   used: Map<(Text, Int), Text> = Map(),   // The buttons that each tick was last run with.
   first_lines: Map<Text, FirstLine>,      // Each sender's, if the log is an excerpt.
@@ -60,6 +64,10 @@ pub data FirstLine { tick: Int, buttons: Text }
 
 pub fn Turn.is_before_log(self, from: Str, tick: Int) -> Bool {
   @first_lines.get(from) is some(line) and tick < line.tick
+}
+
+pub fn Turn.held_up_by(self, window: Int) -> List<Text> {
+  @longest_waits.filter(((_, age)) => age >= window).map(((from, _)) => from)
 }
 
 pub data WrongGuess { from: Text, tick: Int, guess: Text, real: Text }
@@ -101,6 +109,7 @@ pub fn play(match_log: MatchLog, name: Str, delay: Int, length: Int) -> List<Tur
     turn.check_guesses(before, others, now)
     turn.run_ticks(others, turn.wrong.first()?.tick else now, now)
     turn.confirm(others, min(now, last - first))
+    turn.time_waits(others, min(now, last - first), now)
     turns.push(turn)
   }
 
@@ -134,5 +143,15 @@ fn Turn.confirm(edit self, others: [Text], last: Int) {
       others.filter(from => not @known.has((from, tick)) and not @is_before_log(from, tick))
     if not @waiting_for.is_empty() { return }
     @confirmed += 1
+  }
+}
+
+fn Turn.time_waits(edit self, others: [Text], last: Int, now: Int) {
+  for from in others {
+    for tick in 0..=last {
+      if @known.has((from, tick)) or @is_before_log(from, tick) { continue }
+      @longest_waits.push((from, now - tick))
+      break
+    }
   }
 }

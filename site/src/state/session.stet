@@ -3,6 +3,7 @@ import ../logs/generator { Scenario, generate }
 import ../logs/log { MatchLog }
 import ../rules/delay { Delay }
 import ../rules/game { Game, rebuild }
+import ../rules/window { RollbackWindow }
 
 pub type Source = generated(scenario: Scenario, seed: Int) | given(title: Text)
 
@@ -22,6 +23,9 @@ pub live played: Game = if @added_delay == 0 {
   @recorded.with_delay(@added_delay)
 }
 
+// This belongs to the engineer's game, so it stays when another match opens.
+pub var rollback_window: RollbackWindow = 8
+
 pub live title: Text = match @source {
   :generated(scenario, seed) => "{scenario.title} #{seed}"
   :given(name) => name
@@ -34,3 +38,5 @@ pub fn replace_match(from: Source, take opened: MatchLog) {
 }
 
 pub fn try_delay(ticks: Delay) { @added_delay = ticks }
+
+pub fn set_window(ticks: RollbackWindow) { @rollback_window = ticks }

@@ -20,7 +20,15 @@ h3 { display: inline; margin: 0 12px 0 0; font-size: 0.9rem }
 
 .row-names span { overflow: hidden; text-overflow: ellipsis; white-space: nowrap }
 
-.confirmation { margin-top: 4px; text-align: right; overflow-wrap: anywhere }
+.waiting { display: flex; justify-content: space-between; gap: 0 12px; margin-top: 4px; overflow-wrap: anywhere }
+.held-up { color: var(--over); font-weight: 600 }
+.confirmation { text-align: right }
+
+/* Where the two don't fit on a line, the first keeps its own, even while it's empty. */
+@media (max-width: 700px) {
+  .waiting { flex-direction: column }
+  .held-up { min-height: 1lh; text-align: right }
+}
 
 /* Reversing the row makes it start out scrolled to the latest tick. */
 .scroller {

@@ -3,6 +3,7 @@ import ../drawing/arcs { severity }
 import ../rules/feed { spoken, written }
 import ../rules/machine { Machine }
 import ../rules/snapshot { Slot, Snapshot, recent_slots, snapshot_of }
+import ../rules/window { held_up_by }
 import ../state/session
 
 const fewest_slots = 30  // That fills a wide screen.
@@ -10,6 +11,7 @@ const most_slots = 200
 
 pub view MachineCard(machine: Machine, now: Size) {
   live seen = snapshot_of(machine, now)
+  live blamed = held_up_by(machine, session.rollback_window, now)
 
   <article id="machine-{machine.player}">
     <div class="story">
@@ -24,7 +26,12 @@ pub view MachineCard(machine: Machine, now: Size) {
       </p>
     </div>
     <History machine={machine} now={now} seen={@seen}/>
-    <p class="confirmation hint">{describe_confirmation(@seen)}</p>
+    <div class="waiting">
+      <p class="held-up hint">
+        if not @blamed.is_empty() { "Over the window, held up by {names(@blamed)}." }
+      </p>
+      <p class="confirmation hint">{describe_confirmation(@seen)}</p>
+    </div>
   </article>
 }
 
@@ -71,6 +78,8 @@ view SlotBox(slot: Slot) {
 
 fn name(player: Size) -> Text { session.recorded.players[player] }
 
+fn names(players: [Size]) -> Text { players.map(player => name(player)).join(", ") }
+
 fn number(tick: Int) -> Int { session.recorded.number(tick) }
 
 fn describe_arrivals(seen: Snapshot) -> Text {
@@ -101,5 +110,5 @@ fn describe_confirmation(seen: Snapshot) -> Text {
   }
 
   if seen.waiting_for.is_empty() { return done }
-  "{done} Waiting for tick {number(seen.confirmed)} from {seen.waiting_for.map(player => name(player)).join(", ")}."
+  "{done} Waiting for tick {number(seen.confirmed)} from {names(seen.waiting_for)}."
 }

@@ -16,6 +16,10 @@
 .rough { border: 1px solid var(--line); border-radius: 99px; background: var(--well); font-weight: 400 }
 .rough:hover, .rough[aria-pressed="true"] { border-color: var(--accent-blue); color: var(--accent-blue) }
 
+.window { display: flex; align-items: center; gap: 8px }
+.window input { width: 4.6rem; min-height: 0; padding-block: 3px }
+.window input:invalid { border-color: #ff6f7d }
+
 .strip {
   width: 100%;
   height: var(--strip-height);

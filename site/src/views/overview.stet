@@ -40,6 +40,7 @@ pub view Overview() {
       <TimeAxis/>
     </div>
     <PatchButtons/>
+    <div class="patches"><WindowField/></div>
   </section>
 }
 
@@ -100,6 +101,17 @@ view PatchButtons() {
       </button>
     }
   </div>
+}
+
+view WindowField() {
+  // A tied field goes back to what it had, so typing 61 doesn't leave the window at 6.
+  var typed = session.rollback_window
+
+  <label class="window">
+    "Rollback window"
+    <input type="number" min="1" max="60" value={edit @typed} on.input={session.set_window(@typed)}/>
+  </label>
+  <span class="hint">{if @typed == 1 { "tick." } else { "ticks." }}</span>
 }
 
 view Strip(machine: Machine) {

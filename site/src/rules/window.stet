@@ -1,0 +1,49 @@
+// A game can only rewind so far. These say when a machine would have to freeze, and who's to blame.
+import ./feed { Feed, has_arrived }
+import ./machine { Machine }
+import ./span { Span }
+
+pub type RollbackWindow = Int where 1 <= it <= 60, "The window has to be from 1 to 60 ticks."
+
+// Whether the input for tick `now - window`, or for an earlier one, is still missing on tick `now`.
+// `delay` brings every input that much sooner, and may be more than the page lets anyone try.
+pub spec fn holds_up(feed: Feed, window: Int, now: Int, delay: Int) -> Bool {
+  any tick in 0..feed.inputs.size {
+    tick <= now - window and not has_arrived(feed, tick, now + delay)
+  }
+}
+
+// On how many of these ticks one of a machine's other players is to blame.
+pub fn ticks_to_blame(machine: Machine, row: Size, window: RollbackWindow, ticks: Span) -> Int {
+  require row < machine.remotes.size
+  claim result == range_list(ticks.from, ticks.to)
+    .count(now => holds_up(machine.remotes[row].feed, window, now, 0))
+
+  feed = machine.remotes[row].feed
+  var awaited = machine.confirmed(ticks.from), count = 0
+  for now in ticks.from..ticks.to {
+    while has_arrived(feed, awaited, now) { awaited += 1 }
+
+    if awaited < feed.inputs.size and awaited <= now - window { count += 1 }
+  }
+
+  count
+}
+
+// The players who keep a machine over the window on tick `now`.
+pub fn held_up_by(machine: Machine, window: RollbackWindow, now: Size) -> List<Size> {
+  claim every player: Size {
+    result.has(player) == any remote in machine.remotes {
+      remote.player == player and holds_up(remote.feed, window, now, 0)
+    }
+  }
+
+  var players = List<Size>()
+  for row, remote in machine.remotes {
+    if ticks_to_blame(machine, row, window, Span.between(now, now)) > 0 {
+      players.push(remote.player)
+    }
+  }
+
+  players
+}
