@@ -1,15 +1,14 @@
 // Logs that are cut from the middle of a match, with figures that were worked out by hand.
-import test_tabs { BrowserTab, css }
-import ./helpers { cells_drawn, excerpt_log, go_to_tick, open_log, paste_log, shown }
+import test_tabs { css }
+import ./helpers { cells_drawn, excerpt_log, go_to_tick, open_log, paste_log, shown, totals }
 
 with test_tabs
-
-fn totals(tab: BrowserTab) -> Text { tab.texts(css(".totals li")).join(", ") }
 
 test "an excerpt doesn't rewind or wait for what came before it, in any order and with duplicates" {
   noisy = excerpt_log.lines().reversed().join("\n") + "\n100 Bo Ana A 2200"
   tab = open_log([Text(excerpt_log), noisy][each(0..2)])
-  expect totals(tab) == "4 late inputs, 1 guessed wrong, 1 rewind, 3 ticks replayed"
+  expect totals(tab)
+    == "4 late inputs, 1 guessed wrong, 1 rewind, 3 ticks replayed, 0 overruns, 0 ticks over the window"
   expect shown(tab, "#now, #machine-0 .event")
     == "Tick 105 | Rewinds 3 ticks, to 102. There Bo held B, but it had guessed A."
 
@@ -21,7 +20,7 @@ test "an excerpt doesn't rewind or wait for what came before it, in any order an
 
   tab.click("Try 1 tick of delay")
   expect totals(tab)
-    == "3 late inputs, 1 guessed wrong, 1 rewind, 2 ticks replayed, with 1 tick of added delay"
+    == "3 late inputs, 1 guessed wrong, 1 rewind, 2 ticks replayed, 0 overruns, 0 ticks over the window, with 1 tick of added delay"
   tab.click("Next rewind")
   expect shown(tab, "#now, .event b") == "Tick 104 | Rewinds 2 ticks, to 102."
 }
@@ -29,7 +28,7 @@ test "an excerpt doesn't rewind or wait for what came before it, in any order an
 test "the same lines from tick 0 aren't an excerpt" {
   tab = open_log("rate 50\n0 Bo Ana A 50\n1 Bo Ana A 70\n2 Bo Ana B 90\n2 Ana Bo X 50")
   expect totals(tab)
-    == "4 late inputs, 3 guessed wrong, 3 rewinds, 7 ticks replayed, 2 inputs never arrived"
+    == "4 late inputs, 3 guessed wrong, 3 rewinds, 7 ticks replayed, 0 overruns, 0 ticks over the window, 2 inputs never arrived"
   go_to_tick(tab, 5)
   expect shown(tab, "#machine-1 .confirmation")
     == "No tick is confirmed. Waiting for tick 0 from Ana."
@@ -38,7 +37,7 @@ test "the same lines from tick 0 aren't an excerpt" {
 test "a link begins at a lost line, which gives the first guess but never arrives" {
   tab = open_log(excerpt_log.replace("A 2050", "A lost"))
   expect totals(tab)
-    == "3 late inputs, 1 guessed wrong, 1 rewind, 3 ticks replayed, 1 input never arrived"
+    == "3 late inputs, 1 guessed wrong, 1 rewind, 3 ticks replayed, 0 overruns, 0 ticks over the window, 1 input never arrived"
   go_to_tick(tab, 104)
   expect shown(tab, "#machine-0 .event") == "No rewind: it guessed 1 late input right."
   go_to_tick(tab, 105)
@@ -48,7 +47,8 @@ test "a link begins at a lost line, which gives the first guess but never arrive
 
 test "an input that overtakes a link's first line is guessed from that line" {
   tab = open_log("rate 50\n100 Bo Ana A 2090\n101 Bo Ana B 2050")
-  expect totals(tab) == "2 late inputs, 1 guessed wrong, 1 rewind, 2 ticks replayed"
+  expect totals(tab)
+    == "2 late inputs, 1 guessed wrong, 1 rewind, 2 ticks replayed, 0 overruns, 0 ticks over the window"
   expect shown(tab, "#now, .event")
     == "Tick 103 | Rewinds 2 ticks, to 101. There Bo held B, but it had guessed A."
   go_to_tick(tab, 105)

@@ -62,7 +62,7 @@ test "each of four machines is drawn with its own rewinds" {
 test "the totals, the rough patches and the delay table count all four machines" {
   tab = open_four_players()
   expect tab.texts(css(".totals li")).join(", ")
-    == "9 late inputs, 6 guessed wrong, 5 rewinds, 13 ticks replayed"
+    == "9 late inputs, 6 guessed wrong, 5 rewinds, 13 ticks replayed, 0 overruns, 0 ticks over the window"
 
   // The patches and the table are about the recorded match, whichever delay is being tried.
   for delay in ["0", "2"] {
@@ -73,7 +73,7 @@ test "the totals, the rough patches and the delay table count all four machines"
   }
 
   expect tab.texts(css(".totals li")).join(", ")
-    == "4 late inputs, 3 guessed wrong, 2 rewinds, 5 ticks replayed, with 2 ticks of added delay"
+    == "4 late inputs, 3 guessed wrong, 2 rewinds, 5 ticks replayed, 0 overruns, 0 ticks over the window, with 2 ticks of added delay"
   tab.click("ticks 5–7")
   expect tab.texts(css("tbody tr"))[..3] == ["+0 0 ms 3 7 4", "+1 100 ms 2 4 3", "+2 200 ms 1 2 2"]
   expect tab.texts(css("#now")) == ["Tick 9"]

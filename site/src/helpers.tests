@@ -69,6 +69,8 @@ pub fn set_window(tab: BrowserTab, window: Int) {
 
 pub fn shown(tab: BrowserTab, selector: Str) -> Text { tab.texts(css(selector)).join(" | ") }
 
+pub fn totals(tab: BrowserTab) -> Text { tab.texts(css(".totals li")).join(", ") }
+
 // Steps to a tick, by its number in the log.
 pub fn go_to_tick(tab: BrowserTab, number: Int) {
   now = shown(tab, "#now").replace("Tick ", "").to_int() else panic("not a tick")

@@ -1,7 +1,7 @@
 // The rollback window on the page, with figures that were worked out by hand.
 import test_tabs { BrowserTab, css }
 import ./helpers {
-  go_to_tick, open_example, open_log, open_with_window, paste_log, set_window, shown,
+  go_to_tick, open_example, open_log, open_with_window, paste_log, set_window, shown, totals,
   two_stalls_log,
 }
 
@@ -62,4 +62,20 @@ test "the window takes only a whole number from 1 to 60" {
   expect shown(tab, ".held-up") == ""
   go_to_tick(tab, 60)
   expect shown(tab, ".held-up") == "Over the window, held up by Bo."
+}
+
+test "the totals count overruns and their ticks, and the window changes none of the others" {
+  tab = open_log(two_stalls(each(false, true)))
+  for (window, over) in [
+    (8, "0 overruns, 0 ticks"), (5, "0 overruns, 0 ticks"), (4, "2 overruns, 2 ticks"),
+    (2, "2 overruns, 6 ticks"), (1, "1 overrun, 8 ticks"),
+  ] {
+    set_window(tab, window)
+    expect totals(tab)
+      == "11 late inputs, 4 guessed wrong, 2 rewinds, 8 ticks replayed, {over} over the window"
+  }
+
+  set_window(tab, 2)
+  tab.click("Try 1 tick of delay")
+  expect totals(tab).ends_with(", 2 overruns, 4 ticks over the window, with 1 tick of added delay")
 }

@@ -93,6 +93,13 @@ pub fn Machine.confirmed(self, now: Int) -> Size {
   confirmed_count(@confirmations, now)
 }
 
+// When a tick is confirmed, if it ever is.
+pub fn Machine.confirmed_at(self, tick: Size) -> Int? {
+  claim every now: Int { (result is some(time) and time <= now) == is_complete(@remotes, tick, now) }
+
+  @confirmations.get(tick)
+}
+
 // How many ticks the log has. The timeline may run on past them.
 pub fn Machine.tick_count(self) -> Size { @remotes[0].feed.inputs.size }
 

@@ -13,6 +13,22 @@ pub spec fn holds_up(feed: Feed, window: Int, now: Int, delay: Int) -> Bool {
   }
 }
 
+pub spec fn is_over(machine: Machine, window: Int, now: Int, delay: Int) -> Bool {
+  any remote in machine.remotes { holds_up(remote.feed, window, now, delay) }
+}
+
+// The least added delay that keeps a machine within the window on tick `now`, if any does.
+pub fn delay_needed(machine: Machine, window: RollbackWindow, now: Size) -> Size? {
+  claim every delay: Size {
+    (result is some(least) and least <= delay) == not is_over(machine, window, now, delay)
+  }
+
+  due = min(now - window, machine.tick_count() - 1)
+  if due < 0 { return 0 }
+  time = try machine.confirmed_at(due)
+  max(time - now, 0)
+}
+
 // On how many of these ticks one of a machine's other players is to blame.
 pub fn ticks_to_blame(machine: Machine, row: Size, window: RollbackWindow, ticks: Span) -> Int {
   require row < machine.remotes.size

@@ -3,6 +3,7 @@ import ../logs/generator { Scenario, generate }
 import ../logs/log { MatchLog }
 import ../rules/delay { Delay }
 import ../rules/game { Game, rebuild }
+import ../rules/overruns { Overrun, find_overruns }
 import ../rules/window { RollbackWindow }
 
 pub type Source = generated(scenario: Scenario, seed: Int) | given(title: Text)
@@ -25,6 +26,7 @@ pub live played: Game = if @added_delay == 0 {
 
 // This belongs to the engineer's game, so it stays when another match opens.
 pub var rollback_window: RollbackWindow = 8
+pub live overruns: List<Overrun> = find_overruns(@played, @rollback_window)
 
 pub live title: Text = match @source {
   :generated(scenario, seed) => "{scenario.title} #{seed}"

@@ -4,7 +4,12 @@ import ../helpers { open_example, paste_log }
 with test_tabs
 
 const example_totals: List<Text> = [
-  "19 late inputs", "6 guessed wrong", "5 rewinds", "12 ticks replayed",
+  "19 late inputs",
+  "6 guessed wrong",
+  "5 rewinds",
+  "12 ticks replayed",
+  "0 overruns",
+  "0 ticks over the window",
 ]
 
 test "the example can be filled in and rebuilt" {
@@ -79,5 +84,6 @@ test "half an hour of play opens, even if one side of it arrives in a single bur
   tab.click("Paste a log")
   tab.drop_files(css(".drop-zone"), ["long.txt"])
   expect tab.texts(css(".totals li")).join(", ")
-    == "215,980 late inputs, 118,789 guessed wrong, 10,800 rewinds, 140,396 ticks replayed"
+    == "215,980 late inputs, 118,789 guessed wrong, 10,800 rewinds, 140,396 ticks replayed, "
+      + "1 overrun, 107,991 ticks over the window"
 }

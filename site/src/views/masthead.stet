@@ -3,6 +3,7 @@ import icons { Icon }
 import widgets/menus
 import ../logs/generator { Scenario }
 import ../rules/cost { cost_of }
+import ../rules/overruns { total_ticks }
 import ../state/commands
 import ../state/opening
 import ../state/session
@@ -74,6 +75,8 @@ pub view Totals() {
     <Total count={@wrong} one="guessed wrong" many="guessed wrong"/>
     <Total count={@cost.rewinds} one="rewind" many="rewinds"/>
     <Total count={@cost.replayed} one="tick replayed" many="ticks replayed"/>
+    <Total count={session.overruns.size} one="overrun" many="overruns"/>
+    <Total count={total_ticks(session.overruns)} one="tick over the window" many="ticks over the window"/>
     if @missing > 0 {
       <Total count={@missing} one="input never arrived" many="inputs never arrived"/>
     }

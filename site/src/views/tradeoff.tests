@@ -47,7 +47,7 @@ test "trying a delay redraws the match, over the arcs that it had" {
   expect arcs_drawn(tab, "#lane-1 .recorded") == ["4 to 3", "8 to 7", "9 to 6"]
   expect tab.count(css(".strip rect")) == 4
   expect tab.texts(css(".totals li")).join(", ")
-    == "6 late inputs, 3 guessed wrong, 2 rewinds, 4 ticks replayed, with 2 ticks of added delay"
+    == "6 late inputs, 3 guessed wrong, 2 rewinds, 4 ticks replayed, 0 overruns, 0 ticks over the window, with 2 ticks of added delay"
 }
 
 test "another match starts with no delay and no patch" {
