@@ -1,8 +1,8 @@
 // The rollback window on the page, with figures that were worked out by hand.
 import test_tabs { BrowserTab, css }
 import ./helpers {
-  go_to_tick, open_example, open_log, open_with_window, paste_log, set_window, shown, totals,
-  two_stalls_log,
+  excerpt_log, go_to_tick, open_example, open_log, open_with_window, paste_log, set_window, shown,
+  totals, two_stalls_log,
 }
 
 with test_tabs
@@ -12,6 +12,8 @@ fn two_stalls(is_noisy: Bool) -> Text {
   if not is_noisy { return two_stalls_log }
   two_stalls_log.lines().reversed().join("\n") + "\n,,,,\n1 Bo Ana - 180"
 }
+
+const with_a_loss = two_stalls_log.replace("2 Cy Ana A 100", "2 Cy Ana A lost")
 
 // Whom the inspector blames on each tick up to 10, or a dash.
 fn blamed(tab: BrowserTab) -> Text {
@@ -78,4 +80,65 @@ test "the totals count overruns and their ticks, and the window changes none of 
   set_window(tab, 2)
   tab.click("Try 1 tick of delay")
   expect totals(tab).ends_with(", 2 overruns, 4 ticks over the window, with 1 tick of added delay")
+}
+
+test "the overruns are listed longest first, and follow the window and the delay" {
+  tab = open_log(two_stalls(each(false, true)))
+  expect tab.count(css(".overrun")) == 0 and tab.is_visible("No machine goes over it.")
+  for (window, listed) in [
+    (4, "Ana, tick 5 | Ana, tick 9"),
+    (1, "Ana, ticks 2–9"),
+    (2, "Ana, ticks 3–5 | Ana, ticks 7–9"),
+  ] {
+    set_window(tab, window)
+    expect shown(tab, ".overrun") == listed
+  }
+
+  tab.click("Try 1 tick of delay")
+  expect shown(tab, ".overrun") == "Ana, ticks 3–4 | Ana, ticks 7–8"
+}
+
+test "five are listed, with ties to the earlier and then by the machine's name" {
+  var text = "rate 1000\n"
+  for to in ["Cy", "Bo", "Ana"] {
+    for from in ["Ana", "Bo", "Cy"].filter(name => name != to) {
+      for tick in 0..40 {
+        late = match (to, tick) {
+          ("Ana", 0) => 2
+          ("Cy", 5) | (_, 10) => 3
+          ("Bo", 20) => 3
+          ("Cy", 30) => 4
+          else => 0
+        }
+
+        text.add("{tick} {from} {to} - {tick + late}\n")
+      }
+    }
+  }
+
+  expect open_with_window(text, 1).texts(css(".overrun")) == [
+    "Cy, ticks 31–33", "Cy, ticks 6–7", "Ana, ticks 11–12", "Bo, ticks 11–12", "Cy, ticks 11–12",
+  ]
+}
+
+test "picking an overrun selects it and the window before it, and inspects its first tick" {
+  tab = open_with_window(two_stalls_log, 2)
+  go_to_tick(tab, 0)
+  tab.click("Zoom in")
+  tab.click("Ana, ticks 7–9")
+  expect shown(tab, "#shown, #scope, #now") == "Showing ticks 0–10 | In ticks 5–9 | Tick 7"
+  expect shown(tab, ".overrun[aria-pressed=true]") == "Ana, ticks 7–9"
+}
+
+test "an input that never arrives keeps an overrun going to the timeline's end" {
+  tab = open_with_window(with_a_loss, 2)
+  expect shown(tab, ".overrun") == "Ana, ticks 3–10"
+}
+
+test "no machine is over for what came before an excerpt, or for what would come after" {
+  tab = open_with_window(excerpt_log, 2)
+  expect shown(tab, ".overrun") == "Ana, ticks 102–104"
+  tab.click("Ana, ticks 102–104")
+  expect shown(tab, "#scope, #now") == "In ticks 100–104 | Tick 102"
+  expect tab.texts(css(".held-up")) == ["Over the window, held up by Bo.", ""]
 }

@@ -1,4 +1,5 @@
 // The patch that's selected, and the drag that may be about to replace it.
+import ../rules/overruns { Overrun, longest }
 import ../rules/patches { in_patch, replays_some_of, rough_patches }
 import ../rules/span { Span }
 import ./camera
@@ -33,6 +34,8 @@ live usual_size: Size = min(2 * session.recorded.rate, session.recorded.length.c
 pub live roughest =
   rough_patches(session.recorded.rewinds(), session.recorded.length, @usual_size, 5)
 
+pub live longest_overruns = longest(session.overruns, 5)
+
 pub fn select(ticks: Span) {
   @drag = none
   @chosen = ticks
@@ -55,6 +58,14 @@ pub fn visit(ticks: Span) {
 
   // A deep rewind may come well after the patch that it goes back into.
   if not camera.is_in_view(playhead.now) { camera.show(Span.between(ticks.from, playhead.now)) }
+}
+
+// Selects an overrun and the window before it, brings those into view, and inspects its first tick.
+pub fn visit_overrun(overrun: Overrun) {
+  ticks = overrun.with_cause(session.rollback_window)
+  select(ticks)
+  playhead.go_to(overrun.ticks.from)
+  camera.show(ticks)
 }
 
 pub fn clear() {

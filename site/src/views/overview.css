@@ -13,8 +13,10 @@
 .axis span { position: absolute; top: 11px; translate: -50% }
 
 .patches { display: flex; flex-wrap: wrap; align-items: center; gap: 6px }
-.rough { border: 1px solid var(--line); border-radius: 99px; background: var(--well); font-weight: 400 }
+.rough, .overrun { border: 1px solid var(--line); border-radius: 99px; background: var(--well); font-weight: 400 }
 .rough:hover, .rough[aria-pressed="true"] { border-color: var(--accent-blue); color: var(--accent-blue) }
+.overrun { max-width: 100%; white-space: normal; overflow-wrap: anywhere }
+.overrun:hover, .overrun[aria-pressed="true"] { border-color: var(--over); color: var(--over) }
 
 .window { display: flex; align-items: center; gap: 8px }
 .window input { width: 4.6rem; min-height: 0; padding-block: 3px }

@@ -40,7 +40,7 @@ pub view Overview() {
       <TimeAxis/>
     </div>
     <PatchButtons/>
-    <div class="patches"><WindowField/></div>
+    <OverrunButtons/>
   </section>
 }
 
@@ -98,6 +98,29 @@ view PatchButtons() {
         on.click={selection.visit(patch)}
       >
         {session.recorded.describe(patch)}
+      </button>
+    }
+  </div>
+}
+
+view OverrunButtons() {
+  <div class="patches overruns">
+    <WindowField/>
+    <span class="hint">
+      if selection.longest_overruns.is_empty() {
+        "No machine goes over it."
+      } else {
+        "Pick one of the longest overruns:"
+      }
+    </span>
+    for overrun in selection.longest_overruns key (overrun.player, overrun.ticks.from) {
+      name = session.recorded.players[overrun.player]
+      <button
+        class="small overrun"
+        aria-pressed={selection.patch == overrun.with_cause(session.rollback_window)}
+        on.click={selection.visit_overrun(overrun)}
+      >
+        "{name}, {session.recorded.describe(overrun.ticks)}"
       </button>
     }
   </div>
