@@ -11,7 +11,7 @@
   --well: #0b0f18;
   --line: #232b3d;
   --accent-blue: #7cc4ff;
-  --over: #3df2c9; /* Ticks over the rollback window. */
+  --over: #2ee6ff; /* Ticks over the rollback window. */
 }
 
 /* How deep a rewind is. */
@@ -25,6 +25,8 @@
 .right { color: #243a5c }
 .wrong { color: #b92f50 }
 .lost { color: #6b5a22 }
+
+.over { color: var(--over); fill: currentColor }
 
 html, body { background: var(--page) }
 

@@ -28,6 +28,15 @@ pub fn open_log(text: Str) -> BrowserTab {
   tab
 }
 
+// A long log opens faster as a file.
+pub fn open_file(text: Str) -> BrowserTab {
+  tab = open_example()
+  tab.add_file("long.txt", "text/plain", text.bytes)
+  tab.click("Paste a log")
+  tab.drop_files(css(".drop-zone"), ["long.txt"])
+  tab
+}
+
 // A tick lasts 20 ms. Bo's inputs are in hand at ticks 103, 104 and 105, and Ana's at 103.
 pub const excerpt_log = """
   rate 50

@@ -1,8 +1,8 @@
 // The rollback window on the page, with figures that were worked out by hand.
 import test_tabs { BrowserTab, css }
 import ./helpers {
-  excerpt_log, go_to_tick, open_example, open_log, open_with_window, paste_log, set_window, shown,
-  totals, two_stalls_log,
+  excerpt_log, go_to_tick, open_example, open_file, open_log, open_with_window, paste_log,
+  set_window, shown, totals, two_stalls_log,
 }
 
 with test_tabs
@@ -141,4 +141,54 @@ test "no machine is over for what came before an excerpt, or for what would come
   tab.click("Ana, ticks 102–104")
   expect shown(tab, "#scope, #now") == "In ticks 100–104 | Tick 102"
   expect tab.texts(css(".held-up")) == ["Over the window, held up by Bo.", ""]
+}
+
+// The ticks that a path's boxes cover, as in "3–5", while the whole match is shown.
+fn marked(tab: BrowserTab, parent: Str, selector: Str, length: Int) -> Text {
+  tick_width = tab.bounding_box(css(parent)).width / F64(length)
+  path = tab.attribute(css("{parent} {selector}"), "d") else ""
+  path.split('M')
+    .list()[1..]
+    .map(box => {
+      numbers =
+        box.replace("H", " ").replace("V", " ").words().list().filter_map(it => it.to_float())
+      ticks = numbers.map(x => (x / tick_width).round().to_int_clamped(-99, 99))
+      "{ticks[0]}–{ticks[2] - 1}"
+    })
+    .join(" ")
+}
+
+test "each overrun is marked on its machine's strip and lane, and both have a key" {
+  tab = open_with_window(two_stalls_log, 2)
+  for (delay, expected) in [("0", "3–5 7–9"), ("1", "3–4 7–8"), ("3", "")] {
+    tab.type("Added delay", delay)
+    expect marked(tab, "#heat", ".over", 11) == expected
+    for part in [".edge", ".tint"] { expect marked(tab, "#stage", part, 11) == expected }
+  }
+
+  expect tab.count(css(".key, .legend li", text: "Over the window")) == 2
+  paste_log(tab, excerpt_log)
+  expect marked(tab, "#heat", ".strip:nth-of-type(1) .over", 6) == "2–4"
+  expect marked(tab, "#heat", ".strip:nth-of-type(2) .over", 6) == ""
+  expect marked(tab, "#stage", "#lane-0 .edge", 6) == "2–4"
+  expect marked(tab, "#stage", "#lane-1 .edge", 6) == ""
+}
+
+test "the last tick of thirty minutes has a mark that can be seen, even on a phone" {
+  set_time_limit(120s)
+  var text = ""
+  for tick in 0..108_000 {
+    text.add("{tick} Bo Ana - {if tick == 107_991 { "lost" } else { "0" }}\n")
+  }
+
+  tab = open_file(text)
+  expect shown(tab, ".overrun") == "Ana, tick 107999"
+  for width in [1400, 360] {
+    tab.resize(width, 800)
+    for (parent, selector) in [("#heat", ".over"), ("#stage", ".edge")] {
+      (whole, mark) = (tab.bounding_box(css(parent)), tab.bounding_box(css("{parent} {selector}")))
+      expect mark.width > 3.5 and mark.height >= 5.0
+      expect (mark.x + mark.width - whole.x - whole.width).abs() < 0.5
+    }
+  }
 }

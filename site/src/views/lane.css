@@ -13,6 +13,7 @@ line.depth { stroke: var(--line); stroke-dasharray: 2 4 }
 small.depth { position: relative; grid-area: 1 / 1; translate: 0 -50%; font-size: 10px; white-space: nowrap }
 
 .unconfirmed { fill: #131d30; stroke: #2a3c59 }
+.tint { fill-opacity: 0.16 }
 
 .arcs { fill: currentColor; fill-opacity: 0.09; stroke: currentColor; stroke-width: 1.6 }
 .arcs.dense { stroke-width: 0.8 }

@@ -3,6 +3,7 @@ import ../drawing/arcs {
   DepthScale, Severity, arc_path, arrowhead_path, in_frame, severity, unconfirmed_path,
 }
 import ../drawing/frame { Frame }
+import ../drawing/marks { mark_path }
 import ../rules/machine { Machine }
 import ../rules/rewinds { Rewind }
 import ../state/playhead
@@ -31,6 +32,7 @@ pub view Lane(machine: Machine, recorded: [Rewind], frame: Frame, scale: DepthSc
   >
     <g transform="translate(0 {@baseline})">
       <path class="unconfirmed" d={unconfirmed_path(machine, frame, scale)}/>
+      <OverrunMarks player={machine.player} frame={frame} top={-@baseline}/>
       <DepthLines frame={frame} scale={scale}/>
       for row, remote in machine.remotes {
         <InputRow remote={remote} frame={frame} top={2.0 + F64(row) * row_height}/>
@@ -42,6 +44,14 @@ pub view Lane(machine: Machine, recorded: [Rewind], frame: Frame, scale: DepthSc
     </g>
     <text class="name" x="10" y="17">"{@name}'s machine"</text>
   </svg>
+}
+
+// A bar along the top of the lane, and a tint behind the arcs.
+view OverrunMarks(player: Size, frame: Frame, top: F64) {
+  <g transform="translate(0 {top})">
+    <path class="over tint" d={mark_path(session.overruns, player, frame, -top)}/>
+    <path class="over edge" d={mark_path(session.overruns, player, frame, 5.0)}/>
+  </g>
 }
 
 view DepthLines(frame: Frame, scale: DepthScale) {

@@ -1,5 +1,5 @@
 import test_tabs { css, open_tab }
-import ../helpers { open_example, paste_log }
+import ../helpers { open_example, open_file, paste_log }
 
 with test_tabs
 
@@ -79,10 +79,7 @@ test "half an hour of play opens, even if one side of it arrives in a single bur
     text.add("{tick} Ana Bo {buttons} {tick * 20 + 50}\n{tick} Bo Ana X {107_999 * 20}\n")
   }
 
-  tab = open_example()
-  tab.add_file("long.txt", "text/plain", text.bytes)
-  tab.click("Paste a log")
-  tab.drop_files(css(".drop-zone"), ["long.txt"])
+  tab = open_file(text)
   expect tab.texts(css(".totals li")).join(", ")
     == "215,980 late inputs, 118,789 guessed wrong, 10,800 rewinds, 140,396 ticks replayed, "
       + "1 overrun, 107,991 ticks over the window"

@@ -31,6 +31,9 @@
 }
 
 .strip rect { fill: currentColor }
+
+/* The outline sets a mark off from the brightest heat. */
+.strip .over { stroke: var(--well); stroke-width: 2px; paint-order: stroke; vector-effect: non-scaling-stroke }
 .heat-0 { color: var(--well) }
 .heat-1 { color: #221838 }
 .heat-2 { color: #43205a }

@@ -1,7 +1,9 @@
 // The whole match, as a heat strip for each machine.
+import page
 import ../rules/heat { stripes, top_level }
 import ../rules/machine { Machine }
-import ../drawing/frame { clock_step }
+import ../drawing/frame { Frame, clock_step }
+import ../drawing/marks { mark_path }
 import ../drawing/viewport { Viewport }
 import ../state/camera
 import ../state/playhead
@@ -46,6 +48,11 @@ pub view Overview() {
 
 view Strips() {
   var pressed_x: F64? = none  // It's none once the pointer has left the spot.
+  var pixels = 800.0
+
+  task measure {
+    await page.watch_rect("#heat", box => if box is some(found) { @pixels = max(found.width, 1.0) })
+  }
 
   fn move(event: PointerEvent) {
     if @pressed_x is some(x) and (event.x - x).abs() < click_slack { return }
@@ -64,7 +71,9 @@ view Strips() {
     on.pointerup={selection.finish_drag()}
     on.pointercancel={selection.cancel_drag()}
   >
-    for machine in session.played.machines key machine.player { <Strip machine={machine}/> }
+    for machine in session.played.machines key machine.player {
+      <Strip machine={machine} pixels={@pixels}/>
+    }
     <Band class="in-view" ticks={camera.shown.ticks()} within={@whole}/>
     <Band class="playhead" ticks={playhead.ticks} within={@whole}/>
     if selection.patch is some(patch) { <Band class="patch" ticks={patch} within={@whole}/> }
@@ -123,6 +132,7 @@ view OverrunButtons() {
         "{name}, {session.recorded.describe(overrun.ticks)}"
       </button>
     }
+    <p class="key hint"><i class="over"></i><span>"Over the window"</span></p>
   </div>
 }
 
@@ -132,12 +142,20 @@ view WindowField() {
 
   <label class="window">
     "Rollback window"
-    <input type="number" min="1" max="60" value={edit @typed} on.input={session.set_window(@typed)}/>
+    <input
+      type="number"
+      min="1"
+      max="60"
+      value={edit @typed}
+      on.input={session.set_window(@typed)}
+    />
   </label>
-  <span class="hint">{if @typed == 1 { "tick." } else { "ticks." }}</span>
+  <span class="hint">
+    {if @typed == 1 { "tick." } else { "ticks." }}
+  </span>
 }
 
-view Strip(machine: Machine) {
+view Strip(machine: Machine, pixels: F64) {
   live length = session.recorded.length
 
   <svg
@@ -150,6 +168,11 @@ view Strip(machine: Machine) {
     for stripe in stripes(machine.rewinds, @length, stripe_count) {
       <rect class="heat-{stripe.level}" x={stripe.from} width={stripe.to - stripe.from} height="1"/>
     }
+    <path
+      class="over"
+      transform="scale({F64(@length) / pixels} 1)"
+      d={mark_path(session.overruns, machine.player, Frame { shown: @whole, pixels }, 0.5)}
+    />
   </svg>
 }
 

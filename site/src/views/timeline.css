@@ -28,4 +28,4 @@
 .legend .arc-key { border: 2px solid; border-bottom: 0; border-radius: 8px 8px 0 0 }
 .legend .recorded { border-width: 1px 1px 0; border-style: dashed }
 .unconfirmed-key { border-top: 1px solid #3c5478; background: #17233a }
-.cell-key { background: currentColor }
+.cell-key, .over { background: currentColor }

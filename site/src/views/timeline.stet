@@ -136,6 +136,7 @@ view Key() {
     for level in Severity.all { <li><i class="arc-key {level.name}"></i>{level.label}</li> }
     if session.added_delay > 0 { <li><i class="arc-key recorded"></i>"As recorded"</li> }
     <li><i class="unconfirmed-key"></i>"Unconfirmed"</li>
+    <li><i class="over"></i>"Over the window"</li>
     for shade in Shade.all {
       if shade == :lost and not @has_losses { continue }
       if shade == :before_log and not session.has_ticks_before_log { continue }
