@@ -11,6 +11,6 @@ main {
 .workbench { display: grid; grid-template-columns: minmax(0, 1fr); align-items: start; gap: 12px }
 
 @media (min-width: 1050px) {
-  .workbench { grid-template: auto 1fr / minmax(0, 1fr) 380px }
+  .workbench { grid-template: auto 1fr / minmax(0, 1fr) 410px }
   aside { position: sticky; top: 12px; grid-area: 1 / 2 / span 2 }
 }

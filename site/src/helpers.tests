@@ -64,6 +64,14 @@ pub const two_stalls_log = """
   5 Cy Ana B 200
   """
 
+// The log as it is, or backwards with a duplicate and a blank row.
+pub fn two_stalls(is_noisy: Bool) -> Text {
+  if not is_noisy { return two_stalls_log }
+  two_stalls_log.lines().reversed().join("\n") + "\n,,,,\n1 Bo Ana - 180"
+}
+
+pub const with_a_loss = two_stalls_log.replace("2 Cy Ana A 100", "2 Cy Ana A lost")
+
 pub fn open_with_window(text: Str, window: Int) -> BrowserTab {
   tab = open_log(text)
   set_window(tab, window)
@@ -86,6 +94,13 @@ pub fn go_to_tick(tab: BrowserTab, number: Int) {
   for _ in 0..(number - now).abs() {
     tab.press(if number < now { "left" } else { "right" })
   }
+}
+
+pub fn select(tab: BrowserTab, first: Int, last: Int) {
+  go_to_tick(tab, first)
+  tab.press("i")
+  go_to_tick(tab, last)
+  tab.press("o")
 }
 
 // The tick that's drawn at `x`, while the timeline shows a whole match of `length` ticks.

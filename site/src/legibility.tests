@@ -7,7 +7,7 @@ with test_tabs
 test "the train's table has commas in its Replayed column, as well as in its Rewinds" {
   tab = open_train()
   tab.click("Clear")
-  expect tab.texts(css("tbody tr"))[0] == "+0 0 ms 2,059 7,185 23"
+  expect tab.texts(css("tbody tr"))[0] == "+0 0 ms 2,059 7,185 23 848"
 }
 
 // Each count here runs into the thousands, and the deepest rewind goes back to tick 0.
@@ -35,6 +35,11 @@ test "every count has its commas" {
 
     if delay == "0" { expect longest_number(shown(tab, ".event")) == 3 }
   }
+}
+
+test "so has the advised delay" {
+  tab = open_log("rate 1000\n0 Bo Ana - 1242")
+  expect shown(tab, "#advice b") == "1,234 ticks (1,234 ms)"
 }
 
 // The most digits that come in a row.
@@ -74,7 +79,7 @@ test "nothing can be drawn over a figure or a depth label, and none is cut off, 
       expect not figures.any(figure => figure.overlaps(drawing))
     }
 
-    for part in [".depth:not(line)", ".gutter", "td", "html"] {
+    for part in [".depth:not(line)", ".gutter", "td", ".choices", "html"] {
       expect not tab.overflows_horizontally(css(part))
     }
   }

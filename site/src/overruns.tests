@@ -2,18 +2,10 @@
 import test_tabs { BrowserTab, css }
 import ./helpers {
   excerpt_log, go_to_tick, open_example, open_file, open_log, open_with_window, paste_log,
-  set_window, shown, totals, two_stalls_log,
+  set_window, shown, totals, two_stalls, two_stalls_log, with_a_loss,
 }
 
 with test_tabs
-
-// The log as it is, or backwards with a duplicate and a blank row.
-fn two_stalls(is_noisy: Bool) -> Text {
-  if not is_noisy { return two_stalls_log }
-  two_stalls_log.lines().reversed().join("\n") + "\n,,,,\n1 Bo Ana - 180"
-}
-
-const with_a_loss = two_stalls_log.replace("2 Cy Ana A 100", "2 Cy Ana A lost")
 
 // Whom the inspector blames on each tick up to 10, or a dash.
 fn blamed(tab: BrowserTab) -> Text {

@@ -89,6 +89,10 @@ pub fn has_arrived(feed: Feed, tick: Int, now: Int) -> Bool {
     and (tick < feed.start.tick or (feed.inputs[tick] is some(input) and input.arrival <= now))
 }
 
+pub fn never_arrives(feed: Feed, tick: Int) -> Bool {
+  feed.start.tick <= tick < feed.inputs.size and feed.inputs[tick] is none
+}
+
 // What the machine takes the player to have held on `tick`, as it runs tick `now`. That's the real
 // input if it has arrived. Otherwise it guesses that nothing changed since the tick before, or
 // falls back on the feed's first guess.

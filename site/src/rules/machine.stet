@@ -100,6 +100,9 @@ pub fn Machine.confirmed_at(self, tick: Size) -> Int? {
   @confirmations.get(tick)
 }
 
+// How many ticks are confirmed in the end.
+pub fn Machine.ever_confirmed(self) -> Size { @confirmations.size }
+
 // How many ticks the log has. The timeline may run on past them.
 pub fn Machine.tick_count(self) -> Size { @remotes[0].feed.inputs.size }
 

@@ -2,6 +2,7 @@
 // so that it can't share their mistakes.
 import random
 import ../logs/log { MatchLog, Packet }
+import ./span { Span }
 
 // Two to five players, whose inputs come early, late, twice or never, and are listed in any order.
 // It may be an excerpt, leave out a machine or a link, have links that begin later than others, or
@@ -47,6 +48,12 @@ pub fn messy_log(seed: Int) -> MatchLog {
 
 // A messy log is over too soon to fill a longer one.
 pub type ShortWindow = Int where 1 <= it <= 9
+
+// Any patch of a match that's `length` ticks long.
+pub fn some_patch(seed: Int, length: Int) -> Span {
+  var rng = random.new(seed)
+  Span.between(rng.below(length), rng.below(length))
+}
 
 // What happened on a machine in one tick. Ticks count from the log's first.
 pub data Turn {

@@ -19,6 +19,9 @@ pub live patch: Span? = if @drag is some(drag) and drag.end is some(end) {
   @chosen
 }
 
+// The patch, or the whole match if there's no patch.
+pub live scope: Span = @patch else Span { from: 0, to: session.recorded.length }
+
 // The recorded rewinds in the patch, or all of them if there's no patch.
 pub live rewinds = match @patch {
   some(ticks) => in_patch(session.recorded.rewinds(), ticks)

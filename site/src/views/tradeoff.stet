@@ -1,17 +1,19 @@
 // What each amount of input delay would cost, and what it would save in the selected patch.
 import fields
 import extra/data_table
+import ../rules/advice { advise, over_by_delay }
 import ../rules/cost { Cost, cost_by_delay }
 import ../rules/delay { Delay, max_delay }
 import ../state/camera
 import ../state/selection
 import ../state/session
 
-data Choice { delay: Delay, lag: Text, rewinds: Int, replayed: Int, deepest: Int }
+data Choice { delay: Delay, lag: Text, rewinds: Int, replayed: Int, deepest: Int, over: Int }
 
 Choice is fields.Fields
 
 live costs = cost_by_delay(selection.rewinds)
+live ticks_over = over_by_delay(session.recorded, session.rollback_window, selection.scope)
 
 fn lag(ticks: Int) -> Text {
   ms = session.recorded.milliseconds(ticks).round().to_int() else panic("a log's length is limited")
@@ -20,7 +22,7 @@ fn lag(ticks: Int) -> Text {
 
 fn choice_of(ticks: Delay) -> Choice {
   Cost { rewinds, replayed, deepest } = @costs[ticks]
-  Choice { delay: ticks, lag: lag(ticks), rewinds, replayed, deepest }
+  Choice { delay: ticks, lag: lag(ticks), rewinds, replayed, deepest, over: @ticks_over[ticks] }
 }
 
 pub view Tradeoff() {
@@ -39,10 +41,12 @@ pub view Tradeoff() {
       />
     </label>
     <Choices/>
+    <p id="advice" role="status"><WindowAdvice/></p>
     <p id="outcome" role="status"><Outcome/></p>
     <p class="hint">
       "This counts every machine's rewinds that go back into these ticks. "
-      "It assumes that players press the same buttons at the same times."
+      "Over adds up each machine's ticks over the window. "
+      "Both assume that players press the same buttons at the same times."
     </p>
   </section>
 }
@@ -72,6 +76,7 @@ view Choices() {
     data_table.column("rewinds", "Rewinds", sortable: false),
     data_table.column("replayed", "Replayed", sortable: false, numeric: true),
     data_table.column("deepest", "Deepest", sortable: false, numeric: true),
+    data_table.column("over", "Over", sortable: false, numeric: true),
   ]
   live choices = List.filled_by(max_delay + 1, ticks => choice_of(Delay(ticks)))
   live table = data_table.table(@choices, choice => "{choice.delay}", @columns)
@@ -89,6 +94,7 @@ view Choices() {
         />
         "replayed" => "{choice.replayed.with_commas()}"
         "deepest" => "{choice.deepest.with_commas()}"
+        "over" => "{choice.over.with_commas()}"
         else => "{@table.cell_text(choice, field)}"
       }
     }
@@ -112,6 +118,23 @@ view Bar(amount: Int, most: Int, text: Str, ...span) {
     <span>{text}</span>
     <span class="bar"></span>
   </span>
+}
+
+view WindowAdvice() {
+  live game = session.recorded
+
+  match advise(@game, session.rollback_window, selection.scope) {
+    :least_delay(0) => "These ticks stay within the window."
+    :least_delay(ticks) => {
+      "Staying within the window here takes "
+      <b>"{ticks.with_noun("tick", "ticks")} ({lag(ticks)})"</b>
+      " of delay."
+    }
+    :hopeless(loss) => {
+      "No delay keeps these ticks within the window: tick {@game.number(loss.tick)} "
+      "from {@game.players[loss.from]} never reaches {@game.players[loss.to]}."
+    }
+  }
 }
 
 view Outcome() {

@@ -1,5 +1,8 @@
 import test_tabs { BrowserTab, css }
-import ../helpers { arcs_drawn, excerpt_log, go_to_tick, open_example, open_log, paste_log }
+import ../helpers {
+  arcs_drawn, excerpt_log, open_example, open_log, open_with_window, paste_log, select, set_window,
+  shown, two_stalls, two_stalls_log, with_a_loss,
+}
 
 with test_tabs
 
@@ -10,8 +13,9 @@ test "the table has each delay's lag, rewinds, replayed ticks and deepest rewind
   tab = open_example()
   expect tab.texts(css("#scope")) == ["In the whole match"]
   expect tab.texts(css("tbody tr")) == [
-    "+0 0 ms 5 12 5", "+1 20 ms 3 7 4", "+2 40 ms 2 4 3", "+3 60 ms 1 2 2", "+4 80 ms 1 1 1",
-    "+5 100 ms 0 0 0", "+6 120 ms 0 0 0", "+7 140 ms 0 0 0", "+8 160 ms 0 0 0",
+    "+0 0 ms 5 12 5 0", "+1 20 ms 3 7 4 0", "+2 40 ms 2 4 3 0", "+3 60 ms 1 2 2 0",
+    "+4 80 ms 1 1 1 0", "+5 100 ms 0 0 0 0", "+6 120 ms 0 0 0 0", "+7 140 ms 0 0 0 0",
+    "+8 160 ms 0 0 0 0",
   ]
   expect (tab.attribute(css(".rewinds", text: "3"), "style") else "").contains(" 60%")
   expect (tab.attribute(css(".lag", text: "40 ms"), "style") else "").contains(" 25%")
@@ -22,7 +26,8 @@ test "the table has each delay's lag, rewinds, replayed ticks and deepest rewind
 test "a patch counts just the rewinds that go back into it" {
   tab = open_example()
   tab.click("ticks 1–3")
-  expect tab.texts(css("tbody tr"))[..3] == ["+0 0 ms 2 3 2", "+1 20 ms 1 1 1", "+2 40 ms 0 0 0"]
+  expect tab.texts(css("tbody tr"))[..3]
+    == ["+0 0 ms 2 3 2 0", "+1 20 ms 1 1 1 0", "+2 40 ms 0 0 0 0"]
   tab.type("Added delay", "1")
   expect outcome(tab)
     == "Every press would show 20 ms later. In return, rewinds go from 2 to 1, and replayed ticks from 3 to 1."
@@ -32,9 +37,9 @@ test "a patch counts just the rewinds that go back into it" {
   tab.scroll_by(css("#stage"), 5000.0, 0.0)
   tab.click("Use ticks in view")
   expect tab.texts(css("#scope")) == ["In ticks 6–11"]
-  expect tab.texts(css("tbody tr"))[0] == "+0 0 ms 2 4 3"
+  expect tab.texts(css("tbody tr"))[0] == "+0 0 ms 2 4 3 0"
   tab.click("Clear")
-  expect tab.texts(css("tbody tr"))[0] == "+0 0 ms 5 12 5"
+  expect tab.texts(css("tbody tr"))[0] == "+0 0 ms 5 12 5 0"
 }
 
 test "trying a delay redraws the match, over the arcs that it had" {
@@ -61,13 +66,6 @@ test "another match starts with no delay and no patch" {
 
 const calm = "There are no rewinds here to remove."
 const only_replayed = "These ticks are replayed only by rewinds that go back before them."
-
-fn select(tab: BrowserTab, first: Int, last: Int) {
-  go_to_tick(tab, first)
-  tab.press("i")
-  go_to_tick(tab, last)
-  tab.press("o")
-}
 
 test "the middle of a deep rewind has no rewinds of its own, but isn't called calm" {
   tab = open_log(excerpt_log)
@@ -99,4 +97,56 @@ test "a patch is called calm just if none of it was replayed as recorded" {
       expect outcome(tab).starts_with("Every press would show 200 ms later. {expected}")
     }
   }
+}
+
+const within = "These ticks stay within the window."
+
+fn takes(delay: Str) -> Text { "Staying within the window here takes {delay} of delay." }
+
+// The Over column from +0 down, and what's said below it.
+fn over(tab: BrowserTab) -> (Text, Text) {
+  (tab.texts(css(".choices td:last-child")).join(" "), shown(tab, "#advice"))
+}
+
+test "the Over column and the advice follow the window, whichever row is picked" {
+  tab = open_log(two_stalls(each(false, true)))
+  expect over(tab) == ("0 0 0 0 0 0 0 0 0", within)
+  set_window(tab, 5)
+  expect over(tab) == ("0 0 0 0 0 0 0 0 0", within)
+  set_window(tab, 4)
+  expect over(tab) == ("2 0 0 0 0 0 0 0 0", takes("1 tick (20 ms)"))
+  set_window(tab, 1)
+  expect over(tab) == ("8 6 4 2 0 0 0 0 0", takes("4 ticks (80 ms)"))
+  set_window(tab, 2)
+  for delay in ["0", "1", "8"] {
+    tab.type("Added delay", delay)
+    expect over(tab) == ("6 4 2 0 0 0 0 0 0", takes("3 ticks (60 ms)"))
+  }
+}
+
+test "they count just the selected ticks" {
+  tab = open_with_window(two_stalls_log, 2)
+  tab.click("Ana, ticks 7–9")
+  expect over(tab) == ("4 2 1 0 0 0 0 0 0", takes("3 ticks (60 ms)"))
+  select(tab, 8, 9)
+  expect over(tab) == ("2 1 0 0 0 0 0 0 0", takes("2 ticks (40 ms)"))
+  select(tab, 6, 6)
+  expect over(tab) == ("0 0 0 0 0 0 0 0 0", within)
+}
+
+test "no delay makes up for a lost input, once it's a window old" {
+  tab = open_with_window(with_a_loss, 2)
+  hopeless = "No delay keeps these ticks within the window: tick 2 from Cy never reaches Ana."
+  expect over(tab) == ("8 8 8 7 7 7 7 7 7", hopeless)
+  select(tab, 9, 10)
+  expect over(tab) == ("2 2 2 2 2 2 2 2 2", hopeless)
+  select(tab, 0, 3)
+  expect over(tab) == ("1 1 1 0 0 0 0 0 0", takes("3 ticks (60 ms)"))
+}
+
+test "an excerpt's advice leaves out what came before it, and has the log's tick numbers" {
+  tab = open_with_window(excerpt_log, 2)
+  expect over(tab) == ("3 0 0 0 0 0 0 0 0", takes("1 tick (20 ms)"))
+  paste_log(tab, excerpt_log.replace("A 2070", "A lost"))
+  expect shown(tab, "#advice").ends_with(": tick 101 from Bo never reaches Ana.")
 }
