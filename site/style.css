@@ -53,6 +53,17 @@ h2 { margin: 0; font-size: 1rem }
 .legend li { display: flex; align-items: center; gap: 5px; margin: 0 }
 .legend i { width: 12px; height: 10px; border-radius: 2px }
 
+/* A table of figures, tight enough for six columns on a phone. */
+.figures table { width: 100%; min-width: 0 }
+.figures th, .figures td { height: 29px; padding: 0 3px; font-size: 0.85rem; white-space: nowrap }
+.figures tr { --row-background: var(--panel) }
+.figures th { background: var(--panel) }
+
+@media (max-width: 420px) {
+  .figures th { font-size: 0.72rem; white-space: normal }
+  .figures td { font-size: 0.78rem }
+}
+
 .playhead {
   inset-block: 0;
   background: #7cc4ff30;

@@ -8,7 +8,7 @@ main {
   background: none;
 }
 
-.workbench { display: grid; grid-template-columns: minmax(0, 1fr); align-items: start; gap: 12px }
+.workbench, aside { display: grid; grid-template-columns: minmax(0, 1fr); align-items: start; gap: 12px }
 
 @media (min-width: 1050px) {
   .workbench { grid-template: auto 1fr / minmax(0, 1fr) 410px }

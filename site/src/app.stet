@@ -3,6 +3,7 @@ import widgets/tooltips
 import ./state/commands
 import ./views/help { Help }
 import ./views/inspector { Inspector }
+import ./views/link_table { LinkTable }
 import ./views/log_dialog { LogDialog }
 import ./views/masthead { Masthead }
 import ./views/overview { Overview }
@@ -20,7 +21,7 @@ view Page() {
     <Overview/>
     <div class="workbench">
       <Timeline/>
-      <aside><Tradeoff/></aside>
+      <aside><Tradeoff/><LinkTable/></aside>
       <Inspector/>
     </div>
     if log_dialog.is_open { <LogDialog/> }

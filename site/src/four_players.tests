@@ -68,14 +68,14 @@ test "the totals, the rough patches and the delay table count all four machines"
   for delay in ["0", "2"] {
     tab.type("Added delay", delay)
     expect tab.texts(css(".rough")) == ["ticks 5–7", "ticks 0–2"]
-    expect tab.texts(css("tbody tr"))[..3]
+    expect tab.texts(css(".choices tbody tr"))[..3]
       == ["+0 0 ms 5 13 5 0", "+1 100 ms 3 8 4 0", "+2 200 ms 2 5 3 0"]
   }
 
   expect tab.texts(css(".totals li")).join(", ")
     == "4 late inputs, 3 guessed wrong, 2 rewinds, 5 ticks replayed, 0 overruns, 0 ticks over the window, with 2 ticks of added delay"
   tab.click("ticks 5–7")
-  expect tab.texts(css("tbody tr"))[..3]
+  expect tab.texts(css(".choices tbody tr"))[..3]
     == ["+0 0 ms 3 7 4 0", "+1 100 ms 2 4 3 0", "+2 200 ms 1 2 2 0"]
   expect tab.texts(css("#now")) == ["Tick 9"]
 }

@@ -7,7 +7,7 @@ with test_tabs
 test "the train's table has commas in its Replayed column, as well as in its Rewinds" {
   tab = open_train()
   tab.click("Clear")
-  expect tab.texts(css("tbody tr"))[0] == "+0 0 ms 2,059 7,185 23 848"
+  expect tab.texts(css(".choices tbody tr"))[0] == "+0 0 ms 2,059 7,185 23 848"
 }
 
 // Each count here runs into the thousands, and the deepest rewind goes back to tick 0.
@@ -57,7 +57,8 @@ test "the train's bar for 481 rewinds doesn't cut through its number" {
   tab = open_train()
   tab.click("Clear")
   number = tab.bounding_box(css("td span:not(:has(*))", text: "481"))
-  expect not tab.bounding_box(css("tbody tr:nth-child(4) td:nth-child(3) .bar")).overlaps(number)
+  expect not tab.bounding_box(css(".choices tbody tr:nth-child(4) td:nth-child(3) .bar"))
+    .overlaps(number)
 }
 
 test "the train's deepest arcs don't run over the depth labels" {
@@ -79,7 +80,7 @@ test "nothing can be drawn over a figure or a depth label, and none is cut off, 
       expect not figures.any(figure => figure.overlaps(drawing))
     }
 
-    for part in [".depth:not(line)", ".gutter", "td", ".choices", "html"] {
+    for part in [".depth:not(line)", ".gutter", "td", ".figures", "html"] {
       expect not tab.overflows_horizontally(css(part))
     }
   }

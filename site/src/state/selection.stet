@@ -21,6 +21,7 @@ pub live patch: Span? = if @drag is some(drag) and drag.end is some(end) {
 
 // The patch, or the whole match if there's no patch.
 pub live scope: Span = @patch else Span { from: 0, to: session.recorded.length }
+pub live scope_name: Text = @patch.map(ticks => session.recorded.describe(ticks)) else "the whole match"
 
 // The recorded rewinds in the patch, or all of them if there's no patch.
 pub live rewinds = match @patch {

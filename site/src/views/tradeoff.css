@@ -7,16 +7,8 @@ input { width: 100% }
 #advice { min-height: 2lh; margin: 0; overflow-wrap: anywhere }
 #outcome b, #advice b { white-space: nowrap }
 
-.choices :global(table) { width: 100%; min-width: 0 }
-.choices :global(th), .choices :global(td) { height: 29px; padding: 0 3px; font-size: 0.85rem; white-space: nowrap }
-.choices :global(tr) { --row-background: var(--panel); position: relative }
+.choices :global(tr) { position: relative }
 .choices :global(tr:has([aria-pressed="true"])) { --row-background: #22314d; font-weight: 700 }
-.choices :global(th) { background: var(--panel) }
-
-@media (max-width: 420px) {
-  .choices :global(th) { font-size: 0.72rem; white-space: normal }
-  .choices :global(td) { font-size: 0.78rem }
-}
 
 /* A row's button covers the whole row. */
 .try::after { content: ""; position: absolute; inset: 0 }

@@ -53,13 +53,7 @@ pub view Tradeoff() {
 
 view Scope() {
   <div class="scope">
-    <b id="scope">
-      if selection.patch is some(patch) {
-        "In {session.recorded.describe(patch)}"
-      } else {
-        "In the whole match"
-      }
-    </b>
+    <b id="scope">"In {selection.scope_name}"</b>
     <button class="small" on.click={selection.select(camera.shown.ticks())}>
       "Use ticks in view"
     </button>
@@ -81,7 +75,7 @@ view Choices() {
   live choices = List.filled_by(max_delay + 1, ticks => choice_of(Delay(ticks)))
   live table = data_table.table(@choices, choice => "{choice.delay}", @columns)
 
-  <data_table.Table class="choices" table={@table} label="Each delay" cards={false}>
+  <data_table.Table class="figures choices" table={@table} label="Each delay" cards={false}>
     view cell(choice, field) {
       match field {
         "delay" => <TryButton ticks={choice.delay}/>

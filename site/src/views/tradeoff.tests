@@ -12,7 +12,7 @@ fn outcome(tab: BrowserTab) -> Text { tab.texts(css("#outcome"))[0] }
 test "the table has each delay's lag, rewinds, replayed ticks and deepest rewind" {
   tab = open_example()
   expect tab.texts(css("#scope")) == ["In the whole match"]
-  expect tab.texts(css("tbody tr")) == [
+  expect tab.texts(css(".choices tbody tr")) == [
     "+0 0 ms 5 12 5 0", "+1 20 ms 3 7 4 0", "+2 40 ms 2 4 3 0", "+3 60 ms 1 2 2 0",
     "+4 80 ms 1 1 1 0", "+5 100 ms 0 0 0 0", "+6 120 ms 0 0 0 0", "+7 140 ms 0 0 0 0",
     "+8 160 ms 0 0 0 0",
@@ -26,7 +26,7 @@ test "the table has each delay's lag, rewinds, replayed ticks and deepest rewind
 test "a patch counts just the rewinds that go back into it" {
   tab = open_example()
   tab.click("ticks 1–3")
-  expect tab.texts(css("tbody tr"))[..3]
+  expect tab.texts(css(".choices tbody tr"))[..3]
     == ["+0 0 ms 2 3 2 0", "+1 20 ms 1 1 1 0", "+2 40 ms 0 0 0 0"]
   tab.type("Added delay", "1")
   expect outcome(tab)
@@ -37,9 +37,9 @@ test "a patch counts just the rewinds that go back into it" {
   tab.scroll_by(css("#stage"), 5000.0, 0.0)
   tab.click("Use ticks in view")
   expect tab.texts(css("#scope")) == ["In ticks 6–11"]
-  expect tab.texts(css("tbody tr"))[0] == "+0 0 ms 2 4 3 0"
+  expect tab.texts(css(".choices tbody tr"))[0] == "+0 0 ms 2 4 3 0"
   tab.click("Clear")
-  expect tab.texts(css("tbody tr"))[0] == "+0 0 ms 5 12 5 0"
+  expect tab.texts(css(".choices tbody tr"))[0] == "+0 0 ms 5 12 5 0"
 }
 
 test "trying a delay redraws the match, over the arcs that it had" {
