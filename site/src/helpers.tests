@@ -46,8 +46,8 @@ pub const excerpt_log = """
   102 Ana Bo  X 2050
   """
 
-// A tick lasts 20 ms, and the timeline runs to tick 10. Bo's ticks 1 to 5 are all in hand at tick 6.
-// Cy's 0 and 1 are a tick late, 2 to 4 are in hand at tick 5, and 5 is at tick 10.
+// A tick lasts 20 ms, and the timeline runs to tick 10. Bo's ticks 1 to 5 are all in hand at
+// tick 6. Cy's 0 and 1 are a tick late, 2 to 4 are in hand at tick 5, and 5 is at tick 10.
 pub const two_stalls_log = """
   rate 50
   0 Bo Ana - 0

@@ -1,10 +1,8 @@
 // How each link did in some ticks. A link is what one player sends to one machine.
-import ./feed { never_arrives }
 import ./game { Game }
-import ./lateness { Lateness, lateness_of }
-import ./machine { Machine }
+import ./lateness { Lateness, LatenessIndex }
 import ./span { Span }
-import ./window { RollbackWindow, ticks_to_blame }
+import ./window { RollbackWindow, blame_before }
 
 // `from` and `to` are players.
 pub data LinkFigures {
@@ -15,29 +13,40 @@ pub data LinkFigures {
   to_blame: Int,
 }
 
-// The most blamed comes first, with ties by sender and then by machine.
-pub fn link_figures(game: Game, window: RollbackWindow, ticks: Span) -> List<LinkFigures> {
-  var links = List<LinkFigures>()
-  for machine in game.machines {
-    for row in 0..machine.remotes.size { links.push(figures_of(machine, row, window, ticks)) }
-  }
-
-  links.sort_by(link => (-link.to_blame, link.from, link.to))
-  links
+// What's worked out once for a link, so that its figures for any patch are quick to find.
+pub type LinkIndex {
+  from: Size,
+  to: Size,
+  first_tick: Size,
+  end_tick: Size,
+  lateness: LatenessIndex,
+  blame_before: List<Size>,
 }
 
-fn figures_of(machine: Machine, row: Size, window: RollbackWindow, ticks: Span) -> LinkFigures {
-  remote = machine.remotes[row]
-  var never_arrived = 0
-  for tick in max(ticks.from, machine.ever_confirmed())..ticks.to {
-    if never_arrives(remote.feed, tick) { never_arrived += 1 }
-  }
-
-  LinkFigures {
+pub fn index_links(game: Game, window: RollbackWindow) -> List<LinkIndex> {
+  game.machines.flat_map(machine => machine.remotes.map(remote => LinkIndex {
     from: remote.player,
     to: machine.player,
-    lateness: lateness_of(remote.feed, ticks),
-    never_arrived,
-    to_blame: ticks_to_blame(machine, row, window, ticks),
+    first_tick: remote.feed.start.tick,
+    end_tick: remote.feed.inputs.size,
+    lateness: LatenessIndex(remote.feed),
+    blame_before: blame_before(remote.feed, window, game.length),
+  }))
+}
+
+fn LinkIndex.figures(self, ticks: Span) -> LinkFigures {
+  (arrived, lateness) = @lateness.arrivals_in(ticks)
+  sent = max(min(ticks.to, @end_tick) - max(ticks.from, @first_tick), 0)
+  LinkFigures {
+    from: @from,
+    to: @to,
+    lateness,
+    never_arrived: sent - arrived,
+    to_blame: @blame_before[ticks.to] - @blame_before[ticks.from],
   }
+}
+
+// The most blamed comes first, with ties by sender and then by machine.
+pub fn link_figures(links: [LinkIndex], ticks: Span) -> List<LinkFigures> {
+  links.map(link => link.figures(ticks)).sorted_by(it => (-it.to_blame, it.from, it.to))
 }

@@ -40,5 +40,6 @@ test "each link's figures are those that a plain machine sees" (
     }
   }
 
-  expect link_figures(game, window, ticks) == expected.sorted_by(link => -link.to_blame)
+  expect link_figures(index_links(game, window), ticks)
+    == expected.sorted_by(link => -link.to_blame)
 }

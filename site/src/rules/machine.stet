@@ -95,7 +95,9 @@ pub fn Machine.confirmed(self, now: Int) -> Size {
 
 // When a tick is confirmed, if it ever is.
 pub fn Machine.confirmed_at(self, tick: Size) -> Int? {
-  claim every now: Int { (result is some(time) and time <= now) == is_complete(@remotes, tick, now) }
+  claim every now: Int {
+    (result is some(time) and time <= now) == is_complete(@remotes, tick, now)
+  }
 
   @confirmations.get(tick)
 }
@@ -106,7 +108,8 @@ pub fn Machine.ever_confirmed(self) -> Size { @confirmations.size }
 // How many ticks the log has. The timeline may run on past them.
 pub fn Machine.tick_count(self) -> Size { @remotes[0].feed.inputs.size }
 
-// How many of the ticks that it has run aren't confirmed, or 0 once it has confirmed the log's last.
+// How many of the ticks that it has run aren't confirmed, or 0 once it has confirmed the log's
+// last.
 pub fn Machine.unconfirmed(self, now: Size) -> Int {
   confirmed = @confirmed(now)
   if confirmed == @tick_count() { 0 } else { now + 1 - confirmed }

@@ -29,8 +29,8 @@ fn runs_over(machine: Machine, window: RollbackWindow, length: Size) -> List<Spa
 
 pub fn total_ticks(overruns: [Overrun]) -> Int { overruns.sum(overrun => overrun.ticks.size()) }
 
-// Up to `most` of the longest. Ties go to the earlier, and then by the machine's name, since players
-// are numbered in that order.
+// Up to `most` of the longest. Ties go to the earlier, and then by the machine's name, since
+// players are numbered in that order.
 pub fn longest(overruns: [Overrun], most: Size) -> List<Overrun> {
   var ranked = overruns.sorted_by(it => (it.ticks.from - it.ticks.to, it.ticks.from, it.player))
   ranked.truncate(most)

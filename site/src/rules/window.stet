@@ -1,7 +1,6 @@
 // A game can only rewind so far. These say when a machine would have to freeze, and who's to blame.
 import ./feed { Feed, has_arrived }
 import ./machine { Machine }
-import ./span { Span }
 
 pub type RollbackWindow = Int where 1 <= it <= 60, "The window has to be from 1 to 60 ticks."
 
@@ -29,21 +28,18 @@ pub fn delay_needed(machine: Machine, window: RollbackWindow, now: Size) -> Size
   max(time - now, 0)
 }
 
-// On how many of these ticks one of a machine's other players is to blame.
-pub fn ticks_to_blame(machine: Machine, row: Size, window: RollbackWindow, ticks: Span) -> Int {
-  require row < machine.remotes.size
-  claim result == range_list(ticks.from, ticks.to)
-    .count(now => holds_up(machine.remotes[row].feed, window, now, 0))
-
-  feed = machine.remotes[row].feed
-  var awaited = machine.confirmed(ticks.from), count = 0
-  for now in ticks.from..ticks.to {
+// For each tick up to `length`, on how many earlier ones this feed is to blame.
+pub fn blame_before(feed: Feed, window: RollbackWindow, length: Size) -> List<Size> {
+  var totals: List<Size> = [0]
+  var awaited = 0
+  for now in 0..length {
     while has_arrived(feed, awaited, now) { awaited += 1 }
 
-    if awaited < feed.inputs.size and awaited <= now - window { count += 1 }
+    is_to_blame = awaited < feed.inputs.size and awaited <= now - window
+    totals.push(totals[now] + Int(is_to_blame))
   }
 
-  count
+  totals
 }
 
 // The players who keep a machine over the window on tick `now`.
@@ -54,10 +50,13 @@ pub fn held_up_by(machine: Machine, window: RollbackWindow, now: Size) -> List<S
     }
   }
 
+  confirmed = machine.confirmed(now)
   var players = List<Size>()
-  for row, remote in machine.remotes {
-    if ticks_to_blame(machine, row, window, Span.between(now, now)) > 0 {
+  for remote in machine.remotes {
+    for tick in confirmed..min(now - window + 1, machine.tick_count()) {
+      if has_arrived(remote.feed, tick, now) { continue }
       players.push(remote.player)
+      break
     }
   }
 

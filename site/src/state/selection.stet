@@ -21,22 +21,25 @@ pub live patch: Span? = if @drag is some(drag) and drag.end is some(end) {
 
 // The patch, or the whole match if there's no patch.
 pub live scope: Span = @patch else Span { from: 0, to: session.recorded.length }
-pub live scope_name: Text = @patch.map(ticks => session.recorded.describe(ticks)) else "the whole match"
+
+pub live scope_name: Text =
+  @patch.map(ticks => session.recorded.describe(ticks)) else "the whole match"
+
+live all_rewinds = session.recorded.rewinds()
 
 // The recorded rewinds in the patch, or all of them if there's no patch.
 pub live rewinds = match @patch {
-  some(ticks) => in_patch(session.recorded.rewinds(), ticks)
-  none => session.recorded.rewinds()
+  some(ticks) => in_patch(@all_rewinds, ticks)
+  none => @all_rewinds
 }
 
 // Whether there's a patch, and any recorded rewind replays some of it.
-pub live is_replayed = @patch is some(ticks) and replays_some_of(session.recorded.rewinds(), ticks)
+pub live is_replayed = @patch is some(ticks) and replays_some_of(@all_rewinds, ticks)
 
 // A click selects two seconds, or a quarter of a short match.
 live usual_size: Size = min(2 * session.recorded.rate, session.recorded.length.ceil_div(4))
 
-pub live roughest =
-  rough_patches(session.recorded.rewinds(), session.recorded.length, @usual_size, 5)
+pub live roughest = rough_patches(@all_rewinds, session.recorded.length, @usual_size, 5)
 
 pub live longest_overruns = longest(session.overruns, 5)
 

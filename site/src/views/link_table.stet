@@ -2,12 +2,12 @@
 import fields
 import extra/data_table
 import ../logs/log { max_players }
-import ../rules/link_figures { LinkFigures, link_figures }
+import ../rules/link_figures { LinkFigures, index_links, link_figures }
 import ../state/selection
 import ../state/session
 
 data LinkRow {
-  id: Text,
+  place: Int,
   link: Text,
   median: Text,
   percentile_99: Text,
@@ -20,11 +20,13 @@ LinkRow is fields.Fields
 
 const one_page = data_table.Query { page_size: max_players * (max_players - 1) }
 
+live indexes = index_links(session.played, session.rollback_window)
+
 fn figure(ticks: Size?) -> Text { ticks.map(count => count.with_commas()) else "–" }
 
-fn row_of(figures: LinkFigures) -> LinkRow {
+fn row_of(place: Int, figures: LinkFigures) -> LinkRow {
   LinkRow {
-    id: "{figures.from} to {figures.to}",
+    place,
     link: "{session.recorded.players[figures.from]} to {session.recorded.players[figures.to]}",
     median: figure(figures.lateness?.median),
     percentile_99: figure(figures.lateness?.percentile_99),
@@ -43,9 +45,11 @@ pub view LinkTable() {
     data_table.column("never_arrived", "Never arrived", sortable: false, numeric: true),
     data_table.column("to_blame", "Ticks to blame", sortable: false, numeric: true),
   ]
-  live rows =
-    link_figures(session.played, session.rollback_window, selection.scope).map(link => row_of(link))
-  live table = data_table.table(@rows, row => row.id, @columns, query: one_page)
+  live ranked = link_figures(@indexes, selection.scope)
+
+  // A row is known by its place, since moving rows about at each step of a drag is slow.
+  live rows = List.filled_by(@ranked.size, place => row_of(place, @ranked[place]))
+  live table = data_table.table(@rows, row => "{row.place}", @columns, query: one_page)
 
   <section class="panel" aria-label="Links">
     <h2>"Whose link did it?"</h2>

@@ -76,7 +76,11 @@ pub view Totals() {
     <Total count={@cost.rewinds} one="rewind" many="rewinds"/>
     <Total count={@cost.replayed} one="tick replayed" many="ticks replayed"/>
     <Total count={session.overruns.size} one="overrun" many="overruns"/>
-    <Total count={total_ticks(session.overruns)} one="tick over the window" many="ticks over the window"/>
+    <Total
+      count={total_ticks(session.overruns)}
+      one="tick over the window"
+      many="ticks over the window"
+    />
     if @missing > 0 {
       <Total count={@missing} one="input never arrived" many="inputs never arrived"/>
     }
