@@ -184,3 +184,30 @@ test "the last tick of thirty minutes has a mark that can be seen, even on a pho
     }
   }
 }
+
+test "the one outage in ten quiet minutes is found, with its cause and its cure" {
+  set_time_limit(120s)
+  var text = "rate 50\n"
+  for tick in 0..30_000 {
+    usual = 20 * tick + 50
+    text.add("{tick} Ana Bo - {usual}\n")
+    text.add("{tick} Bo Ana - {if 20_000 <= tick <= 20_039 { 400_850 } else { usual }}\n")
+  }
+
+  tab = open_file(text)
+  expect totals(tab).ends_with("0 rewinds, 0 ticks replayed, 1 overrun, 35 ticks over the window")
+  expect shown(tab, "#scope, #advice")
+    == "In the whole match | Staying within the window here takes 35 ticks (700 ms) of delay."
+  expect tab.texts(css(".choices td:last-child")).join(" ") == "35 34 33 32 31 30 29 28 27"
+  expect tab.texts(css(".links tbody tr")) == ["Bo to Ana 3 3 43 0 35", "Ana to Bo 3 3 3 0 0"]
+  expect tab.texts(css(".axis span")) == ["0:00", "2:00", "4:00", "6:00", "8:00", "10:00"]
+
+  strip = tab.bounding_box(css(".strip:nth-of-type(1)"))
+  mark = tab.bounding_box(css(".strip:nth-of-type(1) .over"))
+  expect mark.width > 3.5 and mark.height > 10.0
+  expect (mark.x + mark.width / 2.0 - strip.x - strip.width * 20_025.0 / 30_003.0).abs() < 1.0
+
+  tab.click("Ana, ticks 20008–20042")
+  expect shown(tab, "#shown, #scope, #now")
+    == "Showing ticks 19996–20046 | In ticks 20000–20042 | Tick 20008"
+}
