@@ -18,6 +18,11 @@ pub view Help() {
         "A tick is " <b>"confirmed"</b>
         " once every player's inputs up to it have arrived. No rewind can reach it after that."
       </p>
+      <p>
+        "A machine that's still waiting for an input as old as the " <b>"rollback window"</b>
+        " is over it, and a real game would freeze. An unbroken run of such ticks is an "
+        <b>"overrun"</b> "."
+      </p>
       <shortcuts.Sheet commands={commands.all}/>
       <button on.click={commands.close_help()}>"Close"</button>
     </div>
