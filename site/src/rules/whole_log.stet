@@ -7,6 +7,7 @@ import ./links { Link, is_feed_of, is_logged }
 import ./machine { Machine, feeds_settle_the_machine }
 import ./rewinds { Rewind, surprises }
 import ./snapshot { snapshot_of }
+import ./window { holds_up }
 
 // Whether some line of the log has brought the input for `tick` by the start of tick `now`. These
 // are the log's own tick numbers.
@@ -150,6 +151,34 @@ pub proof fn waits_only_within_the_log(log: MatchLog, game: Game, index: Size, n
   spec seen = snapshot_of(game.machines[index], now)
   claim seen.waiting_for.is_empty() or game.first_tick + seen.confirmed < log.end_tick()
   claim seen.is_finished == (game.first_tick + seen.confirmed == log.end_tick())
+}
+
+// A player is to blame just when the log has yet to bring one of their inputs that's a window old,
+// counting from where their link begins, and up to the log's last tick.
+pub proof fn blames_what_the_lines_left_out(
+  log: MatchLog,
+  game: Game,
+  index: Size,
+  row: Size,
+  window: Int,
+  now: Int,
+) {
+  require game.is_rebuilt_from(log)
+  require index < game.machines.size and row < game.machines[index].remotes.size
+
+  spec remote = game.machines[index].remotes[row]
+  spec link = (game.players[remote.player], game.players[game.machines[index].player])
+  claim holds_up(remote.feed, window, now, 0) == any tick in 0..log.end_tick() - game.first_tick {
+    tick <= now - window
+      and not is_in_hand(log, link, game.first_tick + tick, game.first_tick + now)
+  }
+
+  prove every tick in 0..remote.feed.inputs.size {
+    has_arrived(remote.feed, tick, now)
+      == is_in_hand(log, link, game.first_tick + tick, game.first_tick + now)
+  } by {
+    arrives_with_its_first_line(remote.feed, log, game.first_tick, link, tick, now)
+  }
 }
 
 proof fn arrives_with_its_first_line(

@@ -1,6 +1,6 @@
 // A game can only rewind so far. These say when a machine would have to freeze, and who's to blame.
 import ./feed { Feed, has_arrived }
-import ./machine { Machine }
+import ./machine { Machine, is_complete }
 
 pub type RollbackWindow = Int where 1 <= it <= 60, "The window has to be from 1 to 60 ticks."
 
@@ -8,12 +8,22 @@ pub type RollbackWindow = Int where 1 <= it <= 60, "The window has to be from 1 
 // `delay` brings every input that much sooner, and may be more than the page lets anyone try.
 pub spec fn holds_up(feed: Feed, window: Int, now: Int, delay: Int) -> Bool {
   any tick in 0..feed.inputs.size {
-    tick <= now - window and not has_arrived(feed, tick, now + delay)
+    feed.start.tick <= tick <= now - window
+      and not (feed.inputs[tick] is some(input) and input.arrival - delay <= now)
   }
 }
 
 pub spec fn is_over(machine: Machine, window: Int, now: Int, delay: Int) -> Bool {
   any remote in machine.remotes { holds_up(remote.feed, window, now, delay) }
+}
+
+// On how many of the ticks in `from..to` a machine is over.
+pub spec fn ticks_over(machine: Machine, window: Int, from: Int, to: Int, delay: Int) -> Int {
+  range_list(from, to).count(now => is_over(machine, window, now, delay))
+}
+
+pub spec fn ticks_to_blame(feed: Feed, window: Int, from: Int, to: Int) -> Int {
+  range_list(from, to).count(now => holds_up(feed, window, now, 0))
 }
 
 // The least added delay that keeps a machine within the window on tick `now`, if any does.
@@ -24,18 +34,31 @@ pub fn delay_needed(machine: Machine, window: RollbackWindow, now: Size) -> Size
 
   due = min(now - window, machine.tick_count() - 1)
   if due < 0 { return 0 }
-  time = try machine.confirmed_at(due)
+  time = machine.confirmed_at(due) else {
+    prove not is_complete(machine.remotes, due, Int.max_value())
+    return none
+  }
+
+  prove is_complete(machine.remotes, due, time) and not is_complete(machine.remotes, due, time - 1)
   max(time - now, 0)
 }
 
 // For each tick up to `length`, on how many earlier ones this feed is to blame.
 pub fn blame_before(feed: Feed, window: RollbackWindow, length: Size) -> List<Size> {
+  claim result.size == length + 1
+  claim every end, total in result { total == ticks_to_blame(feed, window, 0, end) }
+
   var totals: List<Size> = [0]
   var awaited = 0
   for now in 0..length {
+    invariant totals.size == now + 1
+    invariant every end, total in totals { total == ticks_to_blame(feed, window, 0, end) }
+    invariant awaited >= 0 and every tick in 0..awaited { has_arrived(feed, tick, now) }
+
     while has_arrived(feed, awaited, now) { awaited += 1 }
 
     is_to_blame = awaited < feed.inputs.size and awaited <= now - window
+    prove is_to_blame == holds_up(feed, window, now, 0)
     totals.push(totals[now] + Int(is_to_blame))
   }
 
@@ -61,4 +84,29 @@ pub fn held_up_by(machine: Machine, window: RollbackWindow, now: Size) -> List<S
   }
 
   players
+}
+
+// The harm is a freeze that goes unmarked. No machine rewinds further than the window unless it was
+// over on the tick before.
+pub proof fn deep_rewinds_follow_a_tick_over(machine: Machine, window: RollbackWindow) {
+  claim every rewind in machine.rewinds {
+    if rewind.at - rewind.to > window { is_over(machine, window, rewind.at - 1, 0) }
+  }
+}
+
+// The other harm is a false alarm. A machine is over just when the tick that the inspector says
+// it's waiting for is a window old.
+pub proof fn is_over_by_what_it_waits_for(machine: Machine, window: RollbackWindow, now: Size) {
+  spec awaited = machine.confirmed(now)
+  claim is_over(machine, window, now, 0)
+    == (awaited < machine.tick_count() and awaited <= now - window)
+}
+
+// The delay table looks ahead from the recorded machine, and trying a delay rebuilds it. They
+// agree.
+pub proof fn trying_a_delay_agrees(recorded: Machine, played: Machine, window: Int, delay: Int) {
+  require played.is_delayed_from(recorded, delay)
+  claim every now: Int {
+    is_over(played, window, now, 0) == is_over(recorded, window, now, delay)
+  }
 }
