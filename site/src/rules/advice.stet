@@ -2,11 +2,17 @@
 import ./delay { max_delay }
 import ./feed { never_arrives }
 import ./game { Game }
+import ./machine { Machine }
 import ./span { Span }
-import ./window { RollbackWindow, delay_needed }
+import ./window { RollbackWindow, delay_needed, is_over, ticks_over }
 
 // For each delay, starting with none: on how many of these ticks each machine is over, added up.
 pub fn over_by_delay(game: Game, window: RollbackWindow, ticks: Span) -> List<Int> {
+  claim result.size == max_delay + 1
+  claim every delay, count in result {
+    count == game.machines.sum(machine => ticks_over(machine, window, ticks.from, ticks.to, delay))
+  }
+
   var counts = List.filled(max_delay + 1, 0)
   for machine in game.machines {
     for now in ticks.from..ticks.to {
@@ -23,7 +29,47 @@ pub data Loss { tick: Size, from: Size, to: Size }
 
 pub type Advice = least_delay(ticks: Size) | hopeless(loss: Loss)
 
+spec fn stays_within(game: Game, window: Int, ticks: Span, delay: Int) -> Bool {
+  every machine in game.machines {
+    every now in ticks.from..ticks.to { not is_over(machine, window, now, delay) }
+  }
+}
+
+spec fn is_lost_to(machine: Machine, loss: Loss) -> Bool {
+  machine.player == loss.to and any remote in machine.remotes {
+    remote.player == loss.from
+      and remote.feed.start.tick <= loss.tick < remote.feed.inputs.size
+      and remote.feed.inputs[loss.tick] is none
+  }
+}
+
+// Ties go by sender, and then by machine.
+spec fn precedes_losses_to(machine: Machine, loss: Loss) -> Bool {
+  every remote in machine.remotes {
+    every tick in remote.feed.start.tick..remote.feed.inputs.size {
+      if remote.feed.inputs[tick] is none {
+        (loss.tick, loss.from, loss.to) <= (tick, remote.player, machine.player)
+      }
+    }
+  }
+}
+
+spec fn is_earliest_loss(game: Game, loss: Loss) -> Bool {
+  (any machine in game.machines { is_lost_to(machine, loss) })
+    and every machine in game.machines { precedes_losses_to(machine, loss) }
+}
+
 pub fn advise(game: Game, window: RollbackWindow, ticks: Span) -> Advice {
+  // The advised delay is enough, as is any more, and no less is.
+  claim every delay: Size {
+    stays_within(game, window, ticks, delay) == (result is :least_delay(least) and least <= delay)
+  }
+
+  // The input that's named does hold up one of these ticks.
+  claim if result is :hopeless(loss) {
+    is_earliest_loss(game, loss) and loss.tick + window < ticks.to
+  }
+
   var least: Size = 0
   for machine in game.machines {
     for now in ticks.from..ticks.to {
@@ -37,17 +83,28 @@ pub fn advise(game: Game, window: RollbackWindow, ticks: Span) -> Advice {
   :least_delay(least)
 }
 
-// Ties go by sender, and then by machine.
 fn earliest_loss(game: Game) -> Loss? {
-  var losses = List<Loss>()
-  for machine in game.machines {
-    tick = machine.ever_confirmed()
-    for remote in machine.remotes {
-      if never_arrives(remote.feed, tick) {
-        losses.push(Loss { tick, from: remote.player, to: machine.player })
-      }
-    }
+  claim if result is some(loss) { is_earliest_loss(game, loss) }
+  claim (result is none)
+    == every machine in game.machines { machine.ever_confirmed() == machine.tick_count() }
+
+  game.machines
+    .filter_map(machine => first_loss(machine))
+    .min_by(loss => (loss.tick, loss.from, loss.to))
+}
+
+fn first_loss(machine: Machine) -> Loss? {
+  claim (result is none) == (machine.ever_confirmed() == machine.tick_count())
+  claim if result is some(loss) {
+    is_lost_to(machine, loss) and precedes_losses_to(machine, loss)
   }
 
-  losses.min_by(loss => (loss.tick, loss.from, loss.to))
+  tick = machine.ever_confirmed()
+  senders = machine.remotes.filter_map(remote => if never_arrives(remote.feed, tick) {
+    some(remote.player)
+  } else {
+    none
+  })
+
+  Loss { tick, from: try senders.min(), to: machine.player }
 }

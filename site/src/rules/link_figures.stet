@@ -1,8 +1,10 @@
 // How each link did in some ticks. A link is what one player sends to one machine.
+import ./feed { Feed }
 import ./game { Game }
-import ./lateness { Lateness, LatenessIndex }
+import ./lateness { Lateness, LatenessIndex, arrived, is_lateness_of }
+import ./machine { Machine, Remote }
 import ./span { Span }
-import ./window { RollbackWindow, blame_before }
+import ./window { RollbackWindow, blame_before, ticks_to_blame }
 
 // `from` and `to` are players.
 pub data LinkFigures {
@@ -13,20 +15,50 @@ pub data LinkFigures {
   to_blame: Int,
 }
 
+spec fn are_figures_of(figures: LinkFigures, feed: Feed, window: Int, ticks: Span) -> Bool {
+  is_lateness_of(figures.lateness, feed, ticks)
+    and figures.never_arrived == range_list(ticks.from, ticks.to).count(tick => is_lost(feed, tick))
+    and figures.to_blame == ticks_to_blame(feed, window, ticks.from, ticks.to)
+}
+
+spec fn is_lost(feed: Feed, tick: Int) -> Bool {
+  feed.start.tick <= tick < feed.inputs.size and feed.inputs[tick] is none
+}
+
 // What's worked out once for a link, so that its figures for any patch are quick to find.
 pub type LinkIndex {
   from: Size,
   to: Size,
+  window: RollbackWindow,
   first_tick: Size,
   end_tick: Size,
   lateness: LatenessIndex,
   blame_before: List<Size>,
 }
+  claim @first_tick == @lateness.feed.start.tick and @end_tick == @lateness.feed.inputs.size
+  claim every end, total in @blame_before {
+    total == ticks_to_blame(@lateness.feed, @window, 0, end)
+  }
 
+spec fn LinkIndex.is_for(self, machine: Machine, remote: Remote, window: Int) -> Bool {
+  (@from, @to) == (remote.player, machine.player)
+    and @window == window
+    and identical(@lateness.feed, remote.feed)
+}
+
+// One for each machine and each other player.
 pub fn index_links(game: Game, window: RollbackWindow) -> List<LinkIndex> {
+  claim result.size == game.machines.sum(machine => machine.remotes.size)
+  claim every machine in game.machines {
+    every remote in machine.remotes {
+      any link in result { link.is_for(machine, remote, window) }
+    }
+  }
+
   game.machines.flat_map(machine => machine.remotes.map(remote => LinkIndex {
     from: remote.player,
     to: machine.player,
+    window,
     first_tick: remote.feed.start.tick,
     end_tick: remote.feed.inputs.size,
     lateness: LatenessIndex(remote.feed),
@@ -35,18 +67,44 @@ pub fn index_links(game: Game, window: RollbackWindow) -> List<LinkIndex> {
 }
 
 fn LinkIndex.figures(self, ticks: Span) -> LinkFigures {
-  (arrived, lateness) = @lateness.arrivals_in(ticks)
+  require ticks.to < @blame_before.size
+  claim (result.from, result.to) == (@from, @to)
+    and are_figures_of(result, @lateness.feed, @window, ticks)
+
+  (arrivals, lateness) = @lateness.arrivals_in(ticks)
   sent = max(min(ticks.to, @end_tick) - max(ticks.from, @first_tick), 0)
+  proof the_rest_are_lost(@lateness.feed, ticks.from, ticks.to)
   LinkFigures {
     from: @from,
     to: @to,
     lateness,
-    never_arrived: sent - arrived,
+    never_arrived: sent - arrivals,
     to_blame: @blame_before[ticks.to] - @blame_before[ticks.from],
   }
 }
 
-// The most blamed comes first, with ties by sender and then by machine.
+proof fn the_rest_are_lost(feed: Feed, from: Size, to: Size) {
+  require from <= to
+  claim arrived(feed, from, to) + range_list(from, to).count(tick => is_lost(feed, tick))
+    == max(min(to, feed.inputs.size) - max(from, feed.start.tick), 0)
+
+  if from < to { the_rest_are_lost(feed, from, to - 1) }
+}
+
 pub fn link_figures(links: [LinkIndex], ticks: Span) -> List<LinkFigures> {
+  claim result.size == links.size
+  claim every link in links {
+    any figures in result {
+      (figures.from, figures.to) == (link.from, link.to)
+        and are_figures_of(figures, link.lateness.feed, link.window, ticks)
+    }
+  }
+
+  // The most blamed comes first, with ties by sender and then by machine.
+  claim every i in 1..result.size {
+    (a, b) = (result[i - 1], result[i])
+    a.to_blame > b.to_blame or (a.to_blame == b.to_blame and (a.from, a.to) <= (b.from, b.to))
+  }
+
   links.map(link => link.figures(ticks)).sorted_by(it => (-it.to_blame, it.from, it.to))
 }

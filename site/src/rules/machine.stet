@@ -2,7 +2,7 @@
 // for every machine that the page can draw, however it was made.
 import ./confirmation { confirmation_times, confirmed_count }
 import ./delay { Delay, delayed, is_delayed, shortened, guesses_are_the_same }
-import ./feed { Feed, has_arrived }
+import ./feed { Feed, has_arrived, never_arrives }
 import ./rewinds { Rewind, find_rewinds, surprises }
 import ./verdicts { Verdict, judge, verdict }
 
@@ -103,7 +103,20 @@ pub fn Machine.confirmed_at(self, tick: Size) -> Int? {
 }
 
 // How many ticks are confirmed in the end.
-pub fn Machine.ever_confirmed(self) -> Size { @confirmations.size }
+pub fn Machine.ever_confirmed(self) -> Size {
+  // That's every tick up to the first with an input that never arrives.
+  claim every remote in @remotes {
+    every tick in 0..result { not never_arrives(remote.feed, tick) }
+  }
+
+  claim result == @tick_count() or any remote in @remotes { never_arrives(remote.feed, result) }
+
+  prove every tick: Size {
+    (tick < @confirmations.size) == is_complete(@remotes, tick, Int.max_value())
+  }
+
+  @confirmations.size
+}
 
 // How many ticks the log has. The timeline may run on past them.
 pub fn Machine.tick_count(self) -> Size { @remotes[0].feed.inputs.size }

@@ -1,5 +1,5 @@
 // A game can only rewind so far. These say when a machine would have to freeze, and who's to blame.
-import ./feed { Feed, has_arrived }
+import ./feed { Feed, has_arrived, never_arrives }
 import ./machine { Machine, is_complete }
 
 pub type RollbackWindow = Int where 1 <= it <= 60, "The window has to be from 1 to 60 ticks."
@@ -30,6 +30,12 @@ pub spec fn ticks_to_blame(feed: Feed, window: Int, from: Int, to: Int) -> Int {
 pub fn delay_needed(machine: Machine, window: RollbackWindow, now: Size) -> Size? {
   claim every delay: Size {
     (result is some(least) and least <= delay) == not is_over(machine, window, now, delay)
+  }
+
+  claim if result is none {
+    any remote in machine.remotes {
+      any tick in 0..=now - window { never_arrives(remote.feed, tick) }
+    }
   }
 
   due = min(now - window, machine.tick_count() - 1)
