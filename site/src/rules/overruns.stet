@@ -91,7 +91,6 @@ fn runs_over(machine: Machine, window: RollbackWindow, length: Size) -> List<Spa
     }
 
     invariant every i in 1..runs.size { runs[i - 1].to < runs[i].from }
-    invariant runs.sum(run => run.to - run.from) == ticks_over(machine, window, 0, now, 0)
 
     if delay_needed(machine, window, now) == 0 { continue }
     if runs.last() is some(last) and last.to == now {

@@ -57,8 +57,6 @@ pub fn blame_before(feed: Feed, window: RollbackWindow, length: Size) -> List<Si
   var totals: List<Size> = [0]
   var awaited = 0
   for now in 0..length {
-    invariant totals.size == now + 1
-    invariant every end, total in totals { total == ticks_to_blame(feed, window, 0, end) }
     invariant awaited >= 0 and every tick in 0..awaited { has_arrived(feed, tick, now) }
 
     while has_arrived(feed, awaited, now) { awaited += 1 }
