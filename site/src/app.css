@@ -13,4 +13,7 @@ main {
 @media (min-width: 1050px) {
   .workbench { grid-template: auto 1fr / minmax(0, 1fr) 410px }
   aside { position: sticky; top: 12px; grid-area: 1 / 2 / span 2 }
+
+  /* If it stuck while taller than the window, the links would stay out of reach below it. */
+  aside { max-height: calc(100dvh - 24px); overflow-y: auto; scrollbar-width: thin }
 }

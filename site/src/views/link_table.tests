@@ -1,6 +1,7 @@
 import test_tabs { BrowserTab, css }
 import ../helpers {
-  excerpt_log, open_with_window, paste_log, select, shown, two_stalls, two_stalls_log, with_a_loss,
+  excerpt_log, open_train, open_with_window, paste_log, select, shown, two_stalls, two_stalls_log,
+  with_a_loss,
 }
 
 with test_tabs
@@ -39,4 +40,14 @@ test "eight players have all of their 56 links, even those with no lines, and fi
   expect links(tab)[..2] == ["Player0 to Player1 0 0 0 0 0", "Player0 to Player2 – – – 1 0"]
   tab.resize(360, 740)
   for part in [".links", "html"] { expect not tab.overflows_horizontally(css(part)) }
+}
+
+test "the links can be scrolled to beside the timeline, on a short screen" {
+  tab = open_train()
+  tab.resize(1280, 600)
+  expect tab.bounding_box(css("aside")).height <= 600.0
+  tab.scroll_by(css("#scope"), 0.0, 5000.0)
+  (aside, table) = (tab.bounding_box(css("aside")), tab.bounding_box(css(".links")))
+  expect aside.y <= table.y and table.y + table.height <= aside.y + aside.height
+  for part in ["aside", ".figures"] { expect not tab.overflows_horizontally(css(part)) }
 }
