@@ -92,6 +92,14 @@ The proofs start from a log that has been read, and end at the values that the v
 - **A heat strip** (heat.stet) has a stripe over every tick that was replayed, and none where no tick was. No stripe overlaps another or is wider than its share of the match, and its level is the average number of times that its ticks were replayed, in quarters, up to the top of the scale.
 - **The timeline's list of arcs** (drawing/arcs.stet) has only real rewinds. It leaves out one that's in view only for another that starts in the same pixel and is at least as deep. Working out the pixels, and which ticks are in view, is only tested.
 
+**So do the window's,** none of which can change a match:
+
+- **A machine is over on just the ticks defined above** (window.stet), which are those on which the tick that it's waiting for is a window old. So **every rewind that's deeper than the window directly follows one.** The inspector gets all the players to blame and no others, and they're the ones whose lines have yet to bring such an input (whole_log.stet).
+- **The overruns** (overruns.stet) are whole runs of such ticks, each listed once. They leave out no tick that's over, and their lengths add up to the number of those. The longest are in the order given above, and none that's left out should come before one of them.
+- **The advised delay is the least that leaves no selected tick over** (advice.stet). The advice is that none will do just when that's so, and it then has the earliest input that never arrives, which does hold up a selected tick.
+- **Each row's Over** counts the selected ticks on which each machine would be over with that delay. Those are the very ticks on which it's over once it's rebuilt with the delay.
+- **The table of links** (link_figures.stet and lateness.stet) has a row for each machine and each other player, in the order given above, and each of its five figures is as defined there.
+
 **Where the proofs stop:**
 
 - They're about calls that return. `find_rewinds` is proved to end and never to panic. `stet prove` lists as assumed that `snapshot_of` returns. That it and the rest don't overflow or panic within a log's limits is only tested, and nothing is proved about time or memory.
@@ -101,10 +109,10 @@ The proofs start from a log that has been read, and end at the values that the v
 **These are only tested:**
 
 - Turning text into a log, which includes the spellings of buttons, the rounding of times, the limits, and that a duplicate never gets a log refused.
-- That each view asks about the right match, machine, patch and tick, and everything that's worded, drawn or clicked.
-- Adding up the totals of late, wrong and missing inputs, turning ticks into milliseconds or the axis's times, each level's color, the height of the unconfirmed area, the order of names and of patches that tie, and the generator.
+- That each view asks about the right match, machine, patch, window and tick, and everything that's worded, drawn or clicked. That includes the marks over overruns, and the ticks that picking one selects.
+- Adding up the totals of late, wrong and missing inputs and of ticks over the window, turning ticks into milliseconds or the axis's times, each level's color, the height of the unconfirmed area, the order of names and of patches that tie, and the generator.
 
-Page tests read the figures and drawings back, and compare them with two matches that were worked out by hand, one of two players and one of four. Generated logs of two to five players, with losses, duplicates, delay and links that begin late, are compared tick by tick with a plain machine that plays their lines (model.tests).
+Page tests read the figures and drawings back, and compare them with matches of two to four players that were worked out by hand. Generated logs of two to five players, with losses, duplicates, delay and links that begin late, are compared tick by tick with a plain machine that plays their lines (model.tests), and so are their overruns, advice and links.
 
 ## Where the brief was silent
 
@@ -119,6 +127,9 @@ Page tests read the figures and drawings back, and compare them with two matches
 - The heat strips' time axis is in minutes and seconds since tick 0, at the log's rate. Its steps are 1, 2, 5, 10, 15 or 30 seconds, or whole minutes.
 - Counts have commas, as in 7,185. The numbers of ticks and lines don't, so that they can be found in the log.
 - The delay table stops at eight ticks, even where a patch would need more.
+- A spreadsheet's blank row may have any number of fields, so a line of just `""` is one.
+- A window that isn't a whole number from 1 to 60 is refused, and the one before it stays.
+- An overrun's mark is at least four pixels wide, so at a distance it covers more than its ticks, and close ones merge.
 - Masks are compared as text. So `0x10` differs from `0x0010`, and `0b0000` is a held button, since `0b00` may be hex. A button that's named `0` is never held.
 - A reload keeps nothing. A pasted log is lost, with any edits, unless it was downloaded.
 
