@@ -15,7 +15,7 @@ It's written in Stet, whose pages are experimental. It has only been tried in Ch
 2. Drag across the **heat strips** to select a rough patch, or pick one from the list below them.
 3. Pan and zoom the **timeline**. Each arc goes from the tick on which a machine rewound to the tick that it went back to. Up close, the cells show the real buttons and the wrong guesses.
 4. Click a tick, step or play, to see what each machine has **confirmed, guessed and just corrected**, up to 200 ticks back.
-5. Pick a row of the **delay table**. The match is redrawn with that delay, over its recorded arcs.
+5. Pick a row of the **delay table**. The match is redrawn with that delay, over its recorded arcs. **Delay for** tries it on one player alone.
 6. Set the game's **rollback window**, and pick one of the longest overruns. The **table of links** shows whose inputs held the machine up.
 
 Press `?` for the keys.
@@ -58,12 +58,22 @@ A real game can only rewind so far, and freezes beyond that. The window is from 
 - An **overrun** is an unbroken run of such ticks on one machine. An input that never arrives keeps it going to the timeline's end.
 - The totals, the marks on the strips and the timeline, the five longest overruns and the inspector all follow the added delay. Overruns that are as long as each other are listed by their first tick, and then by the machine's name.
 - Picking an overrun selects from a window before its first tick through its last, and inspects its first tick.
-- The delay table's **Over** is the selected ticks on which a machine would be over with that delay, summed across machines. Below it is the least delay that leaves none, counted from the match as recorded, which may be more than eight ticks. If no delay would do, the page names the earliest input that never arrives, with ties by sender and then machine. That input may be from before the selection.
+- The delay table's **Over** is the selected ticks on which a machine would be over with that delay, summed across machines. Below it is the least delay that leaves none, counted from the match as recorded, which may be more than eight ticks. If no delay for everyone would do, the page names the earliest input that never arrives, with ties by sender and then machine. That input may be from before the selection.
 - The **table of links** has a row for each machine and each other player, with the added delay. The most blamed comes first, with ties by sender and then machine. A tick that several players hold up counts for each of them.
 - An input's **lateness** is the ticks from its own until it's in hand, or 0 if it's on time. Inputs that never arrive or are before the log are left out, and a dash means that none are left. A percentile is the least lateness that at least that share of the inputs don't exceed.
 - With no selection, both tables are for the whole match.
 
 **The limit of this rule:** a log can't say what would follow a freeze, so none is simulated. The machine runs on, and may rewind further than its window. A real game would stop, and send its own inputs later, so all that follows an overrun's first tick could have gone otherwise, on every machine.
+
+## Delay for one player
+
+**Delay for** offers Everyone, and then each player by name, even one with no machine or no lines. It starts at Everyone, and goes back there when another match opens. Changing it keeps the added ticks and the selection. With one player chosen, say Bo:
+
+- **The page assumes that each input keeps its tick, and only Bo's arrive that many ticks sooner, on every machine.** Nothing changes about when another player's inputs arrive, or what's guessed for them. So Bo's own machine stays as recorded.
+- Whatever follows the added delay follows this choice, and so does each row of the delay table.
+- The window's advice is the least delay for Bo alone. If none would do, because an input never arrives or another player keeps a machine over, the page says just that none would.
+- The page doesn't say what it would take to remove every rewind.
+- Rewinds can go up. Two players' wrong guesses that were corrected in one rewind take two, once Bo's inputs come sooner. The new one may go back into a patch that had none, and the page then says that rewinds go from 0 to 1.
 
 ## The rules, and what's proved
 
@@ -122,8 +132,8 @@ Page tests read the figures and drawings back, and compare them with matches of 
 - An input with no line, or only `lost` ones, never arrives, unless it's before its link begins. That machine confirms nothing from there on.
 - Ticks run on until the last input arrives. Those past the log's last tick count as replayed, but no machine waits for them. Its "Unconfirmed" area counts them until it has confirmed the log's last tick, and then drops to nothing.
 - Two lines that give a player different buttons for one tick aren't duplicates. The log is refused, and the message names both lines.
-- A rewind belongs to the patch that has the tick it goes back to. If a patch has none of its own, but a recorded rewind replays some of it, the page says so.
-- Added delay applies to every player, who is assumed to press the same buttons at the same times. Ticks keep their recorded numbers.
+- A rewind belongs to the patch that has the tick it goes back to. If a patch has none of its own, as recorded or with the added delay, but a recorded rewind replays some of it, the page says so.
+- With added delay, every player is assumed to press the same buttons at the same times. Ticks keep their recorded numbers.
 - The heat strips' time axis is in minutes and seconds since tick 0, at the log's rate. Its steps are 1, 2, 5, 10, 15 or 30 seconds, or whole minutes.
 - Counts have commas, as in 7,185. The numbers of ticks and lines don't, so that they can be found in the log.
 - The delay table stops at eight ticks, even where a patch would need more.
