@@ -61,6 +61,23 @@ test "the train's bar for 481 rewinds doesn't cut through its number" {
     .overlaps(number)
 }
 
+test "the Rewinds figures are under their own heading, and clear of the input lag" {
+  tab = open_train()
+  tab.click("Clear")
+  for width in [1400, 800, 360] {
+    tab.resize(width, 800)
+    heading = tab.bounding_box(css(".choices th:nth-child(3) span:not(:has(*))", text: "Rewinds"))
+    lags = tab.bounding_boxes(css(".lag span:first-child"))
+    figures = tab.bounding_boxes(css(".rewinds span:first-child"))
+    expect figures.size == 9
+    for row, figure in figures {
+      expect figure.x >= heading.x
+        and (figure.x + figure.width - heading.x - heading.width).abs() < 1.0
+      expect figure.x - lags[row].x - lags[row].width >= 16.0
+    }
+  }
+}
+
 test "the train's deepest arcs don't run over the depth labels" {
   tab = open_train()
   for arcs in tab.bounding_boxes(css(".arcs.harsh")) {

@@ -13,10 +13,8 @@ input { width: 100% }
 /* A row's button covers the whole row. */
 .try::after { content: ""; position: absolute; inset: 0 }
 
-/* The two bars grow away from each other, as the two sides of the trade. */
-.gauge { display: grid; gap: 1px; padding-top: 5px; line-height: 1.3 }
+.gauge { display: grid; justify-items: right; gap: 1px; padding-top: 5px; line-height: 1.3 }
 .bar { width: var(--share); height: 4px }
-.lag { justify-items: right }
 .lag .bar { background: #3f86c6 }
-.rewinds { justify-items: left; padding-left: 4px }
+.rewinds { padding-left: 10px }
 .rewinds .bar { background: #d1435e }

@@ -67,7 +67,7 @@ view Choices() {
   live columns = [
     data_table.column("delay", "Delay", sortable: false),
     data_table.column("lag", "Input lag", sortable: false, numeric: true),
-    data_table.column("rewinds", "Rewinds", sortable: false),
+    data_table.column("rewinds", "Rewinds", sortable: false, numeric: true),
     data_table.column("replayed", "Replayed", sortable: false, numeric: true),
     data_table.column("deepest", "Deepest", sortable: false, numeric: true),
     data_table.column("over", "Over", sortable: false, numeric: true),
