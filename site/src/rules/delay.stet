@@ -1,12 +1,29 @@
 // Input delay makes the game use each input some ticks after it was pressed. The input is sent at
 // the same time as before, so it has that much longer to arrive. Ticks keep their recorded numbers
-// here, which makes adding delay the same as moving every arrival earlier.
+// here, which makes adding delay the same as moving the delayed players' arrivals earlier.
 import ./feed { Feed, Input, belief }
 import ./rewinds { Rewind, find_rewinds, proves_wrong, surprises }
 
 pub const max_delay = 8
 
 pub type Delay = Int where 0 <= it <= max_delay
+
+// Whose inputs the delay is added to.
+pub type DelayFor = everyone | only(player: Size)
+
+pub fn DelayFor.covers(self, player: Size) -> Bool {
+  claim result == (self == :everyone or self == :only(player))
+
+  match self {
+    :everyone => true
+    :only(chosen) => chosen == player
+  }
+}
+
+// How many ticks sooner this player's inputs arrive.
+pub spec fn DelayFor.share(self, player: Size, delay: Int) -> Int {
+  if @covers(player) { delay } else { 0 }
+}
 
 pub fn delayed(feed: Feed, delay: Delay) -> Feed {
   claim is_delayed(result, feed, delay)

@@ -1,8 +1,8 @@
 // A whole match, rebuilt from its log. Ticks count from 0 here, even if the log starts later.
 import ../logs/log { MatchLog, Rate }
-import ./delay { Delay }
+import ./delay { Delay, DelayFor }
 import ./links { Links, is_feed_of }
-import ./machine { Machine, delay_shortens_its_rewinds }
+import ./machine { Machine }
 import ./rewinds { Rewind }
 import ./span { Span }
 import ./verdicts { Verdict }
@@ -125,18 +125,12 @@ fn last_arrival(machines: [Machine]) -> Int {
 }
 
 // The same match, played with more input delay.
-pub fn Game.with_delay(self, delay: Delay) -> Game {
+pub fn Game.with_delay(self, delay: Delay, whom: DelayFor) -> Game {
   claim result.rate == @rate and result.first_tick == @first_tick and result.length == @length
   claim result.players == @players and result.machines.size == @machines.size
-  claim every i, machine in result.machines { machine.is_delayed_from(@machines[i], delay) }
+  claim every i, machine in result.machines { machine.is_delayed_from(@machines[i], delay, whom) }
 
-  machines = @machines.map(machine => machine.with_delay(delay))
-  prove every i, machine in machines {
-    every rewind in machine.rewinds { rewind.at < @length }
-  } by {
-    delay_shortens_its_rewinds(@machines[i], machine, delay, rewind)
-  }
-
+  machines = @machines.map(machine => machine.with_delay(delay, whom))
   Game { ..self, machines }
 }
 

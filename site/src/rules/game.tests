@@ -2,7 +2,7 @@ import random
 import ../logs/example { example_log }
 import ../logs/log { Packet }
 import ../logs/reader { read_log }
-import ./model { messy_log, play }
+import ./model { delay_choices, messy_log, play }
 
 fn arcs(machine: Machine) -> List<Text> { machine.rewinds.map(it => "{it.at} to {it.to}") }
 
@@ -14,7 +14,7 @@ test "the example has the rewinds and confirmations that were worked out by hand
   expect arcs(bo) == ["4 to 3", "8 to 7", "9 to 6"]
   expect List.filled_by(12, now => ana.confirmed(now)) == [0, 0, 1, 2, 3, 4, 4, 4, 4, 4, 8, 10]
   expect List.filled_by(12, now => bo.confirmed(now)) == [1, 1, 2, 3, 4, 5, 6, 6, 6, 9, 10, 10]
-  expect arcs(ana.with_delay(2)) == ["8 to 5"]
+  expect arcs(ana.with_delay(2, :everyone)) == ["8 to 5"]
   expect game.count_inputs(verdict => verdict is :guessed_wrong(_)) == 6
 }
 
@@ -49,36 +49,54 @@ test "a match has the rewinds and totals of all the machines that its log has li
   delay: Delay,
 ) {
   messy = messy_log(seed)
-  game = rebuild(messy).with_delay(delay)
-  receivers = ["Ana", "Bo", "Cy", "Dev", "Eve"].filter(
-    name => messy.packets.any(packet => packet.to == name and packet.from != name)
-  )
-  expect game.machines.map(machine => game.players[machine.player]).join(" ") == receivers.join(" ")
+  recorded = rebuild(messy)
+  for (whom, alone) in delay_choices(recorded.players) {
+    game = recorded.with_delay(delay, whom)
+    receivers = ["Ana", "Bo", "Cy", "Dev", "Eve"].filter(
+      name => messy.packets.any(packet => packet.to == name and packet.from != name)
+    )
+    expect game.machines.map(machine => game.players[machine.player]).join(" ")
+      == receivers.join(" ")
 
-  var rewinds = List<Rewind>(), right = 0, wrong = 0, arrived = 0, missing = 0
-  for name in receivers {
-    turns = play(messy, name, delay, 20)
-    arrived += turns[19].known.keys().count(((from, _)) => from != name)
-    for from in game.players.filter(player => player != name) {
-      for tick in 0..messy.end_tick() - messy.first_tick() {
-        if not turns[19].known.has((from, tick)) and not turns[19].is_before_log(from, tick) {
-          missing += 1
+    var rewinds = List<Rewind>(), right = 0, wrong = 0, arrived = 0, missing = 0
+    for name in receivers {
+      turns = play(messy, name, delay, 20, alone: alone)
+      arrived += turns[19].known.keys().count(((from, _)) => from != name)
+      for from in game.players.filter(player => player != name) {
+        for tick in 0..messy.end_tick() - messy.first_tick() {
+          if not turns[19].known.has((from, tick)) and not turns[19].is_before_log(from, tick) {
+            missing += 1
+          }
         }
+      }
+
+      for now, turn in turns {
+        if turn.wrong.first() is some(first) { rewinds.push(Rewind { at: now, to: first.tick }) }
+        right += turn.right
+        wrong += turn.wrong.size
       }
     }
 
-    for now, turn in turns {
-      if turn.wrong.first() is some(first) { rewinds.push(Rewind { at: now, to: first.tick }) }
-      right += turn.right
-      wrong += turn.wrong.size
+    expect game.rewinds() == rewinds
+    expect game.count_inputs(verdict => verdict == :guessed_right) == right
+    expect game.count_inputs(verdict => verdict is :guessed_wrong(_)) == wrong
+    expect game.count_inputs(verdict => verdict == :on_time) == arrived - right - wrong
+    expect game.count_inputs(verdict => verdict == :missing) == missing
+  }
+}
+
+test "one player's delay leaves the others' inputs, and that player's own machine, as recorded" (
+  seed: Int,
+  delay: Delay,
+) {
+  recorded = rebuild(messy_log(seed))
+  for chosen in 0..recorded.players.size {
+    for i, machine in recorded.with_delay(delay, :only(chosen)).machines {
+      if machine.player == chosen { expect machine == recorded.machines[i] }
+      expect machine.remotes.filter(remote => remote.player != chosen)
+        == recorded.machines[i].remotes.filter(remote => remote.player != chosen)
     }
   }
-
-  expect game.rewinds() == rewinds
-  expect game.count_inputs(verdict => verdict == :guessed_right) == right
-  expect game.count_inputs(verdict => verdict is :guessed_wrong(_)) == wrong
-  expect game.count_inputs(verdict => verdict == :on_time) == arrived - right - wrong
-  expect game.count_inputs(verdict => verdict == :missing) == missing
 }
 
 test "no log is changed by duplicates, or by the order of its lines" (

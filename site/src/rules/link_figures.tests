@@ -1,6 +1,6 @@
 import ./delay { Delay }
 import ./game { rebuild }
-import ./model { ShortWindow, messy_log, play, some_patch }
+import ./model { ShortWindow, delay_choices, messy_log, play, some_patch }
 
 fn plain_percentile(values: [Size], percent: Int) -> Size {
   values.filter(value => 100 * values.count(other => other <= value) >= percent * values.size).min()
@@ -14,32 +14,35 @@ test "each link's figures are those that a plain machine sees" (
   pick: Int,
 ) {
   messy = messy_log(seed)
-  game = rebuild(messy).with_delay(delay)
-  ticks = some_patch(pick, game.length)
-  var expected = List<LinkFigures>()
-  for from, sender in game.players {
-    for to in game.machines.map(machine => machine.player).filter(player => player != from) {
-      turns = play(messy, game.players[to], delay, game.length)
-      var waits = List<Size>(), never_arrived = 0
-      for tick in ticks.from..min(ticks.to, messy.end_tick() - messy.first_tick()) {
-        if turns[0].is_before_log(sender, tick) { continue }
-        match turns[tick..].find_where(turn => turn.known.has((sender, tick))) {
-          some(wait) => waits.push(wait)
-          none => never_arrived += 1
+  recorded = rebuild(messy)
+  for (whom, alone) in delay_choices(recorded.players) {
+    game = recorded.with_delay(delay, whom)
+    ticks = some_patch(pick, game.length)
+    var expected = List<LinkFigures>()
+    for from, sender in game.players {
+      for to in game.machines.map(machine => machine.player).filter(player => player != from) {
+        turns = play(messy, game.players[to], delay, game.length, alone: alone)
+        var waits = List<Size>(), never_arrived = 0
+        for tick in ticks.from..min(ticks.to, messy.end_tick() - messy.first_tick()) {
+          if turns[0].is_before_log(sender, tick) { continue }
+          match turns[tick..].find_where(turn => turn.known.has((sender, tick))) {
+            some(wait) => waits.push(wait)
+            none => never_arrived += 1
+          }
         }
+
+        lateness = waits.max().map(worst => Lateness {
+          median: plain_percentile(waits, 50),
+          percentile_99: plain_percentile(waits, 99),
+          worst,
+        })
+
+        to_blame = turns[ticks.from..ticks.to].count(turn => turn.held_up_by(window).has(sender))
+        expected.push(LinkFigures { from, to, lateness, never_arrived, to_blame })
       }
-
-      lateness = waits.max().map(worst => Lateness {
-        median: plain_percentile(waits, 50),
-        percentile_99: plain_percentile(waits, 99),
-        worst,
-      })
-
-      to_blame = turns[ticks.from..ticks.to].count(turn => turn.held_up_by(window).has(sender))
-      expected.push(LinkFigures { from, to, lateness, never_arrived, to_blame })
     }
-  }
 
-  expect link_figures(index_links(game, window), ticks)
-    == expected.sorted_by(link => -link.to_blame)
+    expect link_figures(index_links(game, window), ticks)
+      == expected.sorted_by(link => -link.to_blame)
+  }
 }

@@ -1,8 +1,8 @@
 // One player's machine, rebuilt from what it heard. The rules are claims of its type, so they hold
 // for every machine that the page can draw, however it was made.
 import ./confirmation { confirmation_times, confirmed_count }
-import ./delay { Delay, delayed, is_delayed, shortened, guesses_are_the_same }
-import ./feed { Feed, has_arrived, never_arrives }
+import ./delay { Delay, DelayFor, delayed, is_delayed, shortened, guesses_are_the_same }
+import ./feed { Feed, belief, has_arrived, never_arrives }
 import ./rewinds { Rewind, find_rewinds, surprises }
 import ./verdicts { Verdict, judge, verdict }
 
@@ -70,19 +70,21 @@ pub fn Machine.new(player: Size, heard: [(Size, Feed)]) -> Machine {
   }
 }
 
-pub fn Machine.with_delay(self, delay: Delay) -> Machine {
-  claim result.is_delayed_from(self, delay)
+pub fn Machine.with_delay(self, delay: Delay, whom: DelayFor) -> Machine {
+  claim result.is_delayed_from(self, delay, whom)
 
-  Machine(@player, @remotes.map(remote => (remote.player, delayed(remote.feed, delay))))
+  Machine(@player, @remotes.map(remote => {
+    (remote.player, delayed(remote.feed, if whom.covers(remote.player) { delay } else { 0 }))
+  }))
 }
 
-// Whether this is the same machine as `recorded`, with every input arriving `delay` ticks sooner.
-pub spec fn Machine.is_delayed_from(self, recorded: Machine, delay: Int) -> Bool {
+// Whether this is the same machine as `recorded`, with the inputs of `whom` arriving `delay` ticks sooner.
+pub spec fn Machine.is_delayed_from(self, recorded: Machine, delay: Int, whom: DelayFor) -> Bool {
   @player == recorded.player
     and @remotes.size == recorded.remotes.size
     and every i, remote in @remotes {
       remote.player == recorded.remotes[i].player
-        and is_delayed(remote.feed, recorded.remotes[i].feed, delay)
+        and is_delayed(remote.feed, recorded.remotes[i].feed, whom.share(remote.player, delay))
     }
 }
 
@@ -142,7 +144,7 @@ pub proof fn delay_shortens_its_rewinds(
   delay: Delay,
   rewind: Rewind,
 ) {
-  require played.is_delayed_from(recorded, delay)
+  require played.is_delayed_from(recorded, delay, :everyone)
   claim played.rewinds.has(rewind) == shortened(recorded.rewinds, delay).has(rewind)
 
   prove every i, remote in played.remotes {
@@ -158,6 +160,18 @@ pub proof fn delay_shortens_its_rewinds(
     has_surprise(played.remotes, tick, rewind.at)
       == has_surprise(recorded.remotes, tick, rewind.at + delay)
   }
+}
+
+// The harm in delaying one player would be to touch another. Their inputs arrive when they did, and
+// get the same guesses and verdicts.
+pub proof fn other_players_are_untouched(recorded: Machine, played: Machine, delay: Delay, chosen: Size, row: Size) {
+  require played.is_delayed_from(recorded, delay, :only(chosen))
+  require row < recorded.remotes.size and recorded.remotes[row].player != chosen
+
+  spec before = recorded.remotes[row]
+  spec after = played.remotes[row]
+  claim after.feed == before.feed and after.verdicts == before.verdicts
+  claim every tick: Int, now: Int { belief(after.feed, tick, now) == belief(before.feed, tick, now) }
 }
 
 // The claims of Machine leave nothing open: what a machine hears decides all the rest of it.

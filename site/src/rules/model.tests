@@ -2,6 +2,7 @@
 // so that it can't share their mistakes.
 import random
 import ../logs/log { MatchLog, Packet }
+import ./delay { DelayFor }
 import ./span { Span }
 
 // Two to five players, whose inputs come early, late, twice or never, and are listed in any order.
@@ -55,6 +56,14 @@ pub fn some_patch(seed: Int, length: Int) -> Span {
   Span.between(rng.below(length), rng.below(length))
 }
 
+// Everyone, and then each of the log's players. Beside each is the name that `play` takes.
+pub fn delay_choices(players: [Text]) -> List<(DelayFor, Text?)> {
+  var choices: List<(DelayFor, Text?)> = [(:everyone, none)]
+  for player, name in players { choices.push((:only(player), some(name))) }
+
+  choices
+}
+
 // What happened on a machine in one tick. Ticks count from the log's first.
 pub data Turn {
   wrong: List<WrongGuess> = [],  // These are in order of tick, and then of name.
@@ -79,8 +88,15 @@ pub fn Turn.held_up_by(self, window: Int) -> List<Text> {
 
 pub data WrongGuess { from: Text, tick: Int, guess: Text, real: Text }
 
-// Runs the machine of the player called `name` for `length` ticks.
-pub fn play(match_log: MatchLog, name: Str, delay: Int, length: Int) -> List<Turn> {
+// Runs the machine of the player called `name` for `length` ticks. The delay is for everyone, or
+// else for the player called `alone`.
+pub fn play(
+  match_log: MatchLog,
+  name: Str,
+  delay: Int,
+  length: Int,
+  alone: Text? = none,
+) -> List<Turn> {
   first = match_log.packets.map(packet => packet.tick).min() else 0
   last = match_log.packets.map(packet => packet.tick).max() else 0
   var named = Set<Text>()
@@ -108,7 +124,8 @@ pub fn play(match_log: MatchLog, name: Str, delay: Int, length: Int) -> List<Tur
     turn = Turn { known: before.known, used: before.used, first_lines }
     for packet in match_log.packets {
       time = packet.arrival_us else continue
-      if packet.to == name and time * match_log.rate <= (first + now + delay) * 1_000_000 {
+      sooner = if alone is none or alone == packet.from { delay } else { 0 }
+      if packet.to == name and time * match_log.rate <= (first + now + sooner) * 1_000_000 {
         turn.known[(packet.from, packet.tick - first)] = packet.buttons
       }
     }

@@ -1,15 +1,26 @@
 import ../logs/reader { read_log }
 import ./delay { Delay }
 import ./feed { Input }
-import ./game { rebuild }
-import ./model { WrongGuess, messy_log, play }
+import ./game { Game, rebuild }
+import ./model { WrongGuess, delay_choices, messy_log, play }
 
 test "each snapshot is that of a machine that plays the log's lines" (seed: Int, delay: Delay) {
   messy = messy_log(seed)
   recorded = rebuild(read_log(messy.to_text()))
-  for (game, added) in [(recorded, 0), (recorded.with_delay(delay), Int(delay))] {
+  var games: List<(Game, Int, Text?)> = [(recorded, 0, none)]
+  for (whom, alone) in delay_choices(recorded.players) {
+    games.push((recorded.with_delay(delay, whom), delay, alone))
+  }
+
+  for (game, added, alone) in games {
     for machine in game.machines {
-      for now, turn in play(messy, game.players[machine.player], added, game.length + 2) {
+      for now, turn in play(
+        messy,
+        game.players[machine.player],
+        added,
+        game.length + 2,
+        alone: alone,
+      ) {
         seen = snapshot_of(machine, now)
         expect seen.rewind == turn.wrong.first().map(wrong => Rewind { at: now, to: wrong.tick })
         expect turn.wrong == seen.surprises.map(it => WrongGuess {

@@ -1,4 +1,5 @@
 // A game can only rewind so far. These say when a machine would have to freeze, and who's to blame.
+import ./delay { DelayFor }
 import ./feed { Feed, has_arrived, never_arrives }
 import ./machine { Machine, is_complete }
 
@@ -15,6 +16,19 @@ pub spec fn holds_up(feed: Feed, window: Int, now: Int, delay: Int) -> Bool {
 
 pub spec fn is_over(machine: Machine, window: Int, now: Int, delay: Int) -> Bool {
   any remote in machine.remotes { holds_up(remote.feed, window, now, delay) }
+}
+
+// The same, where the delay may be for one player alone.
+pub spec fn would_be_over(
+  machine: Machine,
+  window: Int,
+  now: Int,
+  delay: Int,
+  whom: DelayFor,
+) -> Bool {
+  any remote in machine.remotes {
+    holds_up(remote.feed, window, now, whom.share(remote.player, delay))
+  }
 }
 
 // On how many of the ticks in `from..to` a machine is over.
@@ -108,9 +122,15 @@ pub proof fn is_over_by_what_it_waits_for(machine: Machine, window: RollbackWind
 
 // The delay table looks ahead from the recorded machine, and trying a delay rebuilds it. They
 // agree.
-pub proof fn trying_a_delay_agrees(recorded: Machine, played: Machine, window: Int, delay: Int) {
-  require played.is_delayed_from(recorded, delay)
+pub proof fn trying_a_delay_agrees(
+  recorded: Machine,
+  played: Machine,
+  window: Int,
+  delay: Int,
+  whom: DelayFor,
+) {
+  require played.is_delayed_from(recorded, delay, whom)
   claim every now: Int {
-    is_over(played, window, now, 0) == is_over(recorded, window, now, delay)
+    is_over(played, window, now, 0) == would_be_over(recorded, window, now, delay, whom)
   }
 }

@@ -21,7 +21,7 @@ pub var added_delay: Delay = 0
 pub live played: Game = if @added_delay == 0 {
   @recorded
 } else {
-  @recorded.with_delay(@added_delay)
+  @recorded.with_delay(@added_delay, :everyone)
 }
 
 // This belongs to the engineer's game, so it stays when another match opens.
