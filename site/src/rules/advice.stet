@@ -4,19 +4,23 @@ import ./feed { never_arrives }
 import ./game { Game }
 import ./machine { Machine }
 import ./span { Span }
-import ./window { RollbackWindow, delay_needed, is_over, ticks_over }
+import ./trial { Trial }
+import ./window { RollbackWindow, would_be_over }
 
 // For each delay, starting with none: on how many of these ticks each machine is over, added up.
-pub fn over_by_delay(game: Game, window: RollbackWindow, ticks: Span) -> List<Int> {
+pub fn over_by_delay(trial: Trial, window: RollbackWindow, ticks: Span) -> List<Int> {
   claim result.size == max_delay + 1
   claim every delay, count in result {
-    count == game.machines.sum(machine => ticks_over(machine, window, ticks.from, ticks.to, delay))
+    count == trial.game.machines.sum(machine => {
+      range_list(ticks.from, ticks.to)
+        .count(now => would_be_over(machine, window, now, delay, trial.whom))
+    })
   }
 
   var counts = List.filled(max_delay + 1, 0)
-  for machine in game.machines {
+  for split in trial.splits {
     for now in ticks.from..ticks.to {
-      needed = delay_needed(machine, window, now) else counts.size
+      needed = split.delay_needed(window, now) else counts.size
       for delay in 0..min(needed, counts.size) { counts[delay] += 1 }
     }
   }
@@ -27,11 +31,12 @@ pub fn over_by_delay(game: Game, window: RollbackWindow, ticks: Span) -> List<In
 // An input that never arrives. `from` and `to` are players.
 pub data Loss { tick: Size, from: Size, to: Size }
 
-pub type Advice = least_delay(ticks: Size) | hopeless(loss: Loss)
+// If no delay would do, it's `hopeless` for everyone, and `not_alone` for one player.
+pub type Advice = least_delay(ticks: Size) | hopeless(loss: Loss) | not_alone(player: Size)
 
-spec fn stays_within(game: Game, window: Int, ticks: Span, delay: Int) -> Bool {
-  every machine in game.machines {
-    every now in ticks.from..ticks.to { not is_over(machine, window, now, delay) }
+spec fn stays_within(trial: Trial, window: Int, ticks: Span, delay: Int) -> Bool {
+  every machine in trial.game.machines {
+    every now in ticks.from..ticks.to { not would_be_over(machine, window, now, delay, trial.whom) }
   }
 }
 
@@ -59,22 +64,26 @@ spec fn is_earliest_loss(game: Game, loss: Loss) -> Bool {
     and every machine in game.machines { precedes_losses_to(machine, loss) }
 }
 
-pub fn advise(game: Game, window: RollbackWindow, ticks: Span) -> Advice {
+pub fn advise(trial: Trial, window: RollbackWindow, ticks: Span) -> Advice {
   // The advised delay is enough, as is any more, and no less is.
   claim every delay: Size {
-    stays_within(game, window, ticks, delay) == (result is :least_delay(least) and least <= delay)
+    stays_within(trial, window, ticks, delay) == (result is :least_delay(least) and least <= delay)
   }
 
   // The input that's named does hold up one of these ticks.
   claim if result is :hopeless(loss) {
-    is_earliest_loss(game, loss) and loss.tick + window < ticks.to
+    trial.whom == :everyone and is_earliest_loss(trial.game, loss) and loss.tick + window < ticks.to
   }
 
+  claim if result is :not_alone(player) { trial.whom == :only(player) }
+
   var least: Size = 0
-  for machine in game.machines {
+  for split in trial.splits {
     for now in ticks.from..ticks.to {
-      needed = delay_needed(machine, window, now)
-        else return :hopeless(earliest_loss(game) else panic("only a loss outlasts every delay"))
+      needed = split.delay_needed(window, now) else {
+        if trial.whom is :only(player) { return :not_alone(player) }
+        return :hopeless(earliest_loss(trial.game) else panic("only a loss outlasts every delay"))
+      }
 
       least = max(least, needed)
     }

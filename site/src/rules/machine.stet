@@ -59,9 +59,17 @@ pub fn Machine.new(player: Size, heard: [(Size, Feed)]) -> Machine {
   claim result.player == player and result.remotes.size == heard.size
   claim every i, remote in result.remotes { (remote.player, remote.feed) == heard[i] }
 
-  feeds = heard.map(((_, feed)) => feed)
   remotes = heard.map(((sender, feed)) => Remote { player: sender, feed, verdicts: judge(feed) })
-  prove every i in 0..heard.size { remotes[i].feed == feeds[i] }
+  Machine.hearing(player, remotes)
+}
+
+pub fn Machine.hearing(player: Size, take remotes: List<Remote>) -> Machine {
+  require remotes.size > 0
+  proved require every remote in remotes { remote.feed.inputs.size == remotes[0].feed.inputs.size }
+  claim result.player == player and identical(result.remotes, remotes)
+
+  feeds = remotes.map(remote => remote.feed)
+  prove every i in 0..remotes.size { remotes[i].feed == feeds[i] }
   Machine {
     player,
     remotes,
@@ -78,7 +86,8 @@ pub fn Machine.with_delay(self, delay: Delay, whom: DelayFor) -> Machine {
   }))
 }
 
-// Whether this is the same machine as `recorded`, with the inputs of `whom` arriving `delay` ticks sooner.
+// Whether this is the same machine as `recorded`, with the inputs of `whom` arriving `delay` ticks
+// sooner.
 pub spec fn Machine.is_delayed_from(self, recorded: Machine, delay: Int, whom: DelayFor) -> Bool {
   @player == recorded.player
     and @remotes.size == recorded.remotes.size
@@ -164,14 +173,22 @@ pub proof fn delay_shortens_its_rewinds(
 
 // The harm in delaying one player would be to touch another. Their inputs arrive when they did, and
 // get the same guesses and verdicts.
-pub proof fn other_players_are_untouched(recorded: Machine, played: Machine, delay: Delay, chosen: Size, row: Size) {
+pub proof fn other_players_are_untouched(
+  recorded: Machine,
+  played: Machine,
+  delay: Delay,
+  chosen: Size,
+  row: Size,
+) {
   require played.is_delayed_from(recorded, delay, :only(chosen))
   require row < recorded.remotes.size and recorded.remotes[row].player != chosen
 
   spec before = recorded.remotes[row]
   spec after = played.remotes[row]
   claim after.feed == before.feed and after.verdicts == before.verdicts
-  claim every tick: Int, now: Int { belief(after.feed, tick, now) == belief(before.feed, tick, now) }
+  claim every tick: Int, now: Int {
+    belief(after.feed, tick, now) == belief(before.feed, tick, now)
+  }
 }
 
 // The claims of Machine leave nothing open: what a machine hears decides all the rest of it.

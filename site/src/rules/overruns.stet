@@ -44,7 +44,7 @@ pub fn find_overruns(game: Game, window: RollbackWindow) -> List<Overrun> {
   claim every machine in game.machines { is_covered(machine, result, window, game.length) }
   claim is_in_order(result)
   claim result.sum(overrun => overrun.ticks.to - overrun.ticks.from)
-    == game.machines.sum(machine => ticks_over(machine, window, 0, game.length, 0))
+    == game.machines.sum(machine => ticks_over(machine, window, 0, game.length))
 
   // There's always a window's worth of ticks before one, to select along with it.
   claim every overrun in result { overrun.ticks.from >= window }
@@ -79,7 +79,7 @@ fn runs_over(machine: Machine, window: RollbackWindow, length: Size) -> List<Spa
   }
 
   claim every i in 1..result.size { result[i - 1].to < result[i].from }
-  claim result.sum(run => run.to - run.from) == ticks_over(machine, window, 0, length, 0)
+  claim result.sum(run => run.to - run.from) == ticks_over(machine, window, 0, length)
 
   var runs = List<Span>()
   for now in 0..length {

@@ -32,8 +32,8 @@ pub spec fn would_be_over(
 }
 
 // On how many of the ticks in `from..to` a machine is over.
-pub spec fn ticks_over(machine: Machine, window: Int, from: Int, to: Int, delay: Int) -> Int {
-  range_list(from, to).count(now => is_over(machine, window, now, delay))
+pub spec fn ticks_over(machine: Machine, window: Int, from: Int, to: Int) -> Int {
+  range_list(from, to).count(now => is_over(machine, window, now, 0))
 }
 
 pub spec fn ticks_to_blame(feed: Feed, window: Int, from: Int, to: Int) -> Int {

@@ -4,6 +4,7 @@ import extra/data_table
 import ../rules/advice { advise, over_by_delay }
 import ../rules/cost { Cost, cost_by_delay }
 import ../rules/delay { Delay, max_delay }
+import ../rules/trial { Trial }
 import ../state/camera
 import ../state/selection
 import ../state/session
@@ -12,8 +13,9 @@ data Choice { delay: Delay, lag: Text, rewinds: Int, replayed: Int, deepest: Int
 
 Choice is fields.Fields
 
+live trial = Trial(session.recorded, :everyone)
 live costs = cost_by_delay(selection.rewinds)
-live ticks_over = over_by_delay(session.recorded, session.rollback_window, selection.scope)
+live ticks_over = over_by_delay(@trial, session.rollback_window, selection.scope)
 
 fn lag(ticks: Int) -> Text {
   ms = session.recorded.milliseconds(ticks).round().to_int() else panic("a log's length is limited")
@@ -117,7 +119,7 @@ view Bar(amount: Int, most: Int, text: Str, ...span) {
 view WindowAdvice() {
   live game = session.recorded
 
-  match advise(@game, session.rollback_window, selection.scope) {
+  match advise(@trial, session.rollback_window, selection.scope) {
     :least_delay(0) => "These ticks stay within the window."
     :least_delay(ticks) => {
       "Staying within the window here takes "
@@ -128,6 +130,9 @@ view WindowAdvice() {
       "No delay keeps these ticks within the window: tick {@game.number(loss.tick)} "
       "from {@game.players[loss.from]} never reaches {@game.players[loss.to]}."
     }
+    :not_alone(
+      player
+    ) => "No delay for {@game.players[player]} alone keeps these ticks within the window."
   }
 }
 
