@@ -64,7 +64,7 @@ fn rewinds_wanted(feed: Feed) -> List<Rewind> {
   wanted
 }
 
-fn deepest_of_each_tick(wanted: [Rewind]) -> List<Rewind> {
+pub fn deepest_of_each_tick(wanted: [Rewind]) -> List<Rewind> {
   claim every kept in result { wanted.has(kept) }
   claim every rewind in wanted {
     any kept in result { kept.at == rewind.at }

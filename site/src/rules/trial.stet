@@ -1,9 +1,10 @@
 // The delay table asks about every delay at each step of a drag, and can't wait for the match to be
 // rebuilt. So each machine is split in two, once: a part that hears the players who get the delay,
 // and a part that hears the rest. Delay moves all of the first part, and none of the second.
-import ./delay { DelayFor }
+import ./delay { Delay, DelayFor, shortened }
 import ./game { Game }
 import ./machine { Machine }
+import ./rewinds { Rewind, deepest_of_each_tick }
 import ./window { RollbackWindow, delay_needed, would_be_over }
 
 // A part is none if it would hear nobody.
@@ -55,6 +56,19 @@ pub fn Split.delay_needed(self, window: RollbackWindow, now: Size) -> Size? {
   if @moved is some(part) { delay_needed(part, window, now) } else { 0 }
 }
 
+// The whole machine's rewinds with this delay. Shortening the recorded ones wouldn't do: one that
+// corrected both parts comes apart, and two others may fall on the same tick and become one.
+fn Split.rewinds(self, delay: Delay) -> List<Rewind> {
+  claim every played: Machine {
+    if played.is_delayed_from(@whole, delay, @whom) { result == played.rewinds }
+  }
+
+  var wanted = List<Rewind>()
+  if @moved is some(part) { wanted.append(shortened(part.rewinds, delay)) }
+  if @unmoved is some(part) { wanted.extend(part.rewinds) }
+  deepest_of_each_tick(wanted)
+}
+
 // A recorded match, ready to be asked what any delay for `whom` would do.
 pub type Trial {
   pub readonly game: Game,
@@ -70,4 +84,9 @@ pub fn Trial.new(game: Game, whom: DelayFor) -> Trial {
   claim identical(result.game, game) and result.whom == whom
 
   Trial { game, whom, splits: game.machines.map(machine => split_of(machine, whom)) }
+}
+
+// Every machine's rewinds with this delay.
+pub fn Trial.rewinds(self, delay: Delay) -> List<Rewind> {
+  @splits.flat_map(split => split.rewinds(delay))
 }
