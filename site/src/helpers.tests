@@ -114,13 +114,13 @@ pub fn cells_drawn(tab: BrowserTab, selector: Str, length: Int = 12) -> List<Int
   path.split('M').list()[1..].map(stroke => example_tick_at(tab, stroke.cut(' ').0, length: length))
 }
 
-// Reads arcs back from a path in the example's timeline, each as in "10 to 5".
-pub fn arcs_drawn(tab: BrowserTab, selector: Str) -> List<Text> {
+// Reads arcs back from a path in a timeline of `length` ticks, each as in "10 to 5".
+pub fn arcs_drawn(tab: BrowserTab, selector: Str, length: Int = 12) -> List<Text> {
   var found = List<Text>()
   path = tab.attribute(css(selector), "d") else ""
   for arc in path.split('M') {
     [start, _, _, end, ..] = arc.words().list() else continue
-    found.push("{example_tick_at(tab, start)} to {example_tick_at(tab, end)}")
+    found.push("{example_tick_at(tab, start, length: length)} to {example_tick_at(tab, end, length: length)}")
   }
 
   found

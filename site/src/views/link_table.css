@@ -1,3 +1,5 @@
+#links-scope { overflow-wrap: anywhere }
+
 .links { max-height: 420px }
 .links :global(th) { white-space: normal; vertical-align: bottom }
 .links :global(th:last-child) { min-width: 4.8em }

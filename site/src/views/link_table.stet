@@ -55,9 +55,7 @@ pub view LinkTable() {
     <h2>"Whose link did it?"</h2>
     <p id="links-scope" class="hint">
       "In {selection.scope_name}"
-      if session.added_delay > 0 {
-        ", with {session.added_delay.with_noun("tick", "ticks")} of added delay"
-      }
+      if session.added_delay > 0 { ", with {session.delay_label}" }
       ". The median, 99th percentile and worst say how many ticks late the inputs were."
     </p>
     <data_table.Table class="figures links" table={@table} label="Each link" cards={false}/>

@@ -14,7 +14,7 @@ h1 { margin: 0; font-size: 1.2rem; line-height: 1.2 }
   color: var(--muted-foreground);
 }
 
-.totals li { margin: 0 }
+.totals li { margin: 0; overflow-wrap: anywhere }
 .totals b { color: var(--foreground) }
 
 .match-title { max-width: 14rem; overflow: hidden; text-overflow: ellipsis }

@@ -85,9 +85,7 @@ pub view Totals() {
       <Total count={@missing} one="input never arrived" many="inputs never arrived"/>
     }
     if session.added_delay > 0 {
-      <li class="primary">
-        "with {session.added_delay.with_noun("tick", "ticks")} of added delay"
-      </li>
+      <li class="primary">"with {session.delay_label}"</li>
     }
   </ul>
 }

@@ -1,10 +1,13 @@
 .scope { display: flex; flex-wrap: wrap; align-items: center; gap: 6px }
 .scope b { margin-right: auto; font-weight: 500 }
 
-input { width: 100% }
+.delay { display: grid; grid-template-columns: minmax(0, 1fr) minmax(0, 9rem); gap: 16px }
+input, select { width: 100%; min-width: 0 }
+select { text-overflow: ellipsis }
 
 #outcome { min-height: 3lh; margin: 0 }
-#advice { min-height: 2lh; margin: 0; overflow-wrap: anywhere }
+#advice { min-height: 2lh; margin: 0 }
+#outcome, #advice, .hint { overflow-wrap: anywhere }
 #outcome b, #advice b { white-space: nowrap }
 
 .choices :global(tr) { position: relative }

@@ -2,8 +2,9 @@
 import fields
 import extra/data_table
 import ../rules/advice { advise, over_by_delay }
-import ../rules/cost { Cost, cost_by_delay }
+import ../rules/cost { Cost, cost_by_delay, cost_of }
 import ../rules/delay { Delay, max_delay }
+import ../rules/patches { in_patch }
 import ../rules/trial { Trial }
 import ../state/camera
 import ../state/selection
@@ -13,8 +14,14 @@ data Choice { delay: Delay, lag: Text, rewinds: Int, replayed: Int, deepest: Int
 
 Choice is fields.Fields
 
-live trial = Trial(session.recorded, :everyone)
-live costs = cost_by_delay(selection.rewinds)
+live trial = Trial(session.recorded, session.delay_for)
+live rewinds_by_delay = List.filled_by(max_delay + 1, ticks => @trial.rewinds(Delay(ticks)))
+
+live costs = match session.delay_for {
+  :everyone => cost_by_delay(selection.rewinds)
+  :only(_) => @rewinds_by_delay.map(rewinds => cost_of(in_patch(rewinds, selection.scope)))
+}
+
 live ticks_over = over_by_delay(@trial, session.rollback_window, selection.scope)
 
 fn lag(ticks: Int) -> Text {
@@ -31,17 +38,7 @@ pub view Tradeoff() {
   <section class="panel" aria-label="Input delay">
     <h2>"What would input delay buy?"</h2>
     <Scope/>
-    <label>
-      "Added delay"
-      <input
-        type="range"
-        min="0"
-        max={max_delay}
-        value={session.added_delay}
-        on.input={session.try_delay(value)}
-        on.keydown={if event.key.starts_with("Arrow") { event.stop_propagation() }}
-      />
-    </label>
+    <DelayFields/>
     <Choices/>
     <p id="advice" role="status"><WindowAdvice/></p>
     <p id="outcome" role="status"><Outcome/></p>
@@ -50,6 +47,11 @@ pub view Tradeoff() {
       "Over adds up each machine's ticks over the window. "
       "Both assume that players press the same buttons at the same times."
     </p>
+    if session.delayed_name is some(name) {
+      <p id="delay-assumed" class="hint">
+        "Each input keeps its tick, and only {name}'s arrive that many ticks sooner, on every machine."
+      </p>
+    }
   </section>
 }
 
@@ -65,6 +67,31 @@ view Scope() {
   </div>
 }
 
+view DelayFields() {
+  <div class="delay">
+    <label>
+      "Added delay"
+      <input
+        type="range"
+        min="0"
+        max={max_delay}
+        value={session.added_delay}
+        on.input={session.try_delay(value)}
+        on.keydown={if event.key.starts_with("Arrow") { event.stop_propagation() }}
+      />
+    </label>
+    <label>
+      "Delay for"
+      <select value={session.delayed_player} on.change={session.choose_delayed(value)}>
+        <option value="">"Everyone"</option>
+        for player, name in session.recorded.players key player {
+          <option value="{player}">{name}</option>
+        }
+      </select>
+    </label>
+  </div>
+}
+
 view Choices() {
   live columns = [
     data_table.column("delay", "Delay", sortable: false),
@@ -75,6 +102,9 @@ view Choices() {
     data_table.column("over", "Over", sortable: false, numeric: true),
   ]
   live choices = List.filled_by(max_delay + 1, ticks => choice_of(Delay(ticks)))
+
+  // One player's delay can add rewinds, so the first row may not have the most.
+  live most_rewinds = @costs.map(cost => cost.rewinds).max() else 0
   live table = data_table.table(@choices, choice => "{choice.delay}", @columns)
 
   <data_table.Table class="figures choices" table={@table} label="Each delay" cards={false}>
@@ -85,7 +115,7 @@ view Choices() {
         "rewinds" => <Bar
           class="rewinds"
           amount={choice.rewinds}
-          most={@costs[0].rewinds}
+          most={@most_rewinds}
           text={choice.rewinds.with_commas()}
         />
         "replayed" => "{choice.replayed.with_commas()}"
@@ -124,7 +154,7 @@ view WindowAdvice() {
     :least_delay(ticks) => {
       "Staying within the window here takes "
       <b>"{ticks.with_noun("tick", "ticks")} ({lag(ticks)})"</b>
-      " of delay."
+      if session.delayed_name is some(name) { " of delay for {name}." } else { " of delay." }
     }
     :hopeless(loss) => {
       "No delay keeps these ticks within the window: tick {@game.number(loss.tick)} "
@@ -140,17 +170,24 @@ view Outcome() {
   live before = @costs[0]
   live after = @costs[session.added_delay]
 
+  // One player's delay can bring a rewind to ticks that had none.
+  live has_none = @before.rewinds == 0 and @after.rewinds == 0
+
   if session.added_delay > 0 {
-    "Every press would show " <b>"{lag(session.added_delay)} later"</b> ". "
+    if session.delayed_name is some(name) { "{name}'s presses" } else { "Every press" }
+    " would show " <b>"{lag(session.added_delay)} later"</b> ". "
   }
-  if @before.rewinds == 0 and selection.is_replayed {
+  if @has_none and selection.is_replayed {
     "These ticks are replayed only by rewinds that go back before them."
-  } else if @before.rewinds == 0 {
+  } else if @has_none {
     "There are no rewinds here to remove."
   } else if session.added_delay == 0 {
-    "Removing every rewind here would take "
-    <b>"{@before.deepest.with_noun("tick", "ticks")} ({lag(@before.deepest)})"</b>
-    " of delay. Pick a row to see the arcs shrink."
+    if session.delay_for == :everyone {
+      "Removing every rewind here would take "
+      <b>"{@before.deepest.with_noun("tick", "ticks")} ({lag(@before.deepest)})"</b>
+      " of delay. "
+    }
+    "Pick a row to see the arcs shrink."
   } else {
     "In return, "
     <b>"rewinds go from {@before.rewinds.with_commas()} to {@after.rewinds.with_commas()}"</b>
