@@ -120,7 +120,9 @@ pub fn arcs_drawn(tab: BrowserTab, selector: Str, length: Int = 12) -> List<Text
   path = tab.attribute(css(selector), "d") else ""
   for arc in path.split('M') {
     [start, _, _, end, ..] = arc.words().list() else continue
-    found.push("{example_tick_at(tab, start, length: length)} to {example_tick_at(tab, end, length: length)}")
+    found.push(
+      "{example_tick_at(tab, start, length: length)} to {example_tick_at(tab, end, length: length)}"
+    )
   }
 
   found

@@ -1,5 +1,6 @@
 import ./delay { Delay, max_delay, shortened }
 import ./rewinds { Rewind }
+import ./span { Span }
 
 // What some rewinds add up to.
 pub data Cost { rewinds: Int, replayed: Int, deepest: Int }
@@ -48,4 +49,54 @@ fn cost_with(rewinds: [Rewind], delay: Delay) -> Cost {
   }
 
   cost_of(left)
+}
+
+// Whether this is what the rewinds that go back into the ticks in `from..to` add up to.
+pub spec fn is_cost_in(cost: Cost, rewinds: [Rewind], from: Int, to: Int) -> Bool {
+  cost.rewinds == rewinds.count(rewind => from <= rewind.to < to)
+    and cost.replayed
+      == rewinds.sum(rewind => if from <= rewind.to < to { rewind.at - rewind.to } else { 0 })
+    and cost.deepest >= 0
+    and (every rewind in rewinds {
+      if from <= rewind.to < to { rewind.at - rewind.to <= cost.deepest }
+    })
+    and (cost.deepest == 0 or any rewind in rewinds {
+      from <= rewind.to < to and rewind.at - rewind.to == cost.deepest
+    })
+}
+
+fn Cost.plus(self, other: Cost) -> Cost {
+  Cost {
+    rewinds: @rewinds + other.rewinds,
+    replayed: @replayed + other.replayed,
+    deepest: max(@deepest, other.deepest),
+  }
+}
+
+const no_cost = Cost { rewinds: 0, replayed: 0, deepest: 0 }
+
+// A drag asks about a new patch at every step, and can't wait for all the rewinds to be sifted. So
+// this adds them up once, by the tick that they go back to.
+pub type CostIndex { pub readonly rewinds: ProofOnly<List<Rewind>>, by_tick: List<Cost> }
+  claim every tick, cost in @by_tick { is_cost_in(cost, @rewinds, tick, tick + 1) }
+
+pub fn CostIndex.new(rewinds: List<Rewind>, length: Size) -> CostIndex {
+  claim identical(result.rewinds, rewinds)
+
+  var by_tick = List.filled(length, no_cost)
+  for rewind in rewinds {
+    alone = Cost { rewinds: 1, replayed: rewind.depth(), deepest: rewind.depth() }
+    by_tick[rewind.to] = by_tick[rewind.to].plus(alone)
+  }
+
+  CostIndex { rewinds: proof_only(rewinds), by_tick }
+}
+
+pub fn CostIndex.cost_in(self, patch: Span) -> Cost {
+  claim is_cost_in(result, @rewinds, patch.from, patch.to)
+
+  var total = no_cost
+  for tick in patch.from..patch.to { total = total.plus(@by_tick[tick]) }
+
+  total
 }

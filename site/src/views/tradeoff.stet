@@ -2,9 +2,8 @@
 import fields
 import extra/data_table
 import ../rules/advice { advise, over_by_delay }
-import ../rules/cost { Cost, cost_by_delay, cost_of }
+import ../rules/cost { Cost, CostIndex, cost_by_delay }
 import ../rules/delay { Delay, max_delay }
-import ../rules/patches { in_patch }
 import ../rules/trial { Trial }
 import ../state/camera
 import ../state/selection
@@ -15,11 +14,15 @@ data Choice { delay: Delay, lag: Text, rewinds: Int, replayed: Int, deepest: Int
 Choice is fields.Fields
 
 live trial = Trial(session.recorded, session.delay_for)
-live rewinds_by_delay = List.filled_by(max_delay + 1, ticks => @trial.rewinds(Delay(ticks)))
+
+live indexes = List.filled_by(
+  max_delay + 1,
+  ticks => CostIndex(@trial.rewinds(Delay(ticks)), session.recorded.length),
+)
 
 live costs = match session.delay_for {
   :everyone => cost_by_delay(selection.rewinds)
-  :only(_) => @rewinds_by_delay.map(rewinds => cost_of(in_patch(rewinds, selection.scope)))
+  :only(_) => @indexes.map(index => index.cost_in(selection.scope))
 }
 
 live ticks_over = over_by_delay(@trial, session.rollback_window, selection.scope)
