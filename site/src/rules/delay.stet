@@ -92,7 +92,15 @@ pub proof fn guesses_are_the_same(feed: Feed, moved: Feed, delay: Int, tick: Int
   if tick >= 0 { guesses_are_the_same(feed, moved, delay, tick - 1, now) }
 }
 
-// Nobody pays for delay and gets more rewinds for it.
+// So an input that's still late is as much of a surprise as it was, only sooner.
+pub proof fn surprises_come_sooner(feed: Feed, moved: Feed, delay: Size, tick: Int, now: Int) {
+  require is_delayed(moved, feed, delay)
+  claim surprises(moved, tick, now) == (tick < now and surprises(feed, tick, now + delay))
+
+  guesses_are_the_same(feed, moved, delay, tick, now - 1)
+}
+
+// Delay for everyone never adds a rewind. One player's can, as trial.stet explains.
 pub proof fn more_delay_never_adds_rewinds(rewinds: [Rewind], less: Delay, more: Delay) {
   require less <= more
   claim shortened(rewinds, more).size <= shortened(rewinds, less).size

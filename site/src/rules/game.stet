@@ -2,7 +2,7 @@
 import ../logs/log { MatchLog, Rate }
 import ./delay { Delay, DelayFor }
 import ./links { Links, is_feed_of }
-import ./machine { Machine }
+import ./machine { Machine, delay_postpones_no_rewind }
 import ./rewinds { Rewind }
 import ./span { Span }
 import ./verdicts { Verdict }
@@ -127,11 +127,21 @@ fn last_arrival(machines: [Machine]) -> Int {
 // The same match, played with more input delay.
 pub fn Game.with_delay(self, delay: Delay, whom: DelayFor) -> Game {
   claim result.rate == @rate and result.first_tick == @first_tick and result.length == @length
-  claim result.players == @players and result.machines.size == @machines.size
-  claim every i, machine in result.machines { machine.is_delayed_from(@machines[i], delay, whom) }
+  claim result.players == @players and result.is_delayed_from(self, delay, whom)
 
   machines = @machines.map(machine => machine.with_delay(delay, whom))
+  prove every i, machine in machines {
+    every rewind in machine.rewinds { rewind.at < @length }
+  } by {
+    delay_postpones_no_rewind(@machines[i], machine, delay, whom, rewind)
+  }
+
   Game { ..self, machines }
+}
+
+pub spec fn Game.is_delayed_from(self, recorded: Game, delay: Int, whom: DelayFor) -> Bool {
+  @machines.size == recorded.machines.size
+    and every i, machine in @machines { machine.is_delayed_from(recorded.machines[i], delay, whom) }
 }
 
 // Every machine's rewinds.

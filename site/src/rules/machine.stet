@@ -1,7 +1,9 @@
 // One player's machine, rebuilt from what it heard. The rules are claims of its type, so they hold
 // for every machine that the page can draw, however it was made.
 import ./confirmation { confirmation_times, confirmed_count }
-import ./delay { Delay, DelayFor, delayed, is_delayed, shortened, guesses_are_the_same }
+import ./delay {
+  Delay, DelayFor, delayed, is_delayed, shortened, guesses_are_the_same, surprises_come_sooner,
+}
 import ./feed { Feed, belief, has_arrived, never_arrives }
 import ./rewinds { Rewind, find_rewinds, surprises }
 import ./verdicts { Verdict, judge, verdict }
@@ -146,7 +148,49 @@ pub proof fn never_rewinds_into_the_confirmed(machine: Machine, now: Int) {
   }
 }
 
-// The delay table shortens the recorded rewinds, and the timeline rebuilds the machine. They agree.
+// No wrong guess about a tick before `end` is left standing.
+pub proof fn corrects_every_surprise(machine: Machine, end: Size, now: Int) {
+  claim every tick in 0..end {
+    if has_surprise(machine.remotes, tick, now) {
+      any rewind in machine.rewinds { rewind.at == now and rewind.to <= tick }
+    }
+  }
+
+  if end > 0 {
+    corrects_every_surprise(machine, end - 1, now)
+    if has_surprise(machine.remotes, end - 1, now) {
+      prove machine.rewinds.has(Rewind { at: now, to: end - 1 })
+        or any earlier in 0..end - 1 { has_surprise(machine.remotes, earlier, now) }
+    }
+  }
+}
+
+// Whoever gets the delay, each rewind stands for one that was recorded no sooner.
+pub proof fn delay_postpones_no_rewind(
+  recorded: Machine,
+  played: Machine,
+  delay: Delay,
+  whom: DelayFor,
+  rewind: Rewind,
+) {
+  require played.is_delayed_from(recorded, delay, whom) and played.rewinds.has(rewind)
+  claim any original in recorded.rewinds { original.at >= rewind.at }
+
+  if played.remotes.find_where(it => surprises(it.feed, rewind.to, rewind.at)) is some(i) {
+    sooner = whom.share(played.remotes[i].player, delay)
+    surprises_come_sooner(
+      recorded.remotes[i].feed,
+      played.remotes[i].feed,
+      sooner,
+      rewind.to,
+      rewind.at,
+    )
+    corrects_every_surprise(recorded, rewind.to + 1, rewind.at + sooner)
+  }
+}
+
+// With delay for everyone, the delay table shortens the recorded rewinds, and the timeline rebuilds
+// the machine. They agree.
 pub proof fn delay_shortens_its_rewinds(
   recorded: Machine,
   played: Machine,

@@ -1,10 +1,10 @@
 // The delay table asks about every delay at each step of a drag, and can't wait for the match to be
 // rebuilt. So each machine is split in two, once: a part that hears the players who get the delay,
 // and a part that hears the rest. Delay moves all of the first part, and none of the second.
-import ./delay { Delay, DelayFor, shortened }
+import ./delay { Delay, DelayFor, shortened, surprises_come_sooner }
 import ./game { Game }
-import ./machine { Machine }
-import ./rewinds { Rewind, deepest_of_each_tick }
+import ./machine { Machine, corrects_every_surprise, has_surprise }
+import ./rewinds { Rewind, deepest_of_each_tick, surprises }
 import ./window { RollbackWindow, delay_needed, would_be_over }
 
 // A part is none if it would hear nobody.
@@ -66,7 +66,73 @@ fn Split.rewinds(self, delay: Delay) -> List<Rewind> {
   var wanted = List<Rewind>()
   if @moved is some(part) { wanted.append(shortened(part.rewinds, delay)) }
   if @unmoved is some(part) { wanted.extend(part.rewinds) }
-  deepest_of_each_tick(wanted)
+  rewinds = deepest_of_each_tick(wanted)
+
+  // Each of those that are wanted corrects a wrong guess, and together they correct them all.
+  prove every rewind in wanted { @has_surprise_with(delay, rewind.to, rewind.at) }
+  prove every tick: Size, now: Int {
+    if @has_surprise_with(delay, tick, now) {
+      any rewind in wanted { rewind.at == now and rewind.to <= tick }
+    }
+  } by {
+    if @moved is some(part) and tick < now and has_surprise(part.remotes, tick, now + delay) {
+      corrects_every_surprise(part, tick + 1, now + delay)
+      if part.rewinds.first_where(it => it.at == now + delay and it.to <= tick) is some(recorded) {
+        prove wanted.has(Rewind { at: now, to: recorded.to })
+      }
+    }
+
+    if @unmoved is some(part) { corrects_every_surprise(part, tick + 1, now) }
+  }
+
+  prove every rewind: Rewind { rewinds.has(rewind) == @is_due_with(delay, rewind) }
+  prove every played: Machine {
+    if played.is_delayed_from(@whole, delay, @whom) { rewinds == played.rewinds }
+  } by {
+    prove every tick: Int, now: Int {
+      has_surprise(played.remotes, tick, now) == @has_surprise_with(delay, tick, now)
+    } by {
+      parts_have_its_surprises(self, played, delay, tick, now)
+    }
+
+    same_members_sorted(rewinds, played.rewinds, (x, y) => x.at < y.at)
+  }
+
+  rewinds
+}
+
+spec fn Split.has_surprise_with(self, delay: Int, tick: Int, now: Int) -> Bool {
+  (tick < now and @moved is some(moved) and has_surprise(moved.remotes, tick, now + delay))
+    or (@unmoved is some(unmoved) and has_surprise(unmoved.remotes, tick, now))
+}
+
+spec fn Split.is_due_with(self, delay: Int, rewind: Rewind) -> Bool {
+  @has_surprise_with(delay, rewind.to, rewind.at)
+    and every earlier in 0..rewind.to { not @has_surprise_with(delay, earlier, rewind.at) }
+}
+
+proof fn parts_have_its_surprises(
+  split: Split,
+  played: Machine,
+  delay: Delay,
+  tick: Int,
+  now: Int,
+) {
+  require played.is_delayed_from(split.whole, delay, split.whom)
+  claim has_surprise(played.remotes, tick, now) == split.has_surprise_with(delay, tick, now)
+
+  prove every i, remote in split.whole.remotes {
+    surprises(played.remotes[i].feed, tick, now)
+      == (tick < now and surprises(remote.feed, tick, now + split.whom.share(remote.player, delay)))
+  } by {
+    surprises_come_sooner(
+      remote.feed,
+      played.remotes[i].feed,
+      split.whom.share(remote.player, delay),
+      tick,
+      now,
+    )
+  }
 }
 
 // A recorded match, ready to be asked what any delay for `whom` would do.
@@ -88,5 +154,23 @@ pub fn Trial.new(game: Game, whom: DelayFor) -> Trial {
 
 // Every machine's rewinds with this delay.
 pub fn Trial.rewinds(self, delay: Delay) -> List<Rewind> {
-  @splits.flat_map(split => split.rewinds(delay))
+  // They're the very rewinds of the match that's rebuilt with it.
+  claim every played: Game {
+    if played.is_delayed_from(@game, delay, @whom) {
+      result == played.machines.flat_map(machine => machine.rewinds)
+    }
+  }
+
+  var found = List<Rewind>()
+  for done, split in @splits {
+    invariant every played: Game {
+      if played.is_delayed_from(@game, delay, @whom) {
+        found == played.machines[..done].flat_map(machine => machine.rewinds)
+      }
+    }
+
+    found.append(split.rewinds(delay))
+  }
+
+  found
 }
