@@ -97,6 +97,7 @@ pub proof fn surprises_come_sooner(feed: Feed, moved: Feed, delay: Size, tick: I
   require is_delayed(moved, feed, delay)
   claim surprises(moved, tick, now) == (tick < now and surprises(feed, tick, now + delay))
 
+  // It's compared with the same guess.
   guesses_are_the_same(feed, moved, delay, tick, now - 1)
 }
 

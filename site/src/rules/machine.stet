@@ -156,13 +156,7 @@ pub proof fn corrects_every_surprise(machine: Machine, end: Size, now: Int) {
     }
   }
 
-  if end > 0 {
-    corrects_every_surprise(machine, end - 1, now)
-    if has_surprise(machine.remotes, end - 1, now) {
-      prove machine.rewinds.has(Rewind { at: now, to: end - 1 })
-        or any earlier in 0..end - 1 { has_surprise(machine.remotes, earlier, now) }
-    }
-  }
+  if end > 0 { corrects_every_surprise(machine, end - 1, now) }
 }
 
 // Whoever gets the delay, each rewind stands for one that was recorded no sooner.

@@ -2,6 +2,7 @@
 // rebuilt. So each machine is split in two, once: a part that hears the players who get the delay,
 // and a part that hears the rest. Delay moves all of the first part, and none of the second.
 import ./delay { Delay, DelayFor, shortened, surprises_come_sooner }
+import ./feed { never_arrives }
 import ./game { Game }
 import ./machine { Machine, corrects_every_surprise, has_surprise }
 import ./rewinds { Rewind, deepest_of_each_tick, surprises }
@@ -50,6 +51,12 @@ pub fn Split.delay_needed(self, window: RollbackWindow, now: Size) -> Size? {
   claim every delay: Size {
     (result is some(least) and least <= delay)
       == not would_be_over(@whole, window, now, delay, @whom)
+  }
+
+  claim if result is none and @whom == :everyone {
+    any remote in @whole.remotes {
+      any tick in 0..=now - window { never_arrives(remote.feed, tick) }
+    }
   }
 
   if @unmoved is some(part) and delay_needed(part, window, now) != 0 { return none }
