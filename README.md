@@ -73,7 +73,7 @@ A real game can only rewind so far, and freezes beyond that. The window is from 
 - Whatever follows the added delay follows this choice, and so does each row of the delay table.
 - The window's advice is the least delay for Bo alone. If none would do, because an input never arrives or another player keeps a machine over, the page says just that none would.
 - The page doesn't say what it would take to remove every rewind.
-- Rewinds can go up. Two players' wrong guesses that were corrected in one rewind take two, once Bo's inputs come sooner. The new one may go back into a patch that had none, and the page then says that rewinds go from 0 to 1.
+- Rewinds can go up. Two players' wrong guesses that were corrected in one rewind may take two, once Bo's inputs come sooner. The new one may go back into a patch that had none, and the page then gives the figures, as in "rewinds go from 0 to 1".
 
 ## The rules, and what's proved
 
@@ -91,14 +91,14 @@ The proofs start from a log that has been read, and end at the values that the v
 - There's one machine for each player whom another has sent a line. It hears from all the other players, and has just the inputs that their lines bring it, each from the first tick that starts at or after its earliest copy arrives.
 - In an excerpt, each link begins at its first line, and **that line never causes a rewind.** In a log from tick 0, every link begins there, with a guess that nothing is held.
 - **Duplicates change nothing,** in an excerpt too. Add any copies of a log's lines that are lost or come no sooner, and put the lines in any order, and the whole match is the same. That relies on the lines agreeing about each input's buttons, and the reader accepts no log in which they don't.
-- Added delay moves every arrival on every machine that much earlier, and changes neither the buttons nor where a link begins.
+- Added delay moves every arrival from everyone, or from the one player who's chosen, that much earlier on every machine. It changes neither the buttons nor where a link begins. **One player's delay never changes when another's inputs arrive, or what's guessed for them** (machine.stet).
 - The match's list of rewinds has every machine's, each once. None is past the end of the timeline.
 
 **The figures follow from those:**
 
 - **The inspector** (snapshot.stet) gets the tick's rewind, the guesses that have just proved wrong, how many proved right, how many ticks are confirmed, whether the log's last tick is among them, and if not, all the players who hold up the next. The input that it blames is on the tick that the rewind goes back to. Each slot has the buttons that the machine believes, and its old ones just where those have changed. One that's before the log has neither.
 - **A patch** (patches.stet) has just the rewinds that go back into it, and counts as replayed just if some rewind replays one of its ticks. Each of the roughest replays as many ticks as any of its size that doesn't overlap those before it. The list stops short only if all that's left is calm, and it's empty only if there are no rewinds.
-- **The delay table's** Rewinds, Replayed and Deepest (cost.stet) come from taking the delay off each rewind's depth. That gives the very rewinds of a machine that's rebuilt with the delay.
+- **The delay table's** Rewinds, Replayed and Deepest (cost.stet) add up the very rewinds of the match that's rebuilt with each delay. For everyone, those come from taking the delay off each rewind's depth. For one player, it's taken off the rewinds that their inputs alone would cause, and those are merged with the rest (trial.stet).
 - **A heat strip** (heat.stet) has a stripe over every tick that was replayed, and none where no tick was. No stripe overlaps another or is wider than its share of the match, and its level is the average number of times that its ticks were replayed, in quarters, up to the top of the scale.
 - **The timeline's list of arcs** (drawing/arcs.stet) has only real rewinds. It leaves out one that's in view only for another that starts in the same pixel and is at least as deep. Working out the pixels, and which ticks are in view, is only tested.
 
@@ -106,8 +106,8 @@ The proofs start from a log that has been read, and end at the values that the v
 
 - **A machine is over on just the ticks defined above** (window.stet), which are those on which the tick that it's waiting for is a window old. So **every rewind that's deeper than the window directly follows one.** The inspector gets all the players to blame and no others, and they're the ones whose lines have yet to bring such an input (whole_log.stet).
 - **The overruns** (overruns.stet) are whole runs of such ticks, each listed once. They leave out no tick that's over, and their lengths add up to the number of those. The longest are in the order given above, and none that's left out should come before one of them.
-- **The advised delay is the least that leaves no selected tick over** (advice.stet). The advice is that none will do just when that's so, and it then has the earliest input that never arrives, which does hold up a selected tick.
-- **Each row's Over** counts the selected ticks on which each machine would be over with that delay. Those are the very ticks on which it's over once it's rebuilt with the delay.
+- **The advised delay is the least that leaves no selected tick over** (advice.stet), for everyone or for one player. The advice is that none will do just when that's so. For everyone, it then has the earliest input that never arrives, which does hold up a selected tick.
+- **Each row's Over** counts the selected ticks on which each machine would be over with that delay, whoever it's for. Those are the very ticks on which it's over once it's rebuilt with the delay.
 - **The table of links** (link_figures.stet and lateness.stet) has a row for each machine and each other player, in the order given above, and each of its five figures is as defined there.
 
 **Where the proofs stop:**
@@ -119,10 +119,10 @@ The proofs start from a log that has been read, and end at the values that the v
 **These are only tested:**
 
 - Turning text into a log, which includes the spellings of buttons, the rounding of times, the limits, and that a duplicate never gets a log refused.
-- That each view asks about the right match, machine, patch, window and tick, and everything that's worded, drawn or clicked. That includes the marks over overruns, and the ticks that picking one selects.
+- That each view asks about the right match, machine, patch, window, delay, player and tick, and everything that's worded, drawn or clicked. That includes the marks over overruns, and the ticks that picking one selects.
 - Adding up the totals of late, wrong and missing inputs and of ticks over the window, turning ticks into milliseconds or the axis's times, each level's color, the height of the unconfirmed area, the order of names and of patches that tie, and the generator.
 
-Page tests read the figures and drawings back, and compare them with matches of two to four players that were worked out by hand. Generated logs of two to five players, with losses, duplicates, delay and links that begin late, are compared tick by tick with a plain machine that plays their lines (model.tests), and so are their overruns, advice and links.
+Page tests read the figures and drawings back, and compare them with matches of two to four players that were worked out by hand. Generated logs of two to five players, with losses, duplicates, delay for everyone and for each player, and links that begin late, are compared tick by tick with a plain machine that plays their lines (model.tests), and so are their overruns, advice and links.
 
 ## Where the brief was silent
 
@@ -149,5 +149,6 @@ The page uses the look, data_table, code_view, gestures, uploads, icons, dialog,
 
 - **zoomable** scales a picture both ways. The timeline zooms along time alone, and changes its detail as it does, so it's built on gestures.
 - **range_slider** moves one end at a time, where a patch is swept out in one drag over the strips. From the keyboard, `i` and `o` put its ends at the inspected tick.
+- **menus' Select** is for options that need markup, and **combobox** for picking by typing. Delay for has at most nine plain names, so it's the browser's own select.
 - **panes** fill a parent of fixed size, and this page grows with the number of players.
 - **tabs** would hide panels that are read together, and **toasts** would take away an error that should stay beside its log.

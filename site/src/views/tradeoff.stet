@@ -15,6 +15,7 @@ Choice is fields.Fields
 
 live trial = Trial(session.recorded, session.delay_for)
 
+// These are only worked out once a player is chosen.
 live indexes = List.filled_by(
   max_delay + 1,
   ticks => CostIndex(@trial.rewinds(Delay(ticks)), session.recorded.length),
@@ -163,9 +164,10 @@ view WindowAdvice() {
       "No delay keeps these ticks within the window: tick {@game.number(loss.tick)} "
       "from {@game.players[loss.from]} never reaches {@game.players[loss.to]}."
     }
-    :not_alone(
-      player
-    ) => "No delay for {@game.players[player]} alone keeps these ticks within the window."
+    :not_alone(player) => {
+      name = @game.players[player]
+      "No delay for {name} alone keeps these ticks within the window."
+    }
   }
 }
 
