@@ -77,36 +77,37 @@ A real game can only rewind so far, and freezes beyond that. The window is from 
 
 ## The rules, and what's proved
 
-The proofs start from a log that has been read, and end at the values that the views are given. They hold for any number of players. The files named here are in site/src/rules, unless they have a folder.
+The proofs start from a log that has been read, and end at the values that the page is given to show. **Reading the log's text and drawing those values are only tested,** so a line that's misread can still give a wrong answer. The proofs hold for any number of players. The files named here are in site/src/rules, unless they have a folder.
 
 **Every machine keeps these, with or without added delay** (machine.stet):
 
 - **A late input causes a rewind only if it differs from what was guessed,** and every one that differs is corrected on the tick that it arrives.
-- **A rewind goes back to exactly the earliest wrong tick,** whichever player's that is. It never leaves out a past tick that the machine has changed its mind about, and never starts from one that hasn't changed (rewinds.stet).
+- **A rewind goes back to exactly the earliest wrong tick,** whichever player's that is. It replays every past tick that the machine has changed its mind about, and the first tick that it replays is one of those (rewinds.stet).
 - **A tick is confirmed just when it has run and every player's inputs up to it have arrived,** counting from where each link begins. No later rewind reaches it.
 - Each input is rightly marked as on time, guessed right, guessed wrong, missing or before the log.
 
 **The match is the one in the log** (links.stet, game.stet and whole_log.stet):
 
-- There's one machine for each player whom another has sent a line. It hears from all the other players, and has just the inputs that their lines bring it, each from the first tick that starts at or after its earliest copy arrives.
+- There's one machine for each player whom another has sent a line. It has just the inputs that the other players' lines bring it. Each is in hand from the first tick that starts at or after its earliest copy arrives.
 - In an excerpt, each link begins at its first line, and **that line never causes a rewind.** In a log from tick 0, every link begins there, with a guess that nothing is held.
 - **Duplicates change nothing,** in an excerpt too. Add any copies of a log's lines that are lost or come no sooner, and put the lines in any order, and the whole match is the same. That relies on the lines agreeing about each input's buttons, and the reader accepts no log in which they don't.
-- Added delay moves every arrival from everyone, or from the one player who's chosen, that much earlier on every machine. It changes neither the buttons nor where a link begins. **One player's delay never changes when another's inputs arrive, or what's guessed for them** (machine.stet).
+- Added delay moves every arrival from everyone, or from the one player who's chosen, that much earlier on every machine. It changes neither the buttons nor where a link begins. **Delaying one player leaves everyone else's arrivals, and the guesses about them, as they were** (machine.stet).
 - The match's list of rewinds has every machine's, each once. None is past the end of the timeline.
 
 **The figures follow from those:**
 
-- **The inspector** (snapshot.stet) gets the tick's rewind, the guesses that have just proved wrong, how many proved right, how many ticks are confirmed, whether the log's last tick is among them, and if not, all the players who hold up the next. The input that it blames is on the tick that the rewind goes back to. Each slot has the buttons that the machine believes, and its old ones just where those have changed. One that's before the log has neither.
-- **A patch** (patches.stet) has just the rewinds that go back into it, and counts as replayed just if some rewind replays one of its ticks. Each of the roughest replays as many ticks as any of its size that doesn't overlap those before it. The list stops short only if all that's left is calm, and it's empty only if there are no rewinds.
-- **The delay table's** Rewinds, Replayed and Deepest (cost.stet) add up the very rewinds of the match that's rebuilt with each delay. For everyone, those come from taking the delay off each rewind's depth. For one player, it's taken off the rewinds that their inputs alone would cause, and those are merged with the rest (trial.stet).
-- **A heat strip** (heat.stet) has a stripe over every tick that was replayed, and none where no tick was. No stripe overlaps another or is wider than its share of the match, and its level is the average number of times that its ticks were replayed, in quarters, up to the top of the scale.
+- **The inspector** (snapshot.stet) gets the tick's rewind, the guesses that have just proved wrong, and how many proved right. The input that it blames is on the tick that the rewind goes back to. It also gets how far the machine has confirmed, and all the players whom it's waiting for. Its history has the buttons that the machine believes for each tick, with the old ones just where those have changed, and none before the log.
+- **A patch** (patches.stet) has just the rewinds that go back into it, and counts as replayed just if some rewind replays one of its ticks.
+- **The roughest patches** (patches.stet) are all one size, and are those of the match as recorded. Each is the one whose rewinds replay the most ticks, of the patches that don't overlap those before it. The list is empty only if there are no rewinds. It should stop short of five only if all that's left is calm, but that's proved only of stretches that are long enough for a whole patch. **A rewind in a shorter stretch can be left out** (REVIEWS.md).
+- **The delay table's** Rewinds, Replayed and Deepest (cost.stet) add up the rewinds that would go back into the selected ticks if the match were rebuilt with each delay, for everyone (machine.stet) or for one player (trial.stet).
+- **A heat strip** (heat.stet) has a stripe over every tick that was replayed, and every stripe has such a tick, though it may cover calm ones too. No stripe overlaps another or is wider than its share of the match. Its level is how often its ticks were replayed on average, rounded up to a quarter, as far as the top of the scale.
 - **The timeline's list of arcs** (drawing/arcs.stet) has only real rewinds. It leaves out one that's in view only for another that starts in the same pixel and is at least as deep. Working out the pixels, and which ticks are in view, is only tested.
 
-**So do the window's,** none of which can change a match:
+**The rollback window's figures are proved too,** and none of them can change a match:
 
-- **A machine is over on just the ticks defined above** (window.stet), which are those on which the tick that it's waiting for is a window old. So **every rewind that's deeper than the window directly follows one.** The inspector gets all the players to blame and no others, and they're the ones whose lines have yet to bring such an input (whole_log.stet).
-- **The overruns** (overruns.stet) are whole runs of such ticks, each listed once. They leave out no tick that's over, and their lengths add up to the number of those. The longest are in the order given above, and none that's left out should come before one of them.
-- **The advised delay is the least that leaves no selected tick over** (advice.stet), for everyone or for one player. The advice is that none will do just when that's so. For everyone, it then has the earliest input that never arrives, which does hold up a selected tick.
+- **A machine is over just when the tick that it's waiting for is at least a window old** (window.stet). So **it never rewinds further than the window unless it was over on the tick before.** The inspector blames just the players whose lines have yet to bring an input that old (whole_log.stet).
+- **The overruns** (overruns.stet) are whole runs of ticks that are over, each listed once. They leave out no tick that's over, and their lengths add up to the number of those. The longest are in the order given above, and none that's left out should come before one of them.
+- **The advised delay is the least that leaves no selected tick over** (advice.stet), for everyone or for one player. The page is told that no delay will do just when that's so. If the delay is for everyone, it's also given the earliest input that never arrives, which does hold up a selected tick.
 - **Each row's Over** counts the selected ticks on which each machine would be over with that delay, whoever it's for. Those are the very ticks on which it's over once it's rebuilt with the delay.
 - **The table of links** (link_figures.stet and lateness.stet) has a row for each machine and each other player, in the order given above, and each of its five figures is as defined there.
 
@@ -118,9 +119,9 @@ The proofs start from a log that has been read, and end at the values that the v
 
 **These are only tested:**
 
-- Turning text into a log, which includes the spellings of buttons, the rounding of times, the limits, and that a duplicate never gets a log refused.
+- Turning text into a log, which includes quotes, the spellings of names and buttons, the rounding of times, the limits, and that a duplicate never gets a log refused.
 - That each view asks about the right match, machine, patch, window, delay, player and tick, and everything that's worded, drawn or clicked. That includes the marks over overruns, and the ticks that picking one selects.
-- Adding up the totals of late, wrong and missing inputs and of ticks over the window, turning ticks into milliseconds or the axis's times, each level's color, the height of the unconfirmed area, the order of names and of patches that tie, and the generator.
+- Adding up the totals of late, wrong and missing inputs and of ticks over the window, turning ticks into an excerpt's own numbers, milliseconds or the axis's times, each level's color, the height of the unconfirmed area, the order of names and of patches that tie, and the generator.
 
 Page tests read the figures and drawings back, and compare them with matches of two to four players that were worked out by hand. Generated logs of two to five players, with losses, duplicates, delay for everyone and for each player, and links that begin late, are compared tick by tick with a plain machine that plays their lines (model.tests), and so are their overruns, advice and links.
 
