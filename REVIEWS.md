@@ -54,3 +54,39 @@ Each of these was seen. They follow README.md's rules, or it's silent on them, b
 - **A match whose ticks count from 1 is an excerpt.** `1 Bo Ana A 200` and `2 Bo Ana A 200` have no rewind, where the same lines from tick 0 have one of 12 ticks. The page does say what it assumed.
 - **A quoted note with a line break is refused,** though it's good CSV. So is a comment that a spreadsheet has quoted, `"# Monday, office",,,,`, which gets "A player's name is missing."
 - **A reload loses a pasted log,** with any edits.
+
+## 2027-01-08, a second look, of 8e34ff1
+
+The code is as it was in the review above, whose three bugs are still open and aren't repeated here.
+
+### What was tried
+
+All of it was on the built page, in headless Chromium.
+
+- The drawings. About 1,000 random keys, clicks, drags, turns of the wheel, pinches, resizes and delays, over 28 logs of 1 to 400 ticks. Nothing panicked, and wherever the ruler could be read, the arcs, the recorded arcs and the cells **all agreed** with a separately written model.
+- One match written 420 ways by a CSV library, with commas or tabs, three styles of quoting, shuffled columns, and awkward names and notes. None gave wrong totals or players. Eight were refused, as README.md's rules say.
+- Logs of 200,000 lines that are quoted, wide, not ASCII, or end their lines in CR, and logs whose clock is up to five minutes off. All stay quick.
+- Working with the largest log once it's open: delays, players, drags, the window, downloading it and opening it again.
+- A spreadsheet's kind of clipboard, with a picture beside the text. A second paste, two files at once, a folder, a file cut short, and a file that's edited and opened again.
+- Shortcuts while a menu or a field has the focus, the browser's Back, the speed of playback, and eight players on a small phone.
+
+### Bugs
+
+**1. After the largest log is downloaded, the second long log that's opened crashes the tab.** Take half an hour of eight players: 6,042,400 lines such as `0,Ana,Bo,A+Left,53.21`, over 107,900 ticks. Open it as a file, choose **Download this match's log**, and then open the file twice more.
+
+- *Right:* it opens each time, since it's within README.md's limits. Without the download, it opened five times in a row.
+- *Seen:* the tab crashed on the last opening, in four runs out of four, which loses the match and any pasted log. Chromium gave the page a heap of 4.4 GB.
+- After the download, the page still holds 1.7 GB once "A tiny example" is open and garbage has been collected. For a log of a million lines that's 295 MB, against 4 MB without a download, but no crash was seen at that size.
+
+### For the owner to decide
+
+Each of these was seen. They follow README.md's rules, or it's silent on them, but they could mislead a user.
+
+- **Of two files that are dropped together, the second is ignored with no warning.** Drop ana.csv (`rate 50`, `0,Bo,Ana,-,0`, `1,Bo,Ana,-,20`) with bo.csv (`rate 50`, `0,Ana,Bo,-,0`, `1,Ana,Bo,A,300`). The page is titled ana.csv, and says "No machine ever had to rewind." Joined in one file, they have a rewind of 14 ticks and an overrun.
+- **A second paste is added to the first, so a slower run of the same inputs doesn't show.** The box reopens with the old log in it, and the caret at its end. After 500 ticks that each take 30 ms, pasting the same ticks at 300 ms still gives 100 ticks replayed and no overrun, since they count as duplicates. Alone, they give 750 and an overrun of 506 ticks.
+- **A rate or a header that follows `# ` is ignored, and the page never says which rate it used.** Under `# rate 120`, ten seconds of inputs that each take 100 ms give 2 rewinds and no overrun, where `rate 120` gives 120 rewinds and an overrun. Under `# tick to from buttons arrival_ms`, the lateness is put on the opposite link.
+- **A spectator, or a player who leaves, looks like a loss that no delay can mend.** If Ana and Bo send each other 100 ticks on time, and send them to Cam too, both are over the window for 92 ticks: "No tick is confirmed. Waiting for tick 0 from Cam." A third player whose lines stop at tick 49 puts all three over.
+- **A `lost` line's buttons are believed,** though a receiver can't know them. `1 Bo Ana - lost` and then the resent `1 Bo Ana A 100` get the log refused. An excerpt that starts `100 Bo Ana ? lost` guesses `?`, and so rewinds for a late tick 101.
+- **A stick's signed values are read as buttons.** At rate 50, `0 Bo Ana +1+0 0`, `1 Bo Ana +0+1 100` and `2 Bo Ana +1+1 120` all hold "1", so nothing is guessed wrong.
+- **A file that's cut inside its last time opens.** At rate 50, `1 Bo Ana A 100` cut to `1 Bo Ana A 10` is on time, and its rewind is gone.
+- **A line between tabs is refused if its commas happen to give the right number of fields.** The buttons `0,0,0,1` open, but `0,0,0,0,1` get "“0 Bo Ana 0” isn't a tick." A note can do the same.
