@@ -64,6 +64,7 @@ test "a match has the rewinds and totals of all the machines that its log has li
       arrived += turns[19].known.keys().count(((from, _)) => from != name)
       for from in game.players.filter(player => player != name) {
         for tick in 0..messy.end_tick() - messy.first_tick() {
+          if turns[19].is_after_log(from, tick) { break }
           if not turns[19].known.has((from, tick)) and not turns[19].is_before_log(from, tick) {
             missing += 1
           }

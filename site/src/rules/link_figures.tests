@@ -24,7 +24,10 @@ test "each link's figures are those that a plain machine sees" (
         turns = play(messy, game.players[to], delay, game.length, alone: alone)
         var waits = List<Size>(), never_arrived = 0
         for tick in ticks.from..min(ticks.to, messy.end_tick() - messy.first_tick()) {
-          if turns[0].is_before_log(sender, tick) { continue }
+          if turns[0].is_before_log(sender, tick) or turns[0].is_after_log(sender, tick) {
+            continue
+          }
+
           match turns[tick..].find_where(turn => turn.known.has((sender, tick))) {
             some(wait) => waits.push(wait)
             none => never_arrived += 1

@@ -6,8 +6,8 @@ import ./delay { DelayFor }
 import ./span { Span }
 
 // Two to five players, whose inputs come early, late, twice or never, and are listed in any order.
-// It may be an excerpt, leave out a machine or a link, have links that begin later than others, or
-// have lines from a player to themselves.
+// It may be an excerpt, leave out a machine or a link, have links that begin later or end sooner than
+// others, or have lines from a player to themselves.
 pub fn messy_log(seed: Int) -> MatchLog {
   var rng = random.new(seed)
   names = ["Eve", "Bo", "Dev", "Ana", "Cy"]
@@ -29,10 +29,11 @@ pub fn messy_log(seed: Int) -> MatchLog {
       if is_prompt { first } else { first + rng.below(5) }
     })
 
+    stops = starts.map(start => if rng.chance(0.7) { end } else { start + 1 + rng.below(7) })
     for tick in first..end {
       buttons = ["", "", "A", "B"][rng.below(4)]
       for i, to in receivers {
-        if tick < starts[i] or (tick > starts[i] and rng.chance(loss)) { continue }
+        if tick < starts[i] or tick >= stops[i] or (tick > starts[i] and rng.chance(loss)) { continue }
         if from == to and rng.chance(0.9) { continue }
         for _ in 0..1 + rng.below(2) {
           time = (tick + rng.below(9) - 2) * 1_000_000 / rate + rng.below(3) - 1
@@ -69,17 +70,27 @@ pub data Turn {
   wrong: List<WrongGuess> = [],  // These are in order of tick, and then of name.
   right: Int = 0,
   confirmed: Int = 0,
-  waiting_for: List<Text> = [],
   longest_waits: List<(Text, Int)> = [],  // How old each sender's oldest missing input is, by name.
   known: Map<(Text, Int), Text> = Map(),  // The inputs that have arrived, by player and tick.
   used: Map<(Text, Int), Text> = Map(),   // The buttons that each tick was last run with.
   first_lines: Map<Text, FirstLine>,      // Each sender's, if the log is an excerpt.
+  last_lines: Map<Text, Int>,  // The highest tick that each sender has a line for.
 }
 
 pub data FirstLine { tick: Int, buttons: Text }
 
 pub fn Turn.is_before_log(self, from: Str, tick: Int) -> Bool {
   @first_lines.get(from) is some(line) and tick < line.tick
+}
+
+pub fn Turn.is_after_log(self, from: Str, tick: Int) -> Bool {
+  @last_lines.get(from) is some(last) and tick > last
+}
+
+// The players whose missing input is the oldest.
+pub fn Turn.waiting_for(self) -> List<Text> {
+  oldest = @longest_waits.map(((_, age)) => age).max() else return []
+  @held_up_by(oldest)
 }
 
 pub fn Turn.held_up_by(self, window: Int) -> List<Text> {
@@ -111,17 +122,18 @@ pub fn play(
   }
 
   others.sort()
-  var first_lines = Map<Text, FirstLine>()
+  var first_lines = Map<Text, FirstLine>(), last_lines = Map<Text, Int>()
   for packet in match_log.packets.sorted_by(line => line.tick) {
+    if packet.to == name { last_lines[packet.from] = packet.tick - first }
     if first > 0 and packet.to == name and not first_lines.has(packet.from) {
       first_lines[packet.from] = FirstLine { tick: packet.tick - first, buttons: packet.buttons }
     }
   }
 
-  var turns = List<Turn>(), turn = Turn { first_lines }
+  var turns = List<Turn>(), turn = Turn { first_lines, last_lines }
   for now in 0..length {
     before = turn
-    turn = Turn { known: before.known, used: before.used, first_lines }
+    turn = Turn { known: before.known, used: before.used, first_lines, last_lines }
     for packet in match_log.packets {
       time = packet.arrival_us else continue
       sooner = if alone is none or alone == packet.from { delay } else { 0 }
@@ -163,9 +175,7 @@ fn Turn.run_ticks(edit self, others: [Text], start: Int, now: Int) {
 
 fn Turn.confirm(edit self, others: [Text], last: Int) {
   for tick in 0..=last {
-    @waiting_for =
-      others.filter(from => not @known.has((from, tick)) and not @is_before_log(from, tick))
-    if not @waiting_for.is_empty() { return }
+    if others.any(from => not @known.has((from, tick)) and not @is_before_log(from, tick)) { return }
     @confirmed += 1
   }
 }
@@ -173,6 +183,7 @@ fn Turn.confirm(edit self, others: [Text], last: Int) {
 fn Turn.time_waits(edit self, others: [Text], last: Int, now: Int) {
   for from in others {
     for tick in 0..=last {
+      if @is_after_log(from, tick) { break }
       if @known.has((from, tick)) or @is_before_log(from, tick) { continue }
       @longest_waits.push((from, now - tick))
       break

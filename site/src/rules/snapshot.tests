@@ -33,7 +33,7 @@ test "each snapshot is that of a machine that plays the log's lines" (seed: Int,
         expect seen.late_and_right == turn.right
         expect seen.confirmed == turn.confirmed
         expect seen.is_finished == (game.number(turn.confirmed) == messy.end_tick())
-        expect seen.waiting_for.map(player => game.players[player]) == turn.waiting_for
+        expect seen.waiting_for.map(player => game.players[player]) == turn.waiting_for()
       }
     }
   }
