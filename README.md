@@ -46,21 +46,32 @@ A log whose first tick is above 0 is an excerpt, and the page then says what it 
 - In an excerpt, each link begins at the lowest tick that it has a line for, even a `lost` one.
 - A link's earlier ticks are taken to have arrived in time. They hold up no confirmation, count in no total, show no buttons, and are drawn as "Before the log".
 - Where no earlier input of the link has arrived, the guess is its first line's buttons. So that line may be late, but is never guessed wrong.
-- A link with no lines never arrives, and nor does an input that's missing after its link begins.
+- A link with no lines never arrives, and nor does an input that's missing between its link's beginning and end.
 
 **The limit of this rule:** a log can't say what came before it, so an excerpt can hide real trouble at the start of a link. If the buttons changed on a late first line, its rewind isn't shown. If earlier inputs were late, or were lost and left no line, the real machine may have guessed otherwise, rewound further and confirmed later. So start a capture a little before the ticks that matter.
+
+## Where a link ends
+
+Two machines never stop logging together. So in any log, each link ends at the highest tick that it has a line for, even a `lost` one.
+
+- A link's later ticks, up to the log's last, are drawn as "After the log". No machine waits for them, nobody is blamed for them, and they don't count as never arrived. They're still guessed, as the inspector shows, and never confirmed, so the "Unconfirmed" area grows over them.
+- Inputs up to a link's end are waited for as usual. The inspector names the oldest tick that a machine is still waiting for, which may be well past the last that it has confirmed.
+- A link with no lines still never arrives, up to the log's last tick.
+- If any link ends before the log's last tick, the page names the earliest, with ties by sender and then machine. A player's lines to themselves aren't a link.
+
+**The limit of this rule:** a log can't say why its lines stop. An outage that lasts to the end looks the same as a capture that stopped, unless it has `lost` lines.
 
 ## The rollback window
 
 A real game can only rewind so far, and freezes beyond that. The window is from 1 to 60 ticks. It starts at 8, and stays when another match opens. It changes no guess, rewind or confirmation.
 
-- A machine is **over** on tick N if it's still waiting for tick N − window or an earlier one, whatever the buttons. Every player with such an input missing is to **blame**. No machine waits for a tick that's before its link begins, or past the log's last.
+- A machine is **over** on tick N if it's still waiting for tick N − window or an earlier one, whatever the buttons. Every player with such an input missing is to **blame**. No machine waits for a tick that's before its link begins, or after it ends.
 - An **overrun** is an unbroken run of such ticks on one machine. An input that never arrives keeps it going to the timeline's end.
 - The totals, the marks on the strips and the timeline, the five longest overruns and the inspector all follow the added delay. Overruns that are as long as each other are listed by their first tick, and then by the machine's name.
 - Picking an overrun selects from a window before its first tick through its last, and inspects its first tick.
 - The delay table's **Over** is the selected ticks on which a machine would be over with that delay, summed across machines. Below it is the least delay that leaves none, counted from the match as recorded, which may be more than eight ticks. If no delay for everyone would do, the page names the earliest input that never arrives, with ties by sender and then machine. That input may be from before the selection.
 - The **table of links** has a row for each machine and each other player, with the added delay. The most blamed comes first, with ties by sender and then machine. A tick that several players hold up counts for each of them.
-- An input's **lateness** is the ticks from its own until it's in hand, or 0 if it's on time. Inputs that never arrive or are before the log are left out, and a dash means that none are left. A percentile is the least lateness that at least that share of the inputs don't exceed.
+- An input's **lateness** is the ticks from its own until it's in hand, or 0 if it's on time. Inputs that never arrive, or are before or after the log, are left out, and a dash means that none are left. A percentile is the least lateness that at least that share of the inputs don't exceed.
 - With no selection, both tables are for the whole match.
 
 **The limit of this rule:** a log can't say what would follow a freeze, so none is simulated. The machine runs on, and may rewind further than its window. A real game would stop, and send its own inputs later, so all that follows an overrun's first tick could have gone otherwise, on every machine.
@@ -84,19 +95,21 @@ The proofs start from a log that has been read, and end at the values that the p
 - **A late input causes a rewind only if it differs from what was guessed,** and every one that differs is corrected on the tick that it arrives.
 - **A rewind goes back to exactly the earliest wrong tick,** whichever player's that is. It replays every past tick that the machine has changed its mind about, and the first tick that it replays is one of those (rewinds.stet).
 - **A tick is confirmed just when it has run and every player's inputs up to it have arrived,** counting from where each link begins. No later rewind reaches it.
-- Each input is rightly marked as on time, guessed right, guessed wrong, missing or before the log.
+- Each input is rightly marked as on time, guessed right, guessed wrong, missing, before the log or after it.
+- **Where a link ends changes no guess, rewind or confirmed tick.**
 
 **The match is the one in the log** (links.stet, game.stet and whole_log.stet):
 
 - There's one machine for each player whom another has sent a line. It has just the inputs that the other players' lines bring it. Each is in hand from the first tick that starts at or after its earliest copy arrives.
 - In an excerpt, each link begins at its first line, and **that line never causes a rewind.** In a log from tick 0, every link begins there, with a guess that nothing is held.
+- Each link ends at its last line, or with the log if it has none. The link that the page names is the earliest to end before the log does, and there's none just if no link does (stops.stet).
 - **Duplicates change nothing,** in an excerpt too. Add any copies of a log's lines that are lost or come no sooner, and put the lines in any order, and the whole match is the same. That relies on the lines agreeing about each input's buttons, and the reader accepts no log in which they don't.
-- Added delay moves every arrival from everyone, or from the one player who's chosen, that much earlier on every machine. It changes neither the buttons nor where a link begins. **Delaying one player leaves everyone else's arrivals, and the guesses about them, as they were** (machine.stet).
+- Added delay moves every arrival from everyone, or from the one player who's chosen, that much earlier on every machine. It changes neither the buttons nor where a link begins or ends. **Delaying one player leaves everyone else's arrivals, and the guesses about them, as they were** (machine.stet).
 - The match's list of rewinds has every machine's, each once. None is past the end of the timeline.
 
 **The figures follow from those:**
 
-- **The inspector** (snapshot.stet) gets the tick's rewind, the guesses that have just proved wrong, and how many proved right. The input that it blames is on the tick that the rewind goes back to. It also gets how far the machine has confirmed, and all the players whom it's waiting for. Its history has the buttons that the machine believes for each tick, with the old ones just where those have changed, and none before the log.
+- **The inspector** (snapshot.stet) gets the tick's rewind, the guesses that have just proved wrong, and how many proved right. The input that it blames is on the tick that the rewind goes back to. It also gets how far the machine has confirmed, the oldest tick that it's waiting for, and all the players who hold up that tick. **That's never a tick after their last line** (whole_log.stet). Its history has the buttons that the machine believes for each tick, with the old ones just where those have changed, and none before the log.
 - **A patch** (patches.stet) has just the rewinds that go back into it, and counts as replayed just if some rewind replays one of its ticks.
 - **The roughest patches** (patches.stet) are all one size, and are those of the match as recorded. Each is the one whose rewinds replay the most ticks, of the patches that don't overlap those before it. The list is empty only if there are no rewinds. It should stop short of five only if all that's left is calm, but that's proved only of stretches that are long enough for a whole patch. **A rewind in a shorter stretch can be left out** (REVIEWS.md).
 - **The delay table's** Rewinds, Replayed and Deepest (cost.stet) add up the rewinds that would go back into the selected ticks if the match were rebuilt with each delay, for everyone (machine.stet) or for one player (trial.stet).
@@ -105,7 +118,7 @@ The proofs start from a log that has been read, and end at the values that the p
 
 **The rollback window's figures are proved too,** and none of them can change a match:
 
-- **A machine is over just when the tick that it's waiting for is at least a window old** (window.stet). So **it never rewinds further than the window unless it was over on the tick before.** The inspector blames just the players whose lines have yet to bring an input that old (whole_log.stet).
+- **A machine is over just when the tick that it's waiting for is at least a window old** (window.stet). So **it never rewinds further than the window unless it was over on the tick before.** The inspector blames just the players whose lines have yet to bring an input that old, up to where their link ends (whole_log.stet).
 - **The overruns** (overruns.stet) are whole runs of ticks that are over, each listed once. They leave out no tick that's over, and their lengths add up to the number of those. The longest are in the order given above, and none that's left out should come before one of them.
 - **The advised delay is the least that leaves no selected tick over** (advice.stet), for everyone or for one player. The page is told that no delay will do just when that's so. If the delay is for everyone, it's also given the earliest input that never arrives, which does hold up a selected tick.
 - **Each row's Over** counts the selected ticks on which each machine would be over with that delay, whoever it's for. Those are the very ticks on which it's over once it's rebuilt with the delay.
@@ -120,17 +133,17 @@ The proofs start from a log that has been read, and end at the values that the p
 **These are only tested:**
 
 - Turning text into a log, which includes quotes, the spellings of names and buttons, the rounding of times, the limits, and that a duplicate never gets a log refused.
-- That each view asks about the right match, machine, patch, window, delay, player and tick, and everything that's worded, drawn or clicked. That includes the marks over overruns, and the ticks that picking one selects.
+- That each view asks about the right match, machine, patch, window, delay, player and tick, and everything that's worded, drawn or clicked. That includes the marks over overruns, which of the inspector's ticks are drawn as after the log, and the ticks that picking one selects.
 - Adding up the totals of late, wrong and missing inputs and of ticks over the window, turning ticks into an excerpt's own numbers, milliseconds or the axis's times, each level's color, the height of the unconfirmed area, the order of names and of patches that tie, and the generator.
 
-Page tests read the figures and drawings back, and compare them with matches of two to four players that were worked out by hand. Generated logs of two to five players, with losses, duplicates, delay for everyone and for each player, and links that begin late, are compared tick by tick with a plain machine that plays their lines (model.tests), and so are their overruns, advice and links.
+Page tests read the figures and drawings back, and compare them with matches of two to four players that were worked out by hand. Generated logs of two to five players, with losses, duplicates, delay for everyone and for each player, and links that begin late or end early, are compared tick by tick with a plain machine that plays their lines (model.tests), and so are their overruns, advice and links.
 
 ## Where the brief was silent
 
 - A guess repeats the nearest earlier input that has arrived. Before any has, it's that nothing is held, unless the log is an excerpt.
 - A machine reads the network just before each tick, so it rewinds at most once in a tick. It never pauses for a slow player, even when it's over the window.
 - Everyone whom the log names is a player. A machine is drawn only if the log has packets sent to it by another.
-- An input with no line, or only `lost` ones, never arrives, unless it's before its link begins. That machine confirms nothing from there on.
+- An input with no line, or only `lost` ones, never arrives, unless it's before its link begins or after it ends. That machine confirms nothing from there on.
 - Ticks run on until the last input arrives. Those past the log's last tick count as replayed, but no machine waits for them. Its "Unconfirmed" area counts them until it has confirmed the log's last tick, and then drops to nothing.
 - Two lines that give a player different buttons for one tick aren't duplicates. The log is refused, and the message names both lines.
 - A rewind belongs to the patch that has the tick it goes back to. If a patch has none of its own, as recorded or with the added delay, but a recorded rewind replays some of it, the page says so.

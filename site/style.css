@@ -21,6 +21,7 @@
 
 /* What became of an input. */
 .before_log { color: #4a4d55 }
+.after_log { color: #3b3444 }
 .punctual { color: #17654f }
 .right { color: #243a5c }
 .wrong { color: #b92f50 }
@@ -76,5 +77,6 @@ h2 { margin: 0; font-size: 1rem }
 .slot-arrived { border: 1px solid #3f6296; background: #243a5c }
 .slot-guessed { border: 1px dashed #8794ad }
 .slot-before_log { background: #4a4d55 }
+.slot-after_log { background: #3b3444 }
 .slot-changed { background: #b92f50 }
 .slot-changed.slot-guessed { background: #b92f5055 }

@@ -70,7 +70,7 @@ test "a link's earlier ticks are drawn as before the log, with a key and no butt
 
 test "a link with no lines never arrives, in an excerpt too" {
   tab = open_log("rate 50\n100 Bo Ana A 2000\n101 Cy Bo X 2020")
-  expect totals(tab).ends_with("5 inputs never arrived")
+  expect totals(tab).ends_with("4 inputs never arrived")
   expect shown(tab, ".confirmation")
     == "No tick is confirmed. Waiting for tick 100 from Cy. | No tick is confirmed. Waiting for tick 100 from Ana."
 }

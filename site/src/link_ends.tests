@@ -59,7 +59,7 @@ test "a link's later ticks are drawn as after the log, with a key" {
   expect cells_drawn(tab, "#lane-1 .after_log", length: 7).is_empty()
   expect shown(tab, "#lane-0 .real") == "- | A"
   go_to_tick(tab, 6)
-  expect shown(tab, ".slot-after_log") == "A | A | A | A"
+  expect shown(tab, ".slot.slot-after_log") == "A | A | A | A"
   expect tab.count(css(".legend li", text: "After the log")) == 2
   expect tab.count(css(".legend li", text: "Never arrived")) == 0
 

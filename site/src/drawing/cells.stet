@@ -5,6 +5,7 @@ import ./frame { Frame, px }
 // They're drawn in this order, so that the worst shows where several ticks share a pixel.
 pub table Shade | label: Str {
   before_log    | "Before the log"
+  after_log     | "After the log"
   punctual      | "On time"
   right         | "Late, guessed right"
   wrong         | "Guessed wrong"
@@ -17,6 +18,7 @@ table shade_of(verdict: Verdict) -> Shade {
   :guessed_wrong(_) => :wrong
   :missing          => :lost
   :before_log       => :before_log
+  :after_log        => :after_log
 }
 
 // A stroke along y = 0 for each tick that has this shade. Narrow ones are joined where they touch.

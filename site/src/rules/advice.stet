@@ -1,5 +1,5 @@
 // What input delay would do to keep some ticks within the window.
-import ./delay { max_delay }
+import ./delay { DelayFor, max_delay }
 import ./feed { never_arrives }
 import ./game { Game }
 import ./machine { Machine }
@@ -34,6 +34,17 @@ pub data Loss { tick: Size, from: Size, to: Size }
 // If no delay would do, it's `hopeless` for everyone, and `not_alone` for one player.
 pub type Advice = least_delay(ticks: Size) | hopeless(loss: Loss) | not_alone(player: Size)
 
+spec fn is_within(
+  machine: Machine,
+  window: Int,
+  from: Int,
+  to: Int,
+  delay: Int,
+  whom: DelayFor,
+) -> Bool {
+  every now in from..to { not would_be_over(machine, window, now, delay, whom) }
+}
+
 spec fn stays_within(trial: Trial, window: Int, ticks: Span, delay: Int) -> Bool {
   every machine in trial.game.machines {
     every now in ticks.from..ticks.to { not would_be_over(machine, window, now, delay, trial.whom) }
@@ -43,7 +54,7 @@ spec fn stays_within(trial: Trial, window: Int, ticks: Span, delay: Int) -> Bool
 spec fn is_lost_to(machine: Machine, loss: Loss) -> Bool {
   machine.player == loss.to and any remote in machine.remotes {
     remote.player == loss.from
-      and remote.feed.start.tick <= loss.tick < remote.feed.inputs.size
+      and remote.feed.start.tick <= loss.tick < remote.feed.end
       and remote.feed.inputs[loss.tick] is none
   }
 }
@@ -51,7 +62,7 @@ spec fn is_lost_to(machine: Machine, loss: Loss) -> Bool {
 // Ties go by sender, and then by machine.
 spec fn precedes_losses_to(machine: Machine, loss: Loss) -> Bool {
   every remote in machine.remotes {
-    every tick in remote.feed.start.tick..remote.feed.inputs.size {
+    every tick in remote.feed.start.tick..remote.feed.end {
       if remote.feed.inputs[tick] is none {
         (loss.tick, loss.from, loss.to) <= (tick, remote.player, machine.player)
       }
@@ -78,8 +89,21 @@ pub fn advise(trial: Trial, window: RollbackWindow, ticks: Span) -> Advice {
   claim if result is :not_alone(player) { trial.whom == :only(player) }
 
   var least: Size = 0
-  for split in trial.splits {
+  for done, split in trial.splits {
+    invariant every delay: Size {
+      (least <= delay) == every machine in trial.game.machines[..done] {
+        is_within(machine, window, ticks.from, ticks.to, delay, trial.whom)
+      }
+    }
+
+    spec before = least
     for now in ticks.from..ticks.to {
+      invariant every delay: Size {
+        (least <= delay)
+          == (before <= delay
+            and is_within(split.whole, window, ticks.from, now, delay, trial.whom))
+      }
+
       needed = split.delay_needed(window, now) else {
         if trial.whom is :only(player) { return :not_alone(player) }
         return :hopeless(earliest_loss(trial.game) else panic("only a loss outlasts every delay"))
@@ -95,7 +119,7 @@ pub fn advise(trial: Trial, window: RollbackWindow, ticks: Span) -> Advice {
 fn earliest_loss(game: Game) -> Loss? {
   claim if result is some(loss) { is_earliest_loss(game, loss) }
   claim (result is none)
-    == every machine in game.machines { machine.ever_confirmed() == machine.tick_count() }
+    == every machine in game.machines { machine.ever_settled() == machine.tick_count() }
 
   game.machines
     .filter_map(machine => first_loss(machine))
@@ -103,12 +127,12 @@ fn earliest_loss(game: Game) -> Loss? {
 }
 
 fn first_loss(machine: Machine) -> Loss? {
-  claim (result is none) == (machine.ever_confirmed() == machine.tick_count())
+  claim (result is none) == (machine.ever_settled() == machine.tick_count())
   claim if result is some(loss) {
     is_lost_to(machine, loss) and precedes_losses_to(machine, loss)
   }
 
-  tick = machine.ever_confirmed()
+  tick = machine.ever_settled()
   senders = machine.remotes.filter_map(remote => if never_arrives(remote.feed, tick) {
     some(remote.player)
   } else {

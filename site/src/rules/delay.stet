@@ -30,11 +30,12 @@ pub fn delayed(feed: Feed, delay: Delay) -> Feed {
 
   inputs =
     feed.inputs.map(item => item.map(input => Input { ..input, arrival: input.arrival - delay }))
-  Feed(inputs, start: feed.start)
+  Feed(inputs, start: feed.start, end: feed.end)
 }
 
 pub spec fn is_delayed(moved: Feed, feed: Feed, delay: Int) -> Bool {
   moved.start == feed.start
+    and moved.end == feed.end
     and moved.inputs.size == feed.inputs.size
     and every tick in 0..feed.inputs.size {
       match (moved.inputs[tick], feed.inputs[tick]) {

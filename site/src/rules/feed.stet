@@ -22,17 +22,29 @@ pub data Input { buttons: Buttons, arrival: Int }
 pub data Start { tick: Size = 0, guess: Buttons = "" }
 
 // `inputs` has an item for each of the log's ticks, which is none if no line brings that input.
-pub type Feed { pub readonly start: Start, pub readonly inputs: List<Input?> }
+// `end` is the tick after the link's last line. Ticks from there on are after the log.
+pub type Feed {
+  pub readonly start: Start,
+  pub readonly end: Size,
+  pub readonly inputs: List<Input?>,
+}
+  claim @start.tick <= @end <= @inputs.size
   claim every tick, item in @inputs {
-    if tick < @start.tick { item is none }
+    if tick < @start.tick or tick >= @end { item is none }
   }
 
-pub fn Feed.new(take inputs: List<Input?>, take start: Start = Start {}) -> Feed {
+// With no `end`, it runs to the log's last tick.
+pub fn Feed.new(
+  take inputs: List<Input?>,
+  take start: Start = Start {},
+  end: Size? = none,
+) -> Feed {
+  proved require start.tick <= (end else inputs.size) <= inputs.size
   proved require every tick, item in inputs {
-    if tick < start.tick { item is none }
+    if tick < start.tick or tick >= (end else inputs.size) { item is none }
   }
 
-  Feed { start, inputs }
+  Feed { start, end: end else inputs.size, inputs }
 }
 
 // One copy of an input reaching a machine. A network may deliver several, in any order.
@@ -89,9 +101,16 @@ pub fn has_arrived(feed: Feed, tick: Int, now: Int) -> Bool {
     and (tick < feed.start.tick or (feed.inputs[tick] is some(input) and input.arrival <= now))
 }
 
-pub fn never_arrives(feed: Feed, tick: Int) -> Bool {
-  feed.start.tick <= tick < feed.inputs.size and feed.inputs[tick] is none
+// Whether the machine has yet to get an input that it expects. It expects none after the log.
+pub fn is_awaited(feed: Feed, tick: Int, now: Int) -> Bool {
+  0 <= tick < feed.end and not has_arrived(feed, tick, now)
 }
+
+pub fn never_arrives(feed: Feed, tick: Int) -> Bool {
+  feed.start.tick <= tick < feed.end and feed.inputs[tick] is none
+}
+
+pub fn is_after_log(feed: Feed, tick: Int) -> Bool { feed.end <= tick < feed.inputs.size }
 
 // What the machine takes the player to have held on `tick`, as it runs tick `now`. That's the real
 // input if it has arrived. Otherwise it guesses that nothing changed since the tick before, or
@@ -117,4 +136,11 @@ pub fn believed(feed: Feed, tick: Size, now: Int) -> Buttons {
   }
 
   feed.start.guess
+}
+
+pub proof fn end_changes_no_guess(a: Feed, b: Feed, tick: Int, now: Int) {
+  require a.start == b.start and a.inputs == b.inputs
+  claim belief(a, tick, now) == belief(b, tick, now)
+
+  if tick >= 0 { end_changes_no_guess(a, b, tick - 1, now) }
 }

@@ -48,7 +48,7 @@ const least_stride = 128
 // this keeps the counts as they stood every `stride` ticks.
 pub type LatenessIndex {
   pub readonly feed: ProofOnly<Feed>,
-  by_tick: List<Size?>,  // It's none for an input that never arrives, or is before the log.
+  by_tick: List<Size?>,  // It's none for an input that never arrives, or is outside the log.
   stride: Size,
   checkpoints: List<List<Size>>,  // Each has how many earlier inputs have each lateness.
 }

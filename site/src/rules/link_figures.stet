@@ -22,7 +22,7 @@ spec fn are_figures_of(figures: LinkFigures, feed: Feed, window: Int, ticks: Spa
 }
 
 spec fn is_lost(feed: Feed, tick: Int) -> Bool {
-  feed.start.tick <= tick < feed.inputs.size and feed.inputs[tick] is none
+  feed.start.tick <= tick < feed.end and feed.inputs[tick] is none
 }
 
 // What's worked out once for a link, so that its figures for any patch are quick to find.
@@ -35,7 +35,7 @@ pub type LinkIndex {
   lateness: LatenessIndex,
   blame_before: List<Size>,
 }
-  claim @first_tick == @lateness.feed.start.tick and @end_tick == @lateness.feed.inputs.size
+  claim @first_tick == @lateness.feed.start.tick and @end_tick == @lateness.feed.end
   claim every end, total in @blame_before {
     total == ticks_to_blame(@lateness.feed, @window, 0, end)
   }
@@ -60,7 +60,7 @@ pub fn index_links(game: Game, window: RollbackWindow) -> List<LinkIndex> {
     to: machine.player,
     window,
     first_tick: remote.feed.start.tick,
-    end_tick: remote.feed.inputs.size,
+    end_tick: remote.feed.end,
     lateness: LatenessIndex(remote.feed),
     blame_before: blame_before(remote.feed, window, game.length),
   }))
@@ -86,7 +86,7 @@ fn LinkIndex.figures(self, ticks: Span) -> LinkFigures {
 proof fn the_rest_are_lost(feed: Feed, from: Size, to: Size) {
   require from <= to
   claim arrived(feed, from, to) + range_list(from, to).count(tick => is_lost(feed, tick))
-    == max(min(to, feed.inputs.size) - max(from, feed.start.tick), 0)
+    == max(min(to, feed.end) - max(from, feed.start.tick), 0)
 
   if from < to { the_rest_are_lost(feed, from, to - 1) }
 }

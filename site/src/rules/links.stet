@@ -42,10 +42,28 @@ pub spec fn is_start_of(start: Start, log: MatchLog, first_tick: Int, link: Link
   }
 }
 
-// Whether a feed begins where its link does, has nothing but what the link's lines deliver, and has
-// each input from the time that its first copy arrives.
+// Whether a link has a line for the tick before `end`, and none for a later one.
+spec fn ends_before(end: Int, packets: [Packet], link: Link) -> Bool {
+  (any packet in packets { (packet.from, packet.to) == link and packet.tick + 1 == end })
+    and every packet in packets {
+      if (packet.from, packet.to) == link { packet.tick < end }
+    }
+}
+
+// A link ends with its last line, even a lost one. If it has no lines, it ends with the log.
+pub spec fn is_end_of(end: Int, log: MatchLog, first_tick: Int, link: Link) -> Bool {
+  if any packet in log.packets { (packet.from, packet.to) == link } {
+    ends_before(first_tick + end, log.packets, link)
+  } else {
+    first_tick + end == log.end_tick()
+  }
+}
+
+// Whether a feed begins and ends where its link does, has nothing but what the link's lines
+// deliver, and has each input from the time that its first copy arrives.
 pub spec fn is_feed_of(feed: Feed, log: MatchLog, first_tick: Int, link: Link) -> Bool {
   is_start_of(feed.start, log, first_tick, link)
+    and is_end_of(feed.end, log, first_tick, link)
     and (every tick, item in feed.inputs {
       if item is some(input) { is_logged(log, first_tick, link, Delivery { tick, input }) }
     })
@@ -56,24 +74,29 @@ pub spec fn is_feed_of(feed: Feed, log: MatchLog, first_tick: Int, link: Link) -
     }
 }
 
+// What one link's lines deliver, which is nothing if they were all lost, and the tick after the
+// last of them.
+type Lines { deliveries: List<Delivery> = [], end: Size = 0 }
+
 // A log, sorted by link. Only the claims read `source`, and the page keeps no copy of it.
 pub type Links {
   pub readonly source: ProofOnly<MatchLog>,
   pub readonly first_tick: Size,
   pub readonly tick_count: Size,
-  deliveries: Map<Link, List<Delivery>>,  // A link whose packets were all lost has an empty list.
-  starts: Map<Link, Start>,               // It's empty unless the log is an excerpt.
+  lines: Map<Link, Lines>,
+  starts: Map<Link, Start>,  // It's empty unless the log is an excerpt.
 }
   claim @first_tick == @source.first_tick()
   claim @first_tick + @tick_count == @source.end_tick()
   claim every packet in @source.packets { packet.tick < @first_tick + @tick_count }
   claim every link: Link {
-    @deliveries.has(link) == any packet in @source.packets { (packet.from, packet.to) == link }
+    @lines.has(link) == any packet in @source.packets { (packet.from, packet.to) == link }
   }
   claim every link: Link, delivery: Delivery {
-    (@deliveries.get(link) is some(found) and found.has(delivery))
+    (@lines.get(link) is some(found) and found.deliveries.has(delivery))
       == is_logged(@source, @first_tick, link, delivery)
   }
+  claim every link, found in @lines { ends_before(@first_tick + found.end, @source.packets, link) }
   claim every link: Link {
     is_start_of(@starts.get(link) else Start {}, @source, @first_tick, link)
   }
@@ -82,15 +105,17 @@ pub fn Links.new(log: MatchLog) -> Links {
   claim identical(result.source, log)
 
   first_tick = log.first_tick()
-  var links = Map<Link, List<Delivery>>()
+  var links = Map<Link, Lines>()
   for done, packet in log.packets {
     invariant every link: Link, delivery: Delivery {
-      (links.get(link) is some(found) and found.has(delivery)) == any line in log.packets[..done] {
-        (line.from, line.to) == link and delivers(line, delivery, log.rate, first_tick)
-      }
+      (links.get(link) is some(found) and found.deliveries.has(delivery))
+        == any line in log.packets[..done] {
+          (line.from, line.to) == link and delivers(line, delivery, log.rate, first_tick)
+        }
     }
 
-    edit deliveries = links.get_or_insert((packet.from, packet.to), [])
+    edit lines = links.get_or_insert((packet.from, packet.to), Lines {})
+    lines.end = max(lines.end, packet.tick - first_tick + 1)
     time = packet.arrival_us else continue
     input = Input { buttons: packet.buttons, arrival: arrival_tick(time, log.rate) - first_tick }
     made = Delivery { tick: packet.tick - first_tick, input }
@@ -98,14 +123,14 @@ pub fn Links.new(log: MatchLog) -> Links {
       delivers(packet, other, log.rate, first_tick) == (other == made)
     }
 
-    deliveries.push(made)
+    lines.deliveries.push(made)
   }
 
   Links {
     source: proof_only(log),
     first_tick,
     tick_count: log.end_tick() - first_tick,
-    deliveries: links,
+    lines: links,
     starts: if first_tick > 0 { first_lines(log.packets, first_tick) } else { Map() },
   }
 }
@@ -132,12 +157,13 @@ fn first_lines(packets: [Packet], first_tick: Size) -> Map<Link, Start> {
 pub fn Links.has(self, link: Link) -> Bool {
   claim result == any packet in @source.packets { (packet.from, packet.to) == link }
 
-  @deliveries.has(link)
+  @lines.has(link)
 }
 
 pub fn Links.feed(self, link: Link) -> Feed {
   claim result.inputs.size == @tick_count and is_feed_of(result, @source, @first_tick, link)
 
-  inputs = collect(@deliveries.get(link) else [], @tick_count)
-  Feed(inputs, start: @starts.get(link) else Start {})
+  lines = @lines.get(link) else return Feed(collect([], @tick_count))
+  inputs = collect(lines.deliveries, @tick_count)
+  Feed(inputs, start: @starts.get(link) else Start {}, end: lines.end)
 }

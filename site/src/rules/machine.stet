@@ -1,10 +1,10 @@
 // One player's machine, rebuilt from what it heard. The rules are claims of its type, so they hold
 // for every machine that the page can draw, however it was made.
-import ./confirmation { confirmation_times, confirmed_count }
+import ./confirmation { confirmed_count, settled_count, settling_times }
 import ./delay {
   Delay, DelayFor, delayed, is_delayed, shortened, guesses_are_the_same, surprises_come_sooner,
 }
-import ./feed { Feed, belief, has_arrived, never_arrives }
+import ./feed { Feed, belief, end_changes_no_guess, has_arrived, is_awaited, never_arrives }
 import ./rewinds { Rewind, find_rewinds, surprises }
 import ./verdicts { Verdict, judge, verdict }
 
@@ -22,7 +22,8 @@ pub type Machine {
   pub readonly player: Size,
   pub readonly remotes: List<Remote>,
   pub readonly rewinds: List<Rewind>,
-  confirmations: List<Int>,
+  settlements: List<Int>,
+  earliest_end: Size,
 }
   claim @remotes.size > 0
   claim every remote in @remotes { remote.feed.inputs.size == @remotes[0].feed.inputs.size }
@@ -31,10 +32,12 @@ pub type Machine {
   claim every rewind: Rewind { @rewinds.has(rewind) == is_due(@remotes, rewind) }
   claim every i in 1..@rewinds.size { @rewinds[i - 1].at < @rewinds[i].at }
 
-  // It confirms each tick as soon as it may, and no sooner.
+  // It settles each tick as soon as it may, and no sooner.
   claim every tick: Size, now: Int {
-    (tick < @confirmations.size and @confirmations[tick] <= now) == is_complete(@remotes, tick, now)
+    (tick < @settlements.size and @settlements[tick] <= now) == is_settled(@remotes, tick, now)
   }
+  claim every remote in @remotes { @earliest_end <= remote.feed.end }
+  claim any remote in @remotes { @earliest_end == remote.feed.end }
 
 // Whether anyone's input for `tick` arrives late, exactly at `now`, and differs from its guess.
 pub spec fn has_surprise(remotes: [Remote], tick: Int, now: Int) -> Bool {
@@ -51,6 +54,14 @@ pub spec fn is_due(remotes: [Remote], rewind: Rewind) -> Bool {
 pub spec fn is_complete(remotes: [Remote], tick: Int, now: Int) -> Bool {
   tick <= now and every remote in remotes {
     every earlier in 0..=tick { has_arrived(remote.feed, earlier, now) }
+  }
+}
+
+// Whether `tick` is one of the log's and has run, and no input up to it is still awaited.
+pub spec fn is_settled(remotes: [Remote], tick: Int, now: Int) -> Bool {
+  tick <= now and every remote in remotes {
+    tick < remote.feed.inputs.size
+      and every earlier in 0..=tick { not is_awaited(remote.feed, earlier, now) }
   }
 }
 
@@ -76,7 +87,8 @@ pub fn Machine.hearing(player: Size, take remotes: List<Remote>) -> Machine {
     player,
     remotes,
     rewinds: find_rewinds(feeds),
-    confirmations: confirmation_times(feeds, feeds.map(feed => feed.inputs.size).max() else 0),
+    settlements: settling_times(feeds, feeds[0].inputs.size),
+    earliest_end: feeds.map(feed => feed.end).min() else panic("it hears someone"),
   }
 }
 
@@ -103,20 +115,28 @@ pub spec fn Machine.is_delayed_from(self, recorded: Machine, delay: Int, whom: D
 pub fn Machine.confirmed(self, now: Int) -> Size {
   claim every tick: Size { (tick < result) == is_complete(@remotes, tick, now) }
 
-  confirmed_count(@confirmations, now)
+  confirmed_count(@settlements, @earliest_end, now)
 }
 
-// When a tick is confirmed, if it ever is.
-pub fn Machine.confirmed_at(self, tick: Size) -> Int? {
+// How many ticks are settled as the machine runs tick `now`. If it's waiting for any, the oldest is
+// the next.
+pub fn Machine.settled(self, now: Int) -> Size {
+  claim every tick: Size { (tick < result) == is_settled(@remotes, tick, now) }
+
+  settled_count(@settlements, now)
+}
+
+// When a tick is settled, if it ever is.
+pub fn Machine.settled_at(self, tick: Size) -> Int? {
   claim every now: Int {
-    (result is some(time) and time <= now) == is_complete(@remotes, tick, now)
+    (result is some(time) and time <= now) == is_settled(@remotes, tick, now)
   }
 
-  @confirmations.get(tick)
+  @settlements.get(tick)
 }
 
-// How many ticks are confirmed in the end.
-pub fn Machine.ever_confirmed(self) -> Size {
+// How many ticks are settled in the end.
+pub fn Machine.ever_settled(self) -> Size {
   // That's every tick up to the first with an input that never arrives.
   claim every remote in @remotes {
     every tick in 0..result { not never_arrives(remote.feed, tick) }
@@ -125,10 +145,10 @@ pub fn Machine.ever_confirmed(self) -> Size {
   claim result == @tick_count() or any remote in @remotes { never_arrives(remote.feed, result) }
 
   prove every tick: Size {
-    (tick < @confirmations.size) == is_complete(@remotes, tick, Int.max_value())
+    (tick < @settlements.size) == is_settled(@remotes, tick, Int.max_value())
   }
 
-  @confirmations.size
+  @settlements.size
 }
 
 // How many ticks the log has. The timeline may run on past them.
@@ -239,6 +259,33 @@ pub proof fn feeds_settle_the_machine(a: Machine, b: Machine) {
   claim identical(a, b)
 
   same_members_sorted(a.rewinds, b.rewinds, (x, y) => x.at < y.at)
-  prove every tick, time in a.confirmations { is_complete(b.remotes, tick, time) }
-  prove every tick, time in b.confirmations { is_complete(a.remotes, tick, time) }
+  prove every tick, time in a.settlements { is_settled(b.remotes, tick, time) }
+  prove every tick, time in b.settlements { is_settled(a.remotes, tick, time) }
+}
+
+// Where its links end changes none of a machine's guesses, rewinds or confirmed ticks.
+pub proof fn ends_change_no_history(a: Machine, b: Machine) {
+  require a.remotes.size == b.remotes.size
+  require every i, remote in a.remotes {
+    remote.feed.start == b.remotes[i].feed.start and remote.feed.inputs == b.remotes[i].feed.inputs
+  }
+
+  claim every i, remote in a.remotes {
+    every tick: Int, now: Int {
+      belief(remote.feed, tick, now) == belief(b.remotes[i].feed, tick, now)
+    }
+  }
+
+  claim a.rewinds == b.rewinds
+  claim every now: Int { a.confirmed(now) == b.confirmed(now) }
+
+  prove every i, remote in a.remotes {
+    every tick: Int, now: Int {
+      belief(remote.feed, tick, now) == belief(b.remotes[i].feed, tick, now)
+    }
+  } by {
+    end_changes_no_guess(remote.feed, b.remotes[i].feed, tick, now)
+  }
+
+  same_members_sorted(a.rewinds, b.rewinds, (x, y) => x.at < y.at)
 }

@@ -6,8 +6,8 @@ import ./delay { DelayFor }
 import ./span { Span }
 
 // Two to five players, whose inputs come early, late, twice or never, and are listed in any order.
-// It may be an excerpt, leave out a machine or a link, have links that begin later or end sooner than
-// others, or have lines from a player to themselves.
+// It may be an excerpt, leave out a machine or a link, have links that begin later or end sooner
+// than others, or have lines from a player to themselves.
 pub fn messy_log(seed: Int) -> MatchLog {
   var rng = random.new(seed)
   names = ["Eve", "Bo", "Dev", "Ana", "Cy"]
@@ -33,7 +33,10 @@ pub fn messy_log(seed: Int) -> MatchLog {
     for tick in first..end {
       buttons = ["", "", "A", "B"][rng.below(4)]
       for i, to in receivers {
-        if tick < starts[i] or tick >= stops[i] or (tick > starts[i] and rng.chance(loss)) { continue }
+        if tick < starts[i] or tick >= stops[i] or (tick > starts[i] and rng.chance(loss)) {
+          continue
+        }
+
         if from == to and rng.chance(0.9) { continue }
         for _ in 0..1 + rng.below(2) {
           time = (tick + rng.below(9) - 2) * 1_000_000 / rate + rng.below(3) - 1
@@ -74,7 +77,7 @@ pub data Turn {
   known: Map<(Text, Int), Text> = Map(),  // The inputs that have arrived, by player and tick.
   used: Map<(Text, Int), Text> = Map(),   // The buttons that each tick was last run with.
   first_lines: Map<Text, FirstLine>,      // Each sender's, if the log is an excerpt.
-  last_lines: Map<Text, Int>,  // The highest tick that each sender has a line for.
+  last_lines: Map<Text, Int>,             // The highest tick that each sender has a line for.
 }
 
 pub data FirstLine { tick: Int, buttons: Text }
@@ -175,7 +178,10 @@ fn Turn.run_ticks(edit self, others: [Text], start: Int, now: Int) {
 
 fn Turn.confirm(edit self, others: [Text], last: Int) {
   for tick in 0..=last {
-    if others.any(from => not @known.has((from, tick)) and not @is_before_log(from, tick)) { return }
+    if others.any(from => not @known.has((from, tick)) and not @is_before_log(from, tick)) {
+      return
+    }
+
     @confirmed += 1
   }
 }

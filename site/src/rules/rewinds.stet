@@ -56,6 +56,10 @@ fn rewinds_wanted(feed: Feed) -> List<Rewind> {
 
   var wanted = List<Rewind>()
   for tick, verdict in judge(feed) {
+    invariant every rewind: Rewind {
+      wanted.has(rewind) == (rewind.to < tick and surprises(feed, rewind.to, rewind.at))
+    }
+
     if verdict is :guessed_wrong(_) and feed.inputs[tick] is some(input) {
       wanted.push(Rewind { at: input.arrival, to: tick })
     }

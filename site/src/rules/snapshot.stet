@@ -1,5 +1,5 @@
 // What one machine knows, and what it's guessing, as it runs one tick.
-import ./feed { Buttons, Feed, belief, believed, has_arrived }
+import ./feed { Buttons, Feed, belief, believed, has_arrived, is_awaited }
 import ./machine { Machine, Remote, has_surprise, is_complete, is_due }
 import ./rewinds { Rewind, surprises }
 
@@ -9,7 +9,8 @@ pub data Snapshot {
   late_and_right: Int,        // How many late inputs have just arrived, and match their guesses.
   confirmed: Size,
   is_finished: Bool,        // Whether it has confirmed the log's last tick.
-  waiting_for: List<Size>,  // The players who hold up the first tick that's not confirmed.
+  awaited: Size,            // The oldest tick that it's waiting for, if it's waiting for anyone.
+  waiting_for: List<Size>,  // The players who hold up that tick.
 }
 
 // An input that has just arrived, and differs from its guess.
@@ -39,16 +40,28 @@ pub fn snapshot_of(machine: Machine, now: Size) -> Snapshot {
   claim result.is_finished
     == every remote in machine.remotes { result.confirmed >= remote.feed.inputs.size }
 
-  // It names every player who holds up a tick of the log that has run, and nobody else.
+  // It names every player who holds up the awaited tick, once that has run, and nobody else.
   claim every player: Size {
     result.waiting_for.has(player)
-      == (result.confirmed <= now and not result.is_finished and any remote in machine.remotes {
-        remote.player == player and not has_arrived(remote.feed, result.confirmed, now)
+      == (result.awaited <= now and any remote in machine.remotes {
+        remote.player == player and is_awaited(remote.feed, result.awaited, now)
       })
   }
 
-  // No tick of the log is left unconfirmed without someone to blame.
-  claim result.waiting_for.is_empty() == (result.confirmed == now + 1 or result.is_finished)
+  // It's waiting for no older tick, and if it names nobody, for none that has run.
+  claim result.awaited == machine.settled(now)
+  claim every remote in machine.remotes {
+    every tick in 0..=now {
+      if is_awaited(remote.feed, tick, now) {
+        result.awaited <= tick and not result.waiting_for.is_empty()
+      }
+    }
+  }
+
+  // No tick is left unconfirmed without someone to blame, unless a link has ended before it.
+  claim not result.waiting_for.is_empty()
+    or result.confirmed == now + 1
+    or any remote in machine.remotes { result.confirmed == remote.feed.end }
 
   var wrong = List<Surprise>(), late_and_right = 0
   for remote in machine.remotes {
@@ -62,18 +75,15 @@ pub fn snapshot_of(machine: Machine, now: Size) -> Snapshot {
   proof blames_the_earliest(machine, now, wrong, current)
 
   confirmed = machine.confirmed(now)
-  is_finished = machine.remotes.all(remote => confirmed >= remote.feed.inputs.size)
+  awaited = machine.settled(now)
   Snapshot {
     rewind: current,
     surprises: wrong,
     late_and_right,
     confirmed,
-    is_finished,
-    waiting_for: if confirmed > now or is_finished {
-      []
-    } else {
-      not_heard_from(machine, confirmed, now)
-    },
+    is_finished: machine.remotes.all(remote => confirmed >= remote.feed.inputs.size),
+    awaited,
+    waiting_for: if awaited > now { [] } else { not_heard_from(machine, awaited, now) },
   }
 }
 
@@ -157,10 +167,10 @@ fn late_arrivals(remote: Remote, now: Size) -> (List<Surprise>, Int) {
 }
 
 fn not_heard_from(machine: Machine, tick: Size, now: Size) -> List<Size> {
-  machine.remotes.filter_map(remote => if has_arrived(remote.feed, tick, now) {
-    none
-  } else {
+  machine.remotes.filter_map(remote => if is_awaited(remote.feed, tick, now) {
     some(remote.player)
+  } else {
+    none
   })
 }
 

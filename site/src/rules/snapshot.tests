@@ -34,6 +34,9 @@ test "each snapshot is that of a machine that plays the log's lines" (seed: Int,
         expect seen.confirmed == turn.confirmed
         expect seen.is_finished == (game.number(turn.confirmed) == messy.end_tick())
         expect seen.waiting_for.map(player => game.players[player]) == turn.waiting_for()
+        if turn.longest_waits.map(((_, age)) => age).max() is some(oldest) {
+          expect seen.awaited == now - oldest
+        }
       }
     }
   }

@@ -1,12 +1,19 @@
 // Judges each input against what the machine had guessed for it.
 import ./feed { Buttons, Feed, Input, belief, has_arrived }
 
-pub type Verdict = on_time | guessed_right | guessed_wrong(guess: Buttons) | missing | before_log
+pub type Verdict =
+  | on_time
+  | guessed_right
+  | guessed_wrong(guess: Buttons)
+  | missing
+  | before_log
+  | after_log
 
 // A late input is compared with what the machine believed just before it arrived.
 pub spec fn verdict(feed: Feed, tick: Int) -> Verdict {
   require 0 <= tick < feed.inputs.size
 
+  if tick >= feed.end { return :after_log }
   input = feed.inputs[tick] else return if tick < feed.start.tick { :before_log } else { :missing }
   if input.arrival <= tick { return :on_time }
   guess = belief(feed, tick, input.arrival - 1)
@@ -27,6 +34,7 @@ pub fn judge(feed: Feed) -> List<Verdict> {
 
     verdicts.push(match feed.inputs[tick] {
       none if tick < feed.start.tick => :before_log
+      none if tick >= feed.end => :after_log
       none => :missing
       some(input) if input.arrival <= tick => :on_time
       some(input) if input.buttons == guess => :guessed_right

@@ -29,6 +29,13 @@ spec fn is_before_log(log: MatchLog, link: Link, tick: Int) -> Bool {
     }
 }
 
+// Whether this link has lines, which are all for earlier ticks.
+spec fn is_after_log(log: MatchLog, link: Link, tick: Int) -> Bool {
+  (any packet in log.packets { (packet.from, packet.to) == link }) and every packet in log.packets {
+    if (packet.from, packet.to) == link { packet.tick < tick }
+  }
+}
+
 spec fn is_in_hand(log: MatchLog, link: Link, tick: Int, now: Int) -> Bool {
   is_before_log(log, link, tick) or has_reached(log, link, tick, now)
 }
@@ -143,18 +150,23 @@ pub proof fn confirms_what_the_lines_brought(
   }
 }
 
-// The inspector never blames a player for a tick that's past the end of the log, and says that a
-// machine has finished just when it has confirmed the log's last tick.
+// The inspector never blames a player for a tick that's past the end of the log or of their lines,
+// and says that a machine has finished just when it has confirmed the log's last tick.
 pub proof fn waits_only_within_the_log(log: MatchLog, game: Game, index: Size, now: Size) {
   require game.is_rebuilt_from(log) and index < game.machines.size
 
   spec seen = snapshot_of(game.machines[index], now)
-  claim seen.waiting_for.is_empty() or game.first_tick + seen.confirmed < log.end_tick()
+  spec name = game.players[game.machines[index].player]
+  spec tick = game.first_tick + seen.awaited
+  claim every player in seen.waiting_for {
+    tick < log.end_tick() and not is_after_log(log, (game.players[player], name), tick)
+  }
+
   claim seen.is_finished == (game.first_tick + seen.confirmed == log.end_tick())
 }
 
 // A player is to blame just when the log has yet to bring one of their inputs that's a window old,
-// counting from where their link begins, and up to the log's last tick.
+// counting from where their link begins, and up to where it ends.
 pub proof fn blames_what_the_lines_left_out(
   log: MatchLog,
   game: Game,
@@ -170,6 +182,7 @@ pub proof fn blames_what_the_lines_left_out(
   spec link = (game.players[remote.player], game.players[game.machines[index].player])
   claim holds_up(remote.feed, window, now, 0) == any tick in 0..log.end_tick() - game.first_tick {
     tick <= now - window
+      and not is_after_log(log, link, game.first_tick + tick)
       and not is_in_hand(log, link, game.first_tick + tick, game.first_tick + now)
   }
 

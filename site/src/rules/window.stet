@@ -1,14 +1,14 @@
 // A game can only rewind so far. These say when a machine would have to freeze, and who's to blame.
 import ./delay { DelayFor }
-import ./feed { Feed, has_arrived, never_arrives }
-import ./machine { Machine, is_complete }
+import ./feed { Feed, is_awaited, never_arrives }
+import ./machine { Machine, is_settled }
 
 pub type RollbackWindow = Int where 1 <= it <= 60, "The window has to be from 1 to 60 ticks."
 
 // Whether the input for tick `now - window`, or for an earlier one, is still missing on tick `now`.
 // `delay` brings every input that much sooner, and may be more than the page lets anyone try.
 pub spec fn holds_up(feed: Feed, window: Int, now: Int, delay: Int) -> Bool {
-  any tick in 0..feed.inputs.size {
+  any tick in 0..feed.end {
     feed.start.tick <= tick <= now - window
       and not (feed.inputs[tick] is some(input) and input.arrival - delay <= now)
   }
@@ -54,12 +54,12 @@ pub fn delay_needed(machine: Machine, window: RollbackWindow, now: Size) -> Size
 
   due = min(now - window, machine.tick_count() - 1)
   if due < 0 { return 0 }
-  time = machine.confirmed_at(due) else {
-    prove not is_complete(machine.remotes, due, Int.max_value())
+  time = machine.settled_at(due) else {
+    prove not is_settled(machine.remotes, due, Int.max_value())
     return none
   }
 
-  prove is_complete(machine.remotes, due, time) and not is_complete(machine.remotes, due, time - 1)
+  prove is_settled(machine.remotes, due, time) and not is_settled(machine.remotes, due, time - 1)
   max(time - now, 0)
 }
 
@@ -71,11 +71,11 @@ pub fn blame_before(feed: Feed, window: RollbackWindow, length: Size) -> List<Si
   var totals: List<Size> = [0]
   var awaited = 0
   for now in 0..length {
-    invariant awaited >= 0 and every tick in 0..awaited { has_arrived(feed, tick, now) }
+    invariant awaited >= 0 and every tick in 0..awaited { not is_awaited(feed, tick, now) }
 
-    while has_arrived(feed, awaited, now) { awaited += 1 }
+    while awaited < feed.end and not is_awaited(feed, awaited, now) { awaited += 1 }
 
-    is_to_blame = awaited < feed.inputs.size and awaited <= now - window
+    is_to_blame = awaited < feed.end and awaited <= now - window
     prove is_to_blame == holds_up(feed, window, now, 0)
     totals.push(totals[now] + Int(is_to_blame))
   }
@@ -91,11 +91,11 @@ pub fn held_up_by(machine: Machine, window: RollbackWindow, now: Size) -> List<S
     }
   }
 
-  confirmed = machine.confirmed(now)
+  settled = machine.settled(now)
   var players = List<Size>()
   for remote in machine.remotes {
-    for tick in confirmed..min(now - window + 1, machine.tick_count()) {
-      if has_arrived(remote.feed, tick, now) { continue }
+    for tick in settled..min(now - window + 1, remote.feed.end) {
+      if not is_awaited(remote.feed, tick, now) { continue }
       players.push(remote.player)
       break
     }
@@ -115,7 +115,7 @@ pub proof fn deep_rewinds_follow_a_tick_over(machine: Machine, window: RollbackW
 // The other harm is a false alarm. A machine is over just when the tick that the inspector says
 // it's waiting for is a window old.
 pub proof fn is_over_by_what_it_waits_for(machine: Machine, window: RollbackWindow, now: Size) {
-  spec awaited = machine.confirmed(now)
+  spec awaited = machine.settled(now)
   claim is_over(machine, window, now, 0)
     == (awaited < machine.tick_count() and awaited <= now - window)
 }

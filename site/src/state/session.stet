@@ -15,6 +15,9 @@ pub live recorded: Game = rebuild(@match_log)
 // Whether some link of an excerpt begins after the log does.
 pub live has_ticks_before_log = @recorded.count_inputs(verdict => verdict == :before_log) > 0
 
+// Whether some link ends before the log does.
+pub live has_ticks_after_log = @recorded.count_inputs(verdict => verdict == :after_log) > 0
+
 pub var added_delay: Delay = 0
 pub var delay_for = DelayFor.everyone
 

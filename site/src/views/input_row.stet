@@ -29,7 +29,7 @@ pub view InputRow(remote: Remote, frame: Frame, top: F64) {
 view Labels(remote: Remote, frame: Frame, letters: Int) {
   live ticks = frame.shown.ticks()
 
-  for tick in max(@ticks.from, remote.feed.start.tick)..min(@ticks.to, remote.feed.inputs.size) {
+  for tick in max(@ticks.from, remote.feed.start.tick)..min(@ticks.to, remote.feed.end) {
     x = frame.middle(tick)
     real = remote.feed.inputs[tick].map(input => abridged(input.buttons, letters)) else "?"
     if remote.verdicts[tick] is :guessed_wrong(guess) {

@@ -27,6 +27,9 @@ pub view Inspector() {
         if certainty == :before_log and not session.has_ticks_before_log { continue }
         <li><i class="slot-{certainty.name}"></i>{certainty.label}</li>
       }
+      if session.has_ticks_after_log {
+        <li><i class="slot-guessed slot-after_log"></i>"After the log"</li>
+      }
       <li><i class="slot-changed"></i>"Changed by this rewind"</li>
     </ul>
   </section>

@@ -1,6 +1,6 @@
 // One machine at one tick: what just happened to it, and the buttons that it's playing with.
 import ../drawing/arcs { severity }
-import ../rules/feed { spoken, written }
+import ../rules/feed { is_after_log, spoken, written }
 import ../rules/machine { Machine }
 import ../rules/snapshot { Slot, Snapshot, recent_slots, snapshot_of }
 import ../rules/window { held_up_by }
@@ -61,7 +61,9 @@ view History(machine: Machine, now: Size, seen: Snapshot) {
         </div>
         for remote in machine.remotes {
           <div class="slots">
-            for slot in recent_slots(remote, now, seen.confirmed, @count) { <SlotBox slot={slot}/> }
+            for slot in recent_slots(remote, now, seen.confirmed, @count) {
+              <SlotBox slot={slot} is_after={is_after_log(remote.feed, slot.tick)}/>
+            }
           </div>
         }
       </div>
@@ -69,8 +71,12 @@ view History(machine: Machine, now: Size, seen: Snapshot) {
   </div>
 }
 
-view SlotBox(slot: Slot) {
-  <span class="slot slot-{slot.certainty.name}" class.slot-changed={slot.was is not none}>
+view SlotBox(slot: Slot, is_after: Bool) {
+  <span
+    class="slot slot-{slot.certainty.name}"
+    class.slot-after_log={is_after}
+    class.slot-changed={slot.was is not none}
+  >
     if slot.was is some(was) { <s>{spoken(was)}</s> " " }
     if slot.buttons is some(buttons) { <span>{written(buttons)}</span> }
   </span>
@@ -110,5 +116,5 @@ fn describe_confirmation(seen: Snapshot) -> Text {
   }
 
   if seen.waiting_for.is_empty() { return done }
-  "{done} Waiting for tick {number(seen.confirmed)} from {names(seen.waiting_for)}."
+  "{done} Waiting for tick {number(seen.awaited)} from {names(seen.waiting_for)}."
 }

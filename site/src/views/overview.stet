@@ -2,6 +2,7 @@
 import page
 import ../rules/heat { stripes, top_level }
 import ../rules/machine { Machine }
+import ../rules/stops { earliest_stop }
 import ../drawing/frame { Frame, clock_step }
 import ../drawing/marks { mark_path }
 import ../drawing/viewport { Viewport }
@@ -20,6 +21,9 @@ const click_slack = 4.0
 live whole = Viewport.whole(session.recorded.length)
 
 pub view Overview() {
+  live game = session.recorded
+  live stop = earliest_stop(@game)
+
   <section class="panel" aria-label="Whole match">
     <header>
       <h2>"Whole match"</h2>
@@ -30,6 +34,12 @@ pub view Overview() {
       <p id="assumed" class="hint">
         "This log is an excerpt, so the page assumes that before a player's first line to each "
         "machine, their inputs arrived in time and they already held that line's buttons."
+      </p>
+    }
+    if @stop is some(stop) {
+      <p id="stopped" class="hint">
+        "{@game.players[stop.from]}'s lines to {@game.players[stop.to]} stop at tick {@game.number(stop.tick)}. "
+        "The page assumes that the capture stopped there, and waits for nothing after a link's last line."
       </p>
     }
     <div class="strips">

@@ -140,6 +140,7 @@ view Key() {
     for shade in Shade.all {
       if shade == :lost and not @has_losses { continue }
       if shade == :before_log and not session.has_ticks_before_log { continue }
+      if shade == :after_log and not session.has_ticks_after_log { continue }
       <li><i class="cell-key {shade.name}"></i>{shade.label}</li>
     }
   </ul>
