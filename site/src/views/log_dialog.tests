@@ -1,5 +1,5 @@
 import test_tabs { css, open_tab }
-import ../helpers { open_example, open_file, paste_log }
+import ../helpers { open_example, open_file, paste_log, shown }
 
 with test_tabs
 
@@ -83,4 +83,27 @@ test "half an hour of play opens, even if one side of it arrives in a single bur
   expect tab.texts(css(".totals li")).join(", ")
     == "215,980 late inputs, 118,789 guessed wrong, 10,800 rewinds, 140,396 ticks replayed, "
       + "1 overrun, 107,991 ticks over the window"
+}
+
+const fast_run = "rate 50\n0 Bo Ana - 0\n1 Bo Ana A 40\n"
+const slow_run = "rate 50\n0 Bo Ana - 0\n1 Bo Ana A 300\n"
+
+test "a second log that's pasted isn't added to the first, and can be brought back" {
+  tab = open_example()
+  for (run, replayed, overruns) in [
+    (fast_run, "1 tick replayed", ""),
+    (slow_run, "14 ticks replayed", "Ana, ticks 9–14"),
+  ] {
+    tab.click("Paste a log")
+    tab.paste("Log", run)
+    tab.click("Rebuild the match")
+    expect tab.texts(css(".totals li"))[3] == replayed and shown(tab, ".overrun") == overruns
+  }
+
+  tab.click(css("#match-menu"))
+  tab.click("A tiny example")
+  tab.click("Paste a log")
+  expect tab.value("Log") == ""
+  tab.click("Bring back the last log")
+  expect tab.value("Log") == slow_run
 }
