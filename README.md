@@ -39,6 +39,11 @@ Press `?` for the keys.
 - `A+B` is the same as `B+A`. `-`, `none` and a mask of zeros, such as `0` or `0x00`, mean that nothing is held. Other buttons, masks and names are compared as they're written.
 - A log can have 8 players and cover 108,000 ticks, up to its last arrival. Opening one holds up the page for about ten seconds for each million lines.
 
+## Pasting, and files
+
+- Once a pasted log has been rebuilt, the box reopens empty. **Bring back the last log** puts that log in it for editing, even after another match has opened. It only does so while the box is empty, so that no draft is lost.
+- A draft that was refused or canceled stays in the box, and a paste is added to it.
+
 ## Excerpts
 
 A log whose first tick is above 0 is an excerpt, and the page then says what it assumed. A link is one sender's lines to one machine.

@@ -12,6 +12,10 @@ pub var is_open = false
 // The draft outlasts the dialog, so that a stray click doesn't lose it.
 var draft = ""
 
+// The last draft that was rebuilt. It's kept out of the box, or the next paste would be added to
+// it.
+var last_rebuilt: Text? = none
+
 // Why a log was refused. A problem with the draft no longer applies once that has been edited.
 type Refusal = of_draft(text: Text, problem: Problem) | of_file(name: Text, problem: Problem)
 
@@ -46,7 +50,14 @@ fn open_draft() {
   }
 
   opening.open(:given("Pasted log"), found)
+  @last_rebuilt = @draft
+  @draft = ""
   @is_open = false
+}
+
+fn bring_back(text: Str) {
+  @draft = text
+  Window.focus("log")
 }
 
 fn read_file(file: File) -> MatchLog {
@@ -76,6 +87,7 @@ pub view LogDialog() {
       <h2>"Your log"</h2>
       <Format/>
       <CodeField
+        id="log"
         aria-label="Log"
         autofocus
         placeholder="12  Ana  Bo  A+Right  253.4"
@@ -90,6 +102,11 @@ pub view LogDialog() {
         <button disabled={not @draft.is_blank()} on.click={@draft = example_log}>
           "Fill in an example"
         </button>
+        if @last_rebuilt is some(text) {
+          <button disabled={not @draft.is_blank()} on.click={bring_back(text)}>
+            "Bring back the last log"
+          </button>
+        }
         <button class="ghost end" on.click={@is_open = false}>"Cancel"</button>
         <button class="primary" disabled={@draft.is_blank()} on.click={open_draft()}>
           "Rebuild the match"

@@ -105,5 +105,5 @@ test "a second log that's pasted isn't added to the first, and can be brought ba
   tab.click("Paste a log")
   expect tab.value("Log") == ""
   tab.click("Bring back the last log")
-  expect tab.value("Log") == slow_run
+  expect tab.value("Log") == slow_run and tab.is_focused("Log")
 }
