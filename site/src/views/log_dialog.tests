@@ -107,3 +107,20 @@ test "a second log that's pasted isn't added to the first, and can be brought ba
   tab.click("Bring back the last log")
   expect tab.value("Log") == slow_run and tab.is_focused("Log")
 }
+
+test "two machines' files are refused together, and open once they're joined" {
+  (ana, bo) = ("rate 50\n0,Bo,Ana,-,0\n1,Bo,Ana,-,20\n", "rate 50\n0,Ana,Bo,-,0\n1,Ana,Bo,A,300\n")
+  tab = open_example()
+  tab.add_file("ana.csv", "text/csv", ana.bytes)
+  tab.add_file("bo.csv", "text/csv", bo.bytes)
+  tab.add_file("both.csv", "text/csv", "{ana}{bo}".bytes)
+  tab.click("Paste a log")
+  tab.drop_files(css(".drop-zone"), ["ana.csv", "bo.csv"])
+  expect tab.texts(css(".totals li")) == example_totals
+  expect shown(tab, "dialog .alert")
+    == "Open one file at a time. To see several machines together, join their logs into one."
+
+  tab.drop_files(css(".drop-zone"), ["both.csv"])
+  expect tab.texts(css(".totals li"))[2..4] == ["1 rewind", "14 ticks replayed"]
+  expect shown(tab, ".overrun") == "Bo, ticks 9–14"
+}
