@@ -63,3 +63,25 @@ test "a match is made of just what was pasted for it, and no draft is lost" {
     expect shown(tab, ".totals li:nth-child(4)") == "{replayed} ticks replayed"
   }
 }
+
+test "files that come together change neither the match nor the draft, whatever is in them" {
+  tab = open_example()
+  tab.add_file("run.txt", "text/plain", run(99).bytes)
+  tab.add_file("empty.txt", "text/plain", [])
+  tab.add_file("capture.bin", "application/octet-stream", [0xff])
+  names = ["run.txt", "empty.txt", "capture.bin"]
+  before = shown(tab, ".match-title, .totals")
+  for first in names {
+    for second in names {
+      for more in 0..3 {
+        draft = "{first} {second} {more}"
+        tab.click("Paste a log")
+        tab.type("Log", draft)
+        tab.drop_files(css(".drop-zone"), [first, second] + names[..more])
+        expect shown(tab, ".match-title, .totals") == before and tab.value("Log") == draft
+        expect shown(tab, "dialog .alert").starts_with("Open one file at a time.")
+        tab.click("Cancel")
+      }
+    }
+  }
+}
