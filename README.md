@@ -43,6 +43,7 @@ Press `?` for the keys.
 
 - Once a pasted log has been rebuilt, the box reopens empty. **Bring back the last log** puts that log in it for editing, even after another match has opened. It only does so while the box is empty, so that no draft is lost.
 - A draft that was refused or canceled stays in the box, and a paste is added to it.
+- Several files at once are refused, and the match and the draft stay as they were. To see several machines together, join their logs into one.
 
 ## Excerpts
 

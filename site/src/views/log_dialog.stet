@@ -17,13 +17,18 @@ var draft = ""
 var last_rebuilt: Text? = none
 
 // Why a log was refused. A problem with the draft no longer applies once that has been edited.
-type Refusal = of_draft(text: Text, problem: Problem) | of_file(name: Text, problem: Problem)
+type Refusal =
+  | of_draft(text: Text, problem: Problem)
+  | of_file(name: Text, problem: Problem)
+  | of_several_files
 
 var refusal: Refusal? = none
 
 live complaint: Text? = match @refusal {
   some(:of_draft(text, problem)) if text == @draft => describe(problem)
   some(:of_file(name, problem)) => "{name} wasn't opened. {describe(problem)}"
+  some(:of_several_files) =>
+    "Open one file at a time. To see several machines together, join their logs into one."
   else => none
 }
 
@@ -70,6 +75,11 @@ pub view LogDialog() {
   // This belongs to the view, so closing the dialog stops it.
   action open_file(files: List<File>) {
     restart if running
+
+    if files.size > 1 {
+      @refusal = :of_several_files
+      return
+    }
 
     file = files.first() else return
     name = Files.name(file)
