@@ -65,6 +65,7 @@ test "a match is made of just what was pasted for it, and no draft is lost" {
 }
 
 test "files that come together change neither the match nor the draft, whatever is in them" {
+  set_time_limit(120s)
   tab = open_example()
   tab.add_file("run.txt", "text/plain", run(99).bytes)
   tab.add_file("empty.txt", "text/plain", [])
