@@ -161,3 +161,21 @@ test "a line whose commas give the right count is read at them, even if its tabs
   expect read_log("3,\tAna,\tBo,\tA+B,\t91.25").packets == [packet]
   expect problem("3\tAna\tBo\ta,b,c,d,e\t91.25").starts_with("1: “3\tAna\tBo\ta” isn't a tick.")
 }
+
+test "a quoted note invents no rewind, player or disagreement where there's a no-break space" {
+  (sender, resent) = (each("Bo", "Player\u{a0}2"), each(false, true))
+  var text = """
+    rate 50
+    tick,from,to,buttons,arrival_ms,note
+    0,{sender},Ana,Light\u{a0}Punch,0,
+    1,{sender},Ana,Light\u{a0}Punch,100,"wifi, weak"
+    2,{sender},Ana,Light\u{a0}Punch,120,
+    """
+  if resent {
+    text.add("\n0,{sender},Ana,Light\u{a0}Punch,100,\"resent, late\"")
+  }
+
+  game = rebuild(read_log(text))
+  expect game.rewinds().is_empty() and game.players == ["Ana", sender]
+  expect game.machines[0].remotes[0].verdicts == [:on_time, :guessed_right, :guessed_right]
+}
