@@ -127,3 +127,37 @@ fn line_refused(text: Str) -> Size? {
   _ = read_log(text) catch problem { return problem.line }
   none
 }
+
+// No-break, thin and ideographic spaces are among these, and the mark that starts a joined file.
+const spaces: List<Text> = [" ", "  ", "\u{a0}", "\u{202f}", "\u{2009}", "\u{3000}", "\u{feff}"]
+
+fn draw_spelling(edit rng: Rng) -> Text {
+  inside = spaces + [`"`, `""`, "\\", "é"]
+  "a"
+    + List.filled_by(rng.below(4), _ => inside[rng.below(inside.size)]).join("")
+    + ["z", `"`][rng.below(2)]
+}
+
+test "a name or button reads as it's written, quoted or not, whatever else is on its line" (
+  seed: Int,
+) {
+  var rng = random.new(seed)
+  (from, buttons) = (draw_spelling(edit rng), draw_spelling(edit rng))
+  var text = "from,tick,to,buttons,arrival_ms,note\n", packets = List<Packet>()
+  for tick in 0..6 {
+    separator = [",", "\t", " "][rng.below(3)]
+    var fields = List<Text>()
+    for field in [from, "{tick}", "Ana", buttons, "lost", draw_spelling(edit rng)] {
+      is_split = separator == " " and spaces.any(space => field.contains(space))
+      cell = if is_split or rng.chance(0.2) { `"` + field.replace(`"`, `""`) + `"` } else { field }
+      pads =
+        List.filled_by(2, _ => if rng.chance(0.7) { "" } else { spaces[rng.below(spaces.size)] })
+      fields.push("{pads[0]}{cell}{pads[1]}")
+    }
+
+    text.add(fields.join(separator) + "\n")
+    packets.push(Packet { tick, from, to: "Ana", buttons, arrival_us: none })
+  }
+
+  expect read_log(text).packets == packets
+}
