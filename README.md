@@ -32,6 +32,7 @@ Press `?` for the keys.
 
 - A line that starts with `#` is a comment. If it could also be an input, as from a player called `#1`, the log is refused unless a space follows the `#`.
 - A line is split at its commas, or if it has none at its tabs, or else at its spaces. But an input is read at its tabs when its commas give the wrong number of fields and its tabs give the right one. Any field may be in double quotes, as in CSV.
+- Spaces of any kind around a field are dropped, and those inside it are kept, so a name or button reads the same quoted or not. A no-break space in one differs from a plain space. On a line that's split at its spaces, it splits too, unless it's in quotes.
 - A blank line is skipped, and so is a spreadsheet's blank row, whose fields are all empty.
 - The rate is optional, and is 60 without it. Empty fields after it are ignored, as in `rate,30,,,` or `rate 30,,,,`.
 - The header is optional too, and can reorder the columns and add others. It applies until the next one, so two machines' logs can be joined.

@@ -1,5 +1,4 @@
 // Reads a log from text, or says which line is at fault. README.md describes the format.
-import csv
 import unicode
 import ../rules/feed { Buttons }
 import ./log { MatchLog, Packet, Rate, arrival_tick, max_players, max_ticks }
@@ -116,21 +115,55 @@ fn split_line(content: Str, columns: Columns) -> List<Text>? {
 fn split_fields(content: Str) -> List<Text>? {
   if content.has(',') { return split_at(content, ',') }
   if content.has('\t') { return split_at(content, '\t') }
-  words = unicode.words(content)
-  if content.has('"') { split_at(words.join(" "), ' ') } else { words.map(word => Text(word)) }
+  if content.has('"') { return split_quoted(content, ' ') }
+  unicode.words(content).map(word => Text(word))
 }
 
-fn split_at(content: Str, separator: csv.Separator) -> List<Text>? {
-  // Going through the CSV reader would double the time that a long log takes to open.
-  if not content.has('"') {
-    return content.split(separator).list().map(field => Text(unicode.trim(field)))
-  }
+fn split_at(content: Str, separator: Ascii) -> List<Text>? {
+  if content.has('"') { return split_quoted(content, separator) }
+  content.split(separator).list().map(field => Text(unicode.trim(field)))
+}
 
-  // The repair allows only plain spaces around quotes.
-  plain = content.replace("\u{a0}", " ")
-  leniency = csv.Leniency { quotes: :allow_bare, trim_around_quotes: true }
-  rows = csv.rows(csv.repair(plain, separator, leniency), separator) catch _ { return none }
-  rows[0].map(field => Text(unicode.trim(field)))
+// Any kind of space may pad a field's quotes, and those inside it have to stay as they are. The
+// CSV library allows only plain ones around quotes, so it can't be used here.
+fn split_quoted(content: Str, separator: Ascii) -> List<Text>? {
+  var fields = List<Text>(), rest = content
+  loop {
+    if separator == ' ' { rest = unicode.trim(rest) }
+    var (field, next) = cut_field(rest, separator)
+    if unicode.trim(field).starts_with(`"`) {
+      (inside, after) = try cut_quoted(try rest.cut('"').1)
+      fields.push(unicode.trim(inside))
+      (field, next) = cut_field(after, separator)
+      if not unicode.trim(field).is_empty() { return none }
+    } else {
+      fields.push(unicode.trim(field))
+    }
+
+    rest = next else return fields
+  }
+}
+
+// If the separator is a space, any that `unicode.words` splits at will do.
+fn cut_field(text: Str, separator: Ascii) -> (Str, Str?) {
+  if separator != ' ' { return text.cut(separator) }
+  var rest = text
+  loop {
+    before = text[..text.size - rest.size]
+    letter = rest.next_char() else return (text, none)
+    if letter.is_space() or letter == '\u{feff}' { return (before, rest) }
+  }
+}
+
+// Cuts what follows an opening quote at the closing one. A doubled quote stands for itself.
+fn cut_quoted(text: Str) -> (Text, Str)? {
+  var inside = "", rest = text
+  loop {
+    (part, some(after)) = rest.cut('"') else return none
+    inside.add(part)
+    rest = after.strip_prefix(`"`) else return (inside, after)
+    inside.push('"')
+  }
 }
 
 fn read_rate(field: Str, earlier: Rate?, line: Size) -> Rate {

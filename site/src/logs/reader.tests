@@ -45,6 +45,7 @@ test "a mistake is reported with its line" {
   expect problem("0, , Bo, A, 1") == "1: A player's name is missing."
   expect problem("-1 Ana Bo A 1").starts_with("1: “-1” isn't a tick.")
   expect problem(`0,"Ana,Bo,A,1`) == "1: A field that starts with a quote has to end with one."
+  expect problem(`0,"Ana"x,Bo,A,1`) == "1: A field that starts with a quote has to end with one."
   expect problem(`"x"`) == "1: Expected 5 fields, but found 1."
   expect problem(`""`) == "0: The log has no input from one player to another."
   expect problem("rate 0") == "1: The rate has to be a whole number from 1 to 1000."
