@@ -1,6 +1,6 @@
 // Logs that are too long to edit in the dialog's box.
-import test_tabs { css }
-import ../helpers { open_example, open_file, shown, totals }
+import test_tabs { BrowserTab, css }
+import ../helpers { open_example, open_file, paste_log, shown, totals }
 
 with test_tabs
 
@@ -56,4 +56,60 @@ test "a mistake in them names its line, and the draft stays until it's cleared" 
   expect shown(tab, ".long-log b") == "432,002 lines"
   tab.click("Clear the log")
   expect tab.value("Log") == "" and tab.is_focused("Log")
+}
+
+// The limits are README.md's. Any more in the box would slow each key, however it got there.
+fn is_counted(tab: BrowserTab, lines: Int) -> Bool {
+  tab.count(css("textarea")) == 0 and shown(tab, ".long-log b") == lines.with_noun("line", "lines")
+}
+
+test "no log past the limits is put in the box, and each gives the match that its file does" {
+  set_time_limit(120s)
+  (ending, lines, note) =
+    each(("\n", 5001, 0), ("\r\n", 5001, 0), ("\r", 5001, 0), ("\n", 2, 125_000))
+  var rows: List<Text> = ["\u{feff}tick,from,to,buttons,arrival_ms,note"]
+  for tick in 0..lines - 1 {
+    rows.push("{tick},Zoë,Ana,\"→\u{a0}{tick % 3}\",{17 * tick + 40},{"é".repeat(note)}")
+  }
+
+  (first, second) = (rows[..lines / 2].join(ending) + ending, rows[lines / 2..].join(ending))
+  tab = open_file(first + second)
+  from_file = shown(tab, ".totals, .links, .senders")
+  tab.click(css("#match-menu"))
+  tab.click("A tiny example")
+
+  // Neither half of a log of many lines is too long by itself.
+  tab.click("Paste a log")
+  for part in [first, second] { tab.paste("Log", part) }
+
+  expect is_counted(tab, lines)
+  tab.click("Rebuild the match")
+  expect shown(tab, ".totals, .links, .senders") == from_file
+  tab.click("Paste a log")
+  tab.click("Bring back the last log")
+  expect is_counted(tab, lines)
+}
+
+test "a log at the limits can still be edited" {
+  set_time_limit(120s)
+  text = each("#\n".repeat(5000), "#".repeat(250_000))
+  tab = open_example()
+  paste_log(tab, text)
+  expect tab.value("Log") == text
+}
+
+test "a long paste replaces what's selected, and one after it is added on a new line" {
+  set_time_limit(120s)
+  padding = "#\n".repeat(5000)
+  tab = open_example()
+  tab.click("Paste a log")
+  tab.paste("Log", "0 Zoë Ana → 0\noops 100")
+  for key in ["left", "left", "left", "shift+home"] { tab.press(key) }
+
+  tab.paste("Log", "{padding}1 Zoë Ana A ")
+  expect is_counted(tab, 5002)
+  tab.paste("Log", "0 Ana Zoë X 50")
+  expect is_counted(tab, 5003)
+  tab.click("Rebuild the match")
+  expect totals(tab).starts_with("2 late inputs, 2 guessed wrong, 2 rewinds, 8 ticks replayed")
 }
