@@ -44,6 +44,7 @@ Press `?` for the keys.
 
 - Once a pasted log has been rebuilt, the box reopens empty. **Bring back the last log** puts that log in it for editing, even after another match has opened. It only does so while the box is empty, so that no draft is lost.
 - A draft that was refused or canceled stays in the box, and a paste is added to it.
+- A draft of **more than 5,000 lines or 250,000 bytes** is too long to edit smoothly. It's shown as just its count of lines, with **Clear the log**, and a further paste is added to its end, on a new line. It opens about as fast as its file would.
 - Several files at once are refused, and the match and the draft stay as they were. To see several machines together, join their logs into one.
 
 ## Excerpts
@@ -140,8 +141,11 @@ The proofs start from a log that has been read, and end at the values that the p
 **These are only tested:**
 
 - Turning text into a log, which includes quotes, the spellings of names and buttons, the rounding of times, the limits, and that a duplicate never gets a log refused.
+- The dialog: what's in its box, which files it takes, and that the same text gives the same match, pasted or as a file.
 - That each view asks about the right match, machine, patch, window, delay, player and tick, and everything that's worded, drawn or clicked. That includes the marks over overruns, which of the inspector's ticks are drawn as after the log, and the ticks that picking one selects.
 - Adding up the totals of late, wrong and missing inputs and of ticks over the window, turning ticks into an excerpt's own numbers, milliseconds or the axis's times, each level's color, the height of the unconfirmed area, the order of names and of patches that tie, and the generator.
+
+`slow/pasting.py` times ten minutes of four players, and the largest log, pasted and as files. The gate doesn't run it.
 
 Page tests read the figures and drawings back, and compare them with matches of two to four players that were worked out by hand. Generated logs of two to five players, with losses, duplicates, delay for everyone and for each player, and links that begin late or end early, are compared tick by tick with a plain machine that plays their lines (model.tests), and so are their overruns, advice and links.
 

@@ -7,6 +7,10 @@ import ../logs/log { MatchLog }
 import ../logs/reader { Problem, lines_of, read_log }
 import ../state/opening
 
+// The browser lays out all that's in the box at each key, so a longer draft is only counted.
+const most_lines_to_edit = 5000
+const most_bytes_to_edit = 250_000
+
 pub var is_open = false
 
 // The draft outlasts the dialog, so that a stray click doesn't lose it.
@@ -46,6 +50,19 @@ fn describe(problem: Problem) -> Text {
 pub fn show() {
   @refusal = none
   @is_open = true
+}
+
+fn is_too_long_to_edit(text: Str) -> Bool {
+  text.size > most_bytes_to_edit or lines_of(text).size > most_lines_to_edit
+}
+
+// An edit that makes the draft too long is made here, before the browser can lay it out.
+fn intercept_long_edit(event: TextEvent) {
+  (start, end) = event.selection else return
+  edited = "{@draft[..start]}{event.text}{@draft[end..]}"
+  if not is_too_long_to_edit(edited) { return }
+  event.prevent_default()
+  @draft = edited
 }
 
 fn open_draft() {
@@ -96,14 +113,19 @@ pub view LogDialog() {
     <uploads.DropZone class="stack" on.files={open_file(value)}>
       <h2>"Your log"</h2>
       <Format/>
-      <CodeField
-        id="log"
-        aria-label="Log"
-        autofocus
-        placeholder="12  Ana  Bo  A+Right  253.4"
-        value={edit @draft}
-        marks={@marks}
-      />
+      if is_too_long_to_edit(@draft) {
+        <LongDraft/>
+      } else {
+        <CodeField
+          id="log"
+          aria-label="Log"
+          autofocus
+          placeholder="12  Ana  Bo  A+Right  253.4"
+          value={edit @draft}
+          marks={@marks}
+          on.beforeinput={intercept_long_edit(event)}
+        />
+      }
       if @complaint is some(complaint) { <p class="alert danger" role="alert">{complaint}</p> }
       <div class="row">
         <uploads.FileButton multiple={false} on.files={open_file(value)}>
@@ -124,6 +146,32 @@ pub view LogDialog() {
       </div>
     </uploads.DropZone>
   </dialog.Dialog>
+}
+
+// It stands in for the box, and still takes pastes, so that long logs can be joined.
+view LongDraft() {
+  fn append(event: TextEvent) {
+    // A copied file comes with its name as text, and is the drop zone's to open. A spreadsheet's
+    // cells come with a picture of themselves, but with HTML too.
+    if event.text.is_empty() or (not event.files.is_empty() and event.html.is_empty()) { return }
+    event.stop_propagation()
+    if not @draft.ends_with("\n") { @draft.push('\n') }
+    @draft.add(event.text)
+  }
+
+  <div
+    id="log"
+    class="long-log"
+    role="group"
+    aria-label="Log"
+    tabindex="0"
+    autofocus
+    on.paste={append(event)}
+  >
+    <b>{lines_of(@draft).size.with_noun("line", "lines")}</b>
+    <p class="hint">"This log is too long to edit here. Another paste is added to its end."</p>
+    <button on.click={@draft = ""}>"Clear the log"</button>
+  </div>
 }
 
 view Format() {
@@ -149,6 +197,6 @@ view Format() {
       <code>"rate 30"</code>
       " says otherwise."
     </li>
-    <li>"A long log opens faster as a file, which you can drop here."</li>
+    <li>"You can also drop a file here."</li>
   </ul>
 }
