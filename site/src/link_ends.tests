@@ -109,3 +109,10 @@ test "the page names the link that ends first, by the log's numbers, and no link
     expect shown(tab, "#stopped").cut('.').0 == named
   }
 }
+
+test "that sentence fits a phone, however long the names are" {
+  name = "n".repeat(80)
+  tab = open_log("0 {name} Ana - 0\n1 Ana {name} - 0")
+  tab.resize(360, 740)
+  expect not tab.overflows_horizontally(css("#stopped"))
+}

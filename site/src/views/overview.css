@@ -1,3 +1,5 @@
+#stopped { overflow-wrap: anywhere }
+
 .strips { --strip-height: 24px; display: grid; grid-template-columns: fit-content(40%) minmax(0, 1fr) }
 
 .names, #heat { display: grid; align-content: start; gap: 3px }
