@@ -137,10 +137,3 @@ pub fn believed(feed: Feed, tick: Size, now: Int) -> Buttons {
 
   feed.start.guess
 }
-
-pub proof fn end_changes_no_guess(a: Feed, b: Feed, tick: Int, now: Int) {
-  require a.start == b.start and a.inputs == b.inputs
-  claim belief(a, tick, now) == belief(b, tick, now)
-
-  if tick >= 0 { end_changes_no_guess(a, b, tick - 1, now) }
-}

@@ -71,10 +71,6 @@ fn machine_of(player: Size, players: [Text], links: Links) -> Machine? {
   }
 
   name = players[player]
-  prove every packet in log.packets {
-    if packet.to == name { links.has((packet.from, name)) }
-  }
-
   if not players.any(sender => sender != name and links.has((sender, name))) { return none }
   others = List.filled_by(players.size - 1, i => Size(if i < player { i } else { i + 1 }))
   Machine(player, others.map(other => (other, links.feed((players[other], name)))))

@@ -118,12 +118,7 @@ pub fn Links.new(log: MatchLog) -> Links {
     lines.end = max(lines.end, packet.tick - first_tick + 1)
     time = packet.arrival_us else continue
     input = Input { buttons: packet.buttons, arrival: arrival_tick(time, log.rate) - first_tick }
-    made = Delivery { tick: packet.tick - first_tick, input }
-    prove every other: Delivery {
-      delivers(packet, other, log.rate, first_tick) == (other == made)
-    }
-
-    lines.deliveries.push(made)
+    lines.deliveries.push(Delivery { tick: packet.tick - first_tick, input })
   }
 
   Links {

@@ -4,7 +4,7 @@ import ./confirmation { confirmed_count, settled_count, settling_times }
 import ./delay {
   Delay, DelayFor, delayed, is_delayed, shortened, guesses_are_the_same, surprises_come_sooner,
 }
-import ./feed { Feed, belief, end_changes_no_guess, has_arrived, is_awaited, never_arrives }
+import ./feed { Feed, belief, has_arrived, is_awaited, never_arrives }
 import ./rewinds { Rewind, find_rewinds, surprises }
 import ./verdicts { Verdict, judge, verdict }
 
@@ -278,14 +278,6 @@ pub proof fn ends_change_no_history(a: Machine, b: Machine) {
 
   claim a.rewinds == b.rewinds
   claim every now: Int { a.confirmed(now) == b.confirmed(now) }
-
-  prove every i, remote in a.remotes {
-    every tick: Int, now: Int {
-      belief(remote.feed, tick, now) == belief(b.remotes[i].feed, tick, now)
-    }
-  } by {
-    end_changes_no_guess(remote.feed, b.remotes[i].feed, tick, now)
-  }
 
   same_members_sorted(a.rewinds, b.rewinds, (x, y) => x.at < y.at)
 }

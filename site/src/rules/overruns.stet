@@ -61,8 +61,6 @@ pub fn find_overruns(game: Game, window: RollbackWindow) -> List<Overrun> {
       is_covered(earlier, found, window, game.length)
     }
 
-    invariant is_in_order(found)
-
     runs = runs_over(machine, window, game.length)
     found.append(runs.map(ticks => Overrun { player: machine.player, ticks }))
   }

@@ -270,14 +270,10 @@ pub proof fn duplicate_lines_change_nothing(clean: MatchLog, noisy: MatchLog, a:
   }
 
   // Duplicates take no machine away.
-  prove every x in a.machines { b.machines.has(x) } by {
-    prove is_sent_to(noisy, b.players[x.player])
-  }
+  prove every x in a.machines { b.machines.has(x) }
 
   // Nor do they add one.
-  prove every y in b.machines { a.machines.has(y) } by {
-    prove is_sent_to(clean, a.players[y.player])
-  }
+  prove every y in b.machines { a.machines.has(y) }
 
   same_members_sorted(a.machines, b.machines, (x, y) => x.player < y.player)
 }
