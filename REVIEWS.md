@@ -1,5 +1,7 @@
 # Reviews
 
+Five of these findings have since been mended: the no-break space, the long paste, captures that end at different ticks (and so a player who leaves), two files dropped together, and a second paste. The roughest patches' bug and the crash after a download are still open.
+
 ## 2027-01-08, of 57df499
 
 ### What was tried
