@@ -1,22 +1,27 @@
 import test_tabs { BrowserTab, css, open_tab }
 
+pub fn choose_match(tab: BrowserTab, title: Str) {
+  tab.click(css("#match-menu"))
+  tab.click(title)
+}
+
 // The page with the match in logs/example.stet, whose figures were worked out by hand.
 pub fn open_example() -> BrowserTab {
   tab = open_tab("/")
-  tab.click(css("#match-menu"))
-  tab.click("A tiny example")
+  choose_match(tab, "A tiny example")
   tab
 }
 
 pub fn open_train() -> BrowserTab {
   tab = open_tab("/")
-  tab.click(css("#match-menu"))
-  tab.click("Tethered on a train")
+  choose_match(tab, "Tethered on a train")
   tab
 }
 
 pub fn paste_log(tab: BrowserTab, text: Str) {
   tab.click("Paste a log")
+
+  // A draft that was refused or canceled is still in the box, and the paste would be added to it.
   tab.type("Log", "")
   tab.paste("Log", text)
   tab.click("Rebuild the match")
@@ -28,7 +33,7 @@ pub fn open_log(text: Str) -> BrowserTab {
   tab
 }
 
-// A long log opens faster as a file.
+// Opens a log as `open_log` does, but by dropping it on the dialog as a file.
 pub fn open_file(text: Str) -> BrowserTab {
   tab = open_example()
   tab.add_file("long.txt", "text/plain", text.bytes)
@@ -88,6 +93,27 @@ pub fn shown(tab: BrowserTab, selector: Str) -> Text { tab.texts(css(selector)).
 
 pub fn totals(tab: BrowserTab) -> Text { tab.texts(css(".totals li")).join(", ") }
 
+// Each has its median, 99th percentile, worst, never arrived and ticks to blame.
+pub fn links(tab: BrowserTab) -> List<Text> { tab.texts(css(".links tbody tr")) }
+
+pub table Column | place: Int {
+  rewinds        | 3
+  replayed       | 4
+  deepest        | 5
+  over           | 6
+}
+
+// One column of the delay table, from +0 down.
+pub fn column(tab: BrowserTab, which: Column) -> Text {
+  tab.texts(css(".choices td:nth-child({which.place})")).join(" ")
+}
+
+// The choice keeps its own keys, so this leaves it.
+pub fn delay_for(tab: BrowserTab, whom: Str) {
+  tab.type("Delay for", whom)
+  tab.press("tab")
+}
+
 // Steps to a tick, by its number in the log.
 pub fn go_to_tick(tab: BrowserTab, number: Int) {
   now = shown(tab, "#now").replace("Tick ", "").to_int() else panic("not a tick")
@@ -103,15 +129,16 @@ pub fn select(tab: BrowserTab, first: Int, last: Int) {
   tab.press("o")
 }
 
-// The tick that's drawn at `x`, while the timeline shows a whole match of `length` ticks.
-pub fn example_tick_at(tab: BrowserTab, x: Str, length: Int = 12) -> Int {
+// The tick that's drawn at `x`, while the timeline shows a whole match of `length` ticks. Here
+// and below, that's the example's length unless it's given.
+pub fn tick_at(tab: BrowserTab, x: Str, length: Int = 12) -> Int {
   fraction = (x.to_float() else panic("not a number")) / tab.bounding_box(css("#stage")).width
   (fraction * F64(length)).floor().to_int_clamped(-99, 99)
 }
 
 pub fn cells_drawn(tab: BrowserTab, selector: Str, length: Int = 12) -> List<Int> {
   path = tab.attribute(css(selector), "d") else ""
-  path.split('M').list()[1..].map(stroke => example_tick_at(tab, stroke.cut(' ').0, length: length))
+  path.split('M').list()[1..].map(stroke => tick_at(tab, stroke.cut(' ').0, length: length))
 }
 
 // Reads arcs back from a path in a timeline of `length` ticks, each as in "10 to 5".
@@ -120,9 +147,7 @@ pub fn arcs_drawn(tab: BrowserTab, selector: Str, length: Int = 12) -> List<Text
   path = tab.attribute(css(selector), "d") else ""
   for arc in path.split('M') {
     [start, _, _, end, ..] = arc.words().list() else continue
-    found.push(
-      "{example_tick_at(tab, start, length: length)} to {example_tick_at(tab, end, length: length)}"
-    )
+    found.push("{tick_at(tab, start, length: length)} to {tick_at(tab, end, length: length)}")
   }
 
   found

@@ -1,7 +1,8 @@
 // Captures that stop at different ticks, with figures that were worked out by hand.
-import test_tabs { BrowserTab, css }
+import test_tabs { css }
 import ./helpers {
-  cells_drawn, go_to_tick, open_example, open_log, open_with_window, paste_log, shown, totals,
+  cells_drawn, column, delay_for, go_to_tick, links, open_example, open_log, open_with_window,
+  paste_log, shown, totals,
 }
 
 with test_tabs
@@ -18,8 +19,6 @@ const bo_stops_early = """
   4 Ana Bo - 80
   5 Ana Bo X 120
   """
-
-fn links(tab: BrowserTab) -> List<Text> { tab.texts(css(".links tbody tr")) }
 
 test "a capture that stops a second before the other isn't an outage" {
   var text = "rate 50\n"
@@ -92,8 +91,8 @@ test "a machine still waits for one link after another has ended" {
     == "Over the window, held up by Bo. | Confirmed up to tick 0. Waiting for tick 2 from Bo."
   expect links(tab) == ["Bo to Ana 0 5 5 0 3", "Cy to Ana 0 0 0 0 0"]
   for (whom, ending) in [("Everyone", "of delay."), ("Bo", "of delay for Bo.")] {
-    tab.type("Delay for", whom)
-    expect tab.texts(css(".choices td:last-child")).join(" ") == "3 2 1 0 0 0 0 0 0"
+    delay_for(tab, whom)
+    expect column(tab, :over) == "3 2 1 0 0 0 0 0 0"
     expect shown(tab, "#advice") == "Staying within the window here takes 3 ticks (60 ms) {ending}"
   }
 }

@@ -1,8 +1,8 @@
 // Delay for one player alone, with figures that were worked out by hand.
 import test_tabs { BrowserTab, css }
 import ./helpers {
-  arcs_drawn, go_to_tick, open_with_window, paste_log, select, shown, totals, two_stalls,
-  two_stalls_log, with_a_loss,
+  arcs_drawn, column, delay_for, go_to_tick, links, open_with_window, paste_log, select, shown,
+  totals, two_stalls, two_stalls_log, with_a_loss,
 }
 
 with test_tabs
@@ -20,31 +20,12 @@ const duel_log = """
   3 Ana Bo X 100
   """
 
-// The choice keeps its own keys, so this leaves it.
-fn delay_for(tab: BrowserTab, whom: Str) {
-  tab.type("Delay for", whom)
-  tab.press("tab")
-}
-
 fn open_delayed(text: Str, whom: Str, ticks: Int) -> BrowserTab {
   tab = open_with_window(text, 2)
   tab.type("Added delay", "{ticks}")
   delay_for(tab, whom)
   tab
 }
-
-table Column | place: Int {
-  rewinds    | 3
-  replayed   | 4
-  deepest    | 5
-  over       | 6
-}
-
-fn column(tab: BrowserTab, which: Column) -> Text {
-  tab.texts(css(".choices td:nth-child({which.place})")).join(" ")
-}
-
-fn links(tab: BrowserTab) -> List<Text> { tab.texts(css(".links tbody tr")) }
 
 // What the inspector says on each tick up to `last`, of the machines that have such a line.
 fn inspected(tab: BrowserTab, selector: Str, last: Int) -> List<Text> {

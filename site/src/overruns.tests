@@ -1,8 +1,8 @@
 // The rollback window on the page, with figures that were worked out by hand.
 import test_tabs { BrowserTab, css }
 import ./helpers {
-  excerpt_log, go_to_tick, open_example, open_file, open_log, open_with_window, paste_log,
-  set_window, shown, totals, two_stalls, two_stalls_log, with_a_loss,
+  column, excerpt_log, go_to_tick, links, open_example, open_file, open_log, open_with_window,
+  paste_log, set_window, shown, totals, two_stalls, two_stalls_log, with_a_loss,
 }
 
 with test_tabs
@@ -198,8 +198,8 @@ test "the one outage in ten quiet minutes is found, with its cause and its cure"
   expect totals(tab).ends_with("0 rewinds, 0 ticks replayed, 1 overrun, 35 ticks over the window")
   expect shown(tab, "#scope, #advice")
     == "In the whole match | Staying within the window here takes 35 ticks (700 ms) of delay."
-  expect tab.texts(css(".choices td:last-child")).join(" ") == "35 34 33 32 31 30 29 28 27"
-  expect tab.texts(css(".links tbody tr")) == ["Bo to Ana 3 3 43 0 35", "Ana to Bo 3 3 3 0 0"]
+  expect column(tab, :over) == "35 34 33 32 31 30 29 28 27"
+  expect links(tab) == ["Bo to Ana 3 3 43 0 35", "Ana to Bo 3 3 3 0 0"]
   expect tab.texts(css(".axis span")) == ["0:00", "2:00", "4:00", "6:00", "8:00", "10:00"]
 
   strip = tab.bounding_box(css(".strip:nth-of-type(1)"))

@@ -1,4 +1,4 @@
-fn input(buttons: Str, arrival: Int) -> Input? { Input { buttons, arrival } }
+import ./helpers { input }
 
 test "delay shortens the deep rewinds, and removes those no deeper than itself" {
   feed = Feed([input("A", 2), input("A", 3), input("B", 7), none])

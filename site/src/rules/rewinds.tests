@@ -1,6 +1,4 @@
-import ./feed { Input }
-
-fn input(buttons: Str, arrival: Int) -> Input? { Input { buttons, arrival } }
+import ./helpers { input }
 
 test "a late input that was guessed right causes no rewind" {
   expect find_rewinds([Feed([input("A", 0), input("A", 50)])]).is_empty()

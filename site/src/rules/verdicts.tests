@@ -1,4 +1,4 @@
-fn input(buttons: Str, arrival: Int) -> Input? { Input { buttons, arrival } }
+import ./helpers { input }
 
 test "an input is on time, guessed right, guessed wrong or missing" {
   verdicts = judge(Feed([input("A", 0), input("A", 3), input("B", 4), none]))

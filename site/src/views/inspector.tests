@@ -1,6 +1,7 @@
 import test_tabs { BrowserTab, css }
 import ../helpers {
-  arcs_drawn, excerpt_log, go_to_tick, open_example, open_log, paste_log, point_at_tick, shown,
+  arcs_drawn, choose_match, excerpt_log, go_to_tick, open_example, open_log, paste_log,
+  point_at_tick, shown,
 }
 
 with test_tabs
@@ -127,8 +128,7 @@ fn shows_playhead(tab: BrowserTab) -> Bool {
 test "whatever moves the playhead leaves it in view" {
   set_time_limit(120s)
   tab = open_example()
-  tab.click(css("#match-menu"))
-  tab.click("Tethered on a train")
+  choose_match(tab, "Tethered on a train")
   expect shows_playhead(tab)
   for patch in tab.texts(css(".rough")) {
     for control in [patch, "Next rewind", "Next tick", "Previous rewind", "Previous tick"] {

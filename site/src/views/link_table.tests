@@ -1,13 +1,10 @@
-import test_tabs { BrowserTab, css }
+import test_tabs { css }
 import ../helpers {
-  excerpt_log, open_train, open_with_window, paste_log, select, shown, two_stalls, two_stalls_log,
-  with_a_loss,
+  excerpt_log, links, open_train, open_with_window, paste_log, select, shown, two_stalls,
+  two_stalls_log, with_a_loss,
 }
 
 with test_tabs
-
-// Each has its median, 99th percentile, worst, never arrived and ticks to blame.
-fn links(tab: BrowserTab) -> List<Text> { tab.texts(css(".links tbody tr")) }
 
 test "the most blamed link comes first, and the figures follow the added delay" {
   tab = open_with_window(two_stalls(each(false, true)), 2)

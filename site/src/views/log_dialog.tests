@@ -1,5 +1,5 @@
 import test_tabs { css, open_tab }
-import ../helpers { open_example, open_file, paste_log, shown }
+import ../helpers { choose_match, open_example, open_file, paste_log, shown }
 
 with test_tabs
 
@@ -100,8 +100,7 @@ test "a second log that's pasted isn't added to the first, and can be brought ba
     expect tab.texts(css(".totals li"))[3] == replayed and shown(tab, ".overrun") == overruns
   }
 
-  tab.click(css("#match-menu"))
-  tab.click("A tiny example")
+  choose_match(tab, "A tiny example")
   tab.click("Paste a log")
   expect tab.value("Log") == ""
   tab.click("Bring back the last log")

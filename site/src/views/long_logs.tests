@@ -1,6 +1,6 @@
 // Logs that are too long to edit in the dialog's box.
 import test_tabs { BrowserTab, css }
-import ../helpers { open_example, open_file, paste_log, shown, totals }
+import ../helpers { choose_match, open_example, open_file, paste_log, shown, totals }
 
 with test_tabs
 
@@ -75,8 +75,7 @@ test "no log past the limits is put in the box, and each gives the match that it
   (first, second) = (rows[..lines / 2].join(ending) + ending, rows[lines / 2..].join(ending))
   tab = open_file(first + second)
   from_file = shown(tab, ".totals, .links, .senders")
-  tab.click(css("#match-menu"))
-  tab.click("A tiny example")
+  choose_match(tab, "A tiny example")
 
   // Neither half of a log of many lines is too long by itself.
   tab.click("Paste a log")

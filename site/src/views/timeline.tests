@@ -1,6 +1,6 @@
 import test_tabs { BrowserTab, css }
 import ../helpers {
-  arcs_drawn, example_tick_at, excerpt_log, open_example, open_log, paste_log, point_at_tick,
+  arcs_drawn, excerpt_log, open_example, open_log, paste_log, point_at_tick, tick_at,
 }
 
 with test_tabs
@@ -67,7 +67,7 @@ test "an arc rises to the line for its depth, and its arrow points at the wrong 
   // The line for five ticks is just below the lane's title, which is 24 pixels high.
   expect (arc.y - lane.y - 24.0).abs() < 1.0
   arrow = tab.attribute(css("#lane-0 .arrowheads.felt"), "d") else ""
-  expect example_tick_at(tab, arrow.cut(' ').0.replace("M", "")) == 5
+  expect tick_at(tab, arrow.cut(' ').0.replace("M", "")) == 5
 }
 
 test "each depth label is level with its line" {

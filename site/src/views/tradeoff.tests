@@ -1,7 +1,7 @@
 import test_tabs { BrowserTab, css }
 import ../helpers {
-  arcs_drawn, excerpt_log, open_example, open_log, open_with_window, paste_log, select, set_window,
-  shown, two_stalls, two_stalls_log, with_a_loss,
+  arcs_drawn, column, excerpt_log, open_example, open_log, open_with_window, paste_log, select,
+  set_window, shown, two_stalls, two_stalls_log, with_a_loss,
 }
 
 with test_tabs
@@ -104,9 +104,7 @@ const within = "These ticks stay within the window."
 fn takes(delay: Str) -> Text { "Staying within the window here takes {delay} of delay." }
 
 // The Over column from +0 down, and what's said below it.
-fn over(tab: BrowserTab) -> (Text, Text) {
-  (tab.texts(css(".choices td:last-child")).join(" "), shown(tab, "#advice"))
-}
+fn over(tab: BrowserTab) -> (Text, Text) { (column(tab, :over), shown(tab, "#advice")) }
 
 test "the Over column and the advice follow the window, whichever row is picked" {
   tab = open_log(two_stalls(each(false, true)))

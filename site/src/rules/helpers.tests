@@ -1,0 +1,3 @@
+import ./feed { Input }
+
+pub fn input(buttons: Str, arrival: Int) -> Input? { Input { buttons, arrival } }
