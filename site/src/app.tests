@@ -1,14 +1,14 @@
 import test_tabs { becomes_true, css, open_tab }
-import ./helpers { open_example, paste_log }
+import ./helpers { open_example, open_log, shown, totals }
 
 with test_tabs
 
 test "the menu opens a generated match, with a strip for each machine" {
   tab = open_tab("/")
   expect tab.texts(css(".names span")) == ["Ana", "Bo"]
-  first = tab.texts(css(".totals li"))
+  first = totals(tab)
   tab.click("Another match")
-  expect tab.texts(css(".totals li")) != first
+  expect totals(tab) != first
   tab.click("Crowded Wi-Fi #2")
   tab.click("Four-player brawl")
   expect tab.texts(css(".names span")) == ["Ana", "Bo", "Cleo", "Dev"]
@@ -22,8 +22,7 @@ test "the keys step, jump, zoom, deselect and show the help" {
     tab.press(key)
   }
 
-  expect tab.texts(css("#shown, #scope, #now"))
-    == ["Showing ticks 0–11", "In the whole match", "Tick 8"]
+  expect shown(tab, "#shown, #scope, #now") == "Showing ticks 0–11 | In the whole match | Tick 8"
   tab.press("=")
   expect tab.is_disabled("Zoom in")
   tab.press("?")
@@ -42,31 +41,28 @@ test "the slider and the log's field keep their own keys" {
   tab.press("left")
   expect tab.value("Log") == "0 p - ?"
   tab.click("Cancel")
-  expect tab.texts(css("#now")) == ["Tick 10"]
+  expect shown(tab, "#now") == "Tick 10"
 }
 
 test "the arrow keys scroll a machine's history while it has the focus" {
-  tab = open_example()
-  paste_log(tab, "0 Ana Bo A 1000")
+  tab = open_log("0 Ana Bo A 1000")
   before = tab.bounding_box(css(".rows")).x
   tab.press_in("1×", "tab")
   tab.press("left")
-  expect tab.texts(css("#now")) == ["Tick 60"]
+  expect shown(tab, "#now") == "Tick 60"
   expect becomes_true(5s, () => tab.bounding_box(css(".rows")).x > before)
 }
 
 test "the keys reach the middle of a long, calm match, and select three ticks there" {
-  tab = open_example()
-  paste_log(tab, "0 Ana Bo - 0\n9999 Ana Bo - 0")
+  tab = open_log("0 Ana Bo - 0\n9999 Ana Bo - 0")
   for key in [".", ".", "i", "right", "right", "o", ","] { tab.press(key) }
 
-  expect tab.texts(css("#scope, #now")) == ["In ticks 5000–5002", "Tick 2502"]
+  expect shown(tab, "#scope, #now") == "In ticks 5000–5002 | Tick 2502"
 }
 
 test "the keys can select any patch, from either end, whatever was selected before" {
   set_time_limit(120s)
-  tab = open_example()
-  paste_log(tab, "0 Ana Bo - 0\n3 Ana Bo - 0")
+  tab = open_log("0 Ana Bo - 0\n3 Ana Bo - 0")
   var now = 0
   for ends in [["i", "o"], ["o", "i"]] {
     for first in 0..4 {
@@ -82,7 +78,7 @@ test "the keys can select any patch, from either end, whatever was selected befo
         }
 
         scope = if first == last { "In tick {first}" } else { "In ticks {first}–{last}" }
-        expect tab.texts(css("#scope")) == [scope]
+        expect shown(tab, "#scope") == scope
       }
     }
   }
@@ -103,8 +99,7 @@ test "names, buttons and tick numbers of any usual length show whole, even on a 
   set_time_limit(120s)
   (size, first_tick) = each((1, 0), (6, 100_000), (11, 9_999_999_000))
   (name, buttons) = ("n".repeat(size), "b".repeat(3 * size))
-  tab = open_example()
-  paste_log(tab, """
+  tab = open_log("""
     rate 1000
     {first_tick} {name}1 {name}2 {buttons}1 {first_tick}
     {first_tick + 1} {name}1 {name}2 {buttons}2 {first_tick + 40}

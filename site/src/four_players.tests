@@ -1,6 +1,6 @@
 // A match that was worked out by hand, in which the last player and the last machine matter.
 import test_tabs { BrowserTab, css }
-import ./helpers { arcs_drawn, open_example, paste_log }
+import ./helpers { arcs_drawn, open_log, shown, totals }
 
 with test_tabs
 
@@ -36,9 +36,7 @@ fn open_four_players() -> BrowserTab {
     }
   }
 
-  tab = open_example()
-  paste_log(tab, text)
-  tab
+  open_log(text)
 }
 
 fn arcs_by_machine(tab: BrowserTab, selector: Str) -> List<Text> {
@@ -61,7 +59,7 @@ test "each of four machines is drawn with its own rewinds" {
 
 test "the totals, the rough patches and the delay table count all four machines" {
   tab = open_four_players()
-  expect tab.texts(css(".totals li")).join(", ")
+  expect totals(tab)
     == "9 late inputs, 6 guessed wrong, 5 rewinds, 13 ticks replayed, 0 overruns, 0 ticks over the window"
 
   // The patches and the table are about the recorded match, whichever delay is being tried.
@@ -72,12 +70,12 @@ test "the totals, the rough patches and the delay table count all four machines"
       == ["+0 0 ms 5 13 5 0", "+1 100 ms 3 8 4 0", "+2 200 ms 2 5 3 0"]
   }
 
-  expect tab.texts(css(".totals li")).join(", ")
+  expect totals(tab)
     == "4 late inputs, 3 guessed wrong, 2 rewinds, 5 ticks replayed, 0 overruns, 0 ticks over the window, with 2 ticks of added delay"
   tab.click("ticks 5–7")
   expect tab.texts(css(".choices tbody tr"))[..3]
     == ["+0 0 ms 3 7 4 0", "+1 100 ms 2 4 3 0", "+2 200 ms 1 2 2 0"]
-  expect tab.texts(css("#now")) == ["Tick 9"]
+  expect shown(tab, "#now") == "Tick 9"
 }
 
 test "the inspector names every player that a machine is waiting for" {
@@ -88,22 +86,22 @@ test "the inspector names every player that a machine is waiting for" {
     "No late input arrives.",
     "No late input arrives.",
   ]
-  expect tab.texts(css("#machine-3 .confirmation"))
-    == ["Confirmed up to tick 4. Waiting for tick 5 from Ana, Bo, Cy."]
+  expect shown(tab, "#machine-3 .confirmation")
+    == "Confirmed up to tick 4. Waiting for tick 5 from Ana, Bo, Cy."
   expect tab.texts(css("#machine-3 .row-names span")) == ["Ana", "Bo", "Cy"]
   expect tab.texts(css("#machine-3 .slot-guessed")) == ["A", "B", "-"]
 
   tab.click("Previous rewind")
-  expect tab.texts(css("#now, #machine-0 .confirmation"))
-    == ["Tick 3", "Confirmed up to tick 0. Waiting for tick 1 from Cy, Dev."]
+  expect shown(tab, "#now, #machine-0 .confirmation")
+    == "Tick 3 | Confirmed up to tick 0. Waiting for tick 1 from Cy, Dev."
 }
 
 test "added delay confirms ticks sooner" {
   tab = open_four_players()
   for _ in 0..2 { tab.click("Previous tick") }
 
-  expect tab.texts(css("#now, #machine-0 .confirmation"))
-    == ["Tick 4", "Confirmed up to tick 0. Waiting for tick 1 from Dev."]
+  expect shown(tab, "#now, #machine-0 .confirmation")
+    == "Tick 4 | Confirmed up to tick 0. Waiting for tick 1 from Dev."
   tab.click("Try 2 ticks of delay")
-  expect tab.texts(css("#now, #machine-0 .confirmation")) == ["Tick 4", "Confirmed up to tick 4."]
+  expect shown(tab, "#now, #machine-0 .confirmation") == "Tick 4 | Confirmed up to tick 4."
 }

@@ -1,5 +1,5 @@
 import test_tabs { css }
-import ../helpers { cells_drawn, open_example, paste_log }
+import ../helpers { cells_drawn, open_example, open_log }
 
 with test_tabs
 
@@ -19,8 +19,7 @@ test "up close, the cells show the real buttons and the wrong guesses" {
 }
 
 test "an input that never arrives isn't shown, and long buttons are cut short" {
-  tab = open_example()
-  paste_log(tab, "0 Bo Ana A lost\n11 Bo Ana Block+Crouch+Grab 0")
+  tab = open_log("0 Bo Ana A lost\n11 Bo Ana Block+Crouch+Grab 0")
   expect cells_drawn(tab, "#lane-0 .lost").size == 11
   labels = tab.texts(css("#lane-0 .real"))
   expect labels[0] == "?" and labels[11].starts_with("Block") and labels[11].ends_with("…")

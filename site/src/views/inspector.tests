@@ -56,8 +56,7 @@ test "the buttons visit every machine's rewinds in turn" {
 }
 
 test "among three players, the earliest wrong input is blamed, and the slowest player is named" {
-  tab = open_example()
-  paste_log(tab, "rate 10\n0 Ana Cy - 0\n1 Ana Cy A 300\n0 Bo Cy B 300\n1 Bo Cy B lost")
+  tab = open_log("rate 10\n0 Ana Cy - 0\n1 Ana Cy A 300\n0 Bo Cy B 300\n1 Bo Cy B lost")
   expect shown(tab, "#machine-2 .event")
     == "Rewinds 3 ticks, to 0. There Bo held B, but it had guessed none. 1 other guess was wrong."
   expect shown(tab, ".confirmation") == "Confirmed up to tick 0. Waiting for tick 1 from Bo."
@@ -81,14 +80,12 @@ test "zooming in keeps the inspected tick in view, and the view follows it" {
 }
 
 test "the history reaches the start of a deep rewind" {
-  tab = open_example()
-  paste_log(tab, "0 Ana Bo A 1000")
+  tab = open_log("0 Ana Bo A 1000")
   expect tab.count(css(".replayed")) == 60 and tab.texts(css(".replayed"))[0] == "0"
 }
 
 test "a click that's a few pixels from a rewind picks it" {
-  tab = open_example()
-  paste_log(tab, "rate 1000\n0 Ana Bo A 100\n499 Ana Bo B 500\n999 Ana Bo B 999")
+  tab = open_log("rate 1000\n0 Ana Bo A 100\n499 Ana Bo B 500\n999 Ana Bo B 999")
   expect shown(tab, "#now") == "Tick 100"
   tab.point_at(css("#stage"), tab.bounding_box(css("#stage")).width / 2.0 + 5.0, 50.0)
   tab.pointer_down()
@@ -97,8 +94,7 @@ test "a click that's a few pixels from a rewind picks it" {
 }
 
 test "an excerpt is explained with the log's own tick numbers" {
-  tab = open_example()
-  paste_log(tab, "rate 10\n500 Bo Ana A 50000\n501 Bo Ana B 50300\n502 Bo Ana B 50400")
+  tab = open_log("rate 10\n500 Bo Ana A 50000\n501 Bo Ana B 50300\n502 Bo Ana B 50400")
   expect shown(tab, "#now, #elapsed, .event b")
     == "Tick 503 | at 50.300 s | Rewinds 2 ticks, to 501."
   expect shown(tab, ".numbers span") == "500 | 501 | 502 | 503"
@@ -106,14 +102,12 @@ test "an excerpt is explained with the log's own tick numbers" {
 }
 
 test "the inspector tells Player1 from Player2, and 0x0010 from 0x0020" {
-  tab = open_example()
-  paste_log(tab, "0 Player1 Cy 0x0010 0\n1 Player1 Cy 0x0020 50\n0 Player2 Cy - 0")
+  tab = open_log("0 Player1 Cy 0x0010 0\n1 Player1 Cy 0x0020 50\n0 Player2 Cy - 0")
   expect not tab.overflows_horizontally(css(each(".slot > *", ".row-names span")))
 }
 
 test "a patch's deepest rewind is in view, even if it happens well after the patch" {
-  tab = open_example()
-  paste_log(tab, "rate 50\n0 Ana Bo - 0\n200 Ana Bo A 4400\n999 Ana Bo A 0")
+  tab = open_log("rate 50\n0 Ana Bo - 0\n200 Ana Bo A 4400\n999 Ana Bo A 0")
   expect shown(tab, "#scope, #now") == "In ticks 101–200 | Tick 220"
   expect shows_playhead(tab)
 }

@@ -1,16 +1,10 @@
 import test_tabs { css, open_tab }
-import ../helpers { choose_match, open_example, open_file, paste_log, shown }
+import ../helpers { choose_match, open_example, open_file, open_log, paste_log, shown, totals }
 
 with test_tabs
 
-const example_totals: List<Text> = [
-  "19 late inputs",
-  "6 guessed wrong",
-  "5 rewinds",
-  "12 ticks replayed",
-  "0 overruns",
-  "0 ticks over the window",
-]
+const example_totals = "19 late inputs, 6 guessed wrong, 5 rewinds, 12 ticks replayed, "
+  + "0 overruns, 0 ticks over the window"
 
 test "the example can be filled in and rebuilt" {
   tab = open_tab("/")
@@ -19,7 +13,7 @@ test "the example can be filled in and rebuilt" {
   tab.click("Fill in an example")
   expect tab.is_disabled("Fill in an example")
   tab.click("Rebuild the match")
-  expect tab.texts(css(".totals li")) == example_totals
+  expect totals(tab) == example_totals
   expect tab.is_visible("Pasted log") and not tab.is_visible("Another match")
 }
 
@@ -27,18 +21,17 @@ test "duplicates change nothing on the page, however they're spelled and however
   tab = open_example()
   clean = "rate 1000\n0 Ana Bo A+B 3\n1 Ana Bo - 5\n"
   paste_log(tab, clean)
-  expect tab.texts(css("#now, .event b")) == ["Tick 5", "Rewinds 4 ticks, to 1."]
+  expect shown(tab, "#now, .event b") == "Tick 5 | Rewinds 4 ticks, to 1."
   before = tab.screen()
   paste_log(tab, "1, Ana, Bo, none, 99999999999.999\n0 Ana Bo B+A lost\n{clean}0 Ana Bo B+A+B 4")
   expect tab.screen() == before
 }
 
 test "a mistake names its line, and leaves the match and the draft as they were" {
-  tab = open_example()
-  paste_log(tab, "0 Ana Bo A 40\n1 Ana Bo A")
-  expect tab.texts(css("dialog .alert")) == ["Line 2: Expected 5 fields, but found 4."]
+  tab = open_log("0 Ana Bo A 40\n1 Ana Bo A")
+  expect shown(tab, "dialog .alert") == "Line 2: Expected 5 fields, but found 4."
   tab.click("Cancel")
-  expect tab.texts(css(".totals li")) == example_totals
+  expect totals(tab) == example_totals
 
   tab.click("Paste a log")
   expect tab.value("Log") == "0 Ana Bo A 40\n1 Ana Bo A"
@@ -51,7 +44,7 @@ test "a mistake names its line, and leaves the match and the draft as they were"
 
 test "a downloaded log opens as the same match" {
   tab = open_tab("/")
-  totals = tab.texts(css(".totals li"))
+  before = totals(tab)
   tab.click(css("#match-menu"))
   tab.click("Download this match's log")
   tab.add_file("saved.csv", "text/csv", tab.downloads()[0].body)
@@ -59,7 +52,7 @@ test "a downloaded log opens as the same match" {
   tab.click("Paste a log")
   tab.drop_files(css(".drop-zone"), ["saved.csv"])
   expect tab.is_visible("saved.csv")
-  expect tab.texts(css(".totals li")) == totals
+  expect totals(tab) == before
 }
 
 test "a file that isn't text is refused by name" {
@@ -67,7 +60,7 @@ test "a file that isn't text is refused by name" {
   tab.add_file("capture.bin", "application/octet-stream", [0xff, 0xfe, 0xfd])
   tab.click("Paste a log")
   tab.drop_files(css(".drop-zone"), ["capture.bin"])
-  expect tab.texts(css("dialog .alert")) == ["capture.bin wasn't opened. It isn't UTF-8 text."]
+  expect shown(tab, "dialog .alert") == "capture.bin wasn't opened. It isn't UTF-8 text."
 }
 
 // Ana changes buttons every ten ticks, and is three ticks late. All of Bo's inputs come at the end.
@@ -80,7 +73,7 @@ test "half an hour of play opens, even if one side of it arrives in a single bur
   }
 
   tab = open_file(text)
-  expect tab.texts(css(".totals li")).join(", ")
+  expect totals(tab)
     == "215,980 late inputs, 118,789 guessed wrong, 10,800 rewinds, 140,396 ticks replayed, "
       + "1 overrun, 107,991 ticks over the window"
 }
@@ -115,7 +108,7 @@ test "two machines' files are refused together, and open once they're joined" {
   tab.add_file("both.csv", "text/csv", "{ana}{bo}".bytes)
   tab.click("Paste a log")
   tab.drop_files(css(".drop-zone"), ["ana.csv", "bo.csv"])
-  expect tab.texts(css(".totals li")) == example_totals
+  expect totals(tab) == example_totals
   expect shown(tab, "dialog .alert")
     == "Open one file at a time. To see several machines together, join their logs into one."
 

@@ -1,6 +1,6 @@
 // Logs that are too long to edit in the dialog's box.
 import test_tabs { BrowserTab, css }
-import ../helpers { choose_match, open_example, open_file, paste_log, shown, totals }
+import ../helpers { choose_match, open_example, open_file, open_log, shown, totals }
 
 with test_tabs
 
@@ -92,8 +92,7 @@ test "no log past the limits is put in the box, and each gives the match that it
 test "a log at the limits can still be edited" {
   set_time_limit(120s)
   text = each("#\n".repeat(5000), "#".repeat(250_000))
-  tab = open_example()
-  paste_log(tab, text)
+  tab = open_log(text)
   expect tab.value("Log") == text
 }
 

@@ -1,11 +1,7 @@
 import test_tabs { BrowserTab, css }
-import ../helpers {
-  arcs_drawn, excerpt_log, open_example, open_log, paste_log, point_at_tick, tick_at,
-}
+import ../helpers { arcs_drawn, excerpt_log, open_example, open_log, point_at_tick, shown, tick_at }
 
 with test_tabs
-
-fn showing(tab: BrowserTab) -> Text { tab.texts(css("#shown"))[0] }
 
 test "each rewind is an arc back to its tick, colored by its depth" {
   tab = open_example()
@@ -35,7 +31,7 @@ test "the area drops to nothing once a machine has confirmed the log's last tick
 
 test "the buttons zoom, and a drag or a sideways wheel pans as far as the ends" {
   tab = open_example()
-  expect showing(tab) == "Showing ticks 0–11" and tab.is_disabled("Zoom out")
+  expect shown(tab, "#shown") == "Showing ticks 0–11" and tab.is_disabled("Zoom out")
   tab.click("Zoom in")
   expect tab.is_disabled("Zoom in")
 
@@ -43,19 +39,18 @@ test "the buttons zoom, and a drag or a sideways wheel pans as far as the ends" 
   tab.pointer_down()
   point_at_tick(tab, "#stage", 0)
   tab.pointer_up()
-  expect showing(tab) == "Showing ticks 6–11"
+  expect shown(tab, "#shown") == "Showing ticks 6–11"
   expect tab.texts(css(".ruler text")) == ["6", "7", "8", "9", "10", "11"]
 
   tab.scroll_by(css("#stage"), -5000.0, 0.0)
-  expect showing(tab) == "Showing ticks 0–5"
+  expect shown(tab, "#shown") == "Showing ticks 0–5"
   tab.click("Show every tick")
-  expect showing(tab) == "Showing ticks 0–11"
+  expect shown(tab, "#shown") == "Showing ticks 0–11"
 }
 
 test "an excerpt's ticks have their numbers from the log" {
-  tab = open_example()
-  paste_log(tab, "rate 10\n500 Bo Ana A 50200")
-  expect showing(tab) == "Showing ticks 500–502"
+  tab = open_log("rate 10\n500 Bo Ana A 50200")
+  expect shown(tab, "#shown") == "Showing ticks 500–502"
   expect tab.texts(css(".ruler text")) == ["500", "501", "502"]
 }
 

@@ -1,17 +1,15 @@
 import test_tabs { BrowserTab, css }
 import ../helpers {
   arcs_drawn, column, excerpt_log, open_example, open_log, open_with_window, paste_log, select,
-  set_window, shown, two_stalls, two_stalls_log, with_a_loss,
+  set_window, shown, totals, two_stalls, two_stalls_log, with_a_loss,
 }
 
 with test_tabs
 
-fn outcome(tab: BrowserTab) -> Text { tab.texts(css("#outcome"))[0] }
-
 // The example's rewinds are 2, 5, 1, 1 and 3 ticks deep.
 test "the table has each delay's lag, rewinds, replayed ticks and deepest rewind" {
   tab = open_example()
-  expect tab.texts(css("#scope")) == ["In the whole match"]
+  expect shown(tab, "#scope") == "In the whole match"
   expect tab.texts(css(".choices tbody tr")) == [
     "+0 0 ms 5 12 5 0", "+1 20 ms 3 7 4 0", "+2 40 ms 2 4 3 0", "+3 60 ms 1 2 2 0",
     "+4 80 ms 1 1 1 0", "+5 100 ms 0 0 0 0", "+6 120 ms 0 0 0 0", "+7 140 ms 0 0 0 0",
@@ -19,7 +17,7 @@ test "the table has each delay's lag, rewinds, replayed ticks and deepest rewind
   ]
   expect (tab.attribute(css(".rewinds", text: "3"), "style") else "").contains(" 60%")
   expect (tab.attribute(css(".lag", text: "40 ms"), "style") else "").contains(" 25%")
-  expect outcome(tab)
+  expect shown(tab, "#outcome")
     .starts_with("Removing every rewind here would take 5 ticks (100 ms) of delay.")
 }
 
@@ -29,14 +27,14 @@ test "a patch counts just the rewinds that go back into it" {
   expect tab.texts(css(".choices tbody tr"))[..3]
     == ["+0 0 ms 2 3 2 0", "+1 20 ms 1 1 1 0", "+2 40 ms 0 0 0 0"]
   tab.type("Added delay", "1")
-  expect outcome(tab)
+  expect shown(tab, "#outcome")
     == "Every press would show 20 ms later. In return, rewinds go from 2 to 1, and replayed ticks from 3 to 1."
 
   tab.click("Show every tick")
   tab.click("Zoom in")
   tab.scroll_by(css("#stage"), 5000.0, 0.0)
   tab.click("Use ticks in view")
-  expect tab.texts(css("#scope")) == ["In ticks 6–11"]
+  expect shown(tab, "#scope") == "In ticks 6–11"
   expect tab.texts(css(".choices tbody tr"))[0] == "+0 0 ms 2 4 3 0"
   tab.click("Clear")
   expect tab.texts(css(".choices tbody tr"))[0] == "+0 0 ms 5 12 5 0"
@@ -51,7 +49,7 @@ test "trying a delay redraws the match, over the arcs that it had" {
   expect arcs_drawn(tab, "#lane-1 .arcs.slight") == ["7 to 6"]
   expect arcs_drawn(tab, "#lane-1 .recorded") == ["4 to 3", "8 to 7", "9 to 6"]
   expect tab.count(css(".strip rect")) == 4
-  expect tab.texts(css(".totals li")).join(", ")
+  expect totals(tab)
     == "6 late inputs, 3 guessed wrong, 2 rewinds, 4 ticks replayed, 0 overruns, 0 ticks over the window, with 2 ticks of added delay"
 }
 
@@ -60,8 +58,8 @@ test "another match starts with no delay and no patch" {
   tab.click("ticks 5–7")
   tab.click("Try 8 ticks of delay")
   paste_log(tab, "0 Ana Bo A 0")
-  expect tab.value("Added delay") == "0" and tab.texts(css("#scope")) == ["In the whole match"]
-  expect outcome(tab) == "There are no rewinds here to remove."
+  expect tab.value("Added delay") == "0" and shown(tab, "#scope") == "In the whole match"
+  expect shown(tab, "#outcome") == "There are no rewinds here to remove."
 }
 
 const calm = "There are no rewinds here to remove."
@@ -71,10 +69,10 @@ test "the middle of a deep rewind has no rewinds of its own, but isn't called ca
   tab = open_log(excerpt_log)
   select(tab, 103, 104)
   expect tab.texts(css(".rewinds")) == List.filled(9, Text("0"))
-  expect outcome(tab) == only_replayed
+  expect shown(tab, "#outcome") == only_replayed
   for (first, last) in [(100, 101), (105, 105)] {
     select(tab, first, last)
-    expect outcome(tab) == calm
+    expect shown(tab, "#outcome") == calm
   }
 }
 
@@ -94,7 +92,7 @@ test "a patch is called calm just if none of it was replayed as recorded" {
         calm
       }
 
-      expect outcome(tab).starts_with("Every press would show 200 ms later. {expected}")
+      expect shown(tab, "#outcome").starts_with("Every press would show 200 ms later. {expected}")
     }
   }
 }
