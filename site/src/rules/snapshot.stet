@@ -1,5 +1,5 @@
 // What one machine knows, and what it's guessing, as it runs one tick.
-import ./feed { Buttons, Feed, belief, believed, has_arrived, is_awaited }
+import ./feed { Buttons, Feed, belief, believed, has_arrived, is_after_log, is_awaited }
 import ./machine { Machine, Remote, has_surprise, is_complete, is_due }
 import ./rewinds { Rewind, surprises }
 
@@ -174,11 +174,13 @@ fn not_heard_from(machine: Machine, tick: Size, now: Size) -> List<Size> {
   })
 }
 
+// A tick that's after the log is guessed too, but no input will ever come for it.
 pub table Certainty | label: Str {
   confirmed         | "Confirmed"
   arrived           | "Arrived, not yet confirmed"
   guessed           | "Guessed"
   before_log        | "Before the log"
+  after_log         | "After the log"
 }
 
 // One player's buttons for one tick, which are none if it's before the log. `was` has what they
@@ -210,9 +212,15 @@ pub fn recent_slots(remote: Remote, now: Size, confirmed: Size, count: Size) -> 
   claim every slot in result {
     if slot.certainty != :before_log {
       (slot.certainty == :confirmed) == (slot.tick < confirmed)
-        and (slot.certainty == :guessed)
+        and (slot.certainty is :guessed | :after_log)
           == (slot.tick >= confirmed and not has_arrived(remote.feed, slot.tick, now))
     }
+  }
+
+  // The timeline may run on past the log's last tick, and those ticks are plain guesses.
+  claim every slot in result {
+    (slot.certainty == :after_log)
+      == (slot.tick >= confirmed and remote.feed.end <= slot.tick < remote.feed.inputs.size)
   }
 
   var slots = List<Slot>()
@@ -240,6 +248,8 @@ pub fn recent_slots(remote: Remote, now: Size, confirmed: Size, count: Size) -> 
       :confirmed
     } else if has_arrived(remote.feed, tick, now) {
       :arrived
+    } else if is_after_log(remote.feed, tick) {
+      :after_log
     } else {
       :guessed
     }

@@ -64,7 +64,9 @@ test "the slots have the buttons that such a machine last ran each tick with" (s
         expect slot.buttons == buttons
         expect slot.was == if before == buttons { none } else { some(before) }
         expect (slot.certainty == :confirmed) == (slot.tick < turn.confirmed)
-        expect (slot.certainty == :guessed) == not turn.known.has(place)
+        expect (slot.certainty is :guessed | :after_log) == not turn.known.has(place)
+        expect (slot.certainty == :after_log)
+          == (turn.is_after_log(place.0, place.1) and game.number(slot.tick) < messy.end_tick())
       }
     }
   }

@@ -12,11 +12,10 @@ pub var source: Source = :generated(:wifi, 1)
 pub var match_log = generate(:wifi, 1)
 pub live recorded: Game = rebuild(@match_log)
 
-// Whether some link of an excerpt begins after the log does.
+// The legends explain these three kinds of tick only if the match has some.
 pub live has_ticks_before_log = @recorded.count_inputs(verdict => verdict == :before_log) > 0
-
-// Whether some link ends before the log does.
 pub live has_ticks_after_log = @recorded.count_inputs(verdict => verdict == :after_log) > 0
+pub live has_losses = @recorded.count_inputs(verdict => verdict == :missing) > 0
 
 pub var added_delay: Delay = 0
 pub var delay_for = DelayFor.everyone

@@ -5,7 +5,7 @@ import ../state/playback { Speed }
 import ../state/playhead
 import ../state/session
 import ./icon_button { IconButton }
-import ./machine_card { MachineCard }
+import ./machine_card { MachineCard, slot_class }
 
 pub view Inspector() {
   live number = session.recorded.number(playhead.now)
@@ -25,10 +25,8 @@ pub view Inspector() {
     <ul class="legend hint" aria-label="Key">
       for certainty in Certainty.all {
         if certainty == :before_log and not session.has_ticks_before_log { continue }
-        <li><i class="slot-{certainty.name}"></i>{certainty.label}</li>
-      }
-      if session.has_ticks_after_log {
-        <li><i class="slot-guessed slot-after_log"></i>"After the log"</li>
+        if certainty == :after_log and not session.has_ticks_after_log { continue }
+        <li><i class={slot_class(certainty)}></i>{certainty.label}</li>
       }
       <li><i class="slot-changed"></i>"Changed by this rewind"</li>
     </ul>

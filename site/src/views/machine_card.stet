@@ -1,8 +1,8 @@
 // One machine at one tick: what just happened to it, and the buttons that it's playing with.
 import ../drawing/arcs { severity }
-import ../rules/feed { is_after_log, spoken, written }
+import ../rules/feed { spoken, written }
 import ../rules/machine { Machine }
-import ../rules/snapshot { Slot, Snapshot, recent_slots, snapshot_of }
+import ../rules/snapshot { Certainty, Slot, Snapshot, recent_slots, snapshot_of }
 import ../rules/window { held_up_by }
 import ../state/session
 
@@ -62,7 +62,7 @@ view History(machine: Machine, now: Size, seen: Snapshot) {
         for remote in machine.remotes {
           <div class="slots">
             for slot in recent_slots(remote, now, seen.confirmed, @count) {
-              <SlotBox slot={slot} is_after={is_after_log(remote.feed, slot.tick)}/>
+              <SlotBox slot={slot}/>
             }
           </div>
         }
@@ -71,12 +71,17 @@ view History(machine: Machine, now: Size, seen: Snapshot) {
   </div>
 }
 
-view SlotBox(slot: Slot, is_after: Bool) {
-  <span
-    class="slot slot-{slot.certainty.name}"
-    class.slot-after_log={is_after}
-    class.slot-changed={slot.was is not none}
-  >
+// A tick that's after the log keeps the outline of a guess.
+pub table slot_class(certainty: Certainty) -> Literal {
+  :confirmed => "slot-confirmed"
+  :arrived => "slot-arrived"
+  :guessed => "slot-guessed"
+  :before_log => "slot-before_log"
+  :after_log => "slot-guessed slot-after_log"
+}
+
+view SlotBox(slot: Slot) {
+  <span class="slot {slot_class(slot.certainty)}" class.slot-changed={slot.was is not none}>
     if slot.was is some(was) { <s>{spoken(was)}</s> " " }
     if slot.buttons is some(buttons) { <span>{written(buttons)}</span> }
   </span>

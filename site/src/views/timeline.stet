@@ -129,8 +129,6 @@ view Ruler(frame: Frame) {
 }
 
 view Key() {
-  live has_losses = session.recorded.count_inputs(verdict => verdict == :missing) > 0
-
   <ul class="legend hint" aria-label="Key">
     <li>"Ticks rewound"</li>
     for level in Severity.all { <li><i class="arc-key {level.name}"></i>{level.label}</li> }
@@ -138,7 +136,7 @@ view Key() {
     <li><i class="unconfirmed-key"></i>"Unconfirmed"</li>
     <li><i class="over"></i>"Over the window"</li>
     for shade in Shade.all {
-      if shade == :lost and not @has_losses { continue }
+      if shade == :lost and not session.has_losses { continue }
       if shade == :before_log and not session.has_ticks_before_log { continue }
       if shade == :after_log and not session.has_ticks_after_log { continue }
       <li><i class="cell-key {shade.name}"></i>{shade.label}</li>
