@@ -30,12 +30,12 @@ pub type LinkIndex {
   from: Size,
   to: Size,
   window: RollbackWindow,
-  first_tick: Size,
-  end_tick: Size,
+  link_start: Size,
+  link_end: Size,
   lateness: LatenessIndex,
   blame_before: List<Size>,
 }
-  claim @first_tick == @lateness.feed.start.tick and @end_tick == @lateness.feed.end
+  claim @link_start == @lateness.feed.start.tick and @link_end == @lateness.feed.end
   claim every end, total in @blame_before {
     total == ticks_to_blame(@lateness.feed, @window, 0, end)
   }
@@ -59,8 +59,8 @@ pub fn index_links(game: Game, window: RollbackWindow) -> List<LinkIndex> {
     from: remote.player,
     to: machine.player,
     window,
-    first_tick: remote.feed.start.tick,
-    end_tick: remote.feed.end,
+    link_start: remote.feed.start.tick,
+    link_end: remote.feed.end,
     lateness: LatenessIndex(remote.feed),
     blame_before: blame_before(remote.feed, window, game.length),
   }))
@@ -72,7 +72,7 @@ fn LinkIndex.figures(self, ticks: Span) -> LinkFigures {
     and are_figures_of(result, @lateness.feed, @window, ticks)
 
   (arrivals, lateness) = @lateness.arrivals_in(ticks)
-  sent = max(min(ticks.to, @end_tick) - max(ticks.from, @first_tick), 0)
+  sent = max(min(ticks.to, @link_end) - max(ticks.from, @link_start), 0)
   proof the_rest_are_lost(@lateness.feed, ticks.from, ticks.to)
   LinkFigures {
     from: @from,

@@ -74,9 +74,12 @@ pub spec fn is_feed_of(feed: Feed, log: MatchLog, first_tick: Int, link: Link) -
     }
 }
 
-// What one link's lines deliver, which is nothing if they were all lost, and the tick after the
-// last of them.
-type Lines { deliveries: List<Delivery> = [], end: Size = 0 }
+// One link's lines. They deliver nothing if they were all lost.
+type Lines {
+  first: Start,  // The tick and buttons of the lowest line.
+  end: Size,     // The tick after the highest.
+  deliveries: List<Delivery> = [],
+}
 
 // A log, sorted by link. Only the claims read `source`, and the page keeps no copy of it.
 pub type Links {
@@ -84,7 +87,6 @@ pub type Links {
   pub readonly first_tick: Size,
   pub readonly tick_count: Size,
   lines: Map<Link, Lines>,
-  starts: Map<Link, Start>,  // It's empty unless the log is an excerpt.
 }
   claim @first_tick == @source.first_tick()
   claim @first_tick + @tick_count == @source.end_tick()
@@ -96,10 +98,10 @@ pub type Links {
     (@lines.get(link) is some(found) and found.deliveries.has(delivery))
       == is_logged(@source, @first_tick, link, delivery)
   }
-  claim every link, found in @lines { ends_before(@first_tick + found.end, @source.packets, link) }
-  claim every link: Link {
-    is_start_of(@starts.get(link) else Start {}, @source, @first_tick, link)
+  claim every link, found in @lines {
+    is_first_line(found.first, @source.packets, @first_tick, link)
   }
+  claim every link, found in @lines { ends_before(@first_tick + found.end, @source.packets, link) }
 
 pub fn Links.new(log: MatchLog) -> Links {
   claim identical(result.source, log)
@@ -114,11 +116,16 @@ pub fn Links.new(log: MatchLog) -> Links {
         }
     }
 
-    edit lines = links.get_or_insert((packet.from, packet.to), Lines {})
-    lines.end = max(lines.end, packet.tick - first_tick + 1)
+    tick = packet.tick - first_tick
+    this_line = Start { tick, guess: packet.buttons }
+    edit lines =
+      links.get_or_insert((packet.from, packet.to), Lines { first: this_line, end: tick + 1 })
+    if tick < lines.first.tick { lines.first = this_line }
+    lines.end = max(lines.end, tick + 1)
+
     time = packet.arrival_us else continue
     input = Input { buttons: packet.buttons, arrival: arrival_tick(time, log.rate) - first_tick }
-    lines.deliveries.push(Delivery { tick: packet.tick - first_tick, input })
+    lines.deliveries.push(Delivery { tick, input })
   }
 
   Links {
@@ -126,26 +133,7 @@ pub fn Links.new(log: MatchLog) -> Links {
     first_tick,
     tick_count: log.end_tick() - first_tick,
     lines: links,
-    starts: if first_tick > 0 { first_lines(log.packets, first_tick) } else { Map() },
   }
-}
-
-fn first_lines(packets: [Packet], first_tick: Size) -> Map<Link, Start> {
-  proved require every packet in packets { packet.tick >= first_tick }
-  claim every link: Link {
-    result.has(link) == any packet in packets { (packet.from, packet.to) == link }
-  }
-
-  claim every link, start in result { is_first_line(start, packets, first_tick, link) }
-
-  var starts = Map<Link, Start>()
-  for packet in packets {
-    line = Start { tick: packet.tick - first_tick, guess: packet.buttons }
-    edit start = starts.get_or_insert((packet.from, packet.to), line)
-    if line.tick < start.tick { start = line }
-  }
-
-  starts
 }
 
 // Whether the log has a line for this link, even a lost one.
@@ -159,6 +147,6 @@ pub fn Links.feed(self, link: Link) -> Feed {
   claim result.inputs.size == @tick_count and is_feed_of(result, @source, @first_tick, link)
 
   lines = @lines.get(link) else return Feed(collect([], @tick_count))
-  inputs = collect(lines.deliveries, @tick_count)
-  Feed(inputs, start: @starts.get(link) else Start {}, end: lines.end)
+  start = if @first_tick > 0 { lines.first } else { Start {} }
+  Feed(collect(lines.deliveries, @tick_count), start: start, end: lines.end)
 }
