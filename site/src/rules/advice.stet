@@ -2,6 +2,7 @@
 import ./delay { DelayFor, max_delay }
 import ./feed { never_arrives }
 import ./game { Game }
+import ./link_tick { LinkTick, comes_no_later, earliest }
 import ./machine { Machine }
 import ./span { Span }
 import ./trial { Trial }
@@ -28,11 +29,8 @@ pub fn over_by_delay(trial: Trial, window: RollbackWindow, ticks: Span) -> List<
   counts
 }
 
-// An input that never arrives. `from` and `to` are players.
-pub data Loss { tick: Size, from: Size, to: Size }
-
 // If no delay would do, it's `hopeless` for everyone, and `not_alone` for one player.
-pub type Advice = least_delay(ticks: Size) | hopeless(loss: Loss) | not_alone(player: Size)
+pub type Advice = least_delay(ticks: Size) | hopeless(loss: LinkTick) | not_alone(player: Size)
 
 spec fn is_within(
   machine: Machine,
@@ -51,7 +49,8 @@ spec fn stays_within(trial: Trial, window: Int, ticks: Span, delay: Int) -> Bool
   }
 }
 
-spec fn is_lost_to(machine: Machine, loss: Loss) -> Bool {
+// A loss is an input that never arrives.
+spec fn is_lost_to(machine: Machine, loss: LinkTick) -> Bool {
   machine.player == loss.to and any remote in machine.remotes {
     remote.player == loss.from
       and remote.feed.start.tick <= loss.tick < remote.feed.end
@@ -59,18 +58,17 @@ spec fn is_lost_to(machine: Machine, loss: Loss) -> Bool {
   }
 }
 
-// Ties go by sender, and then by machine.
-spec fn precedes_losses_to(machine: Machine, loss: Loss) -> Bool {
+spec fn precedes_losses_to(machine: Machine, loss: LinkTick) -> Bool {
   every remote in machine.remotes {
     every tick in remote.feed.start.tick..remote.feed.end {
       if remote.feed.inputs[tick] is none {
-        (loss.tick, loss.from, loss.to) <= (tick, remote.player, machine.player)
+        comes_no_later(loss, LinkTick { tick, from: remote.player, to: machine.player })
       }
     }
   }
 }
 
-spec fn is_earliest_loss(game: Game, loss: Loss) -> Bool {
+spec fn is_earliest_loss(game: Game, loss: LinkTick) -> Bool {
   (any machine in game.machines { is_lost_to(machine, loss) })
     and every machine in game.machines { precedes_losses_to(machine, loss) }
 }
@@ -116,17 +114,15 @@ pub fn advise(trial: Trial, window: RollbackWindow, ticks: Span) -> Advice {
   :least_delay(least)
 }
 
-fn earliest_loss(game: Game) -> Loss? {
+fn earliest_loss(game: Game) -> LinkTick? {
   claim if result is some(loss) { is_earliest_loss(game, loss) }
   claim (result is none)
     == every machine in game.machines { machine.ever_settled() == machine.tick_count() }
 
-  game.machines
-    .filter_map(machine => first_loss(machine))
-    .min_by(loss => (loss.tick, loss.from, loss.to))
+  earliest(game.machines.filter_map(machine => first_loss(machine)))
 }
 
-fn first_loss(machine: Machine) -> Loss? {
+fn first_loss(machine: Machine) -> LinkTick? {
   claim (result is none) == (machine.ever_settled() == machine.tick_count())
   claim if result is some(loss) {
     is_lost_to(machine, loss) and precedes_losses_to(machine, loss)
@@ -139,5 +135,5 @@ fn first_loss(machine: Machine) -> Loss? {
     none
   })
 
-  Loss { tick, from: try senders.min(), to: machine.player }
+  LinkTick { tick, from: try senders.min(), to: machine.player }
 }

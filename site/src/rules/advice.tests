@@ -51,7 +51,7 @@ test "the Over column and the advice are what plain machines find by trying each
           }
         }
 
-        expect lost.sorted()[0] == (Int(loss.tick), game.players[loss.from], game.players[loss.to])
+        expect lost.sorted()[0] == (loss.tick, game.players[loss.from], game.players[loss.to])
       }
     }
   }
@@ -60,8 +60,8 @@ test "the Over column and the advice are what plain machines find by trying each
 test "of the losses on one tick, the first sender's is named, and then the first machine's" {
   game = rebuild(read_log("0 Bo Ana - 0\n0 Ana Bo - 0\n0 Cy Bo - 0\n0 Ana Cy - 1000"))
   expect advise(Trial(game, :everyone), 1, Span { from: 0, to: 2 })
-    == :hopeless(Loss { tick: 0, from: 1, to: 2 })
+    == :hopeless(LinkTick { tick: 0, from: 1, to: 2 })
   both = rebuild(read_log("0 Ana Bo - lost\n0 Ana Cy - lost\n0 Bo Cy - 1000\n0 Cy Bo - 0"))
   expect advise(Trial(both, :everyone), 1, Span { from: 0, to: 2 })
-    == :hopeless(Loss { tick: 0, from: 0, to: 1 })
+    == :hopeless(LinkTick { tick: 0, from: 0, to: 1 })
 }

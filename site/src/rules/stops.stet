@@ -1,11 +1,10 @@
 // Finds the first link whose lines stop before the log's last tick.
 import ./game { Game }
+import ./link_tick { LinkTick, comes_no_later, earliest }
 import ./machine { Machine }
 
-// `tick` is the link's last. `from` and `to` are players.
-pub data Stop { tick: Int, from: Size, to: Size }
-
-spec fn is_stop_on(machine: Machine, stop: Stop) -> Bool {
+// A stop is such a link's last tick.
+spec fn is_stop_on(machine: Machine, stop: LinkTick) -> Bool {
   machine.player == stop.to and any remote in machine.remotes {
     remote.player == stop.from
       and stop.tick + 1 == remote.feed.end
@@ -13,33 +12,30 @@ spec fn is_stop_on(machine: Machine, stop: Stop) -> Bool {
   }
 }
 
-pub fn earliest_stop(game: Game) -> Stop? {
+pub fn earliest_stop(game: Game) -> LinkTick? {
   claim if result is some(stop) {
     any machine in game.machines { is_stop_on(machine, stop) }
   }
 
-  // No link stops sooner. Ties go by sender, and then by machine.
+  // No link stops sooner.
   claim every machine in game.machines {
-    every other: Stop {
+    every other: LinkTick {
       if is_stop_on(machine, other) {
-        result is some(stop)
-          and (stop.tick, stop.from, stop.to) <= (other.tick, other.from, other.to)
+        result is some(stop) and comes_no_later(stop, other)
       }
     }
   }
 
-  game.machines
-    .flat_map(machine => stops_of(machine))
-    .min_by(stop => (stop.tick, stop.from, stop.to))
+  earliest(game.machines.flat_map(machine => stops_of(machine)))
 }
 
-fn stops_of(machine: Machine) -> List<Stop> {
-  claim every stop: Stop { result.has(stop) == is_stop_on(machine, stop) }
+fn stops_of(machine: Machine) -> List<LinkTick> {
+  claim every stop: LinkTick { result.has(stop) == is_stop_on(machine, stop) }
 
-  var stops = List<Stop>()
+  var stops = List<LinkTick>()
   for remote in machine.remotes {
     if remote.feed.end == remote.feed.inputs.size { continue }
-    stops.push(Stop { tick: remote.feed.end - 1, from: remote.player, to: machine.player })
+    stops.push(LinkTick { tick: remote.feed.end - 1, from: remote.player, to: machine.player })
   }
 
   stops
