@@ -2,7 +2,7 @@
 // the same time as before, so it has that much longer to arrive. Ticks keep their recorded numbers
 // here, which makes adding delay the same as moving the delayed players' arrivals earlier.
 import ./feed { Feed, Input, belief }
-import ./rewinds { Rewind, find_rewinds, proves_wrong, surprises }
+import ./rewinds { Rewind, surprises }
 
 pub const max_delay = 8
 
@@ -63,26 +63,6 @@ pub fn shortened(rewinds: [Rewind], delay: Delay) -> List<Rewind> {
   }
 
   left
-}
-
-// Shortening the recorded rewinds isn't an estimate. It gives the very rewinds that the machine
-// would make if the whole match were played again with the delay.
-pub proof fn shortening_is_exact(feeds: [Feed], moved: [Feed], delay: Delay, rewind: Rewind) {
-  require moved.size == feeds.size
-  require every player in 0..feeds.size { is_delayed(moved[player], feeds[player], delay) }
-  claim find_rewinds(moved).has(rewind) == shortened(find_rewinds(feeds), delay).has(rewind)
-
-  prove every player in 0..feeds.size {
-    every tick in 0..rewind.at {
-      surprises(moved[player], tick, rewind.at) == surprises(feeds[player], tick, rewind.at + delay)
-    }
-  } by {
-    guesses_are_the_same(feeds[player], moved[player], delay, tick, rewind.at - 1)
-  }
-
-  prove every tick in 0..rewind.at {
-    proves_wrong(moved, tick, rewind.at) == proves_wrong(feeds, tick, rewind.at + delay)
-  }
 }
 
 // Delay doesn't change the order in which inputs arrive, so it doesn't change any guess.

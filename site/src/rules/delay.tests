@@ -1,4 +1,5 @@
 import ./helpers { input }
+import ./rewinds { find_rewinds }
 
 test "delay shortens the deep rewinds, and removes those no deeper than itself" {
   feed = Feed([input("A", 2), input("A", 3), input("B", 7), none])

@@ -71,30 +71,6 @@ pub fn collect(deliveries: [Delivery], tick_count: Size) -> List<Input?> {
   inputs
 }
 
-// Duplicates change nothing, and nor does the order in which deliveries are listed. `noisy` has all
-// of `clean`, and any number of copies that arrive at the same time or later.
-pub proof fn duplicates_change_nothing(clean: [Delivery], noisy: [Delivery], tick_count: Size) {
-  require clean.all(delivery => delivery.tick < tick_count)
-  require every a in clean {
-    every b in clean {
-      if a.tick == b.tick { a.input.buttons == b.input.buttons }
-    }
-  }
-
-  require every original in clean { noisy.has(original) }
-  require every extra in noisy {
-    any original in clean { repeats(extra, original) }
-  }
-
-  claim collect(noisy, tick_count) == collect(clean, tick_count)
-}
-
-spec fn repeats(extra: Delivery, original: Delivery) -> Bool {
-  extra.tick == original.tick
-    and extra.input.buttons == original.input.buttons
-    and extra.input.arrival >= original.input.arrival
-}
-
 // Whether the machine has the input for `tick` by the time that it runs tick `now`.
 pub fn has_arrived(feed: Feed, tick: Int, now: Int) -> Bool {
   0 <= tick < feed.inputs.size

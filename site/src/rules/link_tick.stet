@@ -1,5 +1,5 @@
-// One tick of one link, such as an input that never arrives, or the last before a link's lines stop.
-// `from` and `to` are players, who are numbered in the order of their names.
+// One tick of one link, such as an input that never arrives, or the last before a link's lines
+// stop. `from` and `to` are players, who are numbered in the order of their names.
 pub data LinkTick { tick: Int, from: Size, to: Size }
 
 // Ties go by sender, and then by machine.

@@ -161,7 +161,7 @@ pub fn Machine.unconfirmed(self, now: Size) -> Int {
   if confirmed == @tick_count() { 0 } else { now + 1 - confirmed }
 }
 
-// A machine never goes back to a tick that it has shown as confirmed.
+// A game throws away its saved states up to the confirmed tick, so no rewind may ever need one.
 pub proof fn never_rewinds_into_the_confirmed(machine: Machine, now: Int) {
   claim every rewind in machine.rewinds {
     if rewind.at > now { rewind.to >= machine.confirmed(now) }
@@ -203,8 +203,8 @@ pub proof fn delay_postpones_no_rewind(
   }
 }
 
-// With delay for everyone, the delay table shortens the recorded rewinds, and the timeline rebuilds
-// the machine. They agree.
+// With delay for everyone, the delay table shortens the recorded rewinds. That isn't an estimate:
+// it gives the very rewinds of the machine that the timeline rebuilds with the delay.
 pub proof fn delay_shortens_its_rewinds(
   recorded: Machine,
   played: Machine,

@@ -20,9 +20,7 @@ pub fn earliest_stop(game: Game) -> LinkTick? {
   // No link stops sooner.
   claim every machine in game.machines {
     every other: LinkTick {
-      if is_stop_on(machine, other) {
-        result is some(stop) and comes_no_later(stop, other)
-      }
+      if is_stop_on(machine, other) { result is some(stop) and comes_no_later(stop, other) }
     }
   }
 
