@@ -1,20 +1,31 @@
 // A tick is settled once the machine waits for no input up to it. It's confirmed if they've all
 // arrived, which they never do after a link's last line.
-import ./feed { Feed, is_awaited }
+import ./feed { has_arrived, is_awaited }
+import ./remote { Remote }
 
-spec fn is_settled(feeds: [Feed], tick: Int, now: Int) -> Bool {
-  tick <= now and every feed in feeds {
-    every earlier in 0..=tick { not is_awaited(feed, earlier, now) }
+// Whether `tick` has run, and every player's inputs up to it have arrived.
+pub spec fn is_confirmed(remotes: [Remote], tick: Int, now: Int) -> Bool {
+  tick <= now and every remote in remotes {
+    every earlier in 0..=tick { has_arrived(remote.feed, earlier, now) }
+  }
+}
+
+// Whether `tick` is one of the log's and has run, and no input up to it is still awaited.
+pub spec fn is_settled(remotes: [Remote], tick: Int, now: Int) -> Bool {
+  tick <= now and every remote in remotes {
+    tick < remote.feed.inputs.size
+      and every earlier in 0..=tick { not is_awaited(remote.feed, earlier, now) }
   }
 }
 
 // When each tick is settled. The list stops at the first tick with an input that never arrives,
 // since neither it nor any later tick is ever settled.
-pub fn settling_times(feeds: [Feed], tick_count: Size) -> List<Int> {
+pub fn settling_times(remotes: [Remote], tick_count: Size) -> List<Int> {
+  proved require every remote in remotes { remote.feed.inputs.size == tick_count }
   claim result.size <= tick_count
   claim every tick in 0..tick_count {
     every now: Int {
-      (tick < result.size and result[tick] <= now) == is_settled(feeds, tick, now)
+      (tick < result.size and result[tick] <= now) == is_settled(remotes, tick, now)
     }
   }
 
@@ -25,7 +36,7 @@ pub fn settling_times(feeds: [Feed], tick_count: Size) -> List<Int> {
   var times = List<Int>()
   var latest = 0
   for tick in 0..tick_count {
-    complete = completed_at(feeds, tick) else break
+    complete = completed_at(remotes, tick) else break
     latest = max(latest, complete)
     times.push(latest)
   }
@@ -34,16 +45,16 @@ pub fn settling_times(feeds: [Feed], tick_count: Size) -> List<Int> {
 }
 
 // When the machine has every input that it expects for this one tick.
-fn completed_at(feeds: [Feed], tick: Size) -> Int? {
+fn completed_at(remotes: [Remote], tick: Size) -> Int? {
   claim every now: Int {
     (result is some(time) and time <= now)
-      == (tick <= now and every feed in feeds { not is_awaited(feed, tick, now) })
+      == (tick <= now and every remote in remotes { not is_awaited(remote.feed, tick, now) })
   }
 
   var latest: Int = tick
-  for feed in feeds {
-    if tick < feed.start.tick or tick >= feed.end { continue }
-    input = try feed.inputs[tick]
+  for remote in remotes {
+    if tick < remote.feed.start.tick or tick >= remote.feed.end { continue }
+    input = try remote.feed.inputs[tick]
     latest = max(latest, input.arrival)
   }
 

@@ -2,7 +2,8 @@
 import ./feed { Feed }
 import ./game { Game }
 import ./lateness { Lateness, LatenessIndex, arrived, is_lateness_of }
-import ./machine { Machine, Remote }
+import ./machine { Machine }
+import ./remote { Remote }
 import ./span { Span }
 import ./window { RollbackWindow, blame_before, ticks_to_blame }
 

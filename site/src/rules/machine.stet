@@ -1,22 +1,14 @@
-// One player's machine, rebuilt from what it heard. The rules are claims of its type, so they hold
-// for every machine that the page can draw, however it was made.
-import ./confirmation { confirmed_count, settled_count, settling_times }
+// One player's machine, rebuilt from what it heard. The brief's rules are stated here, as claims of
+// its type, so they hold for every machine that the page can draw, however it was made. The claims
+// of the functions that build it are steps toward these, and whole_log.stet carries them back to a
+// log's lines.
+import ./confirmation { confirmed_count, is_confirmed, is_settled, settled_count, settling_times }
 import ./delay {
   Delay, DelayFor, delayed, is_delayed, shortened, guesses_are_the_same, surprises_come_sooner,
 }
-import ./feed { Feed, belief, has_arrived, is_awaited, never_arrives }
-import ./rewinds { Rewind, find_rewinds, surprises }
-import ./verdicts { Verdict, judge, verdict }
-
-// Another player, as this machine hears them.
-pub type Remote {
-  pub readonly key player: Size,
-  pub readonly feed: Feed,
-  pub readonly verdicts: List<Verdict>,
-}
-  // Each input is judged against what was guessed for it.
-  claim @verdicts.size == @feed.inputs.size
-  claim every tick in 0..@feed.inputs.size { @verdicts[tick] == verdict(@feed, tick) }
+import ./feed { Feed, belief, never_arrives }
+import ./remote { Remote }
+import ./rewinds { Rewind, find_rewinds, has_surprise, surprises }
 
 pub type Machine {
   pub readonly player: Size,
@@ -39,30 +31,10 @@ pub type Machine {
   claim every remote in @remotes { @earliest_end <= remote.feed.end }
   claim any remote in @remotes { @earliest_end == remote.feed.end }
 
-// Whether anyone's input for `tick` arrives late, exactly at `now`, and differs from its guess.
-pub spec fn has_surprise(remotes: [Remote], tick: Int, now: Int) -> Bool {
-  any remote in remotes { surprises(remote.feed, tick, now) }
-}
-
 // A rewind is due when a late input differs from its guess, and goes to the earliest such tick.
 pub spec fn is_due(remotes: [Remote], rewind: Rewind) -> Bool {
   has_surprise(remotes, rewind.to, rewind.at)
     and every earlier in 0..rewind.to { not has_surprise(remotes, earlier, rewind.at) }
-}
-
-// Whether `tick` has run, and every player's inputs up to it have arrived.
-pub spec fn is_complete(remotes: [Remote], tick: Int, now: Int) -> Bool {
-  tick <= now and every remote in remotes {
-    every earlier in 0..=tick { has_arrived(remote.feed, earlier, now) }
-  }
-}
-
-// Whether `tick` is one of the log's and has run, and no input up to it is still awaited.
-pub spec fn is_settled(remotes: [Remote], tick: Int, now: Int) -> Bool {
-  tick <= now and every remote in remotes {
-    tick < remote.feed.inputs.size
-      and every earlier in 0..=tick { not is_awaited(remote.feed, earlier, now) }
-  }
 }
 
 // `heard` has each of the other players, with their feed.
@@ -72,8 +44,7 @@ pub fn Machine.new(player: Size, heard: [(Size, Feed)]) -> Machine {
   claim result.player == player and result.remotes.size == heard.size
   claim every i, remote in result.remotes { (remote.player, remote.feed) == heard[i] }
 
-  remotes = heard.map(((sender, feed)) => Remote { player: sender, feed, verdicts: judge(feed) })
-  Machine.hearing(player, remotes)
+  Machine.hearing(player, heard.map(((sender, feed)) => Remote(sender, feed)))
 }
 
 pub fn Machine.hearing(player: Size, take remotes: List<Remote>) -> Machine {
@@ -81,14 +52,12 @@ pub fn Machine.hearing(player: Size, take remotes: List<Remote>) -> Machine {
   proved require every remote in remotes { remote.feed.inputs.size == remotes[0].feed.inputs.size }
   claim result.player == player and identical(result.remotes, remotes)
 
-  feeds = remotes.map(remote => remote.feed)
-  prove every i in 0..remotes.size { remotes[i].feed == feeds[i] }
   Machine {
     player,
+    rewinds: find_rewinds(remotes),
+    settlements: settling_times(remotes, remotes[0].feed.inputs.size),
+    earliest_end: remotes.map(remote => remote.feed.end).min() else panic("it hears someone"),
     remotes,
-    rewinds: find_rewinds(feeds),
-    settlements: settling_times(feeds, feeds[0].inputs.size),
-    earliest_end: feeds.map(feed => feed.end).min() else panic("it hears someone"),
   }
 }
 
@@ -113,7 +82,7 @@ pub spec fn Machine.is_delayed_from(self, recorded: Machine, delay: Int, whom: D
 
 // How many ticks are confirmed as the machine runs tick `now`.
 pub fn Machine.confirmed(self, now: Int) -> Size {
-  claim every tick: Size { (tick < result) == is_complete(@remotes, tick, now) }
+  claim every tick: Size { (tick < result) == is_confirmed(@remotes, tick, now) }
 
   confirmed_count(@settlements, @earliest_end, now)
 }

@@ -1,6 +1,6 @@
-// Finds a machine's rewinds, from its feeds of the other players' inputs.
+// Finds a machine's rewinds, from what it hears of the other players.
 import ./feed { Feed, belief }
-import ./verdicts { judge }
+import ./remote { Remote }
 
 // Just before it runs tick `at`, the machine goes back to tick `to` and replays from there.
 pub data Rewind { at: Int, to: Size } where to < at
@@ -17,22 +17,23 @@ pub spec fn surprises(feed: Feed, tick: Int, now: Int) -> Bool {
     and input.buttons != belief(feed, tick, now - 1)
 }
 
-pub spec fn proves_wrong(feeds: [Feed], tick: Int, now: Int) -> Bool {
-  any feed in feeds { surprises(feed, tick, now) }
+// Whether that's so of anyone's input.
+pub spec fn has_surprise(remotes: [Remote], tick: Int, now: Int) -> Bool {
+  any remote in remotes { surprises(remote.feed, tick, now) }
 }
 
-pub fn find_rewinds(feeds: [Feed]) -> List<Rewind> {
+pub fn find_rewinds(remotes: [Remote]) -> List<Rewind> {
   // A rewind needs a late input that differs from its guess, and goes back to that input's tick.
-  claim every rewind in result { proves_wrong(feeds, rewind.to, rewind.at) }
+  claim every rewind in result { has_surprise(remotes, rewind.to, rewind.at) }
 
   // That tick is the earliest one that proved wrong at that moment.
   claim every rewind in result {
-    every tick in 0..rewind.to { not proves_wrong(feeds, tick, rewind.at) }
+    every tick in 0..rewind.to { not has_surprise(remotes, tick, rewind.at) }
   }
 
   // No wrong guess is left standing.
   claim every tick: Int, now: Int {
-    if proves_wrong(feeds, tick, now) {
+    if has_surprise(remotes, tick, now) {
       any rewind in result { rewind.at == now and rewind.to <= tick }
     }
   }
@@ -40,27 +41,29 @@ pub fn find_rewinds(feeds: [Feed]) -> List<Rewind> {
   // A machine rewinds at most once in a tick.
   claim every i in 1..result.size { result[i - 1].at < result[i].at }
 
-  // The lemmas that call this would say nothing about feeds for which it gave no answer.
+  // The lemmas that call this would say nothing about remotes for which it gave no answer.
   claim never panics
   claim terminates
 
   var wanted = List<Rewind>()
-  for feed in feeds { wanted.append(rewinds_wanted(feed)) }
+  for remote in remotes { wanted.append(rewinds_wanted(remote)) }
 
   deepest_of_each_tick(wanted)
 }
 
 // The rewind that each wrong guess would need if it were the only one.
-fn rewinds_wanted(feed: Feed) -> List<Rewind> {
-  claim every rewind: Rewind { result.has(rewind) == surprises(feed, rewind.to, rewind.at) }
+fn rewinds_wanted(remote: Remote) -> List<Rewind> {
+  claim every rewind: Rewind {
+    result.has(rewind) == surprises(remote.feed, rewind.to, rewind.at)
+  }
 
   var wanted = List<Rewind>()
-  for tick, verdict in judge(feed) {
+  for tick, verdict in remote.verdicts {
     invariant every rewind: Rewind {
-      wanted.has(rewind) == (rewind.to < tick and surprises(feed, rewind.to, rewind.at))
+      wanted.has(rewind) == (rewind.to < tick and surprises(remote.feed, rewind.to, rewind.at))
     }
 
-    if verdict is :guessed_wrong(_) and feed.inputs[tick] is some(input) {
+    if verdict is :guessed_wrong(_) and remote.feed.inputs[tick] is some(input) {
       wanted.push(Rewind { at: input.arrival, to: tick })
     }
   }
@@ -96,23 +99,23 @@ pub fn deepest_of_each_tick(wanted: [Rewind]) -> List<Rewind> {
 
 // The harm that a rewind must never do is to stop short, and leave the game on a history that the
 // machine no longer believes. Whenever it changes its mind about a past tick, it replays that tick.
-pub proof fn no_stale_tick_survives(feeds: [Feed], player: Size, tick: Size, now: Int) {
-  require player < feeds.size and tick < now
-  require belief(feeds[player], tick, now) != belief(feeds[player], tick, now - 1)
-  claim any rewind in find_rewinds(feeds) { rewind.at == now and rewind.to <= tick }
+pub proof fn no_stale_tick_survives(remotes: [Remote], row: Size, tick: Size, now: Int) {
+  require row < remotes.size and tick < now
+  require belief(remotes[row].feed, tick, now) != belief(remotes[row].feed, tick, now - 1)
+  claim any rewind in find_rewinds(remotes) { rewind.at == now and rewind.to <= tick }
 
   // Unless this tick's own input was the surprise, its guess changed because the tick before did.
-  if not surprises(feeds[player], tick, now) {
-    no_stale_tick_survives(feeds, player, tick - 1, now)
+  if not surprises(remotes[row].feed, tick, now) {
+    no_stale_tick_survives(remotes, row, tick - 1, now)
   }
 }
 
 // The other harm is to go back too far. The first tick that's replayed always comes out
 // differently.
-pub proof fn no_rewind_is_wasted(feeds: [Feed]) {
-  claim every rewind in find_rewinds(feeds) {
-    any feed in feeds {
-      belief(feed, rewind.to, rewind.at) != belief(feed, rewind.to, rewind.at - 1)
+pub proof fn no_rewind_is_wasted(remotes: [Remote]) {
+  claim every rewind in find_rewinds(remotes) {
+    any remote in remotes {
+      belief(remote.feed, rewind.to, rewind.at) != belief(remote.feed, rewind.to, rewind.at - 1)
     }
   }
 }

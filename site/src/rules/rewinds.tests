@@ -1,27 +1,27 @@
-import ./helpers { input }
+import ./helpers { heard, input }
 
 test "a late input that was guessed right causes no rewind" {
-  expect find_rewinds([Feed([input("A", 0), input("A", 50)])]).is_empty()
+  expect find_rewinds(heard([Feed([input("A", 0), input("A", 50)])])).is_empty()
 }
 
 test "a change that arrives on time causes no rewind" {
-  expect find_rewinds([Feed([input("A", 0), input("B", 1), input("X", -3)])]).is_empty()
+  expect find_rewinds(heard([Feed([input("A", 0), input("B", 1), input("X", -3)])])).is_empty()
 }
 
 test "a rewind goes to the earliest wrong tick, and not to the earliest late one" {
   burst = Feed([input("A", 0), input("A", 6), input("B", 6), input("X", 6)])
-  expect find_rewinds([burst]) == [Rewind { at: 6, to: 2 }]
+  expect find_rewinds(heard([burst])) == [Rewind { at: 6, to: 2 }]
 }
 
 test "two players' surprises in one tick make one rewind" {
   first = Feed([input("", 0), input("", 1), input("A", 4)])
   second = Feed([input("", 0), input("B", 4), input("B", 5)])
-  expect find_rewinds([first, second]) == [Rewind { at: 4, to: 1 }]
+  expect find_rewinds(heard([first, second])) == [Rewind { at: 4, to: 1 }]
 }
 
 test "a guess can be right at first, and be spoiled by a rewind" {
   // Tick 1 is guessed as nothing, then as A once tick 0 has come, and turns out to be nothing.
-  expect find_rewinds([Feed([input("A", 3), input("", 5)])])
+  expect find_rewinds(heard([Feed([input("A", 3), input("", 5)])]))
     == [Rewind { at: 3, to: 0 }, Rewind { at: 5, to: 1 }]
 }
 
@@ -66,5 +66,5 @@ test "the rewinds are those of a machine that really plays the match" (
     input(["", "A", "B"][press], arrival)
   })))
 
-  expect find_rewinds(feeds) == play_out(feeds, 14)
+  expect find_rewinds(heard(feeds)) == play_out(feeds, 14)
 }

@@ -1,7 +1,9 @@
 // What one machine knows, and what it's guessing, as it runs one tick.
+import ./confirmation { is_confirmed }
 import ./feed { Buttons, Feed, belief, believed, has_arrived, is_after_log, is_awaited }
-import ./machine { Machine, Remote, has_surprise, is_complete, is_due }
-import ./rewinds { Rewind, surprises }
+import ./machine { Machine, is_due }
+import ./remote { Remote }
+import ./rewinds { Rewind, has_surprise, surprises }
 
 pub data Snapshot {
   rewind: Rewind?,
@@ -34,7 +36,7 @@ pub fn snapshot_of(machine: Machine, now: Size) -> Snapshot {
   claim result.rewind?.to == result.surprises.first()?.tick
 
   claim every tick: Size {
-    (tick < result.confirmed) == is_complete(machine.remotes, tick, now)
+    (tick < result.confirmed) == is_confirmed(machine.remotes, tick, now)
   }
 
   claim result.is_finished

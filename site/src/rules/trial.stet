@@ -4,8 +4,8 @@
 import ./delay { Delay, DelayFor, shortened, surprises_come_sooner }
 import ./feed { never_arrives }
 import ./game { Game }
-import ./machine { Machine, corrects_every_surprise, has_surprise }
-import ./rewinds { Rewind, deepest_of_each_tick, surprises }
+import ./machine { Machine, corrects_every_surprise }
+import ./rewinds { Rewind, deepest_of_each_tick, has_surprise, surprises }
 import ./window { RollbackWindow, delay_needed, would_be_over }
 
 // A part is none if it would hear nobody.

@@ -1,7 +1,8 @@
 // A game can only rewind so far. These say when a machine would have to freeze, and who's to blame.
+import ./confirmation { is_settled }
 import ./delay { DelayFor }
 import ./feed { Feed, is_awaited, never_arrives }
-import ./machine { Machine, is_settled }
+import ./machine { Machine }
 
 pub type RollbackWindow = Int where 1 <= it <= 60, "The window has to be from 1 to 60 ticks."
 

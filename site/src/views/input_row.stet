@@ -2,7 +2,7 @@
 import ../drawing/cells { Shade, cell_path }
 import ../drawing/frame { Frame }
 import ../rules/feed { spoken, written }
-import ../rules/machine { Remote }
+import ../rules/remote { Remote }
 
 pub const row_height = 28.0
 

@@ -73,11 +73,11 @@ view History(machine: Machine, now: Size, seen: Snapshot) {
 
 // A tick that's after the log keeps the outline of a guess.
 pub table slot_class(certainty: Certainty) -> Literal {
-  :confirmed => "slot-confirmed"
-  :arrived => "slot-arrived"
-  :guessed => "slot-guessed"
+  :confirmed  => "slot-confirmed"
+  :arrived    => "slot-arrived"
+  :guessed    => "slot-guessed"
   :before_log => "slot-before_log"
-  :after_log => "slot-guessed slot-after_log"
+  :after_log  => "slot-guessed slot-after_log"
 }
 
 view SlotBox(slot: Slot) {
