@@ -29,8 +29,12 @@ pub fn over_by_delay(trial: Trial, window: RollbackWindow, ticks: Span) -> List<
   counts
 }
 
-// If no delay would do, it's `hopeless` for everyone, and `not_alone` for one player.
-pub type Advice = least_delay(ticks: Size) | hopeless(loss: LinkTick) | not_alone(player: Size)
+// If no delay for everyone will do, that's because of a loss. One player's may also fall short
+// because of another player, so no reason is given for that.
+pub type Advice =
+  | least_delay(ticks: Size)
+  | none_will_do(loss: LinkTick)
+  | none_will_do_for(player: Size)
 
 spec fn is_within(
   machine: Machine,
@@ -41,12 +45,6 @@ spec fn is_within(
   whom: DelayFor,
 ) -> Bool {
   every now in from..to { not would_be_over(machine, window, now, delay, whom) }
-}
-
-spec fn stays_within(trial: Trial, window: Int, ticks: Span, delay: Int) -> Bool {
-  every machine in trial.game.machines {
-    every now in ticks.from..ticks.to { not would_be_over(machine, window, now, delay, trial.whom) }
-  }
 }
 
 // A loss is an input that never arrives.
@@ -76,15 +74,17 @@ spec fn is_earliest_loss(game: Game, loss: LinkTick) -> Bool {
 pub fn advise(trial: Trial, window: RollbackWindow, ticks: Span) -> Advice {
   // The advised delay is enough, as is any more, and no less is.
   claim every delay: Size {
-    stays_within(trial, window, ticks, delay) == (result is :least_delay(least) and least <= delay)
+    (result is :least_delay(least) and least <= delay) == every machine in trial.game.machines {
+      is_within(machine, window, ticks.from, ticks.to, delay, trial.whom)
+    }
   }
 
   // The input that's named does hold up one of these ticks.
-  claim if result is :hopeless(loss) {
+  claim if result is :none_will_do(loss) {
     trial.whom == :everyone and is_earliest_loss(trial.game, loss) and loss.tick + window < ticks.to
   }
 
-  claim if result is :not_alone(player) { trial.whom == :only(player) }
+  claim if result is :none_will_do_for(player) { trial.whom == :only(player) }
 
   var least: Size = 0
   for done, split in trial.splits {
@@ -103,8 +103,10 @@ pub fn advise(trial: Trial, window: RollbackWindow, ticks: Span) -> Advice {
       }
 
       needed = split.delay_needed(window, now) else {
-        if trial.whom is :only(player) { return :not_alone(player) }
-        return :hopeless(earliest_loss(trial.game) else panic("only a loss outlasts every delay"))
+        if trial.whom is :only(player) { return :none_will_do_for(player) }
+        return :none_will_do(
+          earliest_loss(trial.game) else panic("only a loss outlasts every delay")
+        )
       }
 
       least = max(least, needed)

@@ -39,8 +39,8 @@ test "the Over column and the advice are what plain machines find by trying each
 
     match advise(trial, window, ticks) {
       :least_delay(least) => expect over.find(0) == Int(least)
-      :not_alone(player) => expect not over.has(0) and alone == game.players[player]
-      :hopeless(loss) => {
+      :none_will_do_for(player) => expect not over.has(0) and alone == game.players[player]
+      :none_will_do(loss) => {
         expect not over.has(0) and alone is none
         var lost = List<(Int, Text, Text)>()
         for machine in game.machines {
@@ -60,8 +60,8 @@ test "the Over column and the advice are what plain machines find by trying each
 test "of the losses on one tick, the first sender's is named, and then the first machine's" {
   game = rebuild(read_log("0 Bo Ana - 0\n0 Ana Bo - 0\n0 Cy Bo - 0\n0 Ana Cy - 1000"))
   expect advise(Trial(game, :everyone), 1, Span { from: 0, to: 2 })
-    == :hopeless(LinkTick { tick: 0, from: 1, to: 2 })
+    == :none_will_do(LinkTick { tick: 0, from: 1, to: 2 })
   both = rebuild(read_log("0 Ana Bo - lost\n0 Ana Cy - lost\n0 Bo Cy - 1000\n0 Cy Bo - 0"))
   expect advise(Trial(both, :everyone), 1, Span { from: 0, to: 2 })
-    == :hopeless(LinkTick { tick: 0, from: 0, to: 1 })
+    == :none_will_do(LinkTick { tick: 0, from: 0, to: 1 })
 }

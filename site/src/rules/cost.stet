@@ -56,13 +56,7 @@ pub spec fn is_cost_in(cost: Cost, rewinds: [Rewind], from: Int, to: Int) -> Boo
   cost.rewinds == rewinds.count(rewind => from <= rewind.to < to)
     and cost.replayed
       == rewinds.sum(rewind => if from <= rewind.to < to { rewind.at - rewind.to } else { 0 })
-    and cost.deepest >= 0
-    and (every rewind in rewinds {
-      if from <= rewind.to < to { rewind.at - rewind.to <= cost.deepest }
-    })
-    and (cost.deepest == 0 or any rewind in rewinds {
-      from <= rewind.to < to and rewind.at - rewind.to == cost.deepest
-    })
+    and is_deepest(cost.deepest, rewinds.filter(rewind => from <= rewind.to < to), 0)
 }
 
 fn Cost.plus(self, other: Cost) -> Cost {

@@ -11,14 +11,14 @@ pub data Overrun { player: Size, ticks: Span }
 // timeline has.
 spec fn is_run(ticks: Span, machine: Machine, window: Int, length: Int) -> Bool {
   ticks.to <= length
-    and (every now in ticks.from..ticks.to { is_over(machine, window, now, 0) })
-    and not is_over(machine, window, ticks.from - 1, 0)
-    and (ticks.to == length or not is_over(machine, window, ticks.to, 0))
+    and (every now in ticks.from..ticks.to { is_over(machine, window, now) })
+    and not is_over(machine, window, ticks.from - 1)
+    and (ticks.to == length or not is_over(machine, window, ticks.to))
 }
 
 spec fn is_covered(machine: Machine, overruns: [Overrun], window: Int, length: Int) -> Bool {
   every now in 0..length {
-    if is_over(machine, window, now, 0) {
+    if is_over(machine, window, now) {
       any overrun in overruns { overrun.player == machine.player and overrun.ticks.has(now) }
     }
   }
@@ -71,7 +71,7 @@ pub fn find_overruns(game: Game, window: RollbackWindow) -> List<Overrun> {
 fn runs_over(machine: Machine, window: RollbackWindow, length: Size) -> List<Span> {
   claim every run in result { is_run(run, machine, window, length) and run.from >= window }
   claim every now in 0..length {
-    if is_over(machine, window, now, 0) {
+    if is_over(machine, window, now) {
       any run in result { run.has(now) }
     }
   }
@@ -83,12 +83,13 @@ fn runs_over(machine: Machine, window: RollbackWindow, length: Size) -> List<Spa
   for now in 0..length {
     invariant every run in runs { is_run(run, machine, window, now) and run.from >= window }
     invariant every done in 0..now {
-      if is_over(machine, window, done, 0) {
+      if is_over(machine, window, done) {
         any run in runs { run.has(done) }
       }
     }
 
     invariant every i in 1..runs.size { runs[i - 1].to < runs[i].from }
+    invariant runs.sum(run => run.to - run.from) == ticks_over(machine, window, 0, now)
 
     if delay_needed(machine, window, now) == 0 { continue }
     if runs.last() is some(last) and last.to == now {

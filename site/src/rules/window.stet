@@ -15,11 +15,11 @@ pub spec fn holds_up(feed: Feed, window: Int, now: Int, delay: Int) -> Bool {
   }
 }
 
-pub spec fn is_over(machine: Machine, window: Int, now: Int, delay: Int) -> Bool {
-  any remote in machine.remotes { holds_up(remote.feed, window, now, delay) }
+pub spec fn is_over(machine: Machine, window: Int, now: Int) -> Bool {
+  any remote in machine.remotes { holds_up(remote.feed, window, now, 0) }
 }
 
-// The same, where the delay may be for one player alone.
+// Whether it would be over with some added delay, for everyone or for one player.
 pub spec fn would_be_over(
   machine: Machine,
   window: Int,
@@ -34,17 +34,18 @@ pub spec fn would_be_over(
 
 // On how many of the ticks in `from..to` a machine is over.
 pub spec fn ticks_over(machine: Machine, window: Int, from: Int, to: Int) -> Int {
-  range_list(from, to).count(now => is_over(machine, window, now, 0))
+  range_list(from, to).count(now => is_over(machine, window, now))
 }
 
 pub spec fn ticks_to_blame(feed: Feed, window: Int, from: Int, to: Int) -> Int {
   range_list(from, to).count(now => holds_up(feed, window, now, 0))
 }
 
-// The least added delay that keeps a machine within the window on tick `now`, if any does.
+// The least delay for everyone that keeps a machine within the window on tick `now`, if any does.
 pub fn delay_needed(machine: Machine, window: RollbackWindow, now: Size) -> Size? {
   claim every delay: Size {
-    (result is some(least) and least <= delay) == not is_over(machine, window, now, delay)
+    (result is some(least) and least <= delay)
+      == not would_be_over(machine, window, now, delay, :everyone)
   }
 
   claim if result is none {
@@ -109,7 +110,7 @@ pub fn held_up_by(machine: Machine, window: RollbackWindow, now: Size) -> List<S
 // over on the tick before.
 pub proof fn deep_rewinds_follow_a_tick_over(machine: Machine, window: RollbackWindow) {
   claim every rewind in machine.rewinds {
-    if rewind.at - rewind.to > window { is_over(machine, window, rewind.at - 1, 0) }
+    if rewind.at - rewind.to > window { is_over(machine, window, rewind.at - 1) }
   }
 }
 
@@ -117,7 +118,7 @@ pub proof fn deep_rewinds_follow_a_tick_over(machine: Machine, window: RollbackW
 // it's waiting for is a window old.
 pub proof fn is_over_by_what_it_waits_for(machine: Machine, window: RollbackWindow, now: Size) {
   spec awaited = machine.settled(now)
-  claim is_over(machine, window, now, 0)
+  claim is_over(machine, window, now)
     == (awaited < machine.tick_count() and awaited <= now - window)
 }
 
@@ -132,6 +133,6 @@ pub proof fn trying_a_delay_agrees(
 ) {
   require played.is_delayed_from(recorded, delay, whom)
   claim every now: Int {
-    is_over(played, window, now, 0) == would_be_over(recorded, window, now, delay, whom)
+    is_over(played, window, now) == would_be_over(recorded, window, now, delay, whom)
   }
 }

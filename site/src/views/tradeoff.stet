@@ -160,11 +160,11 @@ view WindowAdvice() {
       <b>"{ticks.with_noun("tick", "ticks")} ({lag(ticks)})"</b>
       if session.delayed_name is some(name) { " of delay for {name}." } else { " of delay." }
     }
-    :hopeless(loss) => {
+    :none_will_do(loss) => {
       "No delay keeps these ticks within the window: tick {@game.number(loss.tick)} "
       "from {@game.players[loss.from]} never reaches {@game.players[loss.to]}."
     }
-    :not_alone(player) => {
+    :none_will_do_for(player) => {
       name = @game.players[player]
       "No delay for {name} alone keeps these ticks within the window."
     }

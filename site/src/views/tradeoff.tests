@@ -132,10 +132,10 @@ test "they count just the selected ticks" {
 
 test "no delay makes up for a lost input, once it's a window old" {
   tab = open_with_window(with_a_loss, 2)
-  hopeless = "No delay keeps these ticks within the window: tick 2 from Cy never reaches Ana."
-  expect over(tab) == ("8 8 8 7 7 7 7 7 7", hopeless)
+  none_will_do = "No delay keeps these ticks within the window: tick 2 from Cy never reaches Ana."
+  expect over(tab) == ("8 8 8 7 7 7 7 7 7", none_will_do)
   select(tab, 9, 10)
-  expect over(tab) == ("2 2 2 2 2 2 2 2 2", hopeless)
+  expect over(tab) == ("2 2 2 2 2 2 2 2 2", none_will_do)
   select(tab, 0, 3)
   expect over(tab) == ("1 1 1 0 0 0 0 0 0", takes("3 ticks (60 ms)"))
 }
