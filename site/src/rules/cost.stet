@@ -22,7 +22,8 @@ pub fn cost_of(rewinds: [Rewind]) -> Cost {
   Cost { rewinds: depths.size, replayed: depths.sum(), deepest: depths.max() else 0 }
 }
 
-// What they would add up to with each delay, starting with none.
+// What they would add up to with each delay for everyone, starting with none. One player's delay
+// needs a CostIndex instead, as state/delay_table.stet explains.
 pub fn cost_by_delay(rewinds: [Rewind]) -> List<Cost> {
   claim result.size == max_delay + 1
   claim every ticks in 0..=max_delay {

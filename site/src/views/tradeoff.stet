@@ -1,11 +1,10 @@
 // What each amount of input delay would cost, and what it would save in the selected patch.
 import fields
 import extra/data_table
-import ../rules/advice { advise, over_by_delay }
-import ../rules/cost { Cost, CostIndex, cost_by_delay }
+import ../rules/cost { Cost }
 import ../rules/delay { Delay, max_delay }
-import ../rules/trial { Trial }
 import ../state/camera
+import ../state/delay_table
 import ../state/selection
 import ../state/session
 
@@ -13,29 +12,21 @@ data Choice { delay: Delay, lag: Text, rewinds: Int, replayed: Int, deepest: Int
 
 Choice is fields.Fields
 
-live trial = Trial(session.recorded, session.delay_for)
-
-// These are only worked out once a player is chosen.
-live indexes = List.filled_by(
-  max_delay + 1,
-  ticks => CostIndex(@trial.rewinds(Delay(ticks)), session.recorded.length),
-)
-
-live costs = match session.delay_for {
-  :everyone => cost_by_delay(selection.rewinds)
-  :only(_) => @indexes.map(index => index.cost_in(selection.scope))
-}
-
-live ticks_over = over_by_delay(@trial, session.rollback_window, selection.scope)
-
 fn lag(ticks: Int) -> Text {
   ms = session.recorded.milliseconds(ticks).round().to_int() else panic("a log's length is limited")
   "{ms.with_commas()} ms"
 }
 
 fn choice_of(ticks: Delay) -> Choice {
-  Cost { rewinds, replayed, deepest } = @costs[ticks]
-  Choice { delay: ticks, lag: lag(ticks), rewinds, replayed, deepest, over: @ticks_over[ticks] }
+  Cost { rewinds, replayed, deepest } = delay_table.costs[ticks]
+  Choice {
+    delay: ticks,
+    lag: lag(ticks),
+    rewinds,
+    replayed,
+    deepest,
+    over: delay_table.ticks_over[ticks],
+  }
 }
 
 pub view Tradeoff() {
@@ -108,7 +99,7 @@ view Choices() {
   live choices = List.filled_by(max_delay + 1, ticks => choice_of(Delay(ticks)))
 
   // One player's delay can add rewinds, so the first row may not have the most.
-  live most_rewinds = @costs.map(cost => cost.rewinds).max() else 0
+  live most_rewinds = delay_table.costs.map(cost => cost.rewinds).max() else 0
   live table = data_table.table(@choices, choice => "{choice.delay}", @columns)
 
   <data_table.Table class="figures choices" table={@table} label="Each delay" cards={false}>
@@ -153,7 +144,7 @@ view Bar(amount: Int, most: Int, text: Str, ...span) {
 view WindowAdvice() {
   live game = session.recorded
 
-  match advise(@trial, session.rollback_window, selection.scope) {
+  match delay_table.advice {
     :least_delay(0) => "These ticks stay within the window."
     :least_delay(ticks) => {
       "Staying within the window here takes "
@@ -172,8 +163,8 @@ view WindowAdvice() {
 }
 
 view Outcome() {
-  live before = @costs[0]
-  live after = @costs[session.added_delay]
+  live before = delay_table.costs[0]
+  live after = delay_table.costs[session.added_delay]
 
   // One player's delay can bring a rewind to ticks that had none.
   live has_none = @before.rewinds == 0 and @after.rewinds == 0
