@@ -1,7 +1,7 @@
 // Writes logs as other programs might, and checks that the reader finds the same inputs.
 import random { Rng }
 import ./log { MatchLog, Packet, Rate }
-import ./reader { Problem, read_log }
+import ./reader { read_log }
 
 // Most of these mean something else in another part of a log.
 const words: List<Text> = ["Ana", "Buttons", "tick", "rate", "lost", "#1", "7", "é"]

@@ -1,14 +1,9 @@
 // Reads a log from text, or says which line is at fault. README.md describes the format.
 import unicode
-import ../rules/feed { Buttons }
-import ./log { MatchLog, Packet, Rate, arrival_tick, max_players, max_ticks }
-
-// These keep the arithmetic in range. Years of play stay below them, but a Unix time doesn't.
-const max_tick_number = 10_000_000_000
-const max_arrival_ms = 1e11
-
-// `line` counts from 1, and is none if the problem is with the whole log.
-pub data Problem { line: Size?, message: Text }
+import ./checks { check_copies_agree, check_length, check_players }
+import ./log { MatchLog, Packet, Rate }
+import ./problem { Problem }
+import ./values { read_arrival, read_buttons, read_rate, read_tick }
 
 // Where each field is in a line. A header can change that.
 type Columns {
@@ -166,16 +161,6 @@ fn cut_quoted(text: Str) -> (Text, Str)? {
   }
 }
 
-fn read_rate(field: Str, earlier: Rate?, line: Size) -> Rate {
-  rate = Rate.of(field.to_int() else 0)
-    else fail Problem { line, message: "The rate has to be a whole number from 1 to 1000." }
-  if earlier is some(other) and other != rate {
-    fail Problem { line, message: "The rate was already given as {other}." }
-  }
-
-  rate
-}
-
 fn read_header(fields: [Text], line: Size) -> Columns {
   Columns {
     tick: find_column(fields, "tick", line),
@@ -211,107 +196,5 @@ fn read_packet(fields: [Text], columns: Columns, line: Size) -> Packet {
     to,
     buttons: read_buttons(fields[columns.buttons]),
     arrival_us: read_arrival(fields[columns.arrival], line),
-  }
-}
-
-fn read_tick(field: Str, line: Size) -> Size {
-  if field.to_int() is some(tick) and 0 <= tick <= max_tick_number { return tick }
-  fail Problem { line, message: "“{field}” isn't a tick. Give a whole number, counting from 0." }
-}
-
-// Spells each set of buttons in one way, or "B+A" would seem to differ from a guess of "A+B".
-fn read_buttons(field: Str) -> Buttons {
-  var held = List<Str>()
-  for part in field.split('+') {
-    button = unicode.trim(part)
-    if not means_nothing_held(button) and not held.has(button) { held.push(button) }
-  }
-
-  held.sorted().join("+")
-}
-
-// A bit mask of zeros counts, as in "0" or "0x0000".
-fn means_nothing_held(button: Str) -> Bool {
-  digits = button.strip_prefix("0x") else button.strip_prefix("0X") else button
-  button == "-" or button.equals_no_case_ascii("none") or digits.bytes.all(digit => digit == '0')
-}
-
-fn read_arrival(field: Str, line: Size) -> Int? {
-  if field.equals_no_case_ascii("lost") { return none }
-  if field.to_float() is some(ms) and ms.abs() <= max_arrival_ms { return whole_microseconds(ms) }
-
-  fail Problem {
-    line,
-    message: "“{field}” isn't an arrival time. Give milliseconds since tick 0, or “lost”.",
-  }
-}
-
-// Rounds down, since rounding up could take an input past the start of its tick. `floor` won't do,
-// as 1.001 * 1000.0 is just under 1001.
-fn whole_microseconds(ms: F64) -> Int {
-  nearest = (ms * 1000.0).round().to_int() else panic("the time is in range")
-  if F64(nearest) / 1000.0 > ms { nearest - 1 } else { nearest }
-}
-
-fn check_players(found: MatchLog, lines: [Size]) {
-  var names = Set<Text>()
-  for i, packet in found.packets {
-    names.add(packet.from)
-    names.add(packet.to)
-    if names.size > max_players {
-      fail Problem { line: lines[i], message: "A match can have up to {max_players} players." }
-    }
-  }
-
-  if found.packets.all(packet => packet.from == packet.to) {
-    fail Problem { line: none, message: "The log has no input from one player to another." }
-  }
-}
-
-fn check_length(found: MatchLog, lines: [Size]) {
-  limit = found.first_tick() + max_ticks
-  var in_time = Set<(Size, Text, Text)>()
-  for packet in found.packets {
-    if packet.arrival_us is some(time) and arrival_tick(time, found.rate) < limit {
-      in_time.add((packet.tick, packet.from, packet.to))
-    }
-  }
-
-  for i, packet in found.packets {
-    // A duplicate changes nothing, so it may arrive past the limit if another copy didn't.
-    is_overdue =
-      packet.arrival_us is not none and not in_time.has((packet.tick, packet.from, packet.to))
-    if packet.tick >= limit or is_overdue {
-      fail Problem {
-        line: lines[i],
-        message: "A log can cover up to {max_ticks.with_commas()} ticks, and this is past that.",
-      }
-    }
-  }
-}
-
-// A player holds one set of buttons on a tick. If two lines disagree about that, the second isn't a
-// duplicate, and there's no telling which of them is right.
-fn check_copies_agree(found: MatchLog, lines: [Size]) {
-  claim succeeds == found.copies_agree()
-
-  var first_copy = Map<(Text, Size), Size>()
-  for i, packet in found.packets {
-    invariant every input, index in first_copy {
-      index < i and (found.packets[index].from, found.packets[index].tick) == input
-    }
-
-    invariant every earlier in found.packets[..i] {
-      first_copy.get((earlier.from, earlier.tick)) is some(index)
-        and found.packets[index].buttons == earlier.buttons
-    }
-
-    first = first_copy.get_or_insert((packet.from, packet.tick), i)
-    if found.packets[first].buttons != packet.buttons {
-      fail Problem {
-        line: lines[i],
-        message: "Line {lines[first]} gives {packet.from} other buttons for tick {packet.tick}.",
-      }
-    }
   }
 }

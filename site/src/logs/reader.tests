@@ -1,5 +1,6 @@
 import ../rules/game { rebuild }
 import ../rules/rewinds { Rewind }
+import ./log { arrival_tick }
 
 fn problem(text: Str) -> Text {
   _ = read_log(text) catch found { return "{found.line else 0}: {found.message}" }
@@ -27,11 +28,6 @@ test "a header applies until the next one, so two machines' logs can be joined" 
     """))
   expect game.machines.map(machine => game.players[machine.player]) == ["Ana", "Bo"]
   expect game.rewinds() == [Rewind { at: 3, to: 0 }, Rewind { at: 1, to: 0 }]
-}
-
-test "there are several ways to hold nothing" {
-  expect read_buttons(each("", "-", "0", "0x0000", "None")) == ""
-  expect read_buttons("0x0010") == "0x0010"
 }
 
 test "an input that arrives just as a tick starts is in time for it" {
@@ -109,27 +105,6 @@ test "the quotes that an export puts around text aren't part of it" {
 test "a no-break space, as in text that's copied from a web page, is a space" {
   line = each("3,Ana\u{a0},Bo,A\u{a0}+\u{a0}B,91.25", "\u{a0}\n3\u{a0} Ana\u{a0}Bo A+B 91.25")
   expect read_log(line).packets == [packet]
-}
-
-test "a mask of zeros is nothing held, even in capitals" {
-  expect read_buttons("0X00") == ""
-  expect read_buttons("0B00") == "0B00"  // That's hex with no prefix, as likely as it's binary.
-}
-
-test "an input that arrives a hair before its tick starts isn't rounded into being late" {
-  expect read_arrival("16.6666", 1).map(us => arrival_tick(us, 60)) == 1
-}
-
-test "a time is read as the microsecond that it's in" (us: Time, digits: u16) {
-  ns = 1000 * us + Int(digits) % 1000
-  sign = if ns < 0 { "-" } else { "" }
-  field = "{sign}{ns.abs() / 1_000_000}.{(ns.abs() % 1_000_000).zero_pad(6)}"
-  expect read_arrival(field, 1) == us
-}
-
-test "a tick's start, as a program prints it, is in time for that tick" (rate: Rate, tick: u16) {
-  start = "{F64(tick) * 1000.0 / F64(rate)}"
-  expect read_arrival(start, 1).map(us => arrival_tick(us, rate)) == Int(tick)
 }
 
 test "a quoted log whose lines end in a lone CR is read past its first line" {
