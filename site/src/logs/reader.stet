@@ -1,6 +1,7 @@
 // Reads a log from text, or says which line is at fault. README.md describes the format.
 import unicode
 import ./checks { check_copies_agree, check_length, check_players }
+import ./cutting { fields_of, lines_of, usual_separator }
 import ./log { MatchLog, Packet, Rate }
 import ./problem { Problem }
 import ./values { read_arrival, read_buttons, read_rate, read_tick }
@@ -15,6 +16,15 @@ type Columns {
   count: Size = 5,
 }
 
+// What a line turns out to be. An input's fields have yet to be counted and read.
+type LineKind =
+  | skipped
+  | rate(field: Text)
+  | header(fields: List<Text>)
+  | input(fields: List<Text>)
+  | unpaired_quote
+  | comment_or_input
+
 pub fn read_log(text: Str) -> MatchLog fails Problem {
   // The proof that duplicates change nothing relies on this.
   claim if succeeds { result.copies_agree() }
@@ -24,17 +34,23 @@ pub fn read_log(text: Str) -> MatchLog fails Problem {
   var columns = Columns {}
   for index, content in lines_of(text) {
     line = index + 1
-    if unicode.trim(content).is_empty() or is_comment(content, columns, line) { continue }
-    fields = split_line(content, columns)
-      else fail Problem { line, message: "A field that starts with a quote has to end with one." }
-    if is_blank_row(fields) { continue }
-    if rate_field(fields) is some(field) {
-      rate = read_rate(field, rate, line)
-    } else if is_header(fields, columns) {
-      columns = read_header(fields, line)
-    } else {
-      packets.push(read_packet(fields, columns, line))
-      lines.push(line)
+    match kind_of_line(content, columns) {
+      :skipped => continue
+      :rate(field) => rate = read_rate(field, rate, line)
+      :header(fields) => columns = read_header(fields, line)
+      :input(fields) => {
+        packets.push(read_packet(fields, columns, line))
+        lines.push(line)
+      }
+      :unpaired_quote => fail Problem {
+        line,
+        message: "A field that starts with a quote has to end with one.",
+      }
+      :comment_or_input => fail Problem {
+        line,
+        message: "This could be a comment or an input. Put a space after a comment's “#”, "
+          + "or make the tick the first column.",
+      }
     }
   }
 
@@ -45,30 +61,45 @@ pub fn read_log(text: Str) -> MatchLog fails Problem {
   found
 }
 
-// A lone CR ends a line too, as in some exports from a Mac.
-pub fn lines_of(text: Str) -> List<Str> {
-  if not text.has('\r') { return text.lines() }
-  text.lines().flat_map(line => line.split('\r').list())
+fn kind_of_line(content: Str, columns: Columns) -> LineKind {
+  trimmed = unicode.trim(content)
+  if trimmed.is_empty() or trimmed.starts_with("# ") { return :skipped }
+  kind = kind_at_best_separator(content, columns)
+  if not trimmed.starts_with("#") { return kind }
+
+  // If names come first, a line that starts "#1" may be that player's, or be commented out. A wrong
+  // guess would lose an input or invent a player.
+  if kind is :input(fields) and looks_like_input(fields, columns) {
+    :comment_or_input
+  } else {
+    :skipped
+  }
 }
 
-// If names come first, a line that starts "#1" may be that player's, or be commented out. A wrong
-// guess would lose an input or invent a player, so this fails instead.
-fn is_comment(content: Str, columns: Columns, line: Size) -> Bool {
-  rest = unicode.trim(content).strip_prefix("#") else return false
-  if rest.starts_with(" ") { return true }
-  if split_line(content, columns) is some(fields) and looks_like_input(fields, columns) {
-    fail Problem {
-      line,
-      message: "This could be a comment or an input. Put a space after a comment's “#”, "
-        + "or make the tick the first column.",
-    }
+// An input is read at its tabs if only they give it the right number of fields, as when a note
+// between tabs has a comma.
+fn kind_at_best_separator(content: Str, columns: Columns) -> LineKind {
+  usual = fields_of(content, usual_separator(content))
+  at_tabs = if usual?.size == columns.count { none } else { fields_of(content, :tab) }
+  if at_tabs is some(fields) and fields.size == columns.count {
+    if looks_like_input(fields, columns) { return :input(fields) }
+
+    // Either its tick is mistaken, or the tabs only line up the commas of a line that's no input.
+    kind = kind_of_fields(usual, columns)
+    return if kind is :input(_) | :unpaired_quote { kind_of_fields(fields, columns) } else { kind }
   }
 
-  true
+  kind_of_fields(usual, columns)
 }
 
-// A spreadsheet writes one as its separators alone.
-fn is_blank_row(fields: [Text]) -> Bool { fields.all(field => field.is_empty()) }
+fn kind_of_fields(take found: List<Text>?, columns: Columns) -> LineKind {
+  fields = found else return :unpaired_quote
+
+  // A spreadsheet writes a blank row as its separators alone.
+  if fields.all(field => field.is_empty()) { return :skipped }
+  if rate_field(fields) is some(field) { return :rate(field) }
+  if is_header(fields, columns) { :header(fields) } else { :input(fields) }
+}
 
 // The number, if this line gives the rate. A spreadsheet pads the line with empty fields, and may
 // have both of its words in the first.
@@ -86,79 +117,6 @@ fn is_header(fields: [Text], columns: Columns) -> Bool {
 
 fn looks_like_input(fields: [Text], columns: Columns) -> Bool {
   fields.size == columns.count and fields[columns.tick].to_int() is not none
-}
-
-// An input is read at its tabs if only they give it the right number of fields, as when a note
-// between tabs has a comma.
-fn split_line(content: Str, columns: Columns) -> List<Text>? {
-  usual = split_fields(content)
-  if usual?.size == columns.count { return usual }
-  at_tabs = split_at(content, '\t') else return usual
-  if at_tabs.size != columns.count { return usual }
-  if looks_like_input(at_tabs, columns) { return at_tabs }
-
-  // Either its tick is mistaken, or the tabs only line up the commas of a line that's no input.
-  if usual is some(fields)
-      and (is_blank_row(fields) or rate_field(fields) is not none or is_header(fields, columns)) {
-    return usual
-  }
-
-  at_tabs
-}
-
-// Returns none if the line's quotes don't pair up.
-fn split_fields(content: Str) -> List<Text>? {
-  if content.has(',') { return split_at(content, ',') }
-  if content.has('\t') { return split_at(content, '\t') }
-  if content.has('"') { return split_quoted(content, ' ') }
-  unicode.words(content).map(word => Text(word))
-}
-
-fn split_at(content: Str, separator: Ascii) -> List<Text>? {
-  if content.has('"') { return split_quoted(content, separator) }
-  content.split(separator).list().map(field => Text(unicode.trim(field)))
-}
-
-// Any kind of space may pad a field's quotes, and those inside it have to stay as they are. The
-// CSV library allows only plain ones around quotes, so it can't be used here.
-fn split_quoted(content: Str, separator: Ascii) -> List<Text>? {
-  var fields = List<Text>(), rest = content
-  loop {
-    if separator == ' ' { rest = unicode.trim(rest) }
-    var (field, next) = cut_field(rest, separator)
-    if unicode.trim(field).starts_with(`"`) {
-      (inside, after) = try cut_quoted(try rest.cut('"').1)
-      fields.push(unicode.trim(inside))
-      (field, next) = cut_field(after, separator)
-      if not unicode.trim(field).is_empty() { return none }
-    } else {
-      fields.push(unicode.trim(field))
-    }
-
-    rest = next else return fields
-  }
-}
-
-// If the separator is a space, any that `unicode.words` splits at will do.
-fn cut_field(text: Str, separator: Ascii) -> (Str, Str?) {
-  if separator != ' ' { return text.cut(separator) }
-  var rest = text
-  loop {
-    before = text[..text.size - rest.size]
-    letter = rest.next_char() else return (text, none)
-    if letter.is_space() or letter == '\u{feff}' { return (before, rest) }
-  }
-}
-
-// Cuts what follows an opening quote at the closing one. A doubled quote stands for itself.
-fn cut_quoted(text: Str) -> (Text, Str)? {
-  var inside = "", rest = text
-  loop {
-    (part, some(after)) = rest.cut('"') else return none
-    inside.add(part)
-    rest = after.strip_prefix(`"`) else return (inside, after)
-    inside.push('"')
-  }
 }
 
 fn read_header(fields: [Text], line: Size) -> Columns {

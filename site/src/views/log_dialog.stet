@@ -2,10 +2,11 @@
 import uploads
 import extra/code_view { CodeField, Mark }
 import widgets/dialog
+import ../logs/cutting { lines_of }
 import ../logs/example { example_log }
 import ../logs/log { MatchLog }
 import ../logs/problem { Problem }
-import ../logs/reader { lines_of, read_log }
+import ../logs/reader { read_log }
 import ../state/opening
 
 // The browser lays out all that's in the box at each key, so a longer draft is only counted.
