@@ -1,6 +1,7 @@
 import widgets/shortcuts
 import widgets/tooltips
 import ./state/commands
+import ./state/draft
 import ./views/help { Help }
 import ./views/inspector { Inspector }
 import ./views/link_table { LinkTable }
@@ -24,7 +25,7 @@ view Page() {
       <aside><Tradeoff/><LinkTable/></aside>
       <Inspector/>
     </div>
-    if log_dialog.is_open { <LogDialog/> }
+    if draft.is_shown { <LogDialog/> }
     if commands.shows_help { <Help/> }
     <tooltips.Tooltips/>
   </main>

@@ -42,6 +42,17 @@ test "a mistake names its line, and leaves the match and the draft as they were"
   expect tab.texts(css(".totals li")).last() == "1 input never arrived"
 }
 
+test "a mistake's message and its mark come and go together" {
+  refused = "0 Ana Bo A 40\noops"
+  tab = open_log(refused)
+  said = "oops | Line 2: Expected 5 fields, but found 1."
+  expect shown(tab, "dialog .is-marked, dialog .alert") == said
+  for (text, expected) in [("{refused}!", ""), (refused, said)] {
+    tab.type("Log", text)
+    expect shown(tab, "dialog .is-marked, dialog .alert") == expected
+  }
+}
+
 test "a downloaded log opens as the same match" {
   tab = open_tab("/")
   before = totals(tab)

@@ -5,12 +5,12 @@ import ../logs/generator { Scenario }
 import ../rules/cost { cost_of }
 import ../rules/overruns { total_ticks }
 import ../state/commands
+import ../state/draft
 import ../state/opening
 import ../state/session
 import ../logs/example { example_log }
 import ../logs/reader { read_log }
 import ./icon_button { IconButton }
-import ./log_dialog
 
 const example_title = "A tiny example"
 
@@ -31,7 +31,7 @@ pub view Masthead() {
           <Icon name={icons.dices}/>"Another match"
         </button>
       }
-      <button class="primary" on.click={log_dialog.show()}>
+      <button class="primary" on.click={draft.show()}>
         <Icon name={icons.clipboard_paste}/>"Paste a log"
       </button>
       <IconButton label="Help" on.click={commands.run(:help)}>
