@@ -15,6 +15,22 @@ test "the menu opens a generated match, with a strip for each machine" {
   expect tab.count(css(".strip")) == 4
 }
 
+test "README.md's first log gives what it says" {
+  tab = open_log("""
+    rate 50
+    tick  from  to   buttons  arrival_ms
+    0     Bo    Ana  -        0
+    1     Bo    Ana  -        40
+    2     Bo    Ana  A        100
+    3     Bo    Ana  A        100
+    """)
+  expect totals(tab).starts_with("3 late inputs, 2 guessed wrong, 1 rewind, 3 ticks replayed, ")
+  expect shown(tab, "#now, .event")
+    == "Tick 5 | Rewinds 3 ticks, to 2. There Bo held A, but it had guessed none. 1 other guess was wrong."
+  expect shown(tab, "#outcome")
+    .starts_with("Removing every rewind here would take 3 ticks (60 ms) of delay.")
+}
+
 test "the keys step, jump, zoom, deselect and show the help" {
   tab = open_example()
   tab.click("ticks 1–3")

@@ -29,3 +29,23 @@ test "a lost line's buttons are believed" {
   tab = open_log("0 Bo Ana - 0\n1 Bo Ana - lost\n1 Bo Ana A 100")
   expect shown(tab, "dialog .alert") == "Line 3: Line 2 gives Bo other buttons for tick 1."
 }
+
+test "a spectator is a player whose inputs never arrive" {
+  tab = open_log("0 Bo Ana - 0\n0 Bo Cam - 0")
+  expect shown(tab, "#machine-0 .confirmation")
+    == "No tick is confirmed. Waiting for tick 0 from Cam."
+}
+
+test "a plus always joins buttons" {
+  tab = open_log("rate 50\n0 Bo Ana +1+0 0\n1 Bo Ana +0+1 100")
+  expect totals(tab).starts_with("1 late input, 0 guessed wrong, ")
+}
+
+test "a quoted field can't span lines, and a quoted comment isn't one" {
+  tab = open_log("0,Bo,Ana,\"A\nB\",40")
+  expect shown(tab, "dialog .alert")
+    == "Line 1: A field that starts with a quote has to end with one."
+  tab.click("Cancel")
+  paste_log(tab, `"# Monday, office",,,,`)
+  expect shown(tab, "dialog .alert") == "Line 1: A player's name is missing."
+}
