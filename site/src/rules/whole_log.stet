@@ -163,6 +163,10 @@ pub proof fn waits_only_within_the_log(log: MatchLog, game: Game, index: Size, n
   }
 
   claim seen.is_finished == (game.first_tick + seen.confirmed == log.end_tick())
+
+  prove every remote in game.machines[index].remotes {
+    game.first_tick + remote.feed.end <= log.end_tick()
+  }
 }
 
 // A player is to blame just when the log has yet to bring one of their inputs that's a window old,
