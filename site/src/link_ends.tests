@@ -1,6 +1,9 @@
 // Captures that stop at different ticks, with figures that were worked out by hand.
 import test_tabs { css }
-import ./helpers { cells_drawn, column, delay_for, go_to_tick, links, open_example, open_log, open_with_window, paste_log, shown, totals }
+import ./helpers {
+  cells_drawn, column, delay_for, go_to_tick, links, open_example, open_log, open_with_window,
+  paste_log, shown, totals,
+}
 
 with test_tabs
 

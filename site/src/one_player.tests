@@ -1,6 +1,9 @@
 // Delay for one player alone, with figures that were worked out by hand.
 import test_tabs { BrowserTab, css }
-import ./helpers { arcs_drawn, column, delay_for, go_to_tick, links, open_with_window, paste_log, select, shown, totals, two_stalls, two_stalls_log, with_a_loss }
+import ./helpers {
+  arcs_drawn, column, delay_for, go_to_tick, links, open_with_window, paste_log, select, shown,
+  totals, two_stalls, two_stalls_log, with_a_loss,
+}
 
 with test_tabs
 

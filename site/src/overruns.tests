@@ -1,6 +1,9 @@
 // The rollback window on the page, with figures that were worked out by hand.
 import test_tabs { BrowserTab, css }
-import ./helpers { column, excerpt_log, go_to_tick, links, open_example, open_file, open_log, open_with_window, paste_log, set_window, shown, totals, two_stalls, two_stalls_log, with_a_loss }
+import ./helpers {
+  column, excerpt_log, go_to_tick, links, open_example, open_file, open_log, open_with_window,
+  paste_log, set_window, shown, totals, two_stalls, two_stalls_log, with_a_loss,
+}
 
 with test_tabs
 

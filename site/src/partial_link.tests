@@ -1,6 +1,8 @@
 // A link that both begins late and ends early, with figures that were worked out by hand.
 import test_tabs { BrowserTab, css }
-import ./helpers { column, delay_for, go_to_tick, links, open_log, open_with_window, select, shown, totals }
+import ./helpers {
+  column, delay_for, go_to_tick, links, open_log, open_with_window, select, shown, totals,
+}
 
 with test_tabs
 

@@ -1,5 +1,8 @@
 import test_tabs { BrowserTab, css }
-import ../helpers { arcs_drawn, choose_match, excerpt_log, go_to_tick, open_example, open_log, paste_log, point_at_tick, shown }
+import ../helpers {
+  arcs_drawn, choose_match, excerpt_log, go_to_tick, open_example, open_log, paste_log,
+  point_at_tick, shown,
+}
 
 with test_tabs
 

@@ -1,5 +1,8 @@
 import test_tabs { css }
-import ../helpers { excerpt_log, links, open_train, open_with_window, paste_log, select, shown, two_stalls, two_stalls_log, with_a_loss }
+import ../helpers {
+  excerpt_log, links, open_train, open_with_window, paste_log, select, shown, two_stalls,
+  two_stalls_log, with_a_loss,
+}
 
 with test_tabs
 

@@ -1,5 +1,8 @@
 import test_tabs { BrowserTab, css }
-import ../helpers { arcs_drawn, column, excerpt_log, open_example, open_log, open_with_window, paste_log, select, set_window, shown, totals, two_stalls, two_stalls_log, with_a_loss }
+import ../helpers {
+  arcs_drawn, column, excerpt_log, open_example, open_log, open_with_window, paste_log, select,
+  set_window, shown, totals, two_stalls, two_stalls_log, with_a_loss,
+}
 
 with test_tabs
 
